@@ -2,6 +2,8 @@
 
 pub module
 
+import ./slab { Slab }
+
 // Every excerpt of a heap has its own serial number, so a handle can't be mistaken for a later
 // excerpt in the same slot.
 type Serial = Int where it >= 1
@@ -16,8 +18,8 @@ Excerpt is Equal
 type Slot { serial: Serial, text: Size, start: Size, end: Size }
 
 pub type StringHeap {
-  texts: List<Text>,
-  slots: List<Slot?>,
+  texts: Slab<Text>,
+  slots: Slab<Slot>,
   next_serial: Serial,
 
   // The bytes of text that the heap holds. A byte that several excerpts share counts once.
@@ -40,7 +42,7 @@ pub fn StringHeap.new() -> StringHeap {
   claim result.size == 0
   claim every excerpt: Excerpt { not result.has(excerpt) }
 
-  StringHeap { texts: [], slots: [], next_serial: 1, size: 0 }
+  StringHeap { texts: Slab(), slots: Slab(), next_serial: 1, size: 0 }
 }
 
 // Takes over a text without copying it, and returns an excerpt of all of it.
@@ -50,8 +52,7 @@ pub fn StringHeap.add(edit self, take text: Text) -> Excerpt {
 
   end = text.size
   @size += end
-  @texts.push(text)
-  @new_excerpt(@texts.size - 1, 0, end)
+  @new_excerpt(@texts.insert(text), 0, end)
 }
 
 // Returns an excerpt that shares the source's bytes from `start` up to but not including `end`.
@@ -75,17 +76,16 @@ pub fn StringHeap.get(self, excerpt: Excerpt) -> Str? { @words_in(try @slot_of(e
 pub fn StringHeap.has(self, excerpt: Excerpt) -> Bool { @slot_of(excerpt) is not none }
 
 fn StringHeap.slot_of(self, excerpt: Excerpt) -> Slot? {
-  slot = try (try @slots.get(excerpt.slot))
+  slot = try @slots.get(excerpt.slot)
   if slot.serial == excerpt.serial { slot } else { none }
 }
 
 fn StringHeap.words_in(self, slot: Slot) -> Str {
-  if slot.start == slot.end { "" } else { @texts[slot.text][slot.start..slot.end] }
+  if slot.start == slot.end { "" } else { @texts.at(slot.text)[slot.start..slot.end] }
 }
 
 fn StringHeap.new_excerpt(edit self, text: Size, start: Size, end: Size) -> Excerpt {
   serial = @next_serial
   @next_serial += 1
-  @slots.push(Slot { serial, text, start, end })
-  Excerpt { slot: @slots.size - 1, serial }
+  Excerpt { slot: @slots.insert(Slot { serial, text, start, end }), serial }
 }

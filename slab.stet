@@ -1,0 +1,41 @@
+// A table whose items keep their positions, and whose gaps are filled again by later items.
+
+// Items are only removed in sweeps, which visit the whole table anyway. So a search that moves
+// forward between sweeps finds the gaps as cheaply as a free list would, and takes no memory.
+pub type Slab<T: Owned> { places: List<T?>, search_from: Size }
+
+pub fn Slab.new() -> Slab<T> { Slab { places: [], search_from: 0 } }
+
+// Every item's position is less than this.
+pub fn Slab.end(self) -> Size { @places.size }
+
+pub fn Slab.get(self, position: Int) -> edit T? { try (try @places.get(position)) }
+
+// For a position that's known to be in use.
+pub fn Slab.at(self, position: Int) -> edit T {
+  @get(position) else panic("a position is only kept while its item is")
+}
+
+// Stores an item in the first gap, and returns its position.
+pub fn Slab.insert(edit self, take item: T) -> Size {
+  var position = @search_from
+  while position < @places.size and @places[position] is not none { position += 1 }
+  if position == @places.size { @places.push(item) } else { @places[position] = item }
+  @search_from = position + 1
+  position
+}
+
+// Lets `keep` change each item, in order of position, and removes those that it returns false for.
+pub fn Slab.sweep(edit self, keep: fn(Size, edit T) -> Bool) {
+  var end = 0
+  for position in 0..@places.size {
+    edit item = @get(position) else continue
+    if keep(position, edit item) { end = position + 1 } else { @places[position] = none }
+  }
+
+  // Giving memory back copies the table, so that waits for a sweep that halves it.
+  is_halved = end < @places.size / 2
+  @places.truncate(end)
+  if is_halved { @places.shrink_to_fit() }
+  @search_from = 0
+}
