@@ -2,6 +2,7 @@
 
 pub module
 
+import bitset { BitSet }
 import ./slab { Slab }
 
 // Every excerpt of a heap has its own serial number, so a handle can't be mistaken for a later
@@ -24,6 +25,21 @@ pub type StringHeap {
 
   // The bytes of text that the heap holds. A byte that several excerpts share counts once.
   pub readonly size: Size,
+}
+  tested claim @size == @texts.items().sum(text => text.size)
+  tested claim every slot in @slots.items() {
+    slot.serial < @next_serial and is_readable(@texts, slot.text, slot.start, slot.end)
+  }
+
+// What one collection did.
+pub data Report {
+  excerpts_freed: Size = 0,
+
+  // Texts that no live excerpt covered any of.
+  texts_freed: Size = 0,
+
+  // How much the heap's `size` fell.
+  bytes_recovered: Size = 0,
 }
 
 pub type Problem = collected | out_of_range | splits_character
@@ -75,6 +91,40 @@ pub fn StringHeap.get(self, excerpt: Excerpt) -> Str? { @words_in(try @slot_of(e
 
 pub fn StringHeap.has(self, excerpt: Excerpt) -> Bool { @slot_of(excerpt) is not none }
 
+// Keeps the excerpts in `roots`, which may repeat and be in any order, and frees all the others. An
+// excerpt doesn't keep the one that it was cut from. If a root has already been collected, this
+// fails and changes nothing.
+pub fn StringHeap.collect(edit self, roots: [Excerpt]) -> Report fails Problem {
+  claim succeeds == roots.all(root => (old self).has(root))
+  claim if fails { identical(self, old self) }
+  tested claim every root in roots { @get(root) == (old self).get(root) }
+  tested claim if succeeds { @size == old @size - result.bytes_recovered }
+
+  var live_slots = BitSet.new(), live_texts = BitSet.new()
+  for root in roots {
+    slot = @slot_of(root) else fail :collected
+    live_slots.add(root.slot)
+    if slot.start < slot.end { live_texts.add(slot.text) }
+  }
+
+  var report = Report {}
+  @slots.sweep((position, edit _slot) => {
+    is_live = live_slots.has(position)
+    if not is_live { report.excerpts_freed += 1 }
+    is_live
+  })
+
+  @texts.sweep((position, edit text) => {
+    if live_texts.has(position) { return true }
+    report.texts_freed += 1
+    report.bytes_recovered += text.size
+    false
+  })
+
+  @size -= report.bytes_recovered
+  report
+}
+
 fn StringHeap.slot_of(self, excerpt: Excerpt) -> Slot? {
   slot = try @slots.get(excerpt.slot)
   if slot.serial == excerpt.serial { slot } else { none }
@@ -85,7 +135,13 @@ fn StringHeap.words_in(self, slot: Slot) -> Str {
 }
 
 fn StringHeap.new_excerpt(edit self, text: Size, start: Size, end: Size) -> Excerpt {
+  proved require is_readable(@texts, text, start, end)
+
   serial = @next_serial
   @next_serial += 1
   Excerpt { slot: @slots.insert(Slot { serial, text, start, end }), serial }
+}
+
+spec fn is_readable(texts: Slab<Text>, text: Int, start: Int, end: Int) -> Bool {
+  start == end or texts.get(text)?.slice(start, end) is not none
 }

@@ -3,6 +3,7 @@
 // Items are only removed in sweeps, which visit the whole table anyway. So a search that moves
 // forward between sweeps finds the gaps as cheaply as a free list would, and takes no memory.
 pub type Slab<T: Owned> { places: List<T?>, search_from: Size }
+  claim @search_from <= @places.size
 
 pub fn Slab.new() -> Slab<T> { Slab { places: [], search_from: 0 } }
 
@@ -39,3 +40,5 @@ pub fn Slab.sweep(edit self, keep: fn(Size, edit T) -> Bool) {
   if is_halved { @places.shrink_to_fit() }
   @search_from = 0
 }
+
+pub spec fn Slab.items(self) -> [T] { @places.filter_map(place => place) }
