@@ -1,0 +1,30 @@
+// Decides whether trimming a text is worth the copying.
+
+pub type Percent = Int where 0 <= it <= 100
+
+// How much a trim has to save. It has to reach both numbers, so `Threshold {}` trims every text
+// that has a byte to spare.
+pub data Threshold {
+  bytes: Size = 0,
+
+  // A share of the text's size before the trim. This limits the copying: at 25, a trim copies at
+  // most three bytes for each one that it saves.
+  percent: Percent = 0,
+}
+
+pub fn Threshold.allows_trim(self, text_size: Size, kept_size: Size) -> Bool {
+  claim never panics
+
+  // The caller's two numbers are honored exactly, with no rounding either way.
+  claim result
+    == (kept_size < text_size
+      and kept_size + @bytes <= text_size
+      and kept_size * 100 <= text_size * (100 - @percent))
+
+  // Nothing is copied for no gain, or out of proportion to the gain.
+  claim if result { kept_size < text_size }
+  claim if result and @percent >= 50 { kept_size <= text_size - kept_size }
+
+  saving = text_size - kept_size
+  saving > 0 and saving >= @bytes and saving * 100 >= text_size * @percent
+}
