@@ -1,9 +1,16 @@
-// A string heap whose excerpts share the bytes of the text that they were cut from.
+// A string heap whose excerpts share the bytes of the text that they were cut from. Its collector
+// keeps only the stretches of a text that live excerpts still cover, so one quotation can't hold a
+// whole transcript.
 
 pub module
 
 import bitset { BitSet }
+import ./ranges { Range, covered_size, pack }
 import ./slab { Slab }
+import ./threshold
+
+pub type Percent = threshold.Percent
+pub type Threshold = threshold.Threshold
 
 // Every excerpt of a heap has its own serial number, so a handle can't be mistaken for a later
 // excerpt in the same slot.
@@ -38,9 +45,25 @@ pub data Report {
   // Texts that no live excerpt covered any of.
   texts_freed: Size = 0,
 
-  // How much the heap's `size` fell.
+  // Texts that were cut down to the stretches that live excerpts cover.
+  texts_trimmed: Size = 0,
+
+  // How much the heap's `size` fell, by freeing and trimming together.
   bytes_recovered: Size = 0,
+
+  // What the trims cost.
+  bytes_copied: Size = 0,
+
+  // Bytes that no live excerpt covers, but that stayed because their text's saving didn't reach the
+  // threshold. A lower one would recover them.
+  bytes_below_threshold: Size = 0,
 }
+
+// How much of one text the marked excerpts cover.
+type Coverage = unused | parts(List<Range>) | whole
+
+// The excerpts that are live, and the coverage of each text, by position.
+type Marks { slots: BitSet, texts: List<Coverage> }
 
 pub type Problem = collected | out_of_range | splits_character
 
@@ -92,37 +115,96 @@ pub fn StringHeap.get(self, excerpt: Excerpt) -> Str? { @words_in(try @slot_of(e
 pub fn StringHeap.has(self, excerpt: Excerpt) -> Bool { @slot_of(excerpt) is not none }
 
 // Keeps the excerpts in `roots`, which may repeat and be in any order, and frees all the others. An
-// excerpt doesn't keep the one that it was cut from. If a root has already been collected, this
-// fails and changes nothing.
-pub fn StringHeap.collect(edit self, roots: [Excerpt]) -> Report fails Problem {
+// excerpt doesn't keep the one that it was cut from. A text that no root covers is freed, and one
+// that they partly cover is trimmed if the saving reaches `min_saving`. The roots stay valid either
+// way. If a root has already been collected, this fails and changes nothing.
+pub fn StringHeap.collect(edit self, roots: [Excerpt], min_saving: Threshold) -> Report
+    fails Problem {
   claim succeeds == roots.all(root => (old self).has(root))
   claim if fails { identical(self, old self) }
+  claim @size <= old @size
   tested claim every root in roots { @get(root) == (old self).get(root) }
   tested claim if succeeds { @size == old @size - result.bytes_recovered }
 
-  var live_slots = BitSet.new(), live_texts = BitSet.new()
-  for root in roots {
-    slot = @slot_of(root) else fail :collected
-    live_slots.add(root.slot)
-    if slot.start < slot.end { live_texts.add(slot.text) }
-  }
-
-  var report = Report {}
+  var marks = @mark(roots), report = Report {}
   @slots.sweep((position, edit _slot) => {
-    is_live = live_slots.has(position)
+    is_live = marks.slots.has(position)
     if not is_live { report.excerpts_freed += 1 }
     is_live
   })
 
   @texts.sweep((position, edit text) => {
-    if live_texts.has(position) { return true }
-    report.texts_freed += 1
-    report.bytes_recovered += text.size
-    false
+    match edit marks.texts[position] {
+      :whole => true
+      :parts(ranges) => {
+        trim(edit text, edit ranges, edit @slots, min_saving, edit report)
+        true
+      }
+      :unused => {
+        report.texts_freed += 1
+        report.bytes_recovered += text.size
+        false
+      }
+    }
   })
 
   @size -= report.bytes_recovered
   report
+}
+
+fn StringHeap.mark(self, roots: [Excerpt]) -> Marks fails Problem {
+  var marks = Marks { slots: BitSet.new(), texts: List.filled(@texts.end(), Coverage.unused) }
+  for root in roots {
+    slot = @slot_of(root) else fail :collected
+    if not marks.slots.add(root.slot) or slot.start == slot.end { continue }
+
+    range = Range { start: slot.start, end: slot.end, slot: root.slot }
+    marks.texts[slot.text].include(range, @texts.at(slot.text).size)
+  }
+
+  marks
+}
+
+// Once one excerpt covers a whole text there's nothing to save, so its other ranges aren't kept.
+fn Coverage.include(edit self, range: Range, text_size: Size) {
+  if range.end - range.start == text_size {
+    self = :whole
+    return
+  }
+
+  match edit self {
+    :unused => self = :parts([range])
+    :parts(ranges) => ranges.push(range)
+    :whole => {}
+  }
+}
+
+// Cuts a text down to its live ranges if that saves enough, and points their slots at the result.
+fn trim(
+  edit text: Text,
+  edit ranges: [Range],
+  edit slots: Slab<Slot>,
+  min_saving: Threshold,
+  edit report: Report,
+) {
+  ranges.sort_by_int(range => range.start)
+  kept_size = covered_size(ranges)
+  saving = text.size - kept_size
+  if not min_saving.allows_trim(text.size, kept_size) {
+    report.bytes_below_threshold += saving
+    return
+  }
+
+  text = pack(text, edit ranges)
+  for range in ranges {
+    edit slot = slots.at(range.slot)
+    slot.start = range.start
+    slot.end = range.end
+  }
+
+  report.texts_trimmed += 1
+  report.bytes_recovered += saving
+  report.bytes_copied += kept_size
 }
 
 fn StringHeap.slot_of(self, excerpt: Excerpt) -> Slot? {
