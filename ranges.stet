@@ -20,6 +20,8 @@ pub fn covered_size(ranges: [Range]) -> Size {
 // Ranges that overlap or touch merge into one piece. The pieces lie end to end in one allocation,
 // so that a piece has no overhead that could outweigh the gap before it.
 pub fn pack(text: Str, edit ranges: [Range]) -> Text {
+  require ranges.all(range => text.slice(range.start, range.end) is not none)
+
   var kept = ""
   kept.reserve(covered_size(ranges))
 

@@ -1,0 +1,148 @@
+// Compares the package, as a user sees it, with a slow model of the spec. The model never moves a
+// byte: it keeps every original, with a flag for each byte that the heap should still hold.
+import excerpts { Excerpt, Report, StringHeap, Threshold }
+import random
+
+data Original { text: Text, is_held: List<Bool>, is_freed: Bool = false }
+data Quote { handle: Excerpt, original: Size, start: Size, end: Size, is_live: Bool = true }
+type Model { originals: List<Original> = [], quotes: List<Quote> = [] }
+
+fn Model.words(self, quote: Quote) -> Str? {
+  if quote.is_live { @originals[quote.original].text[quote.start..quote.end] } else { none }
+}
+
+fn Model.size(self) -> Int {
+  @originals.sum(original => original.is_held.count(held => held))
+}
+
+fn Model.covered_bytes(self, original: Size) -> List<Bool> {
+  var is_covered = List.filled(@originals[original].text.size, false)
+  for quote in @quotes {
+    if not quote.is_live or quote.original != original { continue }
+    for at in quote.start..quote.end { is_covered[at] = true }
+  }
+
+  is_covered
+}
+
+fn Model.collect(edit self, roots: [Excerpt], threshold: Threshold) -> Report {
+  var report = Report {}
+  root_set = Set.of(roots)
+  for edit quote in @quotes {
+    if quote.is_live and not root_set.has(quote.handle) {
+      quote.is_live = false
+      report.excerpts_freed += 1
+    }
+  }
+
+  for number in 0..@originals.size {
+    is_covered = @covered_bytes(number)
+    edit original = @originals[number]
+    if original.is_freed { continue }
+
+    held = original.is_held.count(flag => flag)
+    covered = is_covered.count(flag => flag)
+    saving = held - covered
+    if covered == 0 {
+      original.is_freed = true
+      report.texts_freed += 1
+    } else if saving > 0
+        and saving >= threshold.bytes
+        and saving * 100 / held >= threshold.percent {
+      report.texts_trimmed += 1
+      report.bytes_copied += covered
+    } else {
+      report.bytes_below_threshold += saving
+      continue
+    }
+
+    original.is_held = is_covered
+    report.bytes_recovered += saving
+  }
+
+  report
+}
+
+// A heap and its model, which take each step together.
+type Pair { heap: StringHeap = StringHeap.new(), model: Model = Model {} }
+
+fn Pair.add(edit self, text: Str) {
+  handle = @heap.add(text)
+  @model.quotes.push(Quote { handle, original: @model.originals.size, start: 0, end: text.size })
+  @model.originals.push(Original { text, is_held: List.filled(text.size, true) })
+}
+
+fn Pair.cut(edit self, source: Quote, start: Int, end: Int) {
+  if not source.is_live {
+    expect @heap.cut(source.handle, start, end) fails :collected
+  } else if start < 0 or end < start or end > source.end - source.start {
+    expect @heap.cut(source.handle, start, end) fails :out_of_range
+  } else if @model.words(source)?.slice(start, end) is none {
+    expect @heap.cut(source.handle, start, end) fails :splits_character
+  } else {
+    handle = @heap.cut(source.handle, start, end)
+    @model.quotes.push(Quote {
+      ..source,
+      handle,
+      start: source.start + start,
+      end: source.start + end,
+    })
+  }
+}
+
+fn Pair.collect(edit self, roots: [Quote], threshold: Threshold) {
+  handles = roots.map(root => root.handle)
+  if roots.all(root => root.is_live) {
+    expect @heap.collect(handles, threshold) == @model.collect(handles, threshold)
+  } else {
+    expect @heap.collect(handles, threshold) fails :collected
+  }
+}
+
+fn Pair.expect_agreement(self) {
+  expect @heap.size == @model.size()
+  for quote in @model.quotes {
+    expect @heap.get(quote.handle) == @model.words(quote)
+    expect @heap.has(quote.handle) == quote.is_live
+  }
+}
+
+// No two characters in a row are alike, so an excerpt that moved by one would read differently.
+fn random_text(edit rng: random.Rng, char_count: Size) -> Text {
+  alphabet = "abcdefghijklmnopqrstuvwxyzéñ€🎙".char_list()
+  var text = "", at = 0
+  for _ in 0..char_count {
+    at = (at + 1 + rng.below(alphabet.size - 1)) % alphabet.size
+    text.push_char(alphabet[at])
+  }
+
+  text
+}
+
+fn Pair.take_random_step(edit self, edit rng: random.Rng) {
+  live = @model.quotes.filter(quote => quote.is_live)
+  if live.is_empty() or rng.chance(0.1) { return @add(random_text(edit rng, rng.below(30))) }
+
+  // Now and then a step names an excerpt that may have been collected.
+  picked = rng.choice(if rng.chance(0.1) { @model.quotes } else { live }) else never
+  if rng.chance(0.85) {
+    size = picked.end - picked.start
+    start = rng.below(size + 2) - 1
+    return @cut(picked, start, start + rng.below(size - start + 3) - 1)
+  }
+
+  var roots = live.filter(_ => rng.chance(0.7))
+  if rng.chance(0.5) { roots.push(picked) }
+  rng.shuffle(edit roots)
+  bytes = if rng.chance(0.5) { rng.below(12) } else { 0 }
+  percent = if rng.chance(0.5) { rng.below(101) } else { 0 }
+  @collect(roots, Threshold { bytes, percent })
+}
+
+test "a heap agrees with the model after every step" (seed: u32) {
+  var rng = random.new(seed), pair = Pair {}
+  for _ in 0..80 {
+    pair.take_random_step(edit rng)
+    pair.expect_agreement()
+  }
+}
