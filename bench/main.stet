@@ -1,0 +1,92 @@
+// Times the heap at a newsroom's sizes and beyond. Each case also checks that its excerpts read the
+// same after the collection.
+import excerpts { Excerpt, StringHeap, Threshold }
+import random
+
+// Each text gets excerpts at random places, and is then dropped.
+data Case { name: Text, texts: Int, text_size: Int, excerpts_each: Int, excerpt_size: Int }
+
+const cases: List<Case> = [
+  Case {
+    name: "a few quotations",
+    texts: 100,
+    text_size: 10_000_000,
+    excerpts_each: 100,
+    excerpt_size: 200,
+  },
+  Case {
+    name: "a million quotations",
+    texts: 1,
+    text_size: 1_000_000_000,
+    excerpts_each: 1_000_000,
+    excerpt_size: 100,
+  },
+  Case {
+    name: "heavy overlap",
+    texts: 1,
+    text_size: 10_000_000,
+    excerpts_each: 1_000_000,
+    excerpt_size: 1000,
+  },
+  Case {
+    name: "a million small texts",
+    texts: 1_000_000,
+    text_size: 200,
+    excerpts_each: 1,
+    excerpt_size: 50,
+  },
+]
+
+// This length is prime, so an excerpt that moved by a round number of bytes would read differently.
+const pattern_size = 65_521
+
+fn transcript(pattern: Str, size: Int) -> Text {
+  var text = ""
+  text.reserve(size)
+  while text.size < size { text.add(pattern.first_bytes(size - text.size)) }
+  text
+}
+
+fn timed(name: Str, work: fn() fails excerpts.Problem) {
+  start = Clock.monotonic()
+  work()
+  Console.print(
+    "  {name.pad_end(14)}{((Clock.monotonic() - start).float_seconds() * 1000.0).to_fixed(2).pad_start(9)} ms"
+  )
+}
+
+fn run(case: Case) {
+  var rng = random.new(1), heap = StringHeap.new()
+  pattern = Text.from_chars(List.filled_by(pattern_size, _ => Char(u8('a' + rng.below(26)))))
+  sources = List.filled_by(case.texts, _ => heap.add(transcript(pattern, case.text_size)))
+  starts = List.filled_by(
+    case.texts * case.excerpts_each,
+    _ => rng.below(case.text_size - case.excerpt_size + 1),
+  )
+
+  Console.print(case.name)
+  var quotes = List<Excerpt>()
+  timed("cut", () => {
+    for i, start in starts {
+      quotes.push(heap.cut(sources[i % case.texts], start, start + case.excerpt_size))
+    }
+  })
+
+  size_before = heap.size
+  everything = quotes + sources
+  timed("all live", () => { _ = heap.collect(everything, Threshold {}) })
+  timed("trim", () => { _ = heap.collect(quotes, Threshold {}) })
+  timed("collect again", () => { _ = heap.collect(quotes, Threshold {}) })
+  Console.print("  {size_before.with_commas()} bytes became {heap.size.with_commas()}")
+
+  twice = pattern.repeat(2)
+  for i, start in starts {
+    if heap.get(quotes[i]) != twice[start % pattern_size..][..case.excerpt_size] {
+      panic("an excerpt changed")
+    }
+  }
+}
+
+fn main() {
+  for case in cases { run(case) }
+}
