@@ -25,17 +25,34 @@ Excerpt is Equal
 // Where an excerpt's bytes are now. An empty excerpt needs no bytes, so its `text` is never used.
 type Slot { serial: Serial, text: Size, start: Size, end: Size }
 
+fn Slot.is_empty(self) -> Bool { @start == @end }
+
+type Stored {
+  text: Text,
+
+  // The excerpts that point into the text, leaving out empty ones.
+  excerpt_count: Size,
+
+  // The bytes that those excerpts cover. A cut lies within its source, so this only changes when a
+  // collection frees one of them.
+  covered: Size,
+}
+
 pub type StringHeap {
-  texts: Slab<Text>,
+  texts: Slab<Stored>,
   slots: Slab<Slot>,
   next_serial: Serial,
 
   // The bytes of text that the heap holds. A byte that several excerpts share counts once.
   pub readonly size: Size,
 }
-  tested claim @size == @texts.items().sum(text => text.size)
+  tested claim @size == @texts.items().sum(stored => stored.text.size)
   tested claim every slot in @slots.items() {
-    slot.serial < @next_serial and is_readable(@texts, slot.text, slot.start, slot.end)
+    slot.serial < @next_serial and is_readable(slot, @texts)
+  }
+
+  tested claim every position in 0..@texts.end() {
+    if @texts.get(position) is some(stored) { is_accounted_for(stored, position, @slots.items()) }
   }
 
 // What one collection did.
@@ -59,11 +76,12 @@ pub data Report {
   bytes_below_threshold: Size = 0,
 }
 
-// How much of one text the marked excerpts cover.
-type Coverage = unused | parts(List<Range>) | whole
+// What marking found in one text. Its ranges are gathered only if it might be trimmed, and then
+// they're the `excerpt_count` items of `Marks.ranges` that come before `ranges_end`.
+type Tally { excerpt_count: Size = 0, longest: Size = 0, ranges_end: Size? = none }
 
-// The excerpts that are live, and the coverage of each text, by position.
-type Marks { slots: BitSet, texts: List<Coverage> }
+// The tallies are in the order of the texts' positions.
+type Marks { live_slots: BitSet, tallies: List<Tally>, ranges: List<Range> }
 
 pub type Problem = collected | out_of_range | splits_character
 
@@ -91,7 +109,8 @@ pub fn StringHeap.add(edit self, take text: Text) -> Excerpt {
 
   end = text.size
   @size += end
-  @new_excerpt(@texts.insert(text), 0, end)
+  position = @texts.insert(Stored { text, excerpt_count: Int(end > 0), covered: end })
+  new_excerpt(edit @slots, edit @next_serial, position, 0, end)
 }
 
 // Returns an excerpt that shares the source's bytes from `start` up to but not including `end`.
@@ -106,7 +125,9 @@ pub fn StringHeap.cut(edit self, source: Excerpt, start: Int, end: Int) -> Excer
   words = @words_in(slot)
   if not 0 <= start <= end <= words.size { fail :out_of_range }
   if not (words.is_boundary(start) and words.is_boundary(end)) { fail :splits_character }
-  @new_excerpt(slot.text, slot.start + start, slot.start + end)
+
+  if start < end { @texts.at(slot.text).excerpt_count += 1 }
+  new_excerpt(edit @slots, edit @next_serial, slot.text, slot.start + start, slot.start + end)
 }
 
 // Lends an excerpt's words without copying them, or returns none if it has been collected.
@@ -126,85 +147,108 @@ pub fn StringHeap.collect(edit self, roots: [Excerpt], min_saving: Threshold) ->
   tested claim every root in roots { @get(root) == (old self).get(root) }
   tested claim if succeeds { @size == old @size - result.bytes_recovered }
 
-  var marks = @mark(roots), report = Report {}
+  var marks = @mark(roots, min_saving), report = Report {}
   @slots.sweep((position, edit _slot) => {
-    is_live = marks.slots.has(position)
+    is_live = marks.live_slots.has(position)
     if not is_live { report.excerpts_freed += 1 }
     is_live
   })
 
-  @texts.sweep((position, edit text) => {
-    match edit marks.texts[position] {
-      :whole => true
-      :parts(ranges) => {
-        trim(edit text, edit ranges, edit @slots, min_saving, edit report)
-        true
-      }
-      :unused => {
-        report.texts_freed += 1
-        report.bytes_recovered += text.size
-        false
-      }
+  @texts.sweep((position, edit stored) => {
+    tally = marks.tallies[position]
+    if tally.excerpt_count == 0 {
+      report.texts_freed += 1
+      report.bytes_recovered += stored.text.size
+      return false
     }
+
+    stored.excerpt_count = tally.excerpt_count
+    if tally.ranges_end is some(end) {
+      edit ranges = marks.ranges[end - tally.excerpt_count..end]
+      trim(edit stored, edit ranges, edit @slots, min_saving, edit report)
+    }
+
+    report.bytes_below_threshold += stored.text.size - stored.covered
+    true
   })
 
   @size -= report.bytes_recovered
   report
 }
 
-fn StringHeap.mark(self, roots: [Excerpt]) -> Marks fails Problem {
-  var marks = Marks { slots: BitSet.new(), texts: List.filled(@texts.end(), Coverage.unused) }
+fn StringHeap.mark(self, roots: [Excerpt], min_saving: Threshold) -> Marks fails Problem {
+  var live_slots = BitSet.new(), tallies = List.filled(@texts.end(), Tally {})
   for root in roots {
     slot = @slot_of(root) else fail :collected
-    if not marks.slots.add(root.slot) or slot.start == slot.end { continue }
+    if not live_slots.add(root.slot) or slot.is_empty() { continue }
 
-    range = Range { start: slot.start, end: slot.end, slot: root.slot }
-    marks.texts[slot.text].include(range, @texts.at(slot.text).size)
+    edit tally = tallies[slot.text]
+    tally.excerpt_count += 1
+    tally.longest = max(tally.longest, slot.end - slot.start)
   }
 
-  marks
+  ranges = @gather_ranges(live_slots, edit tallies, min_saving)
+  Marks { live_slots, tallies, ranges }
 }
 
-// Once one excerpt covers a whole text there's nothing to save, so its other ranges aren't kept.
-fn Coverage.include(edit self, range: Range, text_size: Size) {
-  if range.end - range.start == text_size {
-    self = :whole
-    return
+// Lists the live ranges of the texts that might be trimmed, grouped by text with a counting sort.
+fn StringHeap.gather_ranges(
+  self,
+  live_slots: BitSet,
+  edit tallies: [Tally],
+  min_saving: Threshold,
+) -> List<Range> {
+  var total = 0
+  for position, edit tally in tallies {
+    if tally.excerpt_count > 0 and @texts.at(position).might_be_trimmed(tally, min_saving) {
+      tally.ranges_end = total
+      total += tally.excerpt_count
+    }
   }
 
-  match edit self {
-    :unused => self = :parts([range])
-    :parts(ranges) => ranges.push(range)
-    :whole => {}
+  if total == 0 { return [] }
+
+  var ranges = List.filled(total, Range { start: 0, end: 0, slot: 0 })
+  for position in live_slots.iter() {
+    slot = @slots.at(position)
+    if not slot.is_empty() and edit tallies[slot.text].ranges_end is some(end) {
+      ranges[end] = Range { start: slot.start, end: slot.end, slot: position }
+      end += 1
+    }
   }
+
+  ranges
+}
+
+// Most texts in a long-lived heap are either still open or were dealt with by an earlier
+// collection, and this spares them the sorting.
+fn Stored.might_be_trimmed(self, tally: Tally, min_saving: Threshold) -> Bool {
+  if tally.longest == @text.size { return false }
+  tally.excerpt_count < @excerpt_count or min_saving.allows_trim(@text.size, @covered)
 }
 
 // Cuts a text down to its live ranges if that saves enough, and points their slots at the result.
 fn trim(
-  edit text: Text,
+  edit stored: Stored,
   edit ranges: [Range],
   edit slots: Slab<Slot>,
   min_saving: Threshold,
   edit report: Report,
 ) {
   ranges.sort_by_int(range => range.start)
-  kept_size = covered_size(ranges)
-  saving = text.size - kept_size
-  if not min_saving.allows_trim(text.size, kept_size) {
-    report.bytes_below_threshold += saving
-    return
-  }
+  stored.covered = covered_size(ranges)
+  if not min_saving.allows_trim(stored.text.size, stored.covered) { return }
 
-  text = pack(text, edit ranges)
+  report.texts_trimmed += 1
+  report.bytes_recovered += stored.text.size - stored.covered
+  report.bytes_copied += stored.covered
+
+  stored.text = pack(stored.text, edit ranges)
   for range in ranges {
     edit slot = slots.at(range.slot)
     slot.start = range.start
     slot.end = range.end
   }
-
-  report.texts_trimmed += 1
-  report.bytes_recovered += saving
-  report.bytes_copied += kept_size
 }
 
 fn StringHeap.slot_of(self, excerpt: Excerpt) -> Slot? {
@@ -213,17 +257,28 @@ fn StringHeap.slot_of(self, excerpt: Excerpt) -> Slot? {
 }
 
 fn StringHeap.words_in(self, slot: Slot) -> Str {
-  if slot.start == slot.end { "" } else { @texts.at(slot.text)[slot.start..slot.end] }
+  if slot.is_empty() { "" } else { @texts.at(slot.text).text[slot.start..slot.end] }
 }
 
-fn StringHeap.new_excerpt(edit self, text: Size, start: Size, end: Size) -> Excerpt {
-  proved require is_readable(@texts, text, start, end)
-
-  serial = @next_serial
-  @next_serial += 1
-  Excerpt { slot: @slots.insert(Slot { serial, text, start, end }), serial }
+fn new_excerpt(
+  edit slots: Slab<Slot>,
+  edit next_serial: Serial,
+  text: Size,
+  start: Size,
+  end: Size,
+) -> Excerpt {
+  serial = next_serial
+  next_serial += 1
+  Excerpt { slot: slots.insert(Slot { serial, text, start, end }), serial }
 }
 
-spec fn is_readable(texts: Slab<Text>, text: Int, start: Int, end: Int) -> Bool {
-  start == end or texts.get(text)?.slice(start, end) is not none
+spec fn is_readable(slot: Slot, texts: Slab<Stored>) -> Bool {
+  slot.is_empty() or texts.get(slot.text)?.text.slice(slot.start, slot.end) is not none
+}
+
+spec fn is_accounted_for(stored: Stored, position: Int, slots: [Slot]) -> Bool {
+  own = slots.filter(slot => slot.text == position and not slot.is_empty())
+  stored.excerpt_count == own.size
+    and stored.covered
+      == range_list(0, stored.text.size).count(at => own.any(slot => slot.start <= at < slot.end))
 }
