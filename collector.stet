@@ -1,0 +1,147 @@
+// Marks the live excerpts, sweeps away the rest, and trims the texts that are worth it.
+
+part of excerpts
+
+// What one collection did.
+pub data Report {
+  excerpts_freed: Size = 0,
+
+  // Texts that no live excerpt covered any of.
+  texts_freed: Size = 0,
+
+  // Texts that were cut down to the stretches that live excerpts cover.
+  texts_trimmed: Size = 0,
+
+  // How much the heap's `size` fell, by freeing and trimming together.
+  bytes_recovered: Size = 0,
+
+  // What the trims cost.
+  bytes_copied: Size = 0,
+
+  // Bytes that no live excerpt covers, but that stayed because their text's saving didn't reach the
+  // threshold. A lower one would recover them.
+  bytes_below_threshold: Size = 0,
+}
+
+// What marking found in one text. Its ranges are gathered only if it might be trimmed, and then
+// they're the `excerpt_count` items of `Marks.ranges` that come before `ranges_end`.
+type Tally { excerpt_count: Size = 0, longest: Size = 0, ranges_end: Size? = none }
+
+// The tallies are in the order of the texts' positions.
+type Marks { live_slots: BitSet, tallies: List<Tally>, ranges: List<Range> }
+
+// Keeps the excerpts in `roots`, which may repeat and be in any order, and frees all the others. An
+// excerpt doesn't keep the one that it was cut from. A text that no root covers is freed, and one
+// that they partly cover is trimmed if the saving reaches `min_saving`. The roots stay valid either
+// way. If a root has already been collected, this fails and changes nothing.
+pub fn StringHeap.collect(edit self, roots: [Excerpt], min_saving: Threshold) -> Report
+    fails Problem {
+  claim succeeds == roots.all(root => (old self).has(root))
+  claim if fails { identical(self, old self) }
+  claim @size <= old @size
+  tested claim every root in roots { @get(root) == (old self).get(root) }
+  tested claim if succeeds { @size == old @size - result.bytes_recovered }
+
+  var marks = @mark(roots, min_saving), report = Report {}
+  @slots.sweep((position, edit _slot) => {
+    is_live = marks.live_slots.has(position)
+    if not is_live { report.excerpts_freed += 1 }
+    is_live
+  })
+
+  @texts.sweep((position, edit stored) => {
+    tally = marks.tallies[position]
+    if tally.excerpt_count == 0 {
+      report.texts_freed += 1
+      report.bytes_recovered += stored.text.size
+      return false
+    }
+
+    stored.excerpt_count = tally.excerpt_count
+    if tally.ranges_end is some(end) {
+      edit ranges = marks.ranges[end - tally.excerpt_count..end]
+      trim(edit stored, edit ranges, edit @slots, min_saving, edit report)
+    }
+
+    report.bytes_below_threshold += stored.text.size - stored.covered
+    true
+  })
+
+  @size -= report.bytes_recovered
+  report
+}
+
+fn StringHeap.mark(self, roots: [Excerpt], min_saving: Threshold) -> Marks fails Problem {
+  var live_slots = BitSet.new(), tallies = List.filled(@texts.end(), Tally {})
+  for root in roots {
+    slot = @slot_of(root) else fail :collected
+    if not live_slots.add(root.slot) or slot.is_empty() { continue }
+
+    edit tally = tallies[slot.text]
+    tally.excerpt_count += 1
+    tally.longest = max(tally.longest, slot.end - slot.start)
+  }
+
+  ranges = @gather_ranges(live_slots, edit tallies, min_saving)
+  Marks { live_slots, tallies, ranges }
+}
+
+// Lists the live ranges of the texts that might be trimmed, grouped by text with a counting sort.
+fn StringHeap.gather_ranges(
+  self,
+  live_slots: BitSet,
+  edit tallies: [Tally],
+  min_saving: Threshold,
+) -> List<Range> {
+  var total = 0
+  for position, edit tally in tallies {
+    if tally.excerpt_count > 0 and @texts.at(position).might_be_trimmed(tally, min_saving) {
+      tally.ranges_end = total
+      total += tally.excerpt_count
+    }
+  }
+
+  if total == 0 { return [] }
+
+  var ranges = List.filled(total, Range { start: 0, end: 0, slot: 0 })
+  for position in live_slots.iter() {
+    slot = @slots.at(position)
+    if not slot.is_empty() and edit tallies[slot.text].ranges_end is some(end) {
+      ranges[end] = Range { start: slot.start, end: slot.end, slot: position }
+      end += 1
+    }
+  }
+
+  ranges
+}
+
+// Most texts in a long-lived heap are either still open or were dealt with by an earlier
+// collection, and this spares them the sorting.
+fn Stored.might_be_trimmed(self, tally: Tally, min_saving: Threshold) -> Bool {
+  if tally.longest == @text.size { return false }
+  tally.excerpt_count < @excerpt_count or min_saving.allows_trim(@text.size, @covered)
+}
+
+// Cuts a text down to its live ranges if that saves enough, and points their slots at the result.
+fn trim(
+  edit stored: Stored,
+  edit ranges: [Range],
+  edit slots: Slab<Slot>,
+  min_saving: Threshold,
+  edit report: Report,
+) {
+  ranges.sort_by_int(range => range.start)
+  stored.covered = covered_size(ranges)
+  if not min_saving.allows_trim(stored.text.size, stored.covered) { return }
+
+  report.texts_trimmed += 1
+  report.bytes_recovered += stored.text.size - stored.covered
+  report.bytes_copied += stored.covered
+
+  stored.text = pack(stored.text, edit ranges)
+  for range in ranges {
+    edit slot = slots.at(range.slot)
+    slot.start = range.start
+    slot.end = range.end
+  }
+}
