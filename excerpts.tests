@@ -135,3 +135,20 @@ test "a trimmed text can be cut and trimmed again" {
   _ = heap.collect([word], any_saving)
   expect heap.get(word) == "mañana" and heap.size == 7
 }
+
+test "a steady turnover of transcripts doesn't grow the tables" {
+  var heap = StringHeap.new()
+  for _ in 0..200 {
+    quote = heap.cut(heap.add("the latest interview"), 4, 10)
+    _ = heap.collect([quote], any_saving)
+    expect heap.size == 6 and heap.slots.end() <= 3 and heap.texts.end() <= 2
+  }
+}
+
+test "each problem says what went wrong" {
+  expect Problem.all.map(problem => "{problem}") == [
+    "the excerpt has been collected",
+    "the range isn't within the excerpt",
+    "the range starts or ends in the middle of a character",
+  ]
+}
