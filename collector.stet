@@ -130,6 +130,10 @@ fn trim(
   min_saving: Threshold,
   edit report: Report,
 ) {
+  // A text is either left alone, or shrinks by at least the threshold.
+  tested claim stored.text == old stored.text
+    or min_saving.allows_trim(old stored.text.size, stored.text.size)
+
   ranges.sort_by_int(range => range.start)
   stored.covered = covered_size(ranges)
   if not min_saving.allows_trim(stored.text.size, stored.covered) { return }

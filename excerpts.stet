@@ -92,6 +92,10 @@ pub fn StringHeap.add(edit self, take text: Text) -> Excerpt {
 pub fn StringHeap.cut(edit self, source: Excerpt, start: Int, end: Int) -> Excerpt fails Problem {
   claim succeeds == ((old self).get(source)?.slice(start, end) is not none)
   claim if succeeds { @get(result) == (old self).get(source)?.slice(start, end) }
+  claim if succeeds {
+    every other: Excerpt { other == result or @get(other) == (old self).get(other) }
+  }
+
   claim if fails { identical(self, old self) }
   claim @size == old @size
 

@@ -21,6 +21,7 @@ pub fn covered_size(ranges: [Range]) -> Size {
 // so that a piece has no overhead that could outweigh the gap before it.
 pub fn pack(text: Str, edit ranges: [Range]) -> Text {
   require ranges.all(range => text.slice(range.start, range.end) is not none)
+  claim result.size <= text.size
 
   var kept = ""
   kept.reserve(covered_size(ranges))
