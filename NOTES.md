@@ -13,3 +13,12 @@
 5. The space that a collection says it recovered is exactly what the heap gave up.
 6. An excerpt that was collected never reads anything again, least of all someone else's words.
 7. A call that is refused changes nothing.
+
+## Other rules that a user would notice
+- The heap holds UTF-8 text. Even an empty cut is refused in the middle of a character.
+- An empty excerpt keeps no text alive, and goes on reading "" for as long as it's a root.
+- Cutting an excerpt doesn't keep its source alive, and cutting the same range twice gives two excerpts that are unequal and are collected separately.
+- A root may be named more than once, and in any order.
+- Nothing is collected or trimmed except by `collect`.
+- Each text has to reach the threshold by itself, and a text with nothing to save is never copied. Once a text is trimmed, its pieces count as one text, and a later percentage is of their size.
+- `size` and the `Report` count bytes of text. They leave out any spare capacity in a Text that was added, and the heap's tables, which take about 40 bytes for each excerpt and each text. Gaps in the tables are reused, and only those at the end are given back.
