@@ -1,0 +1,51 @@
+// Checks that a dropped transcript's memory really leaves the process. A heap's `size` is its own
+// count, and would fall even if a trimmed text kept its old allocation. So this measures the
+// resident memory, while the heap and its quotations are still in use.
+import excerpts { Excerpt, StringHeap, Threshold }
+import runtime
+import tasks
+
+const total_size = 200_000_000
+
+// Enough for the program itself, and for the tables of 20,000 texts.
+const overhead = 30_000_000
+
+// The runtime samples its memory, and waits a second or two before it returns small blocks.
+fn wait_for_resident(stage: Str, is_expected: fn(Int) -> Bool) {
+  for _ in 0..1000 {
+    _ = tasks.sleep(20ms)
+    resident = runtime.read(:resident) else panic("a native build knows its memory")
+    if is_expected(resident) {
+      return Console.print("  {stage}: {resident.with_commas()} resident")
+    }
+  }
+
+  panic("the resident memory never reached what the next stage expects")
+}
+
+// Each transcript is held, trimmed to its second half, and then trimmed again or freed.
+fn run(text_size: Int) {
+  Console.print("texts of {text_size.with_commas()} bytes")
+  var heap = StringHeap.new(), halves = List<Excerpt>(), quotes = List<Excerpt>()
+  for number in 0..total_size / text_size {
+    half = heap.cut(heap.add("I did it. ".repeat(text_size / 10)), text_size / 2, text_size)
+    halves.push(half)
+    if number % 2 == 0 { quotes.push(heap.cut(half, 0, 9)) }
+  }
+
+  _ = heap.collect(halves + quotes, Threshold { percent: 51 })
+  wait_for_resident("below the threshold", resident => resident >= total_size)
+
+  _ = heap.collect(halves + quotes, Threshold { percent: 50 })
+  wait_for_resident("halved", resident => resident < total_size / 2 + overhead)
+
+  _ = heap.collect(quotes, Threshold {})
+  wait_for_resident("only quotations", resident => resident < overhead)
+
+  if not quotes.all(quote => heap.get(quote) == "I did it.") { panic("an excerpt changed") }
+}
+
+// The allocator treats huge, large and small blocks differently.
+fn main() {
+  for text_size in [100_000_000, 4_000_000, 10_000] { run(text_size) }
+}
