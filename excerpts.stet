@@ -4,11 +4,11 @@
 
 pub module
 
-part collector
+part collector, meaning, proofs/heap
 
 import bitset { BitSet }
 import ./ranges { Range, covered_size, pack }
-import ./slab { Slab }
+import ./slab { Slab, is_inserted }
 import ./threshold
 
 pub type Percent = threshold.Percent
@@ -48,14 +48,12 @@ pub type StringHeap {
   // The bytes of text that the heap holds. A byte that several excerpts share counts once.
   pub readonly size: Size,
 }
-  tested claim @size == @texts.items().sum(stored => stored.text.size)
-  tested claim every slot in @slots.items() {
-    slot.serial < @next_serial and is_readable(slot, @texts)
+  claim @size == @texts.places.sum(place => size_of(place))
+  claim every place in @slots.places {
+    if place is some(slot) { slot.serial < @next_serial }
   }
-
-  tested claim every position in 0..@texts.end() {
-    if @texts.get(position) is some(stored) { is_accounted_for(stored, position, @slots.items()) }
-  }
+  claim are_readable(@slots.places, @texts.places)
+  claim are_accounted_for(@texts.places, @slots.places)
 
 pub type Problem = collected | out_of_range | splits_character
 
@@ -80,11 +78,21 @@ pub fn StringHeap.new() -> StringHeap {
 pub fn StringHeap.add(edit self, take text: Text) -> Excerpt {
   claim @get(result) == old text
   claim @size == old @size + (old text).size
+  claim not (old self).has(result)
+  claim every other: Excerpt { other == result or @get(other) == (old self).get(other) }
 
   end = text.size
   @size += end
   position = @texts.insert(Stored { text, excerpt_count: Int(end > 0), covered: end })
-  new_excerpt(edit @slots, edit @next_serial, position, 0, end)
+  excerpt = new_excerpt(edit @slots, edit @next_serial, position, 0, end)
+  proof add_keeps_accounts(
+    old @texts.places,
+    old @slots.places,
+    @texts.places,
+    @slots.places,
+    excerpt.slot,
+  )
+  excerpt
 }
 
 // Returns an excerpt that shares the source's bytes from `start` up to but not including `end`.
@@ -92,6 +100,7 @@ pub fn StringHeap.add(edit self, take text: Text) -> Excerpt {
 pub fn StringHeap.cut(edit self, source: Excerpt, start: Int, end: Int) -> Excerpt fails Problem {
   claim succeeds == ((old self).get(source)?.slice(start, end) is not none)
   claim if succeeds { @get(result) == (old self).get(source)?.slice(start, end) }
+  claim if succeeds { not (old self).has(result) }
   claim if succeeds {
     every other: Excerpt { other == result or @get(other) == (old self).get(other) }
   }
@@ -105,11 +114,26 @@ pub fn StringHeap.cut(edit self, source: Excerpt, start: Int, end: Int) -> Excer
   if not (words.is_boundary(start) and words.is_boundary(end)) { fail :splits_character }
 
   if start < end { @texts.at(slot.text).excerpt_count += 1 }
-  new_excerpt(edit @slots, edit @next_serial, slot.text, slot.start + start, slot.start + end)
+  excerpt =
+    new_excerpt(edit @slots, edit @next_serial, slot.text, slot.start + start, slot.start + end)
+  proof cut_keeps_accounts(
+    old @texts.places,
+    old @slots.places,
+    @texts.places,
+    @slots.places,
+    excerpt.slot,
+    source.slot,
+  )
+  excerpt
 }
 
 // Lends an excerpt's words without copying them, or returns none if it has been collected.
-pub fn StringHeap.get(self, excerpt: Excerpt) -> Str? { @words_in(try @slot_of(excerpt)) }
+pub fn StringHeap.get(self, excerpt: Excerpt) -> Str? {
+  claim never panics
+  claim (result is not none) == @has(excerpt)
+
+  @words_in(try @slot_of(excerpt))
+}
 
 pub fn StringHeap.has(self, excerpt: Excerpt) -> Bool { @slot_of(excerpt) is not none }
 
@@ -132,15 +156,4 @@ fn new_excerpt(
   serial = next_serial
   next_serial += 1
   Excerpt { slot: slots.insert(Slot { serial, text, start, end }), serial }
-}
-
-spec fn is_readable(slot: Slot, texts: Slab<Stored>) -> Bool {
-  slot.is_empty() or texts.get(slot.text)?.text.slice(slot.start, slot.end) is not none
-}
-
-spec fn is_accounted_for(stored: Stored, position: Int, slots: [Slot]) -> Bool {
-  own = slots.filter(slot => slot.text == position and not slot.is_empty())
-  stored.excerpt_count == own.size
-    and stored.covered
-      == range_list(0, stored.text.size).count(at => own.any(slot => slot.start <= at < slot.end))
 }

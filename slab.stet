@@ -2,7 +2,7 @@
 
 // Items are only removed in sweeps, which visit the whole table anyway. So a search that moves
 // forward between sweeps finds the gaps as cheaply as a free list would, and takes no memory.
-pub type Slab<T: Owned> { places: List<T?>, search_from: Size }
+pub type Slab<T: Owned> { pub readonly places: List<T?>, search_from: Size }
   claim @search_from <= @places.size
 
 pub fn Slab.new() -> Slab<T> { Slab { places: [], search_from: 0 } }
@@ -19,6 +19,8 @@ pub fn Slab.at(self, position: Int) -> edit T {
 
 // Stores an item in the first gap, and returns its position.
 pub fn Slab.insert(edit self, take item: T) -> Size {
+  claim is_inserted(@places, old @places, result, old item)
+
   var position = @search_from
   while position < @places.size and @places[position] is not none { position += 1 }
   if position == @places.size { @places.push(item) } else { @places[position] = item }
@@ -41,4 +43,10 @@ pub fn Slab.sweep(edit self, keep: fn(Size, edit T) -> Bool) {
   @search_from = 0
 }
 
-pub spec fn Slab.items(self) -> [T] { @places.filter_map(place => place) }
+// A table's places, once an item has gone into a gap or onto the end.
+pub spec fn is_inserted<T: Exact>(after: [T?], before: [T?], position: Int, item: T) -> Bool {
+  if position == before.size { return identical(after, before + [some(item)]) }
+  0 <= position < before.size
+    and before[position] is none
+    and identical(after, before.with_item_at(position, some(item)))
+}

@@ -1,0 +1,60 @@
+// The terms that the heap's claims use. They count one byte or one slot at a time, and share none
+// of the collector's sorting, merging or cached counts.
+
+part of excerpts
+
+spec fn size_of(place: Stored?) -> Int {
+  if place is some(stored) { stored.text.size } else { 0 }
+}
+
+// The bytes that a slot names, or none if its text doesn't have them.
+spec fn words_at(texts: [Stored?], slot: Slot) -> Str? {
+  if slot.start == slot.end { return "" }
+  if slot.text < texts.size and texts[slot.text] is some(stored) {
+    stored.text.slice(slot.start, slot.end)
+  } else {
+    none
+  }
+}
+
+spec fn are_readable(slots: [Slot?], texts: [Stored?]) -> Bool {
+  every place in slots {
+    if place is some(slot) { words_at(texts, slot) is not none }
+  }
+}
+
+spec fn points_into(place: Slot?, text: Int) -> Bool {
+  place is some(slot) and slot.text == text and slot.start != slot.end
+}
+
+spec fn excerpts_in(slots: [Slot?], text: Int) -> Int {
+  slots.count(place => points_into(place, text))
+}
+
+spec fn is_covered(slots: [Slot?], text: Int, at: Int) -> Bool {
+  any place in slots {
+    place is some(slot) and slot.text == text and slot.start <= at < slot.end
+  }
+}
+
+// How many of a text's bytes before `at` are in at least one excerpt.
+spec fn covered_in(slots: [Slot?], text: Int, at: Int) -> Int {
+  claim 0 <= result <= max(at, 0)
+
+  if at <= 0 {
+    0
+  } else {
+    covered_in(slots, text, at - 1) + Int(is_covered(slots, text, at - 1))
+  }
+}
+
+// The counts that are cached beside each text are right.
+spec fn are_accounted_for(texts: [Stored?], slots: [Slot?]) -> Bool {
+  every text, place in texts { is_accounted_for(place, text, slots) }
+}
+
+spec fn is_accounted_for(place: Stored?, text: Int, slots: [Slot?]) -> Bool {
+  stored = place else return true
+  stored.excerpt_count == excerpts_in(slots, text)
+    and stored.covered == covered_in(slots, text, stored.text.size)
+}
