@@ -72,9 +72,33 @@ pub fn StringHeap.collect(edit self, roots: [Excerpt], min_saving: Threshold) ->
 }
 
 fn StringHeap.mark(self, roots: [Excerpt], min_saving: Threshold) -> Marks fails Problem {
+  spec plan = @plan(roots, min_saving)
+
+  claim succeeds == roots.all(root => @has(root))
+  claim if succeeds { plan.is_marked(result.tallies, result.ranges) }
+  claim if succeeds {
+    every i: Size {
+      result.live_slots.has(i) == (item_at(plan.live, i) is not none)
+    }
+  }
+
   var live_slots = BitSet.new(), tallies = List.filled(@texts.end(), Tally {})
-  for root in roots {
+  spec var seen = rooted(@slots.places, [])
+  prove are_readable(plan.live, plan.texts)
+  for done, root in roots {
+    invariant every k in 0..done { @has(roots[k]) and live_slots.has(roots[k].slot) }
+    invariant is_subset(seen, plan.live)
+    invariant every i: Size { live_slots.has(i) == (item_at(seen, i) is not none) }
+    invariant every text, tally in tallies {
+      tally.excerpt_count == excerpts_in(seen, text)
+        and tally.longest <= plan.covered(text)
+        and tally.ranges_end is none
+    }
+
     slot = @slot_of(root) else fail :collected
+    prove plan.live[root.slot] == slot
+    proof slot_is_within_cover(plan, root.slot, slot)
+    spec seen = seen.with_item_at(root.slot, slot)
     if not live_slots.add(root.slot) or slot.is_empty() { continue }
 
     edit tally = tallies[slot.text]
@@ -82,7 +106,8 @@ fn StringHeap.mark(self, roots: [Excerpt], min_saving: Threshold) -> Marks fails
     tally.longest = max(tally.longest, slot.end - slot.start)
   }
 
-  ranges = @gather_ranges(live_slots, edit tallies, min_saving)
+  prove identical(seen, plan.live)
+  ranges = @gather_ranges(live_slots, edit tallies, min_saving, proof_only(plan))
   Marks { live_slots, tallies, ranges }
 }
 
@@ -92,9 +117,30 @@ fn StringHeap.gather_ranges(
   live_slots: BitSet,
   edit tallies: [Tally],
   min_saving: Threshold,
+  plan: ProofOnly<Plan>,
 ) -> List<Range> {
+  proved require identical(plan.texts, @texts.places), plan.min_saving == min_saving
+  proved require is_subset(plan.live, @slots.places), tallies.size == plan.texts.size
+  proved require every i: Size { live_slots.has(i) == (item_at(plan.live, i) is not none) }
+  proved require every text, tally in tallies {
+    plan.is_counted(text, tally) and tally.ranges_end is none
+  }
+
+  claim plan.is_marked(tallies, result)
+
   var total = 0
   for position, edit tally in tallies {
+    invariant have_room(tallies, total)
+    invariant every text, each in tallies { plan.is_counted(text, each) }
+    invariant every text, each in tallies {
+      if each.ranges_end is none {
+        text >= position or each.excerpt_count == 0 or plan.can_skip(text)
+      } else {
+        text < position and each.excerpt_count > 0
+      }
+    }
+
+    proof skipping_is_safe(plan, @slots.places, position, tally)
     if tally.excerpt_count > 0 and @texts.at(position).might_be_trimmed(tally, min_saving) {
       tally.ranges_end = total
       total += tally.excerpt_count
@@ -104,14 +150,38 @@ fn StringHeap.gather_ranges(
   if total == 0 { return [] }
 
   var ranges = List.filled(total, Range { start: 0, end: 0, slot: 0 })
+  spec empty = tallies
+  spec var seen = rooted(plan.live, [])
+  prove every text in 0..tallies.size { excerpts_in(seen, text) == 0 }
   for position in live_slots.iter() {
+    invariant is_subset(seen, plan.live) and ranges.size == total
+    invariant every i: Size { _rest.has(i) == (item_at(seen, i) != item_at(plan.live, i)) }
+    invariant every text, tally in tallies { is_gathered(tally, empty[text], ranges, seen, text) }
+
     slot = @slots.at(position)
+    spec (old_seen, old_ranges, old_tallies) = (seen, ranges, tallies)
+    spec seen = seen.with_item_at(position, slot)
+    prove is_subset(seen, plan.live) and old_seen[position] is none
+    proof subset_has_fewer(seen, plan.live, slot.text)
     if not slot.is_empty() and edit tallies[slot.text].ranges_end is some(end) {
       ranges[end] = Range { start: slot.start, end: slot.end, slot: position }
       end += 1
     }
+
+    prove every text, tally in tallies { is_gathered(tally, empty[text], ranges, seen, text) } by {
+      subset_has_fewer(seen, plan.live, text)
+      prove excerpts_in(seen, text) == excerpts_in(old_seen, text) + Int(points_into(slot, text))
+      if empty[text].ranges_end is some(from) and old_tallies[text].ranges_end is some(to) {
+        if points_into(slot, text) {
+          list_grows(old_ranges, from, to, old_seen, slot, ranges[to])
+        } else {
+          list_is_untouched(old_ranges, ranges, from, to, old_seen, seen, text)
+        }
+      }
+    }
   }
 
+  prove identical(seen, plan.live)
   ranges
 }
 

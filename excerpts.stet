@@ -4,7 +4,7 @@
 
 pub module
 
-part collector, meaning, proofs/heap
+part collector, meaning, proofs/heap, proofs/marking
 
 import bitset { BitSet }
 import ./ranges { Range, covered_size, pack }

@@ -58,3 +58,39 @@ spec fn is_accounted_for(place: Stored?, text: Int, slots: [Slot?]) -> Bool {
   stored.excerpt_count == excerpts_in(slots, text)
     and stored.covered == covered_in(slots, text, stored.text.size)
 }
+
+// What a collection has to do. `texts` are as they were before it, and `live` is the table of slots
+// with only the roots left in it. Its methods take a text's position.
+spec data Plan { texts: List<Stored?>, live: List<Slot?>, min_saving: Threshold }
+
+spec fn StringHeap.plan(self, roots: [Excerpt], min_saving: Threshold) -> Plan {
+  Plan { texts: @texts.places, live: rooted(@slots.places, roots), min_saving }
+}
+
+spec fn rooted(slots: [Slot?], roots: [Excerpt]) -> [Slot?] {
+  opaque
+
+  claim result.size == slots.size
+  claim every i, place in result {
+    place == if roots.any(root => root.slot == i) { slots[i] } else { none }
+  }
+
+  range_list(0, slots.size)
+    .map(i => if roots.any(root => root.slot == i) { slots[i] } else { none })
+}
+
+spec fn item_at<T: Exact>(places: [T?], position: Int) -> T? {
+  if 0 <= position < places.size { places[position] } else { none }
+}
+
+spec fn Plan.size(self, text: Int) -> Int { size_of(item_at(@texts, text)) }
+
+spec fn Plan.covered(self, text: Int) -> Int { covered_in(@live, text, @size(text)) }
+
+spec fn Plan.frees(self, text: Int) -> Bool {
+  item_at(@texts, text) is not none and @covered(text) == 0
+}
+
+spec fn Plan.trims(self, text: Int) -> Bool {
+  @covered(text) > 0 and @min_saving.is_reached(@size(text), @covered(text))
+}

@@ -12,14 +12,17 @@ pub data Threshold {
   percent: Percent = 0,
 }
 
+// Something is saved, and the caller's two numbers are honored exactly, with no rounding either
+// way.
+pub spec fn Threshold.is_reached(self, text_size: Int, kept_size: Int) -> Bool {
+  kept_size < text_size
+    and kept_size + @bytes <= text_size
+    and kept_size * 100 <= text_size * (100 - @percent)
+}
+
 pub fn Threshold.allows_trim(self, text_size: Size, kept_size: Size) -> Bool {
   claim never panics
-
-  // The caller's two numbers are honored exactly, with no rounding either way.
-  claim result
-    == (kept_size < text_size
-      and kept_size + @bytes <= text_size
-      and kept_size * 100 <= text_size * (100 - @percent))
+  claim result == @is_reached(text_size, kept_size)
 
   // Nothing is copied for no gain, or out of proportion to the gain.
   claim if result { kept_size < text_size }
