@@ -42,6 +42,7 @@ pub fn StringHeap.collect(edit self, roots: [Excerpt], min_saving: Threshold) ->
   tested claim every root in roots { @get(root) == (old self).get(root) }
   tested claim if succeeds { @size == old @size - result.bytes_recovered }
 
+  plan: ProofOnly<Plan> = proof_only(@plan(roots, min_saving))
   var marks = @mark(roots, min_saving), report = Report {}
   @slots.sweep((position, edit _slot) => {
     is_live = marks.live_slots.has(position)
@@ -60,7 +61,7 @@ pub fn StringHeap.collect(edit self, roots: [Excerpt], min_saving: Threshold) ->
     stored.excerpt_count = tally.excerpt_count
     if tally.ranges_end is some(end) {
       edit ranges = marks.ranges[end - tally.excerpt_count..end]
-      trim(edit stored, edit ranges, edit @slots, min_saving, edit report)
+      trim(edit stored, edit ranges, edit @slots, min_saving, edit report, plan, position)
     }
 
     report.bytes_below_threshold += stored.text.size - stored.covered
@@ -199,13 +200,45 @@ fn trim(
   edit slots: Slab<Slot>,
   min_saving: Threshold,
   edit report: Report,
+  plan: ProofOnly<Plan>,
+  text: Size,
 ) {
+  spec was = old slots.places
+  spec saving = plan.size(text) - plan.covered(text)
+
+  proved require plan.min_saving == min_saving, are_readable(plan.live, plan.texts)
+  proved require item_at(plan.texts, text) is some(planned) and planned.text == stored.text
+  proved require lists(ranges, 0, ranges.size, plan.live, text), plan.covered(text) > 0
+  proved require every i, place in plan.live {
+    if points_into(place, text) { item_at(was, i) == place }
+  }
+
+  claim plan.is_kept_as(text, stored.text)
+  claim stored.covered == plan.covered(text), stored.excerpt_count == old stored.excerpt_count
+  claim slots.places.size == was.size
+  claim every i, place in slots.places {
+    place == if points_into(item_at(plan.live, i), text) { plan.slot_after(i) } else { was[i] }
+  }
+
+  claim if plan.trims(text) {
+    counts_trim(report, old report, saving, plan.covered(text))
+  } else {
+    report == old report
+  }
+
   // A text is either left alone, or shrinks by at least the threshold.
-  tested claim stored.text == old stored.text
+  claim stored.text == old stored.text
     or min_saving.allows_trim(old stored.text.size, stored.text.size)
 
   ranges.sort_by_int(range => range.start)
+  spec sorted = ranges
+  proof sorting_keeps_list(sorted, old ranges, plan.live, text)
+  proof list_has_same_cover(sorted, plan.live, text, plan.size(text))
+  proof unfold lists(sorted, 0, sorted.size, plan.live, text)
+  prove every range in sorted { stored.text.slice(range.start, range.end) is not none }
+
   stored.covered = covered_size(ranges)
+  prove stored.covered == plan.covered(text)
   if not min_saving.allows_trim(stored.text.size, stored.covered) { return }
 
   report.texts_trimmed += 1
@@ -213,7 +246,18 @@ fn trim(
   report.bytes_copied += stored.covered
 
   stored.text = pack(stored.text, edit ranges)
-  for range in ranges {
+  prove plan.is_kept_as(text, stored.text)
+  for done, range in ranges {
+    invariant slots.places.size == was.size
+    invariant every k in 0..done {
+      item_at(slots.places, sorted[k].slot) == plan.slot_after(sorted[k].slot)
+    }
+
+    invariant every i, place in slots.places {
+      place == was[i] or (points_into(item_at(plan.live, i), text) and place == plan.slot_after(i))
+    }
+
+    prove is_range_of(sorted[done], plan.live, text)
     edit slot = slots.at(range.slot)
     slot.start = range.start
     slot.end = range.end

@@ -4,10 +4,10 @@
 
 pub module
 
-part collector, meaning, proofs/heap, proofs/marking
+part collector, meaning, proofs/heap, proofs/marking, proofs/sweeping
 
 import bitset { BitSet }
-import ./ranges { Range, covered_size, pack }
+import ./ranges { Range, covered_before, covered_size, covers, pack }
 import ./slab { Slab, is_inserted }
 import ./threshold
 

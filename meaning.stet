@@ -94,3 +94,31 @@ spec fn Plan.frees(self, text: Int) -> Bool {
 spec fn Plan.trims(self, text: Int) -> Bool {
   @covered(text) > 0 and @min_saving.is_reached(@size(text), @covered(text))
 }
+
+// A trim moves each excerpt down by the uncovered bytes before it, and nothing else moves one.
+spec fn Plan.moved(self, slot: Slot) -> Slot {
+  if slot.start == slot.end or not @trims(slot.text) { return slot }
+  Slot {
+    ..slot,
+    start: covered_in(@live, slot.text, slot.start),
+    end: covered_in(@live, slot.text, slot.end),
+  }
+}
+
+spec fn Plan.slot_after(self, position: Int) -> Slot? {
+  if item_at(@live, position) is some(slot) { @moved(slot) } else { none }
+}
+
+// A text that isn't freed is either left as it was, or cut down to the bytes that its excerpts
+// read.
+spec fn Plan.is_kept_as(self, text: Int, kept: Str) -> Bool {
+  if not @trims(text) {
+    return item_at(@texts, text) is some(was) and kept == was.text
+  }
+
+  kept.size == @covered(text) and every place in @live {
+    if place is some(slot) and points_into(slot, text) {
+      kept.slice(@moved(slot).start, @moved(slot).end) == words_at(@texts, slot)
+    }
+  }
+}
