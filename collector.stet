@@ -36,22 +36,122 @@ type Marks { live_slots: BitSet, tallies: List<Tally>, ranges: List<Range> }
 // way. If a root has already been collected, this fails and changes nothing.
 pub fn StringHeap.collect(edit self, roots: [Excerpt], min_saving: Threshold) -> Report
     fails Problem {
+  spec plan = (old self).plan(roots, min_saving)
+
   claim succeeds == roots.all(root => (old self).has(root))
   claim if fails { identical(self, old self) }
-  claim @size <= old @size
-  tested claim every root in roots { @get(root) == (old self).get(root) }
-  tested claim if succeeds { @size == old @size - result.bytes_recovered }
 
-  plan: ProofOnly<Plan> = proof_only(@plan(roots, min_saving))
-  var marks = @mark(roots, min_saving), report = Report {}
-  @slots.sweep((position, edit _slot) => {
-    is_live = marks.live_slots.has(position)
-    if not is_live { report.excerpts_freed += 1 }
+  // Each root reads the same bytes, and every other excerpt is gone.
+  claim every root in roots { @get(root) == (old self).get(root) }
+  claim if succeeds {
+    every excerpt: Excerpt { @has(excerpt) == roots.has(excerpt) }
+  }
+
+  // A text shrinks to its covered bytes exactly when it has none, or the saving is enough.
+  claim if succeeds {
+    every text: Size {
+      size_of(item_at(@texts.places, text)) == plan.size_after(text)
+    }
+  }
+
+  // The heap never grows, and the report is exact.
+  claim @size <= old @size
+  claim if succeeds { @size == old @size - result.bytes_recovered }
+  claim if succeeds { plan.is_reported(result, plan.texts.size) }
+  claim if succeeds {
+    result.excerpts_freed == used_count(old @slots.places) - used_count(plan.live)
+  }
+
+  var marks = @mark(roots, min_saving)
+  excerpts_freed = sweep_slots(edit @slots, marks.live_slots, proof_only(plan))
+  report = sweep_texts(
+    edit @texts,
+    edit @slots,
+    marks.tallies,
+    edit marks.ranges,
+    min_saving,
+    proof_only(plan),
+  )
+  @size -= report.bytes_recovered
+
+  proof plan_keeps_rules(plan, @texts.places, @slots.places)
+  proof savings_add_up(plan, @texts.places, plan.texts.size)
+  Report { ..report, excerpts_freed }
+}
+
+// Frees the slots that weren't marked, and returns how many there were.
+fn sweep_slots(edit slots: Slab<Slot>, live_slots: BitSet, plan: ProofOnly<Plan>) -> Size {
+  spec was = old slots.places
+
+  proved require is_subset(plan.live, was)
+  proved require every i: Size { live_slots.has(i) == (item_at(plan.live, i) is not none) }
+  claim slots.places.size <= was.size,
+    every i, place in plan.live { item_at(slots.places, i) == place }
+  claim result == used_count(was) - used_count(plan.live)
+
+  var freed = 0
+  slots.sweep((position, edit _slot) => {
+    invariant slots.places.size == was.size
+    invariant every i, place in slots.places {
+      place == if i < position { plan.live[i] } else { was[i] }
+    }
+
+    invariant freed == used_count(was[..position]) - used_count(plan.live[..position])
+
+    is_live = live_slots.has(position)
+    if not is_live { freed += 1 }
     is_live
   })
 
-  @texts.sweep((position, edit stored) => {
-    tally = marks.tallies[position]
+  freed
+}
+
+// Frees the texts that nothing covers, and trims those that are worth it.
+fn sweep_texts(
+  edit texts: Slab<Stored>,
+  edit slots: Slab<Slot>,
+  tallies: [Tally],
+  edit ranges: [Range],
+  min_saving: Threshold,
+  plan: ProofOnly<Plan>,
+) -> Report {
+  spec gathered = old ranges
+
+  proved require identical(plan.texts, texts.places), plan.min_saving == min_saving
+  proved require are_readable(plan.live, plan.texts), plan.is_marked(tallies, ranges)
+  proved require slots.places.size <= plan.live.size,
+    every i, place in plan.live { item_at(slots.places, i) == place }
+  claim plan.is_carried_out(texts.places, slots.places)
+  claim plan.is_reported(result, plan.texts.size)
+
+  var report = Report {}
+  spec var sorted_to = 0
+  texts.sweep((position, edit stored) => {
+    invariant texts.places.size == plan.texts.size and slots.places.size <= plan.live.size
+    invariant every text, place in texts.places {
+      if text < position {
+        plan.is_swept_to(text, place)
+      } else {
+        identical(place, plan.texts[text])
+      }
+    }
+
+    invariant every i, place in plan.live {
+      item_at(slots.places, i)
+        == if place is some(slot) and slot.text < position { plan.slot_after(i) } else { place }
+    }
+
+    invariant sorted_to >= 0 and every k in sorted_to..ranges.size { ranges[k] == gathered[k] }
+    invariant every text, tally in tallies {
+      if text >= position and tally.ranges_end is some(end) {
+        sorted_to <= end - tally.excerpt_count
+      }
+    }
+
+    invariant plan.is_reported(report, position)
+
+    tally = tallies[position]
+    proof unused_text_is_uncovered(plan, position)
     if tally.excerpt_count == 0 {
       report.texts_freed += 1
       report.bytes_recovered += stored.text.size
@@ -60,15 +160,25 @@ pub fn StringHeap.collect(edit self, roots: [Excerpt], min_saving: Threshold) ->
 
     stored.excerpt_count = tally.excerpt_count
     if tally.ranges_end is some(end) {
-      edit ranges = marks.ranges[end - tally.excerpt_count..end]
-      trim(edit stored, edit ranges, edit @slots, min_saving, edit report, plan, position)
+      start = end - tally.excerpt_count
+      proof unfold lists(gathered, start, end, plan.live, position)
+      proof stretch_is_list(ranges[start..end], gathered, start, end, plan.live, position)
+      trim(
+        edit stored,
+        edit ranges[start..end],
+        edit slots,
+        min_saving,
+        edit report,
+        plan,
+        position,
+      )
+      spec sorted_to = end
     }
 
     report.bytes_below_threshold += stored.text.size - stored.covered
     true
   })
 
-  @size -= report.bytes_recovered
   report
 }
 

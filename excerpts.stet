@@ -8,7 +8,7 @@ part collector, meaning, proofs/heap, proofs/marking, proofs/sweeping
 
 import bitset { BitSet }
 import ./ranges { Range, covered_before, covered_size, covers, pack }
-import ./slab { Slab, is_inserted }
+import ./slab { Slab, is_inserted, item_at }
 import ./threshold
 
 pub type Percent = threshold.Percent
@@ -48,7 +48,7 @@ pub type StringHeap {
   // The bytes of text that the heap holds. A byte that several excerpts share counts once.
   pub readonly size: Size,
 }
-  claim @size == @texts.places.sum(place => size_of(place))
+  claim @size == total_size(@texts.places)
   claim every place in @slots.places {
     if place is some(slot) { slot.serial < @next_serial }
   }

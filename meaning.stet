@@ -7,6 +7,8 @@ spec fn size_of(place: Stored?) -> Int {
   if place is some(stored) { stored.text.size } else { 0 }
 }
 
+spec fn total_size(texts: [Stored?]) -> Int { texts.sum(place => size_of(place)) }
+
 // The bytes that a slot names, or none if its text doesn't have them.
 spec fn words_at(texts: [Stored?], slot: Slot) -> Str? {
   if slot.start == slot.end { return "" }
@@ -79,10 +81,6 @@ spec fn rooted(slots: [Slot?], roots: [Excerpt]) -> [Slot?] {
     .map(i => if roots.any(root => root.slot == i) { slots[i] } else { none })
 }
 
-spec fn item_at<T: Exact>(places: [T?], position: Int) -> T? {
-  if 0 <= position < places.size { places[position] } else { none }
-}
-
 spec fn Plan.size(self, text: Int) -> Int { size_of(item_at(@texts, text)) }
 
 spec fn Plan.covered(self, text: Int) -> Int { covered_in(@live, text, @size(text)) }
@@ -122,3 +120,19 @@ spec fn Plan.is_kept_as(self, text: Int, kept: Str) -> Bool {
     }
   }
 }
+
+spec fn Plan.size_after(self, text: Int) -> Int {
+  if @frees(text) or @trims(text) { @covered(text) } else { @size(text) }
+}
+
+// The report is right about the texts before `end`.
+spec fn Plan.is_reported(self, report: Report, end: Int) -> Bool {
+  texts = range_list(0, end)
+  report.texts_freed == texts.count(text => @frees(text))
+    and report.texts_trimmed == texts.count(text => @trims(text))
+    and report.bytes_recovered == texts.sum(text => @size(text) - @size_after(text))
+    and report.bytes_copied == texts.sum(text => if @trims(text) { @covered(text) } else { 0 })
+    and report.bytes_below_threshold == texts.sum(text => @size_after(text) - @covered(text))
+}
+
+spec fn used_count(slots: [Slot?]) -> Int { slots.count(place => place is not none) }

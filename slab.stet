@@ -3,7 +3,7 @@
 // Items are only removed in sweeps, which visit the whole table anyway. So a search that moves
 // forward between sweeps finds the gaps as cheaply as a free list would, and takes no memory.
 pub type Slab<T: Owned> { pub readonly places: List<T?>, search_from: Size }
-  claim @search_from <= @places.size
+  where search_from <= places.size
 
 pub fn Slab.new() -> Slab<T> { Slab { places: [], search_from: 0 } }
 
@@ -29,18 +29,33 @@ pub fn Slab.insert(edit self, take item: T) -> Size {
 }
 
 // Lets `keep` change each item, in order of position, and removes those that it returns false for.
-pub fn Slab.sweep(edit self, keep: fn(Size, edit T) -> Bool) {
-  var end = 0
+// Its callers state its claims, since any here would have to hold whatever `keep` captured.
+pub fn Slab.sweep(edit self, keep: fn(Int, edit T) -> Bool) {
   for position in 0..@places.size {
     edit item = @get(position) else continue
-    if keep(position, edit item) { end = position + 1 } else { @places[position] = none }
+    if not keep(position, edit item) { @places[position] = none }
   }
+
+  @reclaim_gaps()
+}
+
+// Gives up the gaps at the end, and lets `insert` find the others.
+fn Slab.reclaim_gaps(edit self) {
+  claim @places.size <= old @places.size
+  claim every position, place in old @places { identical(item_at(@places, position), place) }
+
+  @search_from = 0
+  var end = @places.size
+  while end > 0 and @places[end - 1] is none { end -= 1 }
 
   // Giving memory back copies the table, so that waits for a sweep that halves it.
   is_halved = end < @places.size / 2
   @places.truncate(end)
   if is_halved { @places.shrink_to_fit() }
-  @search_from = 0
+}
+
+pub spec fn item_at<T: Exact>(places: [T?], position: Int) -> T? {
+  if 0 <= position < places.size { places[position] } else { none }
 }
 
 // A table's places, once an item has gone into a gap or onto the end.

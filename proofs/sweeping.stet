@@ -30,3 +30,139 @@ spec fn counts_trim(now: Report, was: Report, saving: Int, copied: Int) -> Bool 
     and now.texts_freed == was.texts_freed
     and now.bytes_below_threshold == was.bytes_below_threshold
 }
+
+spec fn Plan.is_swept_to(self, text: Int, place: Stored?) -> Bool {
+  stored = place else return @covered(text) == 0
+  @covered(text) > 0
+    and @is_kept_as(text, stored.text)
+    and stored.covered == @covered(text)
+    and stored.excerpt_count == excerpts_in(@live, text)
+}
+
+spec fn Plan.is_carried_out(self, texts: [Stored?], slots: [Slot?]) -> Bool {
+  texts.size <= @texts.size
+    and slots.size <= @live.size
+    and (every text in 0..@texts.size { @is_swept_to(text, item_at(texts, text)) })
+    and every i in 0..@live.size { item_at(slots, i) == @slot_after(i) }
+}
+
+proof fn unused_text_is_uncovered(plan: Plan, text: Int) {
+  require are_readable(plan.live, plan.texts)
+  claim (excerpts_in(plan.live, text) == 0) == (plan.covered(text) == 0)
+
+  if plan.live.find_where(place => points_into(place, text)) is some(i)
+      and plan.live[i] is some(slot) {
+    slot_is_within_cover(plan, i, slot)
+  } else {
+    prove every at in 0..=plan.size(text) { covered_in(plan.live, text, at) == 0 }
+  }
+}
+
+proof fn stretch_is_list(
+  stretch: [Range],
+  ranges: [Range],
+  from: Int,
+  to: Int,
+  slots: [Slot?],
+  text: Int,
+) {
+  require lists(ranges, from, to, slots, text),
+    0 <= from <= to <= ranges.size,
+    identical(stretch, ranges[from..to])
+  claim lists(stretch, 0, stretch.size, slots, text)
+
+  unfold lists(ranges, from, to, slots, text)
+  prove every k in from..to { stretch[k - from] == ranges[k] }
+  unfold lists(stretch, 0, stretch.size, slots, text)
+}
+
+// A trimmed text has no byte that its excerpts don't cover.
+proof fn trim_leaves_no_gap(plan: Plan, slots: [Slot?], text: Int, end: Int) {
+  require plan.trims(text), every i in 0..plan.live.size { item_at(slots, i) == plan.slot_after(i) }
+  decreases max(end, 0)
+
+  spec kept = covered_in(plan.live, text, end)
+  claim covered_in(slots, text, kept) == kept
+  claim every at in 0..kept { is_covered(slots, text, at) }
+
+  if end <= 0 { return }
+  trim_leaves_no_gap(plan, slots, text, end - 1)
+  found = plan.live.find_where(
+    place => place is some(each) and each.text == text and each.start < end <= each.end
+  )
+  if found is some(i) and plan.live[i] is some(slot) {
+    slot_counts_fully(plan.live, i, slot, end)
+    slot_counts_fully(plan.live, i, slot, slot.end)
+    prove item_at(slots, i) == plan.moved(slot)
+    prove is_covered(slots, text, kept - 1)
+  }
+}
+
+proof fn text_stays_accounted_for(plan: Plan, texts: [Stored?], slots: [Slot?], text: Int) {
+  require are_readable(plan.live, plan.texts),
+    plan.is_carried_out(texts, slots),
+    0 <= text < texts.size
+  claim is_accounted_for(texts[text], text, slots)
+
+  prove every i, place in plan.live {
+    points_into(item_at(slots, i), text) == points_into(place, text)
+  } by {
+    if place is some(slot) { slot_counts_fully(plan.live, i, slot, slot.end) }
+  }
+
+  same_excerpts(slots, plan.live, text)
+  prove plan.is_swept_to(text, texts[text])
+  if plan.trims(text) {
+    trim_leaves_no_gap(plan, slots, text, plan.size(text))
+  } else {
+    prove every i, place in plan.live {
+      if points_into(place, text) { item_at(slots, i) == place }
+    }
+
+    prove every i, place in slots {
+      if points_into(place, text) { plan.live[i] == place }
+    }
+
+    same_cover(slots, plan.live, text, plan.size(text))
+  }
+}
+
+proof fn same_excerpts(short: [Slot?], long: [Slot?], text: Int) {
+  require short.size <= long.size
+  require every i, place in long {
+    points_into(item_at(short, i), text) == points_into(place, text)
+  }
+
+  claim excerpts_in(short, text) == excerpts_in(long, text)
+
+  prove every end in 0..=long.size {
+    excerpts_in(short[..min(end, short.size)], text) == excerpts_in(long[..end], text)
+  }
+}
+
+proof fn plan_keeps_rules(plan: Plan, texts: [Stored?], slots: [Slot?]) {
+  require are_readable(plan.live, plan.texts), plan.is_carried_out(texts, slots)
+  claim every i, place in plan.live {
+    if place is some(slot) {
+      item_at(slots, i) is some(now) and words_at(texts, now) == words_at(plan.texts, slot)
+    }
+  }
+
+  claim are_readable(slots, texts), are_accounted_for(texts, slots)
+
+  prove every text, place in texts { is_accounted_for(place, text, slots) } by {
+    text_stays_accounted_for(plan, texts, slots, text)
+  }
+}
+
+proof fn savings_add_up(plan: Plan, texts: [Stored?], end: Int) {
+  require texts.size <= plan.texts.size, 0 <= end <= plan.texts.size
+  require every text in 0..plan.texts.size {
+    size_of(item_at(texts, text)) == plan.size_after(text)
+  }
+
+  claim range_list(0, end).sum(text => plan.size(text) - plan.size_after(text))
+    == total_size(plan.texts[..end]) - total_size(texts[..min(end, texts.size)])
+
+  if end > 0 { savings_add_up(plan, texts, end - 1) }
+}
