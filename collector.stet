@@ -47,6 +47,17 @@ pub fn StringHeap.collect(edit self, roots: [Excerpt], min_saving: Threshold) ->
     every excerpt: Excerpt { @has(excerpt) == roots.has(excerpt) }
   }
 
+  claim if succeeds {
+    every excerpt: Excerpt {
+      if (old self).has(excerpt) { roots.has(excerpt) or @has_collected(excerpt) }
+    }
+  }
+
+  // Any two roots share just the bytes that they shared before.
+  claim every a in roots {
+    every b in roots { share_alike(self, old self, a, b) }
+  }
+
   // A text shrinks to its covered bytes exactly when it has none, or the saving is enough.
   claim if succeeds {
     every text: Size {
@@ -76,6 +87,17 @@ pub fn StringHeap.collect(edit self, roots: [Excerpt], min_saving: Threshold) ->
 
   proof plan_keeps_rules(plan, @texts.places, @slots.places)
   proof savings_add_up(plan, @texts.places, plan.texts.size)
+  prove every root in roots {
+    (old self).slot_of(root) == item_at(plan.live, root.slot)
+      and @slot_of(root) == plan.slot_after(root.slot)
+  }
+
+  prove every a in roots {
+    every b in roots { plan.keeps_sharing(a.slot, b.slot) }
+  } by {
+    moving_keeps_sharing(plan, a.slot, b.slot)
+  }
+
   Report { ..report, excerpts_freed }
 }
 

@@ -55,6 +55,13 @@ pub type StringHeap {
   claim are_readable(@slots.places, @texts.places)
   claim are_accounted_for(@texts.places, @slots.places)
 
+  // A collected excerpt stays gone, even when its slot is used again.
+  claim every method {
+    every excerpt: Excerpt {
+      if (old self).has_collected(excerpt) { @has_collected(excerpt) }
+    }
+  }
+
 pub type Problem = collected | out_of_range | splits_character
 
 Problem is Shown {
@@ -103,6 +110,13 @@ pub fn StringHeap.cut(edit self, source: Excerpt, start: Int, end: Int) -> Excer
   claim if succeeds { not (old self).has(result) }
   claim if succeeds {
     every other: Excerpt { other == result or @get(other) == (old self).get(other) }
+  }
+
+  // Each of its bytes is the source's own, and not a copy.
+  claim if succeeds {
+    every i in 0..end - start {
+      is_same_byte(@slot_of(result), i, @slot_of(source), start + i)
+    }
   }
 
   claim if fails { identical(self, old self) }

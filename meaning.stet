@@ -61,6 +61,29 @@ spec fn is_accounted_for(place: Stored?, text: Int, slots: [Slot?]) -> Bool {
     and stored.covered == covered_in(slots, text, stored.text.size)
 }
 
+// The heap has gone past this handle's serial number, and doesn't have its excerpt.
+spec fn StringHeap.has_collected(self, excerpt: Excerpt) -> Bool {
+  excerpt.serial < @next_serial and not @has(excerpt)
+}
+
+// Byte `i` of one excerpt and byte `j` of another are stored in the same place.
+spec fn is_same_byte(a: Slot?, i: Int, b: Slot?, j: Int) -> Bool {
+  a is some(first)
+    and b is some(second)
+    and first.text == second.text
+    and first.start + i == second.start + j
+    and first.start + i < min(first.end, second.end)
+}
+
+spec fn share_alike(after: StringHeap, before: StringHeap, a: Excerpt, b: Excerpt) -> Bool {
+  every i: Size {
+    every j: Size {
+      is_same_byte(after.slot_of(a), i, after.slot_of(b), j)
+        == is_same_byte(before.slot_of(a), i, before.slot_of(b), j)
+    }
+  }
+}
+
 // What a collection has to do. `texts` are as they were before it, and `live` is the table of slots
 // with only the roots left in it. Its methods take a text's position.
 spec data Plan { texts: List<Stored?>, live: List<Slot?>, min_saving: Threshold }

@@ -166,3 +166,47 @@ proof fn savings_add_up(plan: Plan, texts: [Stored?], end: Int) {
 
   if end > 0 { savings_add_up(plan, texts, end - 1) }
 }
+
+spec fn Plan.keeps_sharing(self, a: Int, b: Int) -> Bool {
+  every i: Size {
+    every j: Size { @keeps_sharing_at(a, i, b, j) }
+  }
+}
+
+spec fn Plan.keeps_sharing_at(self, a: Int, i: Int, b: Int, j: Int) -> Bool {
+  is_same_byte(@slot_after(a), i, @slot_after(b), j)
+    == is_same_byte(item_at(@live, a), i, item_at(@live, b), j)
+}
+
+proof fn moving_keeps_sharing(plan: Plan, a: Int, b: Int) {
+  require are_readable(plan.live, plan.texts)
+  claim plan.keeps_sharing(a, b)
+
+  prove every i: Size {
+    every j: Size { plan.keeps_sharing_at(a, i, b, j) }
+  } by {
+    if item_at(plan.live, a) is some(first) and item_at(plan.live, b) is some(second) {
+      byte_keeps_its_order(plan.live, a, first, first.start + i, second.start + j)
+      byte_keeps_its_order(plan.live, b, second, second.start + j, first.start + i)
+    }
+  }
+}
+
+// A trim moves an excerpt's bytes together, and never moves a later byte onto one of them.
+proof fn byte_keeps_its_order(slots: [Slot?], position: Int, slot: Slot, at: Int, later: Int) {
+  require item_at(slots, position) == slot, slot.start <= min(at, slot.end)
+
+  spec start = covered_in(slots, slot.text, slot.start)
+  claim covered_in(slots, slot.text, slot.end) == start + slot.end - slot.start
+  claim if at < slot.end { covered_in(slots, slot.text, at) == start + at - slot.start }
+  claim if at < min(slot.end, later) {
+    covered_in(slots, slot.text, at) < covered_in(slots, slot.text, later)
+  }
+
+  slot_counts_fully(slots, position, slot, slot.end)
+  if at < slot.end {
+    slot_counts_fully(slots, position, slot, at)
+    slot_counts_fully(slots, position, slot, at + 1)
+    if at < later { cover_only_grows(slots, slot.text, at + 1, later) }
+  }
+}
