@@ -38,6 +38,7 @@ pub fn StringHeap.collect(edit self, roots: [Excerpt], min_saving: Threshold) ->
     fails Problem {
   spec plan = (old self).plan(roots, min_saving)
 
+  claim never panics
   claim succeeds == roots.all(root => (old self).has(root))
   claim if fails { identical(self, old self) }
 
@@ -83,10 +84,10 @@ pub fn StringHeap.collect(edit self, roots: [Excerpt], min_saving: Threshold) ->
     min_saving,
     proof_only(plan),
   )
+  proof savings_add_up(plan, @texts.places, plan.texts.size)
   @size -= report.bytes_recovered
 
   proof plan_keeps_rules(plan, @texts.places, @slots.places)
-  proof savings_add_up(plan, @texts.places, plan.texts.size)
   prove every root in roots {
     (old self).slot_of(root) == item_at(plan.live, root.slot)
       and @slot_of(root) == plan.slot_after(root.slot)
@@ -107,6 +108,7 @@ fn sweep_slots(edit slots: Slab<Slot>, live_slots: BitSet, plan: ProofOnly<Plan>
 
   proved require is_subset(plan.live, was)
   proved require every i: Size { live_slots.has(i) == (item_at(plan.live, i) is not none) }
+  claim never panics
   claim slots.places.size <= was.size,
     every i, place in plan.live { item_at(slots.places, i) == place }
   claim result == used_count(was) - used_count(plan.live)
@@ -143,6 +145,8 @@ fn sweep_texts(
   proved require are_readable(plan.live, plan.texts), plan.is_marked(tallies, ranges)
   proved require slots.places.size <= plan.live.size,
     every i, place in plan.live { item_at(slots.places, i) == place }
+  proved require total_size(plan.texts) <= max_size
+  claim never panics
   claim plan.is_carried_out(texts.places, slots.places)
   claim plan.is_reported(result, plan.texts.size)
 
@@ -171,7 +175,10 @@ fn sweep_texts(
     }
 
     invariant plan.is_reported(report, position)
+    invariant bytes_counted(report) + total_size(plan.texts[position..]) <= max_size
 
+    prove total_size(plan.texts[position..])
+      == stored.text.size + total_size(plan.texts[position + 1..])
     tally = tallies[position]
     proof unused_text_is_uncovered(plan, position)
     if tally.excerpt_count == 0 {
@@ -207,6 +214,7 @@ fn sweep_texts(
 fn StringHeap.mark(self, roots: [Excerpt], min_saving: Threshold) -> Marks fails Problem {
   spec plan = @plan(roots, min_saving)
 
+  claim never panics
   claim succeeds == roots.all(root => @has(root))
   claim if succeeds { plan.is_marked(result.tallies, result.ranges) }
   claim if succeeds {
@@ -259,11 +267,12 @@ fn StringHeap.gather_ranges(
     plan.is_counted(text, tally) and tally.ranges_end is none
   }
 
+  claim never panics
   claim plan.is_marked(tallies, result)
 
   var total = 0
   for position, edit tally in tallies {
-    invariant have_room(tallies, total)
+    invariant have_room(tallies, total) and total <= excerpts_before(plan.live, position)
     invariant every text, each in tallies { plan.is_counted(text, each) }
     invariant every text, each in tallies {
       if each.ranges_end is none {
@@ -273,6 +282,7 @@ fn StringHeap.gather_ranges(
       }
     }
 
+    proof excerpts_add_up(plan.live, position)
     proof skipping_is_safe(plan, @slots.places, position, tally)
     if tally.excerpt_count > 0 and @texts.at(position).might_be_trimmed(tally, min_saving) {
       tally.ranges_end = total
@@ -345,6 +355,9 @@ fn trim(
     if points_into(place, text) { item_at(was, i) == place }
   }
 
+  proved require report.texts_trimmed < max_size,
+    bytes_counted(report) + plan.size(text) <= max_size
+  claim never panics
   claim plan.is_kept_as(text, stored.text)
   claim stored.covered == plan.covered(text), stored.excerpt_count == old stored.excerpt_count
   claim slots.places.size == was.size

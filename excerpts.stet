@@ -105,7 +105,15 @@ pub fn StringHeap.add(edit self, take text: Text) -> Excerpt {
 // Returns an excerpt that shares the source's bytes from `start` up to but not including `end`.
 // Both count from the start of the source.
 pub fn StringHeap.cut(edit self, source: Excerpt, start: Int, end: Int) -> Excerpt fails Problem {
+  // Only running out of serial numbers could make it panic.
+  claim never panics except [new_excerpt]
+
   claim succeeds == ((old self).get(source)?.slice(start, end) is not none)
+  claim (fails :collected) == not (old self).has(source)
+  claim if (old self).get(source) is some(whole) {
+    (fails :out_of_range) == not (0 <= start <= end <= whole.size)
+  }
+
   claim if succeeds { @get(result) == (old self).get(source)?.slice(start, end) }
   claim if succeeds { not (old self).has(result) }
   claim if succeeds {

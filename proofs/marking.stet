@@ -179,3 +179,11 @@ proof fn list_grows(ranges: [Range], from: Int, to: Int, seen: [Slot?], slot: Sl
   prove every k in from..to { new_ranges[k] == ranges[k] }
   unfold lists(new_ranges, from, to + 1, new_seen, slot.text)
 }
+
+spec fn excerpts_before(slots: [Slot?], text: Int) -> Int {
+  slots.count(place => place is some(slot) and slot.text < text and slot.start != slot.end)
+}
+
+proof fn excerpts_add_up(slots: [Slot?], text: Int) {
+  claim excerpts_before(slots, text + 1) == excerpts_before(slots, text) + excerpts_in(slots, text)
+}

@@ -22,6 +22,14 @@ proof fn list_has_same_cover(ranges: [Range], slots: [Slot?], text: Int, end: In
   }
 }
 
+// The largest `Size`.
+const max_size = 1 << 56
+
+// No byte is counted twice, which is why a report's numbers can't overflow.
+spec fn bytes_counted(report: Report) -> Int {
+  report.bytes_recovered + report.bytes_copied + report.bytes_below_threshold
+}
+
 spec fn counts_trim(now: Report, was: Report, saving: Int, copied: Int) -> Bool {
   now.texts_trimmed == was.texts_trimmed + 1
     and now.bytes_recovered == was.bytes_recovered + saving
