@@ -39,8 +39,9 @@ pub fn StringHeap.collect(edit self, roots: [Excerpt], min_saving: Threshold) ->
   spec plan = (old self).plan(roots, min_saving)
 
   claim never panics
+  claim terminates
   claim succeeds == roots.all(root => (old self).has(root))
-  claim if fails { identical(self, old self) }
+  claim if fails { (fails :collected) and identical(self, old self) }
 
   // Each root reads the same bytes, and every other excerpt is gone.
   claim every root in roots { @get(root) == (old self).get(root) }
@@ -64,6 +65,19 @@ pub fn StringHeap.collect(edit self, roots: [Excerpt], min_saving: Threshold) ->
     every text: Size {
       size_of(item_at(@texts.places, text)) == plan.size_after(text)
     }
+  }
+
+  // One quotation can't hold a whole transcript: with no threshold in the way, the heap is never
+  // larger than a separate copy of each root would be.
+  claim if succeeds {
+    @size - result.bytes_below_threshold <= roots.sum(root => @length_of(root))
+  }
+
+  claim if succeeds and min_saving == (Threshold {}) { result.bytes_below_threshold == 0 }
+
+  // No copying is done for less than the caller asked.
+  claim if succeeds {
+    result.bytes_recovered >= result.texts_trimmed * min_saving.bytes
   }
 
   // The heap never grows, and the report is exact.
@@ -99,6 +113,9 @@ pub fn StringHeap.collect(edit self, roots: [Excerpt], min_saving: Threshold) ->
     moving_keeps_sharing(plan, a.slot, b.slot)
   }
 
+  proof roots_bound_the_cover(old self, roots, min_saving)
+  proof sum_same(roots, root => @length_of(root), root => (old self).length_of(root))
+  proof plan_adds_up(plan, plan.texts.size)
   Report { ..report, excerpts_freed }
 }
 

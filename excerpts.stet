@@ -4,7 +4,7 @@
 
 pub module
 
-part collector, meaning, proofs/heap, proofs/marking, proofs/sweeping
+part collector, meaning, proofs/heap, proofs/marking, proofs/sweeping, proofs/bounds
 
 import bitset { BitSet }
 import ./ranges { Range, covered_before, covered_size, covers, pack }

@@ -66,6 +66,8 @@ spec fn StringHeap.has_collected(self, excerpt: Excerpt) -> Bool {
   excerpt.serial < @next_serial and not @has(excerpt)
 }
 
+spec fn StringHeap.length_of(self, excerpt: Excerpt) -> Int { @get(excerpt)?.size else 0 }
+
 // Byte `i` of one excerpt and byte `j` of another are stored in the same place.
 spec fn is_same_byte(a: Slot?, i: Int, b: Slot?, j: Int) -> Bool {
   a is some(first)
@@ -152,10 +154,20 @@ spec fn Plan.size_after(self, text: Int) -> Int {
 spec fn Plan.is_reported(self, report: Report, end: Int) -> Bool {
   texts = range_list(0, end)
   report.texts_freed == texts.count(text => @frees(text))
-    and report.texts_trimmed == texts.count(text => @trims(text))
-    and report.bytes_recovered == texts.sum(text => @size(text) - @size_after(text))
+    and report.texts_trimmed == @texts_trimmed(end)
+    and report.bytes_recovered == @bytes_recovered(end)
     and report.bytes_copied == texts.sum(text => if @trims(text) { @covered(text) } else { 0 })
-    and report.bytes_below_threshold == texts.sum(text => @size_after(text) - @covered(text))
+    and report.bytes_below_threshold == @bytes_left_uncovered(end)
+}
+
+spec fn Plan.texts_trimmed(self, end: Int) -> Int { range_list(0, end).count(text => @trims(text)) }
+
+spec fn Plan.bytes_recovered(self, end: Int) -> Int {
+  range_list(0, end).sum(text => @size(text) - @size_after(text))
+}
+
+spec fn Plan.bytes_left_uncovered(self, end: Int) -> Int {
+  range_list(0, end).sum(text => @size_after(text) - @covered(text))
 }
 
 spec fn used_count(slots: [Slot?]) -> Int { slots.count(place => place is not none) }

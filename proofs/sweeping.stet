@@ -169,7 +169,7 @@ proof fn savings_add_up(plan: Plan, texts: [Stored?], end: Int) {
     size_of(item_at(texts, text)) == plan.size_after(text)
   }
 
-  claim range_list(0, end).sum(text => plan.size(text) - plan.size_after(text))
+  claim plan.bytes_recovered(end)
     == total_size(plan.texts[..end]) - total_size(texts[..min(end, texts.size)])
 
   if end > 0 { savings_add_up(plan, texts, end - 1) }
