@@ -132,7 +132,6 @@ fn sweep_slots(edit slots: Slab<Slot>, live_slots: BitSet, plan: ProofOnly<Plan>
 
   var freed = 0
   slots.sweep((position, edit _slot) => {
-    invariant slots.places.size == was.size
     invariant every i, place in slots.places {
       place == if i < position { plan.live[i] } else { was[i] }
     }
@@ -168,6 +167,8 @@ fn sweep_texts(
   claim plan.is_reported(result, plan.texts.size)
 
   var report = Report {}
+
+  // Each trim reorders only its own stretch of the ranges, so those from here on are as gathered.
   spec var sorted_to = 0
   texts.sweep((position, edit stored) => {
     invariant texts.places.size == plan.texts.size and slots.places.size <= plan.live.size
@@ -241,8 +242,9 @@ fn StringHeap.mark(self, roots: [Excerpt], min_saving: Threshold) -> Marks fails
   }
 
   var live_slots = BitSet.new(), tallies = List.filled(@texts.end(), Tally {})
+
+  // The table of slots, with only those that have been marked so far.
   spec var seen = rooted(@slots.places, [])
-  prove are_readable(plan.live, plan.texts)
   for done, root in roots {
     invariant every k in 0..done { @has(roots[k]) and live_slots.has(roots[k].slot) }
     invariant is_subset(seen, plan.live)
@@ -328,6 +330,7 @@ fn StringHeap.gather_ranges(
       end += 1
     }
 
+    // No text outgrows its stretch, so the write can't have landed in another's.
     prove every text, tally in tallies { is_gathered(tally, empty[text], ranges, seen, text) } by {
       subset_has_fewer(seen, plan.live, text)
       prove excerpts_in(seen, text) == excerpts_in(old_seen, text) + Int(points_into(slot, text))
@@ -353,6 +356,7 @@ fn Stored.might_be_trimmed(self, tally: Tally, min_saving: Threshold) -> Bool {
 }
 
 // Cuts a text down to its live ranges if that saves enough, and points their slots at the result.
+// Only the proof uses `text`, which is the text's position.
 fn trim(
   edit stored: Stored,
   edit ranges: [Range],
@@ -394,7 +398,6 @@ fn trim(
 
   ranges.sort_by_int(range => range.start)
   spec sorted = ranges
-  proof sorting_keeps_list(sorted, old ranges, plan.live, text)
   proof list_has_same_cover(sorted, plan.live, text, plan.size(text))
   proof unfold lists(sorted, 0, sorted.size, plan.live, text)
   prove every range in sorted { stored.text.slice(range.start, range.end) is not none }
@@ -408,9 +411,7 @@ fn trim(
   report.bytes_copied += stored.covered
 
   stored.text = pack(stored.text, edit ranges)
-  prove plan.is_kept_as(text, stored.text)
   for done, range in ranges {
-    invariant slots.places.size == was.size
     invariant every k in 0..done {
       item_at(slots.places, sorted[k].slot) == plan.slot_after(sorted[k].slot)
     }

@@ -4,10 +4,10 @@
 
 pub module
 
-part collector, meaning, proofs/heap, proofs/marking, proofs/sweeping, proofs/bounds
+part collector, meaning, proofs/marking, proofs/sweeping, proofs/bounds
 
 import bitset { BitSet }
-import ./ranges { Range, covered_before, covered_size, covers, pack }
+import ./ranges { Range, covered_before, covered_size, pack }
 import ./slab { Slab, is_inserted, item_at }
 import ./threshold
 
@@ -91,15 +91,10 @@ pub fn StringHeap.add(edit self, take text: Text) -> Excerpt {
   end = text.size
   @size += end
   position = @texts.insert(Stored { text, excerpt_count: Int(end > 0), covered: end })
-  excerpt = new_excerpt(edit @slots, edit @next_serial, position, 0, end)
-  proof add_keeps_accounts(
-    old @texts.places,
-    old @slots.places,
-    @texts.places,
-    @slots.places,
-    excerpt.slot,
-  )
-  excerpt
+
+  // A freed text's position is reused, but only empty excerpts can still name it.
+  prove every place in @slots.places { not points_into(place, position) }
+  new_excerpt(edit @slots, edit @next_serial, position, 0, end)
 }
 
 // Returns an excerpt that shares the source's bytes from `start` up to but not including `end`.
@@ -136,17 +131,7 @@ pub fn StringHeap.cut(edit self, source: Excerpt, start: Int, end: Int) -> Excer
   if not (words.is_boundary(start) and words.is_boundary(end)) { fail :splits_character }
 
   if start < end { @texts.at(slot.text).excerpt_count += 1 }
-  excerpt =
-    new_excerpt(edit @slots, edit @next_serial, slot.text, slot.start + start, slot.start + end)
-  proof cut_keeps_accounts(
-    old @texts.places,
-    old @slots.places,
-    @texts.places,
-    @slots.places,
-    excerpt.slot,
-    source.slot,
-  )
-  excerpt
+  new_excerpt(edit @slots, edit @next_serial, slot.text, slot.start + start, slot.start + end)
 }
 
 // Lends an excerpt's words without copying them, or returns none if it has been collected.

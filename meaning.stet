@@ -1,5 +1,5 @@
 // The terms that the heap's claims use. They count one byte or one slot at a time, and share none
-// of the collector's sorting, merging or cached counts.
+// of the collector's sorting, merging or skipping.
 
 part of excerpts
 

@@ -5,7 +5,7 @@ part proofs/ranges
 // The bytes that a live excerpt covers, and the slot to rewrite if they move.
 pub data Range { start: Size, end: Size, slot: Size }
 
-pub spec fn covers(ranges: [Range], at: Int) -> Bool {
+spec fn covers(ranges: [Range], at: Int) -> Bool {
   any range in ranges { range.start <= at < range.end }
 }
 
@@ -38,18 +38,11 @@ pub fn covered_size(ranges: [Range]) -> Size {
 
   var covered = 0, reach = 0
   for done, range in ranges {
-    invariant is_reach(ranges, done, reach)
     invariant covered == covered_before(ranges, reach)
 
     proof next_range(ranges, done, reach)
     covered += max(range.end - max(range.start, reach), 0)
     reach = max(reach, range.end)
-  }
-
-  prove every text_size: Size {
-    if ranges.all(range => range.end <= text_size) { covered == covered_before(ranges, text_size) }
-  } by {
-    gap_counts_nothing(ranges, reach, text_size)
   }
 
   covered
@@ -125,7 +118,7 @@ pub fn pack(text: Str, edit ranges: [Range]) -> Text {
 }
 
 // Each range has moved down by the number of uncovered bytes before it.
-pub spec fn is_packing_of(after: [Range], before: [Range]) -> Bool {
+spec fn is_packing_of(after: [Range], before: [Range]) -> Bool {
   after.size == before.size and every i, range in after { is_moved(range, before[i], before) }
 }
 

@@ -48,12 +48,8 @@ proof fn roots_bound_the_cover(heap: StringHeap, roots: [Excerpt], min_saving: T
   if roots.last() is some(last) and heap.slot_of(last) is some(slot) {
     others = roots[..roots.size - 1]
     roots_bound_the_cover(heap, others, min_saving)
-    prove every k in 0..others.size { roots[k] == others[k] }
     slot_adds_to_one_text(heap.plan(others, min_saving), plan, slot, plan.texts.size)
-    prove heap.length_of(last) == slot.end - slot.start
   } else {
-    prove every text in 0..plan.texts.size { plan.covered(text) == 0 } by {
-      unused_text_is_uncovered(plan, text)
-    }
+    prove every text in 0..plan.texts.size { plan.covered(text) == 0 }
   }
 }

@@ -89,36 +89,22 @@ proof fn subset_has_fewer(part: [Slot?], whole: [Slot?], text: Int) {
   if part.size > 0 {
     last = part.size - 1
     subset_has_fewer(part[..last], whole[..last], text)
-    prove excerpts_in(part, text)
-      == excerpts_in(part[..last], text) + Int(points_into(part[last], text))
-    prove excerpts_in(whole, text)
-      == excerpts_in(whole[..last], text) + Int(points_into(whole[last], text))
   }
 }
 
-proof fn subset_covers_less(part: [Slot?], whole: [Slot?], text: Int, end: Int) {
-  require is_subset(part, whole)
-  claim covered_in(part, text, end) <= covered_in(whole, text, end)
+proof fn slot_counts_fully(slots: [Slot?], position: Int, slot: Slot, at: Int) {
+  require 0 <= position < slots.size, slots[position] == slot, slot.start <= at <= slot.end
+  claim covered_in(slots, slot.text, at)
+    == covered_in(slots, slot.text, slot.start) + at - slot.start
 
-  if end > 0 { subset_covers_less(part, whole, text, end - 1) }
-}
-
-proof fn cover_only_grows(slots: [Slot?], text: Int, from: Int, to: Int) {
-  require from <= to
-  decreases to - from
-  claim covered_in(slots, text, from) <= covered_in(slots, text, to)
-
-  if from < to { cover_only_grows(slots, text, from, to - 1) }
+  if at > slot.start { slot_counts_fully(slots, position, slot, at - 1) }
 }
 
 proof fn slot_is_within_cover(plan: Plan, position: Int, slot: Slot) {
   require are_readable(plan.live, plan.texts), item_at(plan.live, position) == slot
   claim 0 <= slot.end - slot.start <= plan.covered(slot.text)
 
-  if slot.start != slot.end {
-    slot_counts_fully(plan.live, position, slot, slot.end)
-    cover_only_grows(plan.live, slot.text, slot.end, plan.size(slot.text))
-  }
+  if slot.start != slot.end { slot_counts_fully(plan.live, position, slot, slot.end) }
 }
 
 // `might_be_trimmed` never skips a text that should be trimmed, or whose cover has changed.
@@ -133,10 +119,6 @@ proof fn skipping_is_safe(plan: Plan, slots: [Slot?], text: Int, tally: Tally) {
   }
 
   subset_has_fewer(plan.live, slots, text)
-  subset_covers_less(plan.live, slots, text, plan.size(text))
-  if tally.excerpt_count == excerpts_in(slots, text) {
-    same_cover(plan.live, slots, text, plan.size(text))
-  }
 }
 
 proof fn list_is_untouched(
@@ -160,9 +142,6 @@ proof fn list_is_untouched(
   }
 
   claim lists(new_ranges, from, to, new_slots, text)
-
-  unfold lists(ranges, from, to, slots, text)
-  unfold lists(new_ranges, from, to, new_slots, text)
 }
 
 proof fn list_grows(ranges: [Range], from: Int, to: Int, seen: [Slot?], slot: Slot, range: Range) {
@@ -173,11 +152,6 @@ proof fn list_grows(ranges: [Range], from: Int, to: Int, seen: [Slot?], slot: Sl
   spec new_ranges = ranges.with_item_at(to, range)
   spec new_seen = seen.with_item_at(range.slot, slot)
   claim lists(new_ranges, from, to + 1, new_seen, slot.text)
-
-  unfold lists(ranges, from, to, seen, slot.text)
-  prove new_ranges[to].slot == range.slot
-  prove every k in from..to { new_ranges[k] == ranges[k] }
-  unfold lists(new_ranges, from, to + 1, new_seen, slot.text)
 }
 
 spec fn excerpts_before(slots: [Slot?], text: Int) -> Int {

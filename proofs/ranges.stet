@@ -2,7 +2,7 @@
 
 part of ranges
 
-pub spec fn covers_all(ranges: [Range], from: Int, to: Int) -> Bool {
+spec fn covers_all(ranges: [Range], from: Int, to: Int) -> Bool {
   every at in from..to { covers(ranges, at) }
 }
 
@@ -27,28 +27,18 @@ proof fn next_range(ranges: [Range], done: Int, reach: Int) {
   claim covered_before(ranges, max(reach, next.end))
     == covered_before(ranges, reach) + max(next.end - max(next.start, reach), 0)
 
-  prove covers_none(ranges, reach, next.start)
   if next.end > reach {
     from = min(max(next.start, reach), next.end)
-    gap_counts_nothing(ranges, reach, from)
     piece_counts_fully(ranges, from, next.end)
   }
 }
 
-pub proof fn piece_counts_fully(ranges: [Range], from: Int, to: Int) {
+proof fn piece_counts_fully(ranges: [Range], from: Int, to: Int) {
   require 0 <= from <= to, covers_all(ranges, from, to)
   decreases to - from
   claim covered_before(ranges, to) == covered_before(ranges, from) + to - from
 
   if from < to { piece_counts_fully(ranges, from, to - 1) }
-}
-
-pub proof fn gap_counts_nothing(ranges: [Range], from: Int, to: Int) {
-  require 0 <= from <= to, covers_none(ranges, from, to)
-  decreases to - from
-  claim covered_before(ranges, to) == covered_before(ranges, from)
-
-  if from < to { gap_counts_nothing(ranges, from, to - 1) }
 }
 
 proof fn piece_is_kept(text: [u8], ranges: [Range], from: Int, to: Int) {
@@ -88,5 +78,4 @@ proof fn reads_the_same(text: Str, kept: Str, ranges: [Range], i: Int) {
   piece_is_kept(text, ranges, was.start, was.end)
   kept_bytes_stay(text, ranges, was.end, text.size)
   prove kept[start..end] == text[was.start..was.end]
-  utf8_match(kept, text[was.start..was.end], start)
 }

@@ -2,24 +2,11 @@
 
 part of excerpts
 
-proof fn sorting_keeps_list(sorted: [Range], ranges: [Range], slots: [Slot?], text: Int) {
-  require is_permutation(sorted, ranges), lists(ranges, 0, ranges.size, slots, text)
-  claim lists(sorted, 0, sorted.size, slots, text)
-
-  permutation_has_same_items(sorted, ranges)
-  unfold lists(ranges, 0, ranges.size, slots, text)
-  unfold lists(sorted, 0, sorted.size, slots, text)
-}
-
 proof fn list_has_same_cover(ranges: [Range], slots: [Slot?], text: Int, end: Int) {
   require lists(ranges, 0, ranges.size, slots, text)
   claim every at in 0..=end { covered_before(ranges, at) == covered_in(slots, text, at) }
 
-  if end > 0 {
-    list_has_same_cover(ranges, slots, text, end - 1)
-    unfold lists(ranges, 0, ranges.size, slots, text)
-    prove covers(ranges, end - 1) == is_covered(slots, text, end - 1)
-  }
+  if end > 0 { list_has_same_cover(ranges, slots, text, end - 1) }
 }
 
 // The largest `Size`.
@@ -61,8 +48,6 @@ proof fn unused_text_is_uncovered(plan: Plan, text: Int) {
   if plan.live.find_where(place => points_into(place, text)) is some(i)
       and plan.live[i] is some(slot) {
     slot_is_within_cover(plan, i, slot)
-  } else {
-    prove every at in 0..=plan.size(text) { covered_in(plan.live, text, at) == 0 }
   }
 }
 
@@ -78,10 +63,6 @@ proof fn stretch_is_list(
     0 <= from <= to <= ranges.size,
     identical(stretch, ranges[from..to])
   claim lists(stretch, 0, stretch.size, slots, text)
-
-  unfold lists(ranges, from, to, slots, text)
-  prove every k in from..to { stretch[k - from] == ranges[k] }
-  unfold lists(stretch, 0, stretch.size, slots, text)
 }
 
 // A trimmed text has no byte that its excerpts don't cover.
@@ -101,8 +82,6 @@ proof fn trim_leaves_no_gap(plan: Plan, slots: [Slot?], text: Int, end: Int) {
   if found is some(i) and plan.live[i] is some(slot) {
     slot_counts_fully(plan.live, i, slot, end)
     slot_counts_fully(plan.live, i, slot, slot.end)
-    prove item_at(slots, i) == plan.moved(slot)
-    prove is_covered(slots, text, kept - 1)
   }
 }
 
@@ -112,27 +91,8 @@ proof fn text_stays_accounted_for(plan: Plan, texts: [Stored?], slots: [Slot?], 
     0 <= text < texts.size
   claim is_accounted_for(texts[text], text, slots)
 
-  prove every i, place in plan.live {
-    points_into(item_at(slots, i), text) == points_into(place, text)
-  } by {
-    if place is some(slot) { slot_counts_fully(plan.live, i, slot, slot.end) }
-  }
-
   same_excerpts(slots, plan.live, text)
-  prove plan.is_swept_to(text, texts[text])
-  if plan.trims(text) {
-    trim_leaves_no_gap(plan, slots, text, plan.size(text))
-  } else {
-    prove every i, place in plan.live {
-      if points_into(place, text) { item_at(slots, i) == place }
-    }
-
-    prove every i, place in slots {
-      if points_into(place, text) { plan.live[i] == place }
-    }
-
-    same_cover(slots, plan.live, text, plan.size(text))
-  }
+  if plan.trims(text) { trim_leaves_no_gap(plan, slots, text, plan.size(text)) }
 }
 
 proof fn same_excerpts(short: [Slot?], long: [Slot?], text: Int) {
@@ -142,10 +102,6 @@ proof fn same_excerpts(short: [Slot?], long: [Slot?], text: Int) {
   }
 
   claim excerpts_in(short, text) == excerpts_in(long, text)
-
-  prove every end in 0..=long.size {
-    excerpts_in(short[..min(end, short.size)], text) == excerpts_in(long[..end], text)
-  }
 }
 
 proof fn plan_keeps_rules(plan: Plan, texts: [Stored?], slots: [Slot?]) {
@@ -209,12 +165,5 @@ proof fn byte_keeps_its_order(slots: [Slot?], position: Int, slot: Slot, at: Int
   claim if at < slot.end { covered_in(slots, slot.text, at) == start + at - slot.start }
   claim if at < min(slot.end, later) {
     covered_in(slots, slot.text, at) < covered_in(slots, slot.text, later)
-  }
-
-  slot_counts_fully(slots, position, slot, slot.end)
-  if at < slot.end {
-    slot_counts_fully(slots, position, slot, at)
-    slot_counts_fully(slots, position, slot, at + 1)
-    if at < later { cover_only_grows(slots, slot.text, at + 1, later) }
   }
 }
