@@ -47,17 +47,34 @@ bench/main.stet, built like the demo, took about this long on one core:
 | 1,000,000 of 200 bytes | 1,000,000 of 50 bytes | 50 MB | 230 ms | 70 ms |
 
 ## What's proved
-These hold for every call that returns. That the heap's calls never panic is only tested.
-- `add` returns an excerpt that reads the text, and `size` grows by the text's size.
-- `cut` succeeds exactly when its source is live and the range is valid. The new excerpt reads that range, every other one reads as before, and `size` stays the same.
-- `collect` succeeds exactly when all its roots are live, and never raises `size`. A `cut` or a `collect` that fails changes nothing.
-- The threshold's test passes exactly when something is saved and the saving reaches both numbers. Measuring the saving, and acting on the answer, are only tested.
-- The kept pieces of a text are together never larger than the text.
+These hold for every heap, whatever calls built it. The claims are on `StringHeap` and its calls, and meaning.stet defines their terms.
+
+**A collection**
+- Every root reads exactly the same bytes afterward.
+- Any two roots share just the bytes that they shared before, and `size` never rises.
+- A text that the roots partly cover is trimmed exactly when its saving reaches both of the threshold's numbers, and then keeps only the covered bytes, each once. A text that they don't cover is freed.
+- So with `Threshold {}`, `size` is at most the roots' lengths added up.
+- Every excerpt that isn't a root is gone. It stays gone through all later calls, even when its slot is used again.
+- Every number in the `Report` is exact, and `bytes_recovered` is how much `size` fell.
+- `collect` succeeds exactly when all its roots are live, and otherwise changes nothing. It always ends, and never panics.
+
+**The other calls**
+- `size` is always the sum of the sizes of the texts that the heap holds.
+- `add` returns a new excerpt that reads the text, and `size` grows by the text's size.
+- `cut` succeeds exactly when its source is live and the range is valid, and otherwise names the right problem and changes nothing. The new excerpt reads that range from the source's own bytes, and `size` stays the same.
+- After an `add` or a `cut`, every other excerpt reads as before.
+- `get` returns words exactly when `has` is true, and never panics.
+
+**Where the proofs stop.** They count bytes of text, and say nothing about allocations, time or running out of memory. They rely on the claims of Stet's own libraries, such as its sort and its bit set. Nothing proves or checks that a handle came from the heap that you give it to.
+
+## What's checked at run time
+`add` and `cut` panic if a heap runs out of its 2^63 serial numbers, and `add` does if `size` would pass 2^56. `cut` is proved to have no panic outside the helper that numbers and stores the new excerpt.
 
 ## What's only tested
-- Live excerpts read the same bytes after a collection or an `add`, and collected ones never read anything again.
-- Excerpts that overlapped still share their bytes, and a trimmed text keeps only what they cover.
-- A text is trimmed exactly when its saving reaches the threshold.
-- `size` and the `Report` are exact.
+- The memory of a trimmed or freed text really leaves the process (test/gives-memory-back.sh). For texts of a few megabytes or less, Stet's allocator takes a second or two to return it.
+- `add`, `cut` and `get` copy no text, a trim allocates its kept bytes once, and a text below the threshold isn't copied (tests/memory.tests).
+- The heap's tables reuse their gaps, and don't grow under a steady turnover.
+- `add`, and the helper that it shares with `cut`, don't panic for any other reason.
+- The sizes in the table above run to the right result (test/real-size.sh). No test checks their times.
 
-The tests compare the heap with a model that flags each byte, over random histories. They also pack every choice of three ranges in six bytes, ask the allocator what was copied, and run the sizes in the table above.
+As a check on the claims themselves, tests/model.tests compares the heap with a separate model that flags each byte, over random histories.
