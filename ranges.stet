@@ -1,4 +1,7 @@
 // Works out which stretches of one text its live excerpts cover, and copies just those.
+//
+// Its functions are `internal`, since every importer would prove the `proved require` of a `pub`
+// one again.
 
 part proofs/ranges
 
@@ -29,7 +32,7 @@ spec fn covered_bytes(text: [u8], ranges: [Range], at: Int) -> [u8] {
 spec fn is_sorted_by_start(ranges: [Range]) -> Bool { ranges.sorted((a, b) => a.start < b.start) }
 
 // Counts the bytes that at least one range covers.
-pub fn covered_size(ranges: [Range]) -> Size {
+internal fn covered_size(ranges: [Range]) -> Size {
   proved require is_sorted_by_start(ranges)
   claim never panics
   claim every text_size: Size {
@@ -53,7 +56,7 @@ pub fn covered_size(ranges: [Range]) -> Size {
 //
 // Ranges that overlap or touch merge into one piece. The pieces lie end to end in one allocation,
 // so that a piece has no overhead that could outweigh the gap before it.
-pub fn pack(text: Str, edit ranges: [Range]) -> Text {
+internal fn pack(text: Str, edit ranges: [Range]) -> Text {
   spec before = old ranges
 
   require ranges.all(range => text.slice(range.start, range.end) is not none)
