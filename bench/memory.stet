@@ -45,7 +45,25 @@ fn run(text_size: Int) {
   if not quotes.all(quote => heap.get(quote) == "I did it.") { panic("an excerpt changed") }
 }
 
-// The allocator treats huge, large and small blocks differently.
+// Each remark has a place in both of the heap's tables, and either table alone is well over
+// `overhead`. No one collection frees as much as half of them.
+fn run_gradual_release() {
+  Console.print("two million remarks, dropped a third at a time")
+  var heap = StringHeap.new()
+  var remarks = List.filled_by(2_000_000, _ => heap.add("No comment."))
+  wait_for_resident("all held", resident => resident >= 4 * overhead)
+
+  while remarks.size > 1 {
+    remarks = copy remarks[..remarks.size * 2 / 3]
+    _ = heap.collect(remarks, Threshold {})
+  }
+
+  wait_for_resident("only the first", resident => resident < overhead)
+  if heap.get(remarks[0]) != "No comment." { panic("an excerpt changed") }
+}
+
 fn main() {
+  // The allocator treats huge, large and small blocks differently.
   for text_size in [100_000_000, 4_000_000, 10_000] { run(text_size) }
+  run_gradual_release()
 }
