@@ -2,10 +2,16 @@
 
 // Items are only removed in sweeps, which visit the whole table anyway. So a search that moves
 // forward between sweeps finds the gaps as cheaply as a free list would, and takes no memory.
-pub type Slab<T: Owned> { pub readonly places: List<T?>, search_from: Size }
-  where search_from <= places.size
+pub type Slab<T: Owned> {
+  pub readonly places: List<T?>,
+  search_from: Size,
 
-pub fn Slab.new() -> Slab<T> { Slab { places: [], search_from: 0 } }
+  // The longest that a sweep has found the table since it last gave memory back. A list keeps its
+  // memory when it's truncated, and can't be asked how much that is.
+  peak_size: Size,
+} where search_from <= places.size
+
+pub fn Slab.new() -> Slab<T> { Slab { places: [], search_from: 0, peak_size: 0 } }
 
 // Every item's position is less than this.
 pub fn Slab.end(self) -> Size { @places.size }
@@ -48,10 +54,14 @@ fn Slab.reclaim_gaps(edit self) {
   var end = @places.size
   while end > 0 and @places[end - 1] is none { end -= 1 }
 
-  // Giving memory back copies the table, so that waits for a sweep that halves it.
-  is_halved = end < @places.size / 2
+  @peak_size = max(@peak_size, @places.size)
   @places.truncate(end)
-  if is_halved { @places.shrink_to_fit() }
+
+  // Giving memory back copies the table, so that waits until it has halved.
+  if end < @peak_size / 2 {
+    @places.shrink_to_fit()
+    @peak_size = end
+  }
 }
 
 pub spec fn item_at<T: Exact>(places: [T?], position: Int) -> T? {
