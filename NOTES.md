@@ -1,6 +1,9 @@
 # Notes
 
 ## Open questions
+- **Should a heap refuse another heap's excerpt?** Today it can't tell. Two heaps number their excerpts alike, so one heap's "I deny it" reads "I did it" in the other, and as a root it keeps the wrong excerpt, with no error. A copy of a heap is another heap, so putting back a saved copy gets around rule 6 too. A random id for each heap would catch the first, but every importer would have to grant `Random`. Making `StringHeap` a `unique type` would stop the second, but nobody could copy a heap for undo.
+- **Should one late excerpt be able to hold the tables?** Today it does, since a handle names a position in them. A 25 MB transcript that's cut into 5 million words, with only the last one kept, leaves a `size` of 4 but 200 MB of table, and each collection still takes 30 ms. The tables could be compacted, if every `get` and `cut` searched for its excerpt.
+- **Should `add` drop a Text's spare capacity?** Today it doesn't. A hundred 4 MB texts, each truncated to 9 bytes and then added, have a `size` of 900 but hold 400 MB, and no collection sees anything to save. Stet can't say whether a Text has spare capacity, so `add` would have to copy every text, at about 300 ms for 500 MB.
 - **What unit is the threshold in?** SPEC.md doesn't say. The caller may give a number of bytes, a percentage of the text, or both, and the saving has to reach both.
 - **Does the threshold protect a text that no live excerpt covers at all?** Taken as no. Freeing it copies nothing, so it isn't trimming, and it always happens.
 - **What makes an excerpt live?** SPEC.md speaks of marking, so the caller names its roots at each collection, and there is no call that releases one excerpt.
@@ -21,4 +24,4 @@
 - A root may be named more than once, and in any order.
 - Nothing is collected or trimmed except by `collect`.
 - Each text has to reach the threshold by itself, and a text with nothing to save is never copied. Once a text is trimmed, its pieces count as one text, and a later percentage is of their size.
-- `size` and the `Report` count bytes of text. They leave out any spare capacity in a Text that was added, and the heap's tables, which take about 40 bytes for each excerpt and each text. Gaps in the tables are reused, and only those at the end are given back.
+- `size` and the `Report` count bytes of text. They leave out any spare capacity in a Text that was added, and the heap's tables, which take about 40 bytes for each excerpt and each text. Gaps in the tables are reused. Only those at the end are given back, once they're more than half of a table.

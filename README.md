@@ -28,11 +28,16 @@ fn main() {
 | `collect(roots, min_saving)` | Frees every excerpt that isn't in `roots` and every text that they don't cover, trims the texts that are worth it, and returns a `Report`. It fails with `:collected` if a root is already gone. |
 | `size` | The bytes of text held, with shared bytes counted once. |
 
-An `Excerpt` is a small handle that you can copy and store anywhere. It stays the same when its bytes move. Use it only with the heap that made it: in another heap it may name someone else's words.
+An `Excerpt` is a small handle that you can copy and store anywhere. It stays the same when its bytes move.
 
 A text is trimmed when the saving reaches both of the `Threshold`'s numbers: `bytes`, and `percent` of the text's size. Each is 0 if you leave it out. The `Report` has `bytes_recovered`, `bytes_copied`, `bytes_below_threshold` (what a lower threshold would still recover), `texts_trimmed`, `texts_freed` and `excerpts_freed`.
 
 demo/main.stet files three quotations from a 4 MB transcript. Build and run it with `stet build demo/main.stet -o tmp/demo && tmp/demo`.
+
+## What to watch for
+- **Use an excerpt only with the heap that made it.** In another heap it may read someone else's words, or keep the wrong excerpt alive, with no error. A copy of a heap is another heap, except for the excerpts that were made before the copy.
+- **A text's spare capacity stays with it** until it's trimmed or freed, and `size` doesn't count that. If you've shortened a Text with `truncate`, call its `shrink_to_fit` before you add it.
+- **The heap's tables only shrink from the end.** If you cut a million excerpts and keep just the last, about 40 MB of table stays, for later excerpts to use. To get it back, collect, cut the whole excerpt again, and collect with only the new one.
 
 ## How it works
 Marking gathers the live ranges of each text that might be trimmed. They're sorted, and those that overlap merge into one piece. If the saving is enough, the pieces are copied end to end into one new allocation, the excerpts are pointed at it, and the old one is freed. So while a text is being trimmed, it and its kept pieces are both in memory.
@@ -54,7 +59,7 @@ These hold for every heap, whatever calls built it. The claims are on `StringHea
 - Any two roots share just the bytes that they shared before, and `size` never rises.
 - A text that the roots partly cover is trimmed exactly when its saving reaches both of the threshold's numbers, and then keeps only the covered bytes, each once. A text that they don't cover is freed.
 - So with `Threshold {}`, `size` is at most the roots' lengths added up.
-- Every excerpt that isn't a root is gone. It stays gone through all later calls, even when its slot is used again.
+- Every excerpt that isn't a root is gone. It stays gone through all later calls on that heap, even when its slot is used again.
 - Every number in the `Report` is exact, and `bytes_recovered` is how much `size` fell.
 - `collect` succeeds exactly when all its roots are live, and otherwise changes nothing. It always ends, and never panics.
 
@@ -65,7 +70,7 @@ These hold for every heap, whatever calls built it. The claims are on `StringHea
 - After an `add` or a `cut`, every other excerpt reads as before.
 - `get` returns words exactly when `has` is true, and never panics.
 
-**Where the proofs stop.** They count bytes of text, and say nothing about allocations, time or running out of memory. They rely on the claims of Stet's own libraries, such as its sort and its bit set. Nothing proves or checks that a handle came from the heap that you give it to.
+**Where the proofs stop.** They count bytes of text, and say nothing about allocations, spare capacity, the tables' memory, time or running out of memory. They rely on the claims of Stet's own libraries, such as its sort and its bit set. Nothing proves or checks that a handle came from the heap that you give it to.
 
 ## What's checked at run time
 `add` and `cut` panic if a heap runs out of its 2^63 serial numbers, and `add` does if `size` would pass 2^56. `cut` is proved to have no panic outside the helper that numbers and stores the new excerpt.
@@ -73,7 +78,7 @@ These hold for every heap, whatever calls built it. The claims are on `StringHea
 ## What's only tested
 - The memory of a trimmed or freed text really leaves the process (test/gives-memory-back.sh). For texts of a few megabytes or less, Stet's allocator takes a second or two to return it.
 - `add`, `cut` and `get` copy no text, a trim allocates its kept bytes once, and a text below the threshold isn't copied (tests/memory.tests).
-- The heap's tables reuse their gaps, and don't grow under a steady turnover.
+- The heap's tables reuse their gaps, and don't grow under a steady turnover. They give back the gaps at their end, however gradually those appear.
 - `add`, and the helper that it shares with `cut`, don't panic for any other reason.
 - The sizes in the table above run to the right result (test/real-size.sh). No test checks their times.
 

@@ -81,7 +81,8 @@ pub fn StringHeap.new() -> StringHeap {
   StringHeap { texts: Slab(), slots: Slab(), next_serial: 1, size: 0 }
 }
 
-// Takes over a text without copying it, and returns an excerpt of all of it.
+// Takes over a text without copying it, and returns an excerpt of all of it. Any spare capacity
+// comes with it, so call `shrink_to_fit` first on a text that has been truncated.
 pub fn StringHeap.add(edit self, take text: Text) -> Excerpt {
   claim @get(result) == old text
   claim @size == old @size + (old text).size
