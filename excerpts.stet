@@ -62,11 +62,12 @@ pub type StringHeap {
     }
   }
 
-pub type Problem = collected | out_of_range | splits_character
+pub type Problem = wrong_heap | collected | out_of_range | splits_character
 
 Problem is Shown {
   fn text(self) -> Text {
     match self {
+      :wrong_heap => "the excerpt belongs to another heap"
       :collected => "the excerpt has been collected"
       :out_of_range => "the range isn't within the excerpt"
       :splits_character => "the range starts or ends in the middle of a character"

@@ -147,6 +147,7 @@ test "a steady turnover of transcripts doesn't grow the tables" {
 
 test "each problem says what went wrong" {
   expect Problem.all.map(problem => "{problem}") == [
+    "the excerpt belongs to another heap",
     "the excerpt has been collected",
     "the range isn't within the excerpt",
     "the range starts or ends in the middle of a character",

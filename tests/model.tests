@@ -4,7 +4,17 @@ import excerpts { Excerpt, Report, StringHeap, Threshold }
 import random
 
 data Original { text: Text, is_held: List<Bool>, is_freed: Bool = false }
-data Quote { handle: Excerpt, original: Size, start: Size, end: Size, is_live: Bool = true }
+
+// `owner` is the number of the heap that made it.
+data Quote {
+  handle: Excerpt,
+  owner: Size,
+  original: Size,
+  start: Size,
+  end: Size,
+  is_live: Bool = true,
+}
+
 type Model { originals: List<Original> = [], quotes: List<Quote> = [] }
 
 fn Model.words(self, quote: Quote) -> Str? {
@@ -64,16 +74,25 @@ fn Model.collect(edit self, roots: [Excerpt], threshold: Threshold) -> Report {
 }
 
 // A heap and its model, which take each step together.
-type Pair { heap: StringHeap = StringHeap.new(), model: Model = Model {} }
+type Pair { number: Size, heap: StringHeap, model: Model = Model {} }
 
 fn Pair.add(edit self, text: Str) {
   handle = @heap.add(text)
-  @model.quotes.push(Quote { handle, original: @model.originals.size, start: 0, end: text.size })
+  @model.quotes.push(Quote {
+    handle,
+    owner: @number,
+    original: @model.originals.size,
+    start: 0,
+    end: text.size,
+  })
+
   @model.originals.push(Original { text, is_held: List.filled(text.size, true) })
 }
 
 fn Pair.cut(edit self, source: Quote, start: Int, end: Int) {
-  if not source.is_live {
+  if source.owner != @number {
+    expect @heap.cut(source.handle, start, end) fails :wrong_heap
+  } else if not source.is_live {
     expect @heap.cut(source.handle, start, end) fails :collected
   } else if start < 0 or end < start or end > source.end - source.start {
     expect @heap.cut(source.handle, start, end) fails :out_of_range
@@ -92,18 +111,25 @@ fn Pair.cut(edit self, source: Quote, start: Int, end: Int) {
 
 fn Pair.collect(edit self, roots: [Quote], threshold: Threshold) {
   handles = roots.map(root => root.handle)
-  if roots.all(root => root.is_live) {
+  if roots.any(root => root.owner != @number) {
+    expect @heap.collect(handles, threshold) fails :wrong_heap
+  } else if roots.all(root => root.is_live) {
     expect @heap.collect(handles, threshold) == @model.collect(handles, threshold)
   } else {
     expect @heap.collect(handles, threshold) fails :collected
   }
 }
 
-fn Pair.expect_agreement(self) {
+fn Pair.expect_agreement(self, foreign: [Quote]) {
   expect @heap.size == @model.size()
   for quote in @model.quotes {
     expect @heap.get(quote.handle) == @model.words(quote)
     expect @heap.has(quote.handle) == quote.is_live
+  }
+
+  for quote in foreign {
+    expect @heap.get(quote.handle) is none and not @heap.has(quote.handle)
+    expect @model.quotes.all(own => own.handle != quote.handle)
   }
 }
 
@@ -119,12 +145,14 @@ fn random_text(edit rng: random.Rng, char_count: Size) -> Text {
   text
 }
 
-fn Pair.take_random_step(edit self, edit rng: random.Rng) {
+// `foreign` are the quotes of other heaps, live or not.
+fn Pair.take_random_step(edit self, edit rng: random.Rng, foreign: [Quote]) {
   live = @model.quotes.filter(quote => quote.is_live)
   if live.is_empty() or rng.chance(0.1) { return @add(random_text(edit rng, rng.below(30))) }
 
-  // Now and then a step names an excerpt that may have been collected.
-  picked = rng.choice(if rng.chance(0.1) { @model.quotes } else { live }) else never
+  // Now and then a step names an excerpt that may have been collected, or be another heap's.
+  all = @model.quotes + foreign
+  picked = rng.choice(if rng.chance(0.1) { all } else { live }) else never
   if rng.chance(0.85) {
     size = picked.end - picked.start
     start = rng.below(size + 2) - 1
@@ -133,6 +161,10 @@ fn Pair.take_random_step(edit self, edit rng: random.Rng) {
 
   var roots = live.filter(_ => rng.chance(0.7))
   if rng.chance(0.5) { roots.push(picked) }
+  if not foreign.is_empty() and rng.chance(0.3) {
+    for _ in 0..2 { roots.push(rng.choice(all) else never) }
+  }
+
   rng.shuffle(edit roots)
   bytes = if rng.chance(0.5) { rng.below(12) } else { 0 }
   percent = if rng.chance(0.5) { rng.below(101) } else { 0 }
@@ -140,9 +172,20 @@ fn Pair.take_random_step(edit self, edit rng: random.Rng) {
 }
 
 test "a heap agrees with the model after every step" (seed: u32) {
-  var rng = random.new(seed), pair = Pair {}
+  var rng = random.new(seed), pair = Pair { number: 0, heap: StringHeap.new() }
   for _ in 0..80 {
-    pair.take_random_step(edit rng)
-    pair.expect_agreement()
+    pair.take_random_step(edit rng, [])
+    pair.expect_agreement([])
+  }
+}
+
+test "heaps that are given each other's excerpts agree with their models" (seed: u32) {
+  var rng = random.new(seed)
+  var pairs = List.filled_by(3, number => Pair { number, heap: StringHeap.new() })
+  for _ in 0..80 {
+    number = rng.below(pairs.size)
+    foreign = pairs.flat_map(pair => pair.model.quotes).filter(quote => quote.owner != number)
+    pairs[number].take_random_step(edit rng, foreign)
+    pairs[number].expect_agreement(foreign)
   }
 }
