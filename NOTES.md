@@ -1,7 +1,6 @@
 # Notes
 
 ## Open questions
-- **Should a heap refuse another heap's excerpt?** Today it can't tell. Two heaps number their excerpts alike, so one heap's "I deny it" reads "I did it" in the other, and as a root it keeps the wrong excerpt, with no error. A copy of a heap is another heap, so putting back a saved copy gets around rule 6 too. A random id for each heap would catch the first, but every importer would have to grant `Random`. Making `StringHeap` a `unique type` would stop the second, but nobody could copy a heap for undo.
 - **Should one late excerpt be able to hold the tables?** Today it does, since a handle names a position in them. A 25 MB transcript that's cut into 5 million words, with only the last one kept, leaves a `size` of 4 but 200 MB of table, and each collection still takes 30 ms. The tables could be compacted, if every `get` and `cut` searched for its excerpt.
 - **Should `add` drop a Text's spare capacity?** Today it doesn't. A hundred 4 MB texts, each truncated to 9 bytes and then added, have a `size` of 900 but hold 400 MB, and no collection sees anything to save. Stet can't say whether a Text has spare capacity, so `add` would have to copy every text, at about 300 ms for 500 MB.
 - **What unit is the threshold in?** SPEC.md doesn't say. The caller may give a number of bytes, a percentage of the text, or both, and the saving has to reach both.
@@ -16,6 +15,7 @@
 5. The space that a collection says it recovered is exactly what the heap gave up.
 6. An excerpt that was collected never reads anything again, least of all someone else's words.
 7. A call that is refused changes nothing.
+8. An excerpt reads its own words or nothing, whichever heap I give it to.
 
 ## Other rules that a user would notice
 - The heap holds UTF-8 text. Even an empty cut is refused in the middle of a character.

@@ -2,7 +2,7 @@
 
 A string heap for Stet programs that cut small excerpts from large texts. An excerpt shares its text's bytes, and the collector keeps only the stretches that live excerpts still cover, so one quotation can't hold a whole transcript.
 
-Add it to your project with `stet add PATH/TO/THIS/FOLDER newsroom/excerpts`, and then:
+Add it to your project with `stet add PATH/TO/THIS/FOLDER newsroom/excerpts`, put `may use Random` below its entry in package.stet, and then:
 
 ```stet
 import newsroom/excerpts { StringHeap, Threshold }
@@ -22,20 +22,22 @@ fn main() {
 
 | Call | What it does |
 |-|-|
+| `StringHeap.new()` | Makes an empty heap. It's the only call that needs `Random`, so a heap can't be a field's default. |
 | `add(text)` | Takes over a text, and returns an `Excerpt` of all of it. |
-| `cut(excerpt, start, end)` | Returns an excerpt of an excerpt, without copying. The offsets are in bytes, from the start of the source. It fails with `:collected`, `:out_of_range` or `:splits_character`. |
-| `get(excerpt)` | Lends its words, or returns none if it has been collected. `has` just says which. |
-| `collect(roots, min_saving)` | Frees every excerpt that isn't in `roots` and every text that they don't cover, trims the texts that are worth it, and returns a `Report`. It fails with `:collected` if a root is already gone. |
+| `cut(excerpt, start, end)` | Returns an excerpt of an excerpt, without copying. The offsets are in bytes, from the start of the source. It fails with `:wrong_heap`, `:collected`, `:out_of_range` or `:splits_character`. |
+| `get(excerpt)` | Lends its words, or returns none if it has been collected or is another heap's. `has` just says which. |
+| `collect(roots, min_saving)` | Frees every excerpt that isn't in `roots` and every text that they don't cover, trims the texts that are worth it, and returns a `Report`. It fails with `:wrong_heap` if a root is another heap's, or else with `:collected` if one is already gone. |
 | `size` | The bytes of text held, with shared bytes counted once. |
 
 An `Excerpt` is a small handle that you can copy and store anywhere. It stays the same when its bytes move.
+
+An excerpt belongs to the heap that made it, wherever that heap is moved, and excerpts of different heaps are unequal. In any other heap it reads nothing, and `:wrong_heap` comes before every other problem, even if the excerpt is empty or collected. A heap can't be copied. Heaps are told apart by a random id, so the chance that two given heaps are confused is 1 in 2^63 - 1, which is less than 1 in 2^60.
 
 A text is trimmed when the saving reaches both of the `Threshold`'s numbers: `bytes`, and `percent` of the text's size. Each is 0 if you leave it out. The `Report` has `bytes_recovered`, `bytes_copied`, `bytes_below_threshold` (what a lower threshold would still recover), `texts_trimmed`, `texts_freed` and `excerpts_freed`.
 
 demo/main.stet files three quotations from a 4 MB transcript. Build and run it with `stet build demo/main.stet -o tmp/demo && tmp/demo`.
 
 ## What to watch for
-- **Use an excerpt only with the heap that made it.** In another heap it may read someone else's words, or keep the wrong excerpt alive, with no error. A copy of a heap is another heap, except for the excerpts that were made before the copy.
 - **A text's spare capacity stays with it** until it's trimmed or freed, and `size` doesn't count that. If you've shortened a Text with `truncate`, call its `shrink_to_fit` before you add it.
 - **The heap's tables only shrink from the end.** If you cut a million excerpts and keep just the last, about 40 MB of table stays, for later excerpts to use. To get it back, collect, cut the whole excerpt again, and collect with only the new one.
 
@@ -61,25 +63,27 @@ These hold for every heap, whatever calls built it. The claims are on `StringHea
 - So with `Threshold {}`, `size` is at most the roots' lengths added up.
 - Every excerpt that isn't a root is gone. It stays gone through all later calls on that heap, even when its slot is used again.
 - Every number in the `Report` is exact, and `bytes_recovered` is how much `size` fell.
-- `collect` succeeds exactly when all its roots are live, and otherwise changes nothing. It always ends, and never panics.
+- `collect` succeeds exactly when all its roots are its own and live, and otherwise names the right problem and changes nothing. It always ends, and never panics.
 
 **The other calls**
 - `size` is always the sum of the sizes of the texts that the heap holds.
 - `add` returns a new excerpt that reads the text, and `size` grows by the text's size.
-- `cut` succeeds exactly when its source is live and the range is valid, and otherwise names the right problem and changes nothing. The new excerpt reads that range from the source's own bytes, and `size` stays the same.
+- `cut` succeeds exactly when its source is the heap's own and live, and the range is valid, and otherwise names the right problem and changes nothing. The new excerpt reads that range from the source's own bytes, and `size` stays the same.
 - After an `add` or a `cut`, every other excerpt reads as before.
 - `get` returns words exactly when `has` is true, and never panics.
+- A heap's id never changes, and every excerpt that it makes carries it. An excerpt with any other id reads nothing.
 
-**Where the proofs stop.** They count bytes of text, and say nothing about allocations, spare capacity, the tables' memory, time or running out of memory. They rely on the claims of Stet's own libraries, such as its sort and its bit set. Nothing proves or checks that a handle came from the heap that you give it to.
+**Where the proofs stop.** They count bytes of text, and say nothing about allocations, spare capacity, the tables' memory, time or running out of memory. They rely on the claims of Stet's own libraries, such as its sort and its bit set. That two heaps have different ids rests on `Random`, so a fake one that repeats itself can confuse them.
 
 ## What's checked at run time
 `add` and `cut` panic if a heap runs out of its 2^63 serial numbers, and `add` does if `size` would pass 2^56. `cut` is proved to have no panic outside the helper that numbers and stores the new excerpt.
 
 ## What's only tested
+- Heaps get different ids, and only `new` needs `Random` (tests/two_heaps.tests). A program that copies a heap doesn't compile (test/no-copies.sh).
 - The memory of a trimmed or freed text really leaves the process (test/gives-memory-back.sh). For texts of a few megabytes or less, Stet's allocator takes a second or two to return it.
 - `add`, `cut` and `get` copy no text, a trim allocates its kept bytes once, and a text below the threshold isn't copied (tests/memory.tests).
 - The heap's tables reuse their gaps, and don't grow under a steady turnover. They give back the gaps at their end, however gradually those appear.
 - `add`, and the helper that it shares with `cut`, don't panic for any other reason.
 - The sizes in the table above run to the right result (test/real-size.sh). No test checks their times.
 
-As a check on the claims themselves, tests/model.tests compares the heap with a separate model that flags each byte, over random histories.
+As a check on the claims themselves, tests/model.tests compares the heap with a separate model that flags each byte, over random histories, of one heap and of several that are given each other's excerpts.

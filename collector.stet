@@ -33,7 +33,7 @@ type Marks { live_slots: BitSet, tallies: List<Tally>, ranges: List<Range> }
 // Keeps the excerpts in `roots`, which may repeat and be in any order, and frees all the others. An
 // excerpt doesn't keep the one that it was cut from. A text that no root covers is freed, and one
 // that they partly cover is trimmed if the saving reaches `min_saving`. The roots stay valid either
-// way. If a root has already been collected, this fails and changes nothing.
+// way. If a root is another heap's, or has already been collected, this fails and changes nothing.
 pub fn StringHeap.collect(edit self, roots: [Excerpt], min_saving: Threshold) -> Report
     fails Problem {
   spec plan = (old self).plan(roots, min_saving)
@@ -41,7 +41,10 @@ pub fn StringHeap.collect(edit self, roots: [Excerpt], min_saving: Threshold) ->
   claim never panics
   claim terminates
   claim succeeds == roots.all(root => (old self).has(root))
-  claim if fails { (fails :collected) and identical(self, old self) }
+  claim (fails :wrong_heap) == roots.any(root => not @owns(root))
+  claim if fails {
+    ((fails :wrong_heap) or (fails :collected)) and identical(self, old self)
+  }
 
   // Each root reads the same bytes, and every other excerpt is gone.
   claim every root in roots { @get(root) == (old self).get(root) }
@@ -88,6 +91,7 @@ pub fn StringHeap.collect(edit self, roots: [Excerpt], min_saving: Threshold) ->
     result.excerpts_freed == used_count(old @slots.places) - used_count(plan.live)
   }
 
+  if roots.any(root => not @owns(root)) { fail :wrong_heap }
   var marks = @mark(roots, min_saving)
   excerpts_freed = sweep_slots(edit @slots, marks.live_slots, proof_only(plan))
   report = sweep_texts(

@@ -7,6 +7,7 @@ pub module
 part collector, meaning, proofs/marking, proofs/sweeping, proofs/bounds
 
 import bitset { BitSet }
+import clock { random_id }
 import ./ranges { Range, covered_before, covered_size, pack }
 import ./slab { Slab, is_inserted, item_at }
 import ./threshold
@@ -18,9 +19,8 @@ pub type Threshold = threshold.Threshold
 // excerpt in the same slot.
 type Serial = Int where it >= 1
 
-// A handle for a whole text, or for a stretch of one. Nothing ties it to one heap, so use it only
-// with the heap that it came from.
-pub type Excerpt { slot: Size, serial: Serial }
+// A handle for a whole text, or for a stretch of one. Only the heap that made it accepts it.
+pub type Excerpt { heap_id: Int, slot: Size, serial: Serial }
 
 Excerpt is Equal
 
@@ -40,7 +40,9 @@ type Stored {
   covered: Size,
 }
 
-pub type StringHeap {
+// It's unique because a copy would have the same id, and give the same handles to other words.
+pub unique type StringHeap {
+  id: Int,
   texts: Slab<Stored>,
   slots: Slab<Slot>,
   next_serial: Serial,
@@ -54,6 +56,9 @@ pub type StringHeap {
   }
   claim are_readable(@slots.places, @texts.places)
   claim are_accounted_for(@texts.places, @slots.places)
+
+  // A heap never disowns its excerpts, or takes on another's.
+  claim every method { @id == old @id }
 
   // A collected excerpt stays gone, even when its slot is used again.
   claim every method {
@@ -75,17 +80,24 @@ Problem is Shown {
   }
 }
 
-pub fn StringHeap.new() -> StringHeap {
+// Draws the heap's id at random. Two given heaps have the same one with a chance of 1 in 2^63 - 1.
+pub fn StringHeap.new() -> StringHeap uses Random {
   claim result.size == 0
   claim every excerpt: Excerpt { not result.has(excerpt) }
 
-  StringHeap { texts: Slab(), slots: Slab(), next_serial: 1, size: 0 }
+  StringHeap {
+    id: random_id(Int.max_value()),
+    texts: Slab(),
+    slots: Slab(),
+    next_serial: 1,
+    size: 0,
+  }
 }
 
 // Takes over a text without copying it, and returns an excerpt of all of it. Any spare capacity
 // comes with it, so call `shrink_to_fit` first on a text that has been truncated.
 pub fn StringHeap.add(edit self, take text: Text) -> Excerpt {
-  claim @get(result) == old text
+  claim @owns(result) and @get(result) == old text
   claim @size == old @size + (old text).size
   claim not (old self).has(result)
   claim every other: Excerpt { other == result or @get(other) == (old self).get(other) }
@@ -96,7 +108,7 @@ pub fn StringHeap.add(edit self, take text: Text) -> Excerpt {
 
   // A freed text's position is reused, but only empty excerpts can still name it.
   prove every place in @slots.places { not points_into(place, position) }
-  new_excerpt(edit @slots, edit @next_serial, position, 0, end)
+  new_excerpt(@id, edit @slots, edit @next_serial, position, 0, end)
 }
 
 // Returns an excerpt that shares the source's bytes from `start` up to but not including `end`.
@@ -106,13 +118,14 @@ pub fn StringHeap.cut(edit self, source: Excerpt, start: Int, end: Int) -> Excer
   claim never panics except [new_excerpt]
 
   claim succeeds == ((old self).get(source)?.slice(start, end) is not none)
-  claim (fails :collected) == not (old self).has(source)
+  claim (fails :wrong_heap) == not @owns(source)
+  claim (fails :collected) == (@owns(source) and not (old self).has(source))
   claim if (old self).get(source) is some(whole) {
     (fails :out_of_range) == not (0 <= start <= end <= whole.size)
   }
 
   claim if succeeds { @get(result) == (old self).get(source)?.slice(start, end) }
-  claim if succeeds { not (old self).has(result) }
+  claim if succeeds { @owns(result) and not (old self).has(result) }
   claim if succeeds {
     every other: Excerpt { other == result or @get(other) == (old self).get(other) }
   }
@@ -127,26 +140,34 @@ pub fn StringHeap.cut(edit self, source: Excerpt, start: Int, end: Int) -> Excer
   claim if fails { identical(self, old self) }
   claim @size == old @size
 
+  if not @owns(source) { fail :wrong_heap }
   slot = @slot_of(source) else fail :collected
   words = @words_in(slot)
   if not 0 <= start <= end <= words.size { fail :out_of_range }
   if not (words.is_boundary(start) and words.is_boundary(end)) { fail :splits_character }
 
   if start < end { @texts.at(slot.text).excerpt_count += 1 }
-  new_excerpt(edit @slots, edit @next_serial, slot.text, slot.start + start, slot.start + end)
+  new_excerpt(@id, edit @slots, edit @next_serial, slot.text, slot.start + start, slot.start + end)
 }
 
-// Lends an excerpt's words without copying them, or returns none if it has been collected.
+// Lends an excerpt's words without copying them, or returns none if it has been collected or is
+// another heap's.
 pub fn StringHeap.get(self, excerpt: Excerpt) -> Str? {
   claim never panics
   claim (result is not none) == @has(excerpt)
+
+  // Nobody is quoted in another heap's words.
+  claim if excerpt.heap_id != @id { result is none }
 
   @words_in(try @slot_of(excerpt))
 }
 
 pub fn StringHeap.has(self, excerpt: Excerpt) -> Bool { @slot_of(excerpt) is not none }
 
+fn StringHeap.owns(self, excerpt: Excerpt) -> Bool { excerpt.heap_id == @id }
+
 fn StringHeap.slot_of(self, excerpt: Excerpt) -> Slot? {
+  if not @owns(excerpt) { return none }
   slot = try @slots.get(excerpt.slot)
   if slot.serial == excerpt.serial { slot } else { none }
 }
@@ -156,6 +177,7 @@ fn StringHeap.words_in(self, slot: Slot) -> Str {
 }
 
 fn new_excerpt(
+  heap_id: Int,
   edit slots: Slab<Slot>,
   edit next_serial: Serial,
   text: Size,
@@ -164,5 +186,5 @@ fn new_excerpt(
 ) -> Excerpt {
   serial = next_serial
   next_serial += 1
-  Excerpt { slot: slots.insert(Slot { serial, text, start, end }), serial }
+  Excerpt { heap_id, slot: slots.insert(Slot { serial, text, start, end }), serial }
 }

@@ -61,9 +61,9 @@ spec fn is_accounted_for(place: Stored?, text: Int, slots: [Slot?]) -> Bool {
     and stored.covered == covered_in(slots, text, stored.text.size)
 }
 
-// The heap has gone past this handle's serial number, and doesn't have its excerpt.
+// The heap has gone past this handle of its own, and doesn't have its excerpt.
 spec fn StringHeap.has_collected(self, excerpt: Excerpt) -> Bool {
-  excerpt.serial < @next_serial and not @has(excerpt)
+  @owns(excerpt) and excerpt.serial < @next_serial and not @has(excerpt)
 }
 
 spec fn StringHeap.length_of(self, excerpt: Excerpt) -> Int { @get(excerpt)?.size else 0 }

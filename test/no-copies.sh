@@ -23,9 +23,9 @@ END
 
 refuses() {
   if check "$1"; then echo "this compiled: $1"; exit 1; fi
-  grep -q "$2" tmp/no-copies.txt || { cat tmp/no-copies.txt; exit 1; }
+  grep -q "can't be copied" tmp/no-copies.txt || { cat tmp/no-copies.txt; exit 1; }
 }
 
 check "saved = replace(edit heap, StringHeap.new())" || { cat tmp/no-copies.txt; exit 1; }
-refuses "saved = copy heap" "unique"
-refuses "var saved = heap" "unique"
+refuses "saved = copy heap"
+refuses "var saved = heap"
