@@ -2,26 +2,12 @@
 // count, and would fall even if a trimmed text kept its old allocation. So this measures the
 // resident memory, while the heap and its quotations are still in use.
 import excerpts { Excerpt, StringHeap, Threshold }
-import runtime
-import tasks
+import ./resident { wait_for_resident }
 
 const total_size = 200_000_000
 
 // Enough for the program itself, and for the tables of 20,000 texts.
 const overhead = 30_000_000
-
-// The runtime samples its memory, and waits a second or two before it returns small blocks.
-fn wait_for_resident(stage: Str, is_expected: fn(Int) -> Bool) {
-  for _ in 0..1000 {
-    _ = tasks.sleep(20ms)
-    resident = runtime.read(:resident) else panic("a native build knows its memory")
-    if is_expected(resident) {
-      return Console.print("  {stage}: {resident.with_commas()} resident")
-    }
-  }
-
-  panic("the resident memory never reached what the next stage expects")
-}
 
 // Each transcript is held, trimmed to its second half, and then trimmed again or freed.
 fn run(text_size: Int) {
