@@ -78,6 +78,9 @@ pub fn StringHeap.collect(edit self, roots: [Excerpt], min_saving: Threshold) ->
 
   claim if succeeds and min_saving == (Threshold {}) { result.bytes_below_threshold == 0 }
 
+  // Nor can it hold the tables: they have no more places than there are roots.
+  claim if succeeds { @texts.end() <= @slots.end() <= roots.size }
+
   // No copying is done for less than the caller asked.
   claim if succeeds {
     result.bytes_recovered >= result.texts_trimmed * min_saving.bytes

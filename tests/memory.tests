@@ -1,5 +1,6 @@
 // A heap's `size` is its own count, so these tests ask the allocator what was really copied.
 import excerpts { Excerpt, StringHeap, Threshold }
+import random
 import sim
 
 const transcript_size = 1_000_000
@@ -26,6 +27,22 @@ test "a trim copies overlapping excerpts once, and a refused one copies nothing"
   allocated = bytes_allocated_to_collect(edit heap, quotes, Threshold { percent: 70 })
   expect 300_000 <= allocated < 300_000 + bookkeeping
   expect bytes_allocated_to_collect(edit heap, quotes, Threshold {}) < bookkeeping
+}
+
+// A collection's marks are as long as the tables that it walks, so this measures its work too.
+test "a collection costs nothing for what's long gone, whichever excerpts survived" (seed: u32) {
+  var rng = random.new(seed), heap = StringHeap.new(), roots = List<Excerpt>()
+  for _ in 0..5 {
+    for _ in 0..rng.below(300) {
+      remark = heap.add("No comment.")
+      roots.push(if rng.chance(0.5) { remark } else { heap.cut(remark, 0, rng.below(3)) })
+    }
+
+    rng.shuffle(edit roots)
+    roots.truncate(roots.size >> rng.below(8))
+    _ = heap.collect(roots, Threshold {})
+    expect bytes_allocated_to_collect(edit heap, roots, Threshold {}) <= 64 * (roots.size + 1)
+  }
 }
 
 fn bytes_allocated_to_collect(
