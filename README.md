@@ -37,12 +37,17 @@ A text is trimmed when the saving reaches both of the `Threshold`'s numbers: `by
 
 demo/main.stet files three quotations from a 4 MB transcript. Build and run it with `stet build demo/main.stet -o tmp/demo && tmp/demo`.
 
+## Memory
+After a collection, the heap's own memory, beyond its texts, is at most **136 bytes for each excerpt and 160 for each text that it still holds, plus 500 bytes**. There are never more texts than excerpts then. It doesn't matter which ones survived, how many there once were, or how gradually they went. A later collection doesn't visit what's gone either.
+
 ## What to watch for
 - **A text's spare capacity stays with it** until it's trimmed or freed, and `size` doesn't count that. If you've shortened a Text with `truncate`, call its `shrink_to_fit` before you add it.
-- **The heap's tables only shrink from the end.** If you cut a million excerpts and keep just the last, about 40 MB of table stays, for later excerpts to use. To get it back, collect, cut the whole excerpt again, and collect with only the new one.
+- **Short texts that survive among freed ones hold the allocator's pages.** If you keep every hundredth of 2 million short texts, whole, about 70 MB stays resident for later allocations to use.
 
 ## How it works
 Marking gathers the live ranges of each text that might be trimmed. They're sorted, and those that overlap merge into one piece. If the saving is enough, the pieces are copied end to end into one new allocation, the excerpts are pointed at it, and the old one is freed. So while a text is being trimmed, it and its kept pieces are both in memory.
+
+A collection also closes the gaps in the heap's tables of excerpts and texts, and gives a table's memory back once it has halved. A handle holds a serial number and not a position, and a small directory leads from that to a bucket of one or two excerpts on average. If the survivors are bunched together, a bucket is larger, and takes a binary search.
 
 bench/main.stet, built like the demo, took about this long on one core:
 
@@ -61,7 +66,8 @@ These hold for every heap, whatever calls built it. The claims are on `StringHea
 - Any two roots share just the bytes that they shared before, and `size` never rises.
 - A text that the roots partly cover is trimmed exactly when its saving reaches both of the threshold's numbers, and then keeps only the covered bytes, each once. A text that they don't cover is freed.
 - So with `Threshold {}`, `size` is at most the roots' lengths added up.
-- Every excerpt that isn't a root is gone. It stays gone through all later calls on that heap, even when its slot is used again.
+- Every excerpt that isn't a root is gone. It stays gone through all later calls on that heap, even when another takes its place.
+- The table of excerpts is left with no more entries than there are roots, and the table of texts with no more than that. The directory has at most one entry more.
 - Every number in the `Report` is exact, and `bytes_recovered` is how much `size` fell.
 - `collect` succeeds exactly when all its roots are its own and live, and otherwise names the right problem and changes nothing. It always ends, and never panics.
 
@@ -73,7 +79,7 @@ These hold for every heap, whatever calls built it. The claims are on `StringHea
 - `get` returns words exactly when `has` is true, and never panics.
 - A heap's id never changes, and every excerpt that it makes carries it. An excerpt with any other id reads nothing.
 
-**Where the proofs stop.** They count bytes of text, and say nothing about allocations, spare capacity, the tables' memory, time or running out of memory. They rely on the claims of Stet's own libraries, such as its sort and its bit set. That two heaps have different ids rests on `Random`, so a fake one that repeats itself can confuse them.
+**Where the proofs stop.** They count bytes of text and entries in tables, and say nothing about allocations, spare capacity, time or running out of memory. They rely on the claims of Stet's own libraries, such as its sort and its bit set. That two heaps have different ids rests on `Random`, so a fake one that repeats itself can confuse them.
 
 ## What's checked at run time
 `add` and `cut` panic if a heap runs out of its 2^63 serial numbers, and `add` does if `size` would pass 2^56. `cut` is proved to have no panic outside the helper that numbers and stores the new excerpt.
@@ -82,7 +88,7 @@ These hold for every heap, whatever calls built it. The claims are on `StringHea
 - Heaps get different ids, and only `new` needs `Random` (tests/two_heaps.tests). A program that copies a heap doesn't compile (test/no-copies.sh).
 - The memory of a trimmed or freed text really leaves the process (test/gives-memory-back.sh). For texts of a few megabytes or less, Stet's allocator takes a second or two to return it.
 - `add`, `cut` and `get` copy no text, a trim allocates its kept bytes once, and a text below the threshold isn't copied (tests/memory.tests).
-- The heap's tables reuse their gaps, and don't grow under a steady turnover. They give back the gaps at their end, however gradually those appear.
+- A table's memory follows its number of entries, which gives the bound above (compact_list.tests). A few survivors of millions of excerpts leave under 10 MB resident (test/tables-shrink.sh), and a later collection allocates only in proportion to its roots (tests/memory.tests).
 - `add`, and the helper that it shares with `cut`, don't panic for any other reason.
 - The sizes in the table above run to the right result (test/real-size.sh). No test checks their times.
 

@@ -28,7 +28,7 @@ pub data Report {
 type Tally { excerpt_count: Size = 0, longest: Size = 0, ranges_end: Size? = none }
 
 // The tallies are in the order of the texts' positions.
-type Marks { live_slots: BitSet, tallies: List<Tally>, ranges: List<Range> }
+type Marks { tallies: List<Tally>, ranges: List<Range> }
 
 // Keeps the excerpts in `roots`, which may repeat and be in any order, and frees all the others. An
 // excerpt doesn't keep the one that it was cut from. A text that no root covers is freed, and one
@@ -63,12 +63,9 @@ pub fn StringHeap.collect(edit self, roots: [Excerpt], min_saving: Threshold) ->
     every b in roots { share_alike(self, old self, a, b) }
   }
 
-  // A text shrinks to its covered bytes exactly when it has none, or the saving is enough.
-  claim if succeeds {
-    every text: Size {
-      size_of(item_at(@texts.places, text)) == plan.size_after(text)
-    }
-  }
+  // A text is freed exactly when it has no covered bytes, and shrinks to them exactly when the
+  // saving is enough.
+  claim if succeeds { plan.has_sizes(@texts.items) }
 
   // One quotation can't hold a whole transcript: with no threshold in the way, the heap is never
   // larger than a separate copy of each root would be.
@@ -79,7 +76,7 @@ pub fn StringHeap.collect(edit self, roots: [Excerpt], min_saving: Threshold) ->
   claim if succeeds and min_saving == (Threshold {}) { result.bytes_below_threshold == 0 }
 
   // Nor can it hold the tables: they have no more places than there are roots.
-  claim if succeeds { @texts.end() <= @slots.end() <= roots.size }
+  claim if succeeds { @texts.items.size <= @slots.items.size <= roots.size }
 
   // No copying is done for less than the caller asked.
   claim if succeeds {
@@ -91,12 +88,22 @@ pub fn StringHeap.collect(edit self, roots: [Excerpt], min_saving: Threshold) ->
   claim if succeeds { @size == old @size - result.bytes_recovered }
   claim if succeeds { plan.is_reported(result, plan.texts.size) }
   claim if succeeds {
-    result.excerpts_freed == used_count(old @slots.places) - used_count(plan.live)
+    result.excerpts_freed == old @slots.items.size - plan.live.size
   }
 
   if roots.any(root => not @owns(root)) { fail :wrong_heap }
-  var marks = @mark(roots, min_saving)
-  excerpts_freed = sweep_slots(edit @slots, marks.live_slots, proof_only(plan))
+  live_slots = @mark_slots(roots)
+
+  spec before = @slots.items
+  slot_count = @slots.items.size
+  @slots.keep_only(live_slots)
+  excerpts_freed = slot_count - @slots.items.size
+  proof marking_is_filtering(before, live_slots, slot => is_root(slot, roots))
+  proof roots_stay_in_order(before, roots)
+  proof roots_keep_rules(before, roots, plan.texts)
+  if excerpts_freed > 0 { @directory = Directory(@slots.items, @next_serial) }
+
+  var marks = mark_texts(@texts.items, @slots.items, min_saving, proof_only(plan))
   report = sweep_texts(
     edit @texts,
     edit @slots,
@@ -105,58 +112,176 @@ pub fn StringHeap.collect(edit self, roots: [Excerpt], min_saving: Threshold) ->
     min_saving,
     proof_only(plan),
   )
-  proof savings_add_up(plan, @texts.places, plan.texts.size)
+  proof savings_add_up(plan, @texts.items, plan.texts.size)
   @size -= report.bytes_recovered
+  proof plan_keeps_rules(plan, @texts.items, @slots.items)
 
-  proof plan_keeps_rules(plan, @texts.places, @slots.places)
-  prove every root in roots {
-    (old self).slot_of(root) == item_at(plan.live, root.slot)
-      and @slot_of(root) == plan.slot_after(root.slot)
+  spec (swept, moved) = (@texts.items, @slots.items)
+  remove_freed_texts(edit @texts, edit @slots)
+  proof renumbering_keeps_rules(swept, moved, @slots.items)
+  proof sizes_are_as_planned(plan, swept)
+
+  prove every excerpt: Excerpt {
+    @get(excerpt) == if roots.has(excerpt) { (old self).get(excerpt) } else { none }
+  } by {
+    roots_are_found(before, roots, excerpt.serial)
+    same_serials(@slots.items, plan.live, excerpt.serial)
   }
 
   prove every a in roots {
-    every b in roots { plan.keeps_sharing(a.slot, b.slot) }
+    every b in roots { share_alike(self, old self, a, b) }
   } by {
-    moving_keeps_sharing(plan, a.slot, b.slot)
+    roots_are_found(before, roots, a.serial)
+    roots_are_found(before, roots, b.serial)
+    roots_share_alike(plan, swept, moved, @slots.items, a.serial, b.serial)
   }
 
-  proof roots_bound_the_cover(old self, roots, min_saving)
+  proof roots_bound_the_slots(old self, roots)
+  proof slots_bound_the_texts(plan, plan.texts.size)
+  proof slots_bound_the_cover(plan)
   proof sum_same(roots, root => @length_of(root), root => (old self).length_of(root))
   proof plan_adds_up(plan, plan.texts.size)
   Report { ..report, excerpts_freed }
 }
 
-// Frees the slots that weren't marked, and returns how many there were.
-fn sweep_slots(edit slots: Slab<Slot>, live_slots: BitSet, plan: ProofOnly<Plan>) -> Size {
-  spec was = old slots.places
-
-  proved require is_subset(plan.live, was)
-  proved require every i: Size { live_slots.has(i) == (item_at(plan.live, i) is not none) }
+// Returns the positions of the roots' slots.
+fn StringHeap.mark_slots(self, roots: [Excerpt]) -> BitSet fails Problem {
+  proved require every root in roots { @owns(root) }
   claim never panics
-  claim slots.places.size <= was.size,
-    every i, place in plan.live { item_at(slots.places, i) == place }
-  claim result == used_count(was) - used_count(plan.live)
+  claim succeeds == roots.all(root => @has(root))
+  claim if fails { fails :collected }
+  claim if succeeds {
+    every i, slot in @slots.items { result.has(i) == is_root(slot, roots) }
+  }
 
-  var freed = 0
-  slots.sweep((position, edit _slot) => {
-    invariant every i, place in slots.places {
-      place == if i < position { plan.live[i] } else { was[i] }
-    }
+  var live_slots = BitSet.new()
+  for done, root in roots {
+    invariant every k in 0..done { @has(roots[k]) }
+    invariant every i, slot in @slots.items { live_slots.has(i) == is_root(slot, roots[..done]) }
 
-    invariant freed == used_count(was[..position]) - used_count(plan.live[..position])
+    position = @directory.find(@slots.items, root.serial) else fail :collected
+    live_slots.add(position)
+  }
 
-    is_live = live_slots.has(position)
-    if not is_live { freed += 1 }
-    is_live
-  })
-
-  freed
+  live_slots
 }
 
-// Frees the texts that nothing covers, and trims those that are worth it.
+// Finds what the live slots use of each text.
+fn mark_texts(
+  texts: [Stored],
+  slots: [Slot],
+  min_saving: Threshold,
+  plan: ProofOnly<Plan>,
+) -> Marks {
+  proved require identical(plan.texts, texts), identical(plan.live, slots)
+  proved require plan.min_saving == min_saving, are_readable(slots, texts)
+  proved require are_upper_counts(texts, slots)
+  claim never panics
+  claim plan.is_marked(result.tallies, result.ranges)
+
+  var tallies = List.filled(texts.size, Tally {})
+  for done, slot in slots {
+    invariant every text, tally in tallies {
+      tally.excerpt_count == excerpts_in(slots[..done], text)
+        and tally.longest <= plan.covered(text)
+        and tally.ranges_end is none
+    }
+
+    proof slot_is_within_cover(plan, done)
+    if slot.is_empty() { continue }
+
+    edit tally = tallies[slot.text]
+    tally.excerpt_count += 1
+    tally.longest = max(tally.longest, slot.end - slot.start)
+  }
+
+  ranges = gather_ranges(texts, slots, edit tallies, min_saving, plan)
+  Marks { tallies, ranges }
+}
+
+// Lists the live ranges of the texts that might be trimmed, grouped by text with a counting sort.
+fn gather_ranges(
+  texts: [Stored],
+  slots: [Slot],
+  edit tallies: [Tally],
+  min_saving: Threshold,
+  plan: ProofOnly<Plan>,
+) -> List<Range> {
+  proved require identical(plan.texts, texts), identical(plan.live, slots)
+  proved require plan.min_saving == min_saving, are_readable(slots, texts)
+  proved require are_upper_counts(texts, slots), tallies.size == texts.size
+  proved require every text, tally in tallies {
+    plan.is_counted(text, tally) and tally.ranges_end is none
+  }
+
+  claim never panics
+  claim plan.is_marked(tallies, result)
+
+  var total = 0
+  for position, edit tally in tallies {
+    invariant have_room(tallies, total) and total <= excerpts_before(slots, position)
+    invariant every text, each in tallies { plan.is_counted(text, each) }
+    invariant every text, each in tallies {
+      if each.ranges_end is none {
+        text >= position or each.excerpt_count == 0 or plan.can_skip(text)
+      } else {
+        text < position and each.excerpt_count > 0
+      }
+    }
+
+    proof excerpts_add_up(slots, position)
+    proof skipping_is_safe(plan, position, tally)
+    if tally.excerpt_count > 0 and texts[position].might_be_trimmed(tally, min_saving) {
+      tally.ranges_end = total
+      total += tally.excerpt_count
+    }
+  }
+
+  if total == 0 { return [] }
+
+  var ranges = List.filled(total, Range { start: 0, end: 0, slot: 0 })
+  spec empty = tallies
+  for position, slot in slots {
+    invariant ranges.size == total
+    invariant every text, tally in tallies {
+      is_gathered(tally, empty[text], ranges, slots[..position], text)
+    }
+
+    spec (old_seen, old_ranges, old_tallies) = (slots[..position], ranges, tallies)
+    spec seen = slots[..position + 1]
+    proof front_has_fewer(slots, position, slot.text)
+    if not slot.is_empty() and edit tallies[slot.text].ranges_end is some(end) {
+      ranges[end] = Range { start: slot.start, end: slot.end, slot: position }
+      end += 1
+    }
+
+    // No text outgrows its stretch, so the write can't have landed in another's.
+    prove every text, tally in tallies { is_gathered(tally, empty[text], ranges, seen, text) } by {
+      front_has_fewer(slots, position, text)
+      if empty[text].ranges_end is some(from) and old_tallies[text].ranges_end is some(to) {
+        if points_into(slot, text) {
+          list_grows(old_ranges, from, to, slots, position, ranges[to])
+        } else {
+          list_is_untouched(old_ranges, ranges, from, to, slots, position, text)
+        }
+      }
+    }
+  }
+
+  ranges
+}
+
+// Most texts in a long-lived heap are either still open or were dealt with by an earlier
+// collection, and this spares them the sorting.
+fn Stored.might_be_trimmed(self, tally: Tally, min_saving: Threshold) -> Bool {
+  if tally.longest == @text.size { return false }
+  tally.excerpt_count < @excerpt_count or min_saving.allows_trim(@text.size, @covered)
+}
+
+// Frees the bytes of the texts that nothing covers, and trims those that are worth it.
 fn sweep_texts(
-  edit texts: Slab<Stored>,
-  edit slots: Slab<Slot>,
+  edit texts: CompactList<Stored>,
+  edit slots: CompactList<Slot>,
   tallies: [Tally],
   edit ranges: [Range],
   min_saving: Threshold,
@@ -164,52 +289,45 @@ fn sweep_texts(
 ) -> Report {
   spec gathered = old ranges
 
-  proved require identical(plan.texts, texts.places), plan.min_saving == min_saving
+  proved require identical(plan.texts, texts.items), identical(plan.live, slots.items)
+  proved require plan.min_saving == min_saving
   proved require are_readable(plan.live, plan.texts), plan.is_marked(tallies, ranges)
-  proved require slots.places.size <= plan.live.size,
-    every i, place in plan.live { item_at(slots.places, i) == place }
   proved require total_size(plan.texts) <= max_size
   claim never panics
-  claim plan.is_carried_out(texts.places, slots.places)
+  claim plan.is_carried_out(texts.items, slots.items)
   claim plan.is_reported(result, plan.texts.size)
 
   var report = Report {}
 
   // Each trim reorders only its own stretch of the ranges, so those from here on are as gathered.
   spec var sorted_to = 0
-  texts.sweep((position, edit stored) => {
-    invariant texts.places.size == plan.texts.size and slots.places.size <= plan.live.size
-    invariant every text, place in texts.places {
-      if text < position {
-        plan.is_swept_to(text, place)
-      } else {
-        identical(place, plan.texts[text])
-      }
+  for position, tally in tallies {
+    invariant texts.items.size == plan.texts.size and slots.items.size == plan.live.size
+    invariant every text, each in texts.items {
+      if text < position { plan.is_swept_to(text, each) } else { identical(each, plan.texts[text]) }
     }
 
-    invariant every i, place in plan.live {
-      item_at(slots.places, i)
-        == if place is some(slot) and slot.text < position { plan.slot_after(i) } else { place }
+    invariant every i, slot in plan.live {
+      slots.items[i] == if slot.text < position { plan.moved(slot) } else { slot }
     }
 
     invariant sorted_to >= 0 and every k in sorted_to..ranges.size { ranges[k] == gathered[k] }
-    invariant every text, tally in tallies {
-      if text >= position and tally.ranges_end is some(end) {
-        sorted_to <= end - tally.excerpt_count
-      }
+    invariant every text, each in tallies {
+      if text >= position and each.ranges_end is some(end) { sorted_to <= end - each.excerpt_count }
     }
 
     invariant plan.is_reported(report, position)
     invariant bytes_counted(report) + total_size(plan.texts[position..]) <= max_size
 
+    edit stored = texts.at(position)
     prove total_size(plan.texts[position..])
       == stored.text.size + total_size(plan.texts[position + 1..])
-    tally = tallies[position]
     proof unused_text_is_uncovered(plan, position)
     if tally.excerpt_count == 0 {
       report.texts_freed += 1
       report.bytes_recovered += stored.text.size
-      return false
+      stored = Stored { text: "", excerpt_count: 0, covered: 0 }
+      continue
     }
 
     stored.excerpt_count = tally.excerpt_count
@@ -230,136 +348,9 @@ fn sweep_texts(
     }
 
     report.bytes_below_threshold += stored.text.size - stored.covered
-    true
-  })
+  }
 
   report
-}
-
-fn StringHeap.mark(self, roots: [Excerpt], min_saving: Threshold) -> Marks fails Problem {
-  spec plan = @plan(roots, min_saving)
-
-  claim never panics
-  claim succeeds == roots.all(root => @has(root))
-  claim if succeeds { plan.is_marked(result.tallies, result.ranges) }
-  claim if succeeds {
-    every i: Size {
-      result.live_slots.has(i) == (item_at(plan.live, i) is not none)
-    }
-  }
-
-  var live_slots = BitSet.new(), tallies = List.filled(@texts.end(), Tally {})
-
-  // The table of slots, with only those that have been marked so far.
-  spec var seen = rooted(@slots.places, [])
-  for done, root in roots {
-    invariant every k in 0..done { @has(roots[k]) and live_slots.has(roots[k].slot) }
-    invariant is_subset(seen, plan.live)
-    invariant every i: Size { live_slots.has(i) == (item_at(seen, i) is not none) }
-    invariant every text, tally in tallies {
-      tally.excerpt_count == excerpts_in(seen, text)
-        and tally.longest <= plan.covered(text)
-        and tally.ranges_end is none
-    }
-
-    slot = @slot_of(root) else fail :collected
-    prove plan.live[root.slot] == slot
-    proof slot_is_within_cover(plan, root.slot, slot)
-    spec seen = seen.with_item_at(root.slot, slot)
-    if not live_slots.add(root.slot) or slot.is_empty() { continue }
-
-    edit tally = tallies[slot.text]
-    tally.excerpt_count += 1
-    tally.longest = max(tally.longest, slot.end - slot.start)
-  }
-
-  prove identical(seen, plan.live)
-  ranges = @gather_ranges(live_slots, edit tallies, min_saving, proof_only(plan))
-  Marks { live_slots, tallies, ranges }
-}
-
-// Lists the live ranges of the texts that might be trimmed, grouped by text with a counting sort.
-fn StringHeap.gather_ranges(
-  self,
-  live_slots: BitSet,
-  edit tallies: [Tally],
-  min_saving: Threshold,
-  plan: ProofOnly<Plan>,
-) -> List<Range> {
-  proved require identical(plan.texts, @texts.places), plan.min_saving == min_saving
-  proved require is_subset(plan.live, @slots.places), tallies.size == plan.texts.size
-  proved require every i: Size { live_slots.has(i) == (item_at(plan.live, i) is not none) }
-  proved require every text, tally in tallies {
-    plan.is_counted(text, tally) and tally.ranges_end is none
-  }
-
-  claim never panics
-  claim plan.is_marked(tallies, result)
-
-  var total = 0
-  for position, edit tally in tallies {
-    invariant have_room(tallies, total) and total <= excerpts_before(plan.live, position)
-    invariant every text, each in tallies { plan.is_counted(text, each) }
-    invariant every text, each in tallies {
-      if each.ranges_end is none {
-        text >= position or each.excerpt_count == 0 or plan.can_skip(text)
-      } else {
-        text < position and each.excerpt_count > 0
-      }
-    }
-
-    proof excerpts_add_up(plan.live, position)
-    proof skipping_is_safe(plan, @slots.places, position, tally)
-    if tally.excerpt_count > 0 and @texts.at(position).might_be_trimmed(tally, min_saving) {
-      tally.ranges_end = total
-      total += tally.excerpt_count
-    }
-  }
-
-  if total == 0 { return [] }
-
-  var ranges = List.filled(total, Range { start: 0, end: 0, slot: 0 })
-  spec empty = tallies
-  spec var seen = rooted(plan.live, [])
-  prove every text in 0..tallies.size { excerpts_in(seen, text) == 0 }
-  for position in live_slots.iter() {
-    invariant is_subset(seen, plan.live) and ranges.size == total
-    invariant every i: Size { _rest.has(i) == (item_at(seen, i) != item_at(plan.live, i)) }
-    invariant every text, tally in tallies { is_gathered(tally, empty[text], ranges, seen, text) }
-
-    slot = @slots.at(position)
-    spec (old_seen, old_ranges, old_tallies) = (seen, ranges, tallies)
-    spec seen = seen.with_item_at(position, slot)
-    prove is_subset(seen, plan.live) and old_seen[position] is none
-    proof subset_has_fewer(seen, plan.live, slot.text)
-    if not slot.is_empty() and edit tallies[slot.text].ranges_end is some(end) {
-      ranges[end] = Range { start: slot.start, end: slot.end, slot: position }
-      end += 1
-    }
-
-    // No text outgrows its stretch, so the write can't have landed in another's.
-    prove every text, tally in tallies { is_gathered(tally, empty[text], ranges, seen, text) } by {
-      subset_has_fewer(seen, plan.live, text)
-      prove excerpts_in(seen, text) == excerpts_in(old_seen, text) + Int(points_into(slot, text))
-      if empty[text].ranges_end is some(from) and old_tallies[text].ranges_end is some(to) {
-        if points_into(slot, text) {
-          list_grows(old_ranges, from, to, old_seen, slot, ranges[to])
-        } else {
-          list_is_untouched(old_ranges, ranges, from, to, old_seen, seen, text)
-        }
-      }
-    }
-  }
-
-  prove identical(seen, plan.live)
-  ranges
-}
-
-// Most texts in a long-lived heap are either still open or were dealt with by an earlier
-// collection, and this spares them the sorting.
-fn Stored.might_be_trimmed(self, tally: Tally, min_saving: Threshold) -> Bool {
-  if tally.longest == @text.size { return false }
-  tally.excerpt_count < @excerpt_count or min_saving.allows_trim(@text.size, @covered)
 }
 
 // Cuts a text down to its live ranges if that saves enough, and points their slots at the result.
@@ -367,30 +358,31 @@ fn Stored.might_be_trimmed(self, tally: Tally, min_saving: Threshold) -> Bool {
 fn trim(
   edit stored: Stored,
   edit ranges: [Range],
-  edit slots: Slab<Slot>,
+  edit slots: CompactList<Slot>,
   min_saving: Threshold,
   edit report: Report,
   plan: ProofOnly<Plan>,
   text: Size,
 ) {
-  spec was = old slots.places
+  spec was = old slots.items
   spec saving = plan.size(text) - plan.covered(text)
 
   proved require plan.min_saving == min_saving, are_readable(plan.live, plan.texts)
-  proved require item_at(plan.texts, text) is some(planned) and planned.text == stored.text
+  proved require text < plan.texts.size, plan.texts[text].text == stored.text
   proved require lists(ranges, 0, ranges.size, plan.live, text), plan.covered(text) > 0
-  proved require every i, place in plan.live {
-    if points_into(place, text) { item_at(was, i) == place }
-  }
+  proved require was.size == plan.live.size,
+    every i, slot in plan.live {
+      if points_into(slot, text) { was[i] == slot }
+    }
 
   proved require report.texts_trimmed < max_size,
     bytes_counted(report) + plan.size(text) <= max_size
   claim never panics
   claim plan.is_kept_as(text, stored.text)
   claim stored.covered == plan.covered(text), stored.excerpt_count == old stored.excerpt_count
-  claim slots.places.size == was.size
-  claim every i, place in slots.places {
-    place == if points_into(item_at(plan.live, i), text) { plan.slot_after(i) } else { was[i] }
+  claim slots.items.size == was.size
+  claim every i, slot in slots.items {
+    slot == if points_into(plan.live[i], text) { plan.moved(plan.live[i]) } else { was[i] }
   }
 
   claim if plan.trims(text) {
@@ -420,16 +412,58 @@ fn trim(
   stored.text = pack(stored.text, edit ranges)
   for done, range in ranges {
     invariant every k in 0..done {
-      item_at(slots.places, sorted[k].slot) == plan.slot_after(sorted[k].slot)
+      slots.items[sorted[k].slot] == plan.moved(plan.live[sorted[k].slot])
     }
 
-    invariant every i, place in slots.places {
-      place == was[i] or (points_into(item_at(plan.live, i), text) and place == plan.slot_after(i))
+    invariant every i, each in slots.items {
+      each == was[i] or (points_into(plan.live[i], text) and each == plan.moved(plan.live[i]))
     }
 
     prove is_range_of(sorted[done], plan.live, text)
     edit slot = slots.at(range.slot)
     slot.start = range.start
     slot.end = range.end
+  }
+}
+
+// Closes the gaps that freed texts leave in their table, and points the slots at the new positions.
+fn remove_freed_texts(edit texts: CompactList<Stored>, edit slots: CompactList<Slot>) {
+  spec was = old texts.items
+  spec old_slots = old slots.items
+
+  proved require are_readable(old_slots, was)
+  claim never panics
+  claim identical(texts.items, kept_texts(was))
+  claim are_renumbered(slots.items, old_slots, was)
+
+  if not texts.items.any(stored => stored.text.is_empty()) {
+    proof nothing_moves(was, was.size)
+    proof filter_all(was, stored => has_bytes(stored))
+    return
+  }
+
+  var kept = BitSet.new(), kept_count = 0, new_positions = List<Size>()
+  new_positions.reserve(texts.items.size)
+  for position, stored in texts.items {
+    invariant kept_count == kept_before(was, position) and new_positions.size == position
+    invariant every text, each in new_positions { each == kept_before(was, text) }
+    invariant every text, each in was { kept.has(text) == (text < position and has_bytes(each)) }
+
+    new_positions.push(kept_count)
+    if stored.text.is_empty() { continue }
+    kept.add(position)
+    kept_count += 1
+  }
+
+  texts.keep_only(kept)
+  proof marking_is_filtering(was, kept, stored => has_bytes(stored))
+  for position in 0..slots.items.size {
+    invariant slots.items.size == old_slots.size
+    invariant every i, each in slots.items {
+      each == if i < position { renumbered(old_slots[i], was) } else { old_slots[i] }
+    }
+
+    edit slot = slots.at(position)
+    if not slot.is_empty() { slot.text = new_positions[slot.text] }
   }
 }

@@ -4,23 +4,29 @@
 
 pub module
 
-part collector, meaning, proofs/marking, proofs/sweeping, proofs/bounds
+part directory
+part collector
+part meaning
+part proofs/marking
+part proofs/sweeping
+part proofs/compacting
+part proofs/bounds
 
 import bitset { BitSet }
 import clock { random_id }
+import ./compact_list { CompactList, marking_is_filtering }
 import ./ranges { Range, covered_before, covered_size, pack }
-import ./slab { Slab, is_inserted, item_at }
 import ./threshold
 
 pub type Percent = threshold.Percent
 pub type Threshold = threshold.Threshold
 
-// Every excerpt of a heap has its own serial number, so a handle can't be mistaken for a later
-// excerpt in the same slot.
+// Every excerpt of a heap has its own serial number, which is never used again. A handle holds that
+// and not a position, so that a collection can close the gaps in the tables.
 type Serial = Int where it >= 1
 
 // A handle for a whole text, or for a stretch of one. Only the heap that made it accepts it.
-pub type Excerpt { heap_id: Int, slot: Size, serial: Serial }
+pub type Excerpt { heap_id: Int, serial: Serial }
 
 Excerpt is Equal
 
@@ -43,24 +49,25 @@ type Stored {
 // It's unique because a copy would have the same id, and give the same handles to other words.
 pub unique type StringHeap {
   id: Int,
-  texts: Slab<Stored>,
-  slots: Slab<Slot>,
+  texts: CompactList<Stored>,
+  slots: CompactList<Slot>,
+  directory: Directory,
   next_serial: Serial,
 
   // The bytes of text that the heap holds. A byte that several excerpts share counts once.
   pub readonly size: Size,
 }
-  claim @size == total_size(@texts.places)
-  claim every place in @slots.places {
-    if place is some(slot) { slot.serial < @next_serial }
-  }
-  claim are_readable(@slots.places, @texts.places)
-  claim are_accounted_for(@texts.places, @slots.places)
+  claim @size == total_size(@texts.items)
+  claim are_in_order(@slots.items), every slot in @slots.items { slot.serial < @next_serial }
+  claim @directory.is_right_for(@slots.items, @next_serial)
+  claim @directory.starts.size <= @slots.items.size + 1
+  claim are_readable(@slots.items, @texts.items)
+  claim are_accounted_for(@texts.items, @slots.items)
 
   // A heap never disowns its excerpts, or takes on another's.
   claim every method { @id == old @id }
 
-  // A collected excerpt stays gone, even when its slot is used again.
+  // A collected excerpt stays gone, even when another takes its place in the table.
   claim every method {
     every excerpt: Excerpt {
       if (old self).has_collected(excerpt) { @has_collected(excerpt) }
@@ -87,8 +94,9 @@ pub fn StringHeap.new() -> StringHeap uses Random {
 
   StringHeap {
     id: random_id(Int.max_value()),
-    texts: Slab(),
-    slots: Slab(),
+    texts: CompactList(),
+    slots: CompactList(),
+    directory: Directory {},
     next_serial: 1,
     size: 0,
   }
@@ -104,10 +112,11 @@ pub fn StringHeap.add(edit self, take text: Text) -> Excerpt {
 
   end = text.size
   @size += end
-  position = @texts.insert(Stored { text, excerpt_count: Int(end > 0), covered: end })
+  position = @texts.items.size
+  @texts.push(Stored { text, excerpt_count: Int(end > 0), covered: end })
 
   // A freed text's position is reused, but only empty excerpts can still name it.
-  prove every place in @slots.places { not points_into(place, position) }
+  prove every slot in @slots.items { not points_into(slot, position) }
   new_excerpt(@id, edit @slots, edit @next_serial, position, 0, end)
 }
 
@@ -167,9 +176,10 @@ pub fn StringHeap.has(self, excerpt: Excerpt) -> Bool { @slot_of(excerpt) is not
 fn StringHeap.owns(self, excerpt: Excerpt) -> Bool { excerpt.heap_id == @id }
 
 fn StringHeap.slot_of(self, excerpt: Excerpt) -> Slot? {
+  claim result == if @owns(excerpt) { slot_with(@slots.items, excerpt.serial) } else { none }
+
   if not @owns(excerpt) { return none }
-  slot = try @slots.get(excerpt.slot)
-  if slot.serial == excerpt.serial { slot } else { none }
+  @slots.at(try @directory.find(@slots.items, excerpt.serial))
 }
 
 fn StringHeap.words_in(self, slot: Slot) -> Str {
@@ -178,7 +188,7 @@ fn StringHeap.words_in(self, slot: Slot) -> Str {
 
 fn new_excerpt(
   heap_id: Int,
-  edit slots: Slab<Slot>,
+  edit slots: CompactList<Slot>,
   edit next_serial: Serial,
   text: Size,
   start: Size,
@@ -186,5 +196,6 @@ fn new_excerpt(
 ) -> Excerpt {
   serial = next_serial
   next_serial += 1
-  Excerpt { heap_id, slot: slots.insert(Slot { serial, text, start, end }), serial }
+  slots.push(Slot { serial, text, start, end })
+  Excerpt { heap_id, serial }
 }

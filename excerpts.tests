@@ -1,3 +1,5 @@
+import sim
+
 const any_saving = Threshold {}
 
 test "an excerpt shares its text's bytes, and counts from the start of its source" {
@@ -50,8 +52,8 @@ test "a collected excerpt doesn't read the one that takes its slot" {
   var heap = StringHeap.new()
   denial = heap.add("I deny it")
   _ = heap.collect([], any_saving)
-  confession = heap.add("I did it")
-  expect confession.slot == denial.slot and heap.get(denial) is none
+  _ = heap.add("I did it")
+  expect heap.slots.items.size == 1 and heap.get(denial) is none
 }
 
 test "a root that was already collected stops the collection before it frees anything" {
@@ -141,7 +143,7 @@ test "a steady turnover of transcripts doesn't grow the tables" {
   for _ in 0..200 {
     quote = heap.cut(heap.add("the latest interview"), 4, 10)
     _ = heap.collect([quote], any_saving)
-    expect heap.size == 6 and heap.slots.end() <= 3 and heap.texts.end() <= 2
+    expect heap.size == 6 and heap.slots.items.size == 1 and heap.texts.items.size == 1
   }
 }
 
@@ -152,4 +154,33 @@ test "each problem says what went wrong" {
     "the range isn't within the excerpt",
     "the range starts or ends in the middle of a character",
   ]
+}
+
+test "excerpts are found across gaps of any size in their serial numbers" {
+  var heap = StringHeap.new(), kept = List<Excerpt>(), gone = List<Excerpt>()
+  gap = each(0, 1, 2, 1000, 1 << 62)
+  for number in 0..40 {
+    if number == 20 {
+      // This stands for excerpts that were made and collected.
+      heap.next_serial += gap
+      heap.directory = Directory(heap.slots.items, heap.next_serial)
+    }
+
+    gone.push(heap.add("gone"))
+    kept.push(heap.add("{number}"))
+    if number % 7 == 0 { _ = heap.collect(kept, any_saving) }
+  }
+
+  _ = heap.collect(kept, any_saving)
+  kept.push(heap.add("40"))
+  for number, excerpt in kept { expect heap.get(excerpt) == "{number}" }
+  expect not gone.any(excerpt => heap.has(excerpt))
+}
+
+// README.md's bound is four places in each table, as compact_list.tests checks, and one bucket.
+test "a slot takes 32 bytes, a text 40 and a bucket 8" {
+  var slots = List<Slot>(), texts = List<Stored>(), starts = List<Size>()
+  expect sim.bytes_allocated(() => slots.reserve(1000)) == 32_000
+  expect sim.bytes_allocated(() => texts.reserve(1000)) == 40_000
+  expect sim.bytes_allocated(() => starts.reserve(1000)) == 8000
 }

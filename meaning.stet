@@ -3,44 +3,40 @@
 
 part of excerpts
 
-spec fn size_of(place: Stored?) -> Int {
-  if place is some(stored) { stored.text.size } else { 0 }
+spec fn total_size(texts: [Stored]) -> Int { texts.sum(stored => stored.text.size) }
+
+spec fn are_in_order(slots: [Slot]) -> Bool {
+  every later, slot in slots {
+    every earlier in 0..later { slots[earlier].serial < slot.serial }
+  }
 }
 
-spec fn total_size(texts: [Stored?]) -> Int { texts.sum(place => size_of(place)) }
+spec fn slot_with(slots: [Slot], serial: Int) -> Slot? {
+  slots[try slots.find_where(slot => slot.serial == serial)]
+}
 
 // The bytes that a slot names, or none if its text doesn't have them.
-spec fn words_at(texts: [Stored?], slot: Slot) -> Str? {
+spec fn words_at(texts: [Stored], slot: Slot) -> Str? {
   if slot.start == slot.end { return "" }
-  if slot.text < texts.size and texts[slot.text] is some(stored) {
-    stored.text.slice(slot.start, slot.end)
-  } else {
-    none
-  }
+  if slot.text < texts.size { texts[slot.text].text.slice(slot.start, slot.end) } else { none }
 }
 
-spec fn are_readable(slots: [Slot?], texts: [Stored?]) -> Bool {
-  every place in slots {
-    if place is some(slot) { words_at(texts, slot) is not none }
-  }
+spec fn are_readable(slots: [Slot], texts: [Stored]) -> Bool {
+  every slot in slots { words_at(texts, slot) is not none }
 }
 
-spec fn points_into(place: Slot?, text: Int) -> Bool {
-  place is some(slot) and slot.text == text and slot.start != slot.end
+spec fn points_into(slot: Slot, text: Int) -> Bool { slot.text == text and slot.start != slot.end }
+
+spec fn excerpts_in(slots: [Slot], text: Int) -> Int {
+  slots.count(slot => points_into(slot, text))
 }
 
-spec fn excerpts_in(slots: [Slot?], text: Int) -> Int {
-  slots.count(place => points_into(place, text))
-}
-
-spec fn is_covered(slots: [Slot?], text: Int, at: Int) -> Bool {
-  any place in slots {
-    place is some(slot) and slot.text == text and slot.start <= at < slot.end
-  }
+spec fn is_covered(slots: [Slot], text: Int, at: Int) -> Bool {
+  any slot in slots { slot.text == text and slot.start <= at < slot.end }
 }
 
 // How many of a text's bytes before `at` are in at least one excerpt.
-spec fn covered_in(slots: [Slot?], text: Int, at: Int) -> Int {
+spec fn covered_in(slots: [Slot], text: Int, at: Int) -> Int {
   claim 0 <= result <= max(at, 0)
 
   if at <= 0 {
@@ -51,12 +47,11 @@ spec fn covered_in(slots: [Slot?], text: Int, at: Int) -> Int {
 }
 
 // The counts that are cached beside each text are right.
-spec fn are_accounted_for(texts: [Stored?], slots: [Slot?]) -> Bool {
-  every text, place in texts { is_accounted_for(place, text, slots) }
+spec fn are_accounted_for(texts: [Stored], slots: [Slot]) -> Bool {
+  every text, stored in texts { is_accounted_for(stored, text, slots) }
 }
 
-spec fn is_accounted_for(place: Stored?, text: Int, slots: [Slot?]) -> Bool {
-  stored = place else return true
+spec fn is_accounted_for(stored: Stored, text: Int, slots: [Slot]) -> Bool {
   stored.excerpt_count == excerpts_in(slots, text)
     and stored.covered == covered_in(slots, text, stored.text.size)
 }
@@ -77,42 +72,39 @@ spec fn is_same_byte(a: Slot?, i: Int, b: Slot?, j: Int) -> Bool {
     and first.start + i < min(first.end, second.end)
 }
 
-spec fn share_alike(after: StringHeap, before: StringHeap, a: Excerpt, b: Excerpt) -> Bool {
+spec fn are_shared_alike(a: Slot?, b: Slot?, old_a: Slot?, old_b: Slot?) -> Bool {
   every i: Size {
-    every j: Size {
-      is_same_byte(after.slot_of(a), i, after.slot_of(b), j)
-        == is_same_byte(before.slot_of(a), i, before.slot_of(b), j)
-    }
+    every j: Size { is_same_byte(a, i, b, j) == is_same_byte(old_a, i, old_b, j) }
   }
 }
 
-// What a collection has to do. `texts` are as they were before it, and `live` is the table of slots
-// with only the roots left in it. Its methods take a text's position.
-spec data Plan { texts: List<Stored?>, live: List<Slot?>, min_saving: Threshold }
+spec fn share_alike(after: StringHeap, before: StringHeap, a: Excerpt, b: Excerpt) -> Bool {
+  are_shared_alike(after.slot_of(a), after.slot_of(b), before.slot_of(a), before.slot_of(b))
+}
+
+// What a collection has to do. `texts` are as they were before it, and `live` is the roots' slots.
+// Its methods take the position that a text had before it.
+spec data Plan { texts: List<Stored>, live: List<Slot>, min_saving: Threshold }
 
 spec fn StringHeap.plan(self, roots: [Excerpt], min_saving: Threshold) -> Plan {
-  Plan { texts: @texts.places, live: rooted(@slots.places, roots), min_saving }
+  Plan { texts: @texts.items, live: rooted(@slots.items, roots), min_saving }
 }
 
-spec fn rooted(slots: [Slot?], roots: [Excerpt]) -> [Slot?] {
-  opaque
-
-  claim result.size == slots.size
-  claim every i, place in result {
-    place == if roots.any(root => root.slot == i) { slots[i] } else { none }
-  }
-
-  range_list(0, slots.size)
-    .map(i => if roots.any(root => root.slot == i) { slots[i] } else { none })
+spec fn is_root(slot: Slot, roots: [Excerpt]) -> Bool {
+  any root in roots { root.serial == slot.serial }
 }
 
-spec fn Plan.size(self, text: Int) -> Int { size_of(item_at(@texts, text)) }
+spec fn rooted(slots: [Slot], roots: [Excerpt]) -> [Slot] {
+  slots.filter(slot => is_root(slot, roots))
+}
+
+spec fn Plan.size(self, text: Int) -> Int {
+  if 0 <= text < @texts.size { @texts[text].text.size } else { 0 }
+}
 
 spec fn Plan.covered(self, text: Int) -> Int { covered_in(@live, text, @size(text)) }
 
-spec fn Plan.frees(self, text: Int) -> Bool {
-  item_at(@texts, text) is not none and @covered(text) == 0
-}
+spec fn Plan.frees(self, text: Int) -> Bool { 0 <= text < @texts.size and @covered(text) == 0 }
 
 spec fn Plan.trims(self, text: Int) -> Bool {
   @covered(text) > 0 and @min_saving.is_reached(@size(text), @covered(text))
@@ -128,19 +120,13 @@ spec fn Plan.moved(self, slot: Slot) -> Slot {
   }
 }
 
-spec fn Plan.slot_after(self, position: Int) -> Slot? {
-  if item_at(@live, position) is some(slot) { @moved(slot) } else { none }
-}
-
 // A text that isn't freed is either left as it was, or cut down to the bytes that its excerpts
 // read.
 spec fn Plan.is_kept_as(self, text: Int, kept: Str) -> Bool {
-  if not @trims(text) {
-    return item_at(@texts, text) is some(was) and kept == was.text
-  }
+  if not @trims(text) { return 0 <= text < @texts.size and kept == @texts[text].text }
 
-  kept.size == @covered(text) and every place in @live {
-    if place is some(slot) and points_into(slot, text) {
+  kept.size == @covered(text) and every slot in @live {
+    if points_into(slot, text) {
       kept.slice(@moved(slot).start, @moved(slot).end) == words_at(@texts, slot)
     }
   }
@@ -148,6 +134,20 @@ spec fn Plan.is_kept_as(self, text: Int, kept: Str) -> Bool {
 
 spec fn Plan.size_after(self, text: Int) -> Int {
   if @frees(text) or @trims(text) { @covered(text) } else { @size(text) }
+}
+
+// How many of the texts before `end` aren't freed.
+spec fn Plan.texts_kept(self, end: Int) -> Int {
+  range_list(0, end).count(text => not @frees(text))
+}
+
+// `texts` has just those that aren't freed, in order, and each has the right size.
+spec fn Plan.has_sizes(self, texts: [Stored]) -> Bool {
+  texts.size == @texts_kept(@texts.size) and every text in 0..@texts.size {
+    @frees(text)
+      or (@texts_kept(text) < texts.size
+        and texts[@texts_kept(text)].text.size == @size_after(text))
+  }
 }
 
 // The report is right about the texts before `end`.
@@ -169,5 +169,3 @@ spec fn Plan.bytes_recovered(self, end: Int) -> Int {
 spec fn Plan.bytes_left_uncovered(self, end: Int) -> Int {
   range_list(0, end).sum(text => @size_after(text) - @covered(text))
 }
-
-spec fn used_count(slots: [Slot?]) -> Int { slots.count(place => place is not none) }

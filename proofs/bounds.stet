@@ -15,41 +15,88 @@ proof fn plan_adds_up(plan: Plan, end: Int) {
   if end > 0 { plan_adds_up(plan, end - 1) }
 }
 
-proof fn slot_adds_only_its_bytes(fewer: [Slot?], slots: [Slot?], slot: Slot, text: Int, end: Int) {
-  require fewer.size == slots.size, every i, place in slots { place == fewer[i] or place == slot }
+spec fn total_length(slots: [Slot]) -> Int { slots.sum(slot => slot.end - slot.start) }
 
+proof fn last_slot_adds_only_its_bytes(slots: [Slot], text: Int, end: Int) {
+  require slots.size > 0
+
+  spec fewer = slots[..slots.size - 1]
+  spec slot = slots[slots.size - 1]
   spec own = if slot.text == text { max(min(slot.end, end) - slot.start, 0) } else { 0 }
   claim covered_in(slots, text, end) <= covered_in(fewer, text, end) + own
 
-  if end > 0 { slot_adds_only_its_bytes(fewer, slots, slot, text, end - 1) }
+  if end > 0 { last_slot_adds_only_its_bytes(slots, text, end - 1) }
 }
 
-proof fn slot_adds_to_one_text(fewer: Plan, plan: Plan, slot: Slot, end: Int) {
-  require identical(fewer.texts, plan.texts),
-    fewer.live.size == plan.live.size,
-    slot.start <= slot.end
-  require every i, place in plan.live { place == fewer.live[i] or place == slot }
+proof fn last_slot_adds_to_one_text(plan: Plan, end: Int) {
+  require plan.live.size > 0, every slot in plan.live { slot.start <= slot.end }
 
+  spec fewer = Plan { ..plan, live: plan.live[..plan.live.size - 1] }
+  spec slot = plan.live[plan.live.size - 1]
   spec own = if slot.text < end { slot.end - slot.start } else { 0 }
   claim plan.bytes_covered(end) <= fewer.bytes_covered(end) + own
 
   if end > 0 {
-    slot_adds_to_one_text(fewer, plan, slot, end - 1)
-    slot_adds_only_its_bytes(fewer.live, plan.live, slot, end - 1, plan.size(end - 1))
+    last_slot_adds_to_one_text(plan, end - 1)
+    last_slot_adds_only_its_bytes(plan.live, end - 1, plan.size(end - 1))
   }
 }
 
-proof fn roots_bound_the_cover(heap: StringHeap, roots: [Excerpt], min_saving: Threshold) {
-  require every root in roots { heap.has(root) }
+proof fn slots_bound_the_cover(plan: Plan) {
+  require every slot in plan.live { slot.start <= slot.end }
+  decreases plan.live.size
+  claim plan.bytes_covered(plan.texts.size) <= total_length(plan.live)
 
-  spec plan = heap.plan(roots, min_saving)
-  claim plan.bytes_covered(plan.texts.size) <= roots.sum(root => heap.length_of(root))
-
-  if roots.last() is some(last) and heap.slot_of(last) is some(slot) {
-    others = roots[..roots.size - 1]
-    roots_bound_the_cover(heap, others, min_saving)
-    slot_adds_to_one_text(heap.plan(others, min_saving), plan, slot, plan.texts.size)
+  if plan.live.size > 0 {
+    slots_bound_the_cover(Plan { ..plan, live: plan.live[..plan.live.size - 1] })
+    last_slot_adds_to_one_text(plan, plan.texts.size)
   } else {
     prove every text in 0..plan.texts.size { plan.covered(text) == 0 }
+  }
+}
+
+// No two slots have the same serial number, so the last root adds at most its own.
+proof fn last_root_adds_one_slot(slots: [Slot], roots: [Excerpt], length: Size) {
+  require are_in_order(slots), roots.size > 0
+
+  spec serial = roots[roots.size - 1].serial
+
+  require every slot in slots { slot.serial != serial or slot.end - slot.start == length }
+  decreases slots.size
+
+  spec fewer = rooted(slots, roots[..roots.size - 1])
+  spec is_there = any slot in slots { slot.serial == serial }
+  claim rooted(slots, roots).size <= fewer.size + Int(is_there)
+  claim total_length(rooted(slots, roots))
+    <= total_length(fewer) + if is_there { length } else { 0 }
+
+  if slots.size > 0 {
+    last_root_adds_one_slot(slots[..slots.size - 1], roots, length)
+  }
+}
+
+proof fn roots_bound_the_slots(heap: StringHeap, roots: [Excerpt]) {
+  require every root in roots { heap.has(root) }
+
+  spec live = rooted(heap.slots.items, roots)
+  claim live.size <= roots.size, total_length(live) <= roots.sum(root => heap.length_of(root))
+
+  if roots.last() is some(last) {
+    roots_bound_the_slots(heap, roots[..roots.size - 1])
+    last_root_adds_one_slot(heap.slots.items, roots, heap.length_of(last))
+  } else {
+    filter_none(heap.slots.items, slot => is_root(slot, roots))
+  }
+}
+
+// Each text that stays has an excerpt of its own.
+proof fn slots_bound_the_texts(plan: Plan, end: Int) {
+  require are_readable(plan.live, plan.texts), 0 <= end <= plan.texts.size
+  claim plan.texts_kept(end) <= excerpts_before(plan.live, end)
+
+  if end > 0 {
+    slots_bound_the_texts(plan, end - 1)
+    excerpts_add_up(plan.live, end - 1)
+    unused_text_is_uncovered(plan, end - 1)
   }
 }

@@ -2,26 +2,82 @@
 
 part of excerpts
 
-spec fn is_subset(part: [Slot?], whole: [Slot?]) -> Bool {
-  part.size == whole.size and every i, place in part { place is none or place == whole[i] }
+// The counts that are cached beside a text may be too high once slots have been freed. They're
+// still right unless the text has lost an excerpt.
+spec fn is_upper_count(stored: Stored, text: Int, live: [Slot]) -> Bool {
+  covered_in(live, text, stored.text.size) <= stored.covered <= stored.text.size
+    and (excerpts_in(live, text) < stored.excerpt_count or is_accounted_for(stored, text, live))
 }
 
-spec fn is_range_of(range: Range, slots: [Slot?], text: Int) -> Bool {
+spec fn are_upper_counts(texts: [Stored], live: [Slot]) -> Bool {
+  every text, stored in texts { is_upper_count(stored, text, live) }
+}
+
+proof fn roots_stay_in_order(slots: [Slot], roots: [Excerpt]) {
+  require are_in_order(slots)
+
+  spec live = rooted(slots, roots)
+  claim are_in_order(live), every slot in live { slots.has(slot) }
+  claim if live.size == slots.size { identical(live, slots) }
+
+  if slots.size > 0 { roots_stay_in_order(slots[..slots.size - 1], roots) }
+}
+
+proof fn roots_are_found(slots: [Slot], roots: [Excerpt], serial: Int) {
+  claim slot_with(rooted(slots, roots), serial)
+    == if roots.any(root => root.serial == serial) { slot_with(slots, serial) } else { none }
+
+  if slots.size > 0 { roots_are_found(slots[..slots.size - 1], roots, serial) }
+}
+
+proof fn roots_are_fewer(slots: [Slot], roots: [Excerpt], text: Int) {
+  spec live = rooted(slots, roots)
+  claim excerpts_in(live, text) <= excerpts_in(slots, text)
+  claim if excerpts_in(live, text) == excerpts_in(slots, text) {
+    every slot in slots {
+      if points_into(slot, text) { is_root(slot, roots) }
+    }
+  }
+
+  if slots.size > 0 { roots_are_fewer(slots[..slots.size - 1], roots, text) }
+}
+
+proof fn roots_cover_less(slots: [Slot], roots: [Excerpt], text: Int, end: Int) {
+  spec covered = covered_in(rooted(slots, roots), text, end)
+  claim covered <= covered_in(slots, text, end)
+  claim covered == covered_in(slots, text, end)
+    or any slot in slots { points_into(slot, text) and not is_root(slot, roots) }
+
+  if end > 0 { roots_cover_less(slots, roots, text, end - 1) }
+}
+
+proof fn roots_keep_rules(slots: [Slot], roots: [Excerpt], texts: [Stored]) {
+  require are_readable(slots, texts), are_accounted_for(texts, slots)
+
+  spec live = rooted(slots, roots)
+  claim are_readable(live, texts), are_upper_counts(texts, live)
+
+  prove every text, stored in texts { is_upper_count(stored, text, live) } by {
+    roots_are_fewer(slots, roots, text)
+    roots_cover_less(slots, roots, text, stored.text.size)
+  }
+}
+
+spec fn is_range_of(range: Range, slots: [Slot], text: Int) -> Bool {
   range.slot < slots.size
-    and slots[range.slot] is some(slot)
-    and slot.text == text
-    and slot.start == range.start
-    and slot.end == range.end
+    and slots[range.slot].text == text
+    and slots[range.slot].start == range.start
+    and slots[range.slot].end == range.end
     and range.start < range.end
 }
 
 // `ranges[from..to]` has the range of each of the text's excerpts, and no other.
-spec fn lists(ranges: [Range], from: Int, to: Int, slots: [Slot?], text: Int) -> Bool {
+spec fn lists(ranges: [Range], from: Int, to: Int, slots: [Slot], text: Int) -> Bool {
   opaque
   0 <= from <= to <= ranges.size
     and (every k in from..to { is_range_of(ranges[k], slots, text) })
-    and every i, place in slots {
-      if points_into(place, text) {
+    and every i, slot in slots {
+      if points_into(slot, text) {
         any k in from..to { ranges[k].slot == i }
       }
     }
@@ -33,7 +89,7 @@ spec fn Plan.is_counted(self, text: Int, tally: Tally) -> Bool {
 
 // The text needs no trim, and its cached cover is still right.
 spec fn Plan.can_skip(self, text: Int) -> Bool {
-  item_at(@texts, text) is some(stored) and stored.covered == @covered(text) and not @trims(text)
+  0 <= text < @texts.size and @texts[text].covered == @covered(text) and not @trims(text)
 }
 
 spec fn Plan.is_marked(self, tallies: [Tally], ranges: [Range]) -> Bool {
@@ -70,7 +126,7 @@ spec fn have_room(tallies: [Tally], total: Int) -> Bool {
 }
 
 // The text's stretch, which was `empty`, now lists those of its excerpts that have been `seen`.
-spec fn is_gathered(tally: Tally, empty: Tally, ranges: [Range], seen: [Slot?], text: Int) -> Bool {
+spec fn is_gathered(tally: Tally, empty: Tally, ranges: [Range], seen: [Slot], text: Int) -> Bool {
   start = empty.ranges_end else return tally == empty
   tally.excerpt_count == empty.excerpt_count
     and tally.ranges_end is some(end)
@@ -78,47 +134,37 @@ spec fn is_gathered(tally: Tally, empty: Tally, ranges: [Range], seen: [Slot?], 
     and lists(ranges, start, end, seen, text)
 }
 
-proof fn subset_has_fewer(part: [Slot?], whole: [Slot?], text: Int) {
-  require is_subset(part, whole)
-  decreases part.size
-  claim excerpts_in(part, text) <= excerpts_in(whole, text)
-  claim (excerpts_in(part, text) == excerpts_in(whole, text)) == every i, place in whole {
-    if points_into(place, text) { part[i] == place }
-  }
-
-  if part.size > 0 {
-    last = part.size - 1
-    subset_has_fewer(part[..last], whole[..last], text)
-  }
+proof fn front_has_fewer(slots: [Slot], position: Int, text: Int) {
+  require 0 <= position < slots.size
+  claim excerpts_in(slots[..position + 1], text)
+    == excerpts_in(slots[..position], text) + Int(points_into(slots[position], text))
+  claim excerpts_in(slots[..position + 1], text) <= excerpts_in(slots, text)
 }
 
-proof fn slot_counts_fully(slots: [Slot?], position: Int, slot: Slot, at: Int) {
-  require 0 <= position < slots.size, slots[position] == slot, slot.start <= at <= slot.end
+proof fn slot_counts_fully(slots: [Slot], position: Int, at: Int) {
+  require 0 <= position < slots.size, slots[position].start <= at <= slots[position].end
+
+  spec slot = slots[position]
   claim covered_in(slots, slot.text, at)
     == covered_in(slots, slot.text, slot.start) + at - slot.start
 
-  if at > slot.start { slot_counts_fully(slots, position, slot, at - 1) }
+  if at > slot.start { slot_counts_fully(slots, position, at - 1) }
 }
 
-proof fn slot_is_within_cover(plan: Plan, position: Int, slot: Slot) {
-  require are_readable(plan.live, plan.texts), item_at(plan.live, position) == slot
+proof fn slot_is_within_cover(plan: Plan, position: Int) {
+  require are_readable(plan.live, plan.texts), 0 <= position < plan.live.size
+
+  spec slot = plan.live[position]
   claim 0 <= slot.end - slot.start <= plan.covered(slot.text)
 
-  if slot.start != slot.end { slot_counts_fully(plan.live, position, slot, slot.end) }
+  if slot.start != slot.end { slot_counts_fully(plan.live, position, slot.end) }
 }
 
 // `might_be_trimmed` never skips a text that should be trimmed, or whose cover has changed.
-proof fn skipping_is_safe(plan: Plan, slots: [Slot?], text: Int, tally: Tally) {
-  require is_subset(plan.live, slots),
-    are_readable(slots, plan.texts),
-    are_accounted_for(plan.texts, slots)
+proof fn skipping_is_safe(plan: Plan, text: Int, tally: Tally) {
+  require 0 <= text < plan.texts.size, are_upper_counts(plan.texts, plan.live)
   require plan.is_counted(text, tally)
-  claim if tally.excerpt_count > 0 {
-    item_at(plan.texts, text) is some(stored)
-      and (stored.might_be_trimmed(tally, plan.min_saving) or plan.can_skip(text))
-  }
-
-  subset_has_fewer(plan.live, slots, text)
+  claim plan.texts[text].might_be_trimmed(tally, plan.min_saving) or plan.can_skip(text)
 }
 
 proof fn list_is_untouched(
@@ -126,38 +172,41 @@ proof fn list_is_untouched(
   new_ranges: [Range],
   from: Int,
   to: Int,
-  slots: [Slot?],
-  new_slots: [Slot?],
+  slots: [Slot],
+  position: Int,
   text: Int,
 ) {
-  require lists(ranges, from, to, slots, text),
-    new_ranges.size == ranges.size,
-    new_slots.size == slots.size
+  require 0 <= position < slots.size, not points_into(slots[position], text)
+  require lists(ranges, from, to, slots[..position], text), new_ranges.size == ranges.size
   require every k, range in new_ranges {
     if from <= k < to { range == ranges[k] }
   }
 
-  require every i, place in new_slots {
-    place == slots[i] or not (points_into(place, text) or points_into(slots[i], text))
-  }
-
-  claim lists(new_ranges, from, to, new_slots, text)
+  claim lists(new_ranges, from, to, slots[..position + 1], text)
 }
 
-proof fn list_grows(ranges: [Range], from: Int, to: Int, seen: [Slot?], slot: Slot, range: Range) {
-  require lists(ranges, from, to, seen, slot.text), 0 <= to < ranges.size
-  require range.slot < seen.size, seen[range.slot] is none
-  require range.start == slot.start, range.end == slot.end, slot.start < slot.end
+proof fn list_grows(
+  ranges: [Range],
+  from: Int,
+  to: Int,
+  slots: [Slot],
+  position: Int,
+  range: Range,
+) {
+  require 0 <= position < slots.size, 0 <= to < ranges.size
 
-  spec new_ranges = ranges.with_item_at(to, range)
-  spec new_seen = seen.with_item_at(range.slot, slot)
-  claim lists(new_ranges, from, to + 1, new_seen, slot.text)
+  spec text = slots[position].text
+
+  require lists(ranges, from, to, slots[..position], text)
+  require range.slot == position, is_range_of(range, slots, text)
+
+  claim lists(ranges.with_item_at(to, range), from, to + 1, slots[..position + 1], text)
 }
 
-spec fn excerpts_before(slots: [Slot?], text: Int) -> Int {
-  slots.count(place => place is some(slot) and slot.text < text and slot.start != slot.end)
+spec fn excerpts_before(slots: [Slot], text: Int) -> Int {
+  slots.count(slot => slot.text < text and slot.start != slot.end)
 }
 
-proof fn excerpts_add_up(slots: [Slot?], text: Int) {
+proof fn excerpts_add_up(slots: [Slot], text: Int) {
   claim excerpts_before(slots, text + 1) == excerpts_before(slots, text) + excerpts_in(slots, text)
 }

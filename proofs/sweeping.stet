@@ -2,7 +2,7 @@
 
 part of excerpts
 
-proof fn list_has_same_cover(ranges: [Range], slots: [Slot?], text: Int, end: Int) {
+proof fn list_has_same_cover(ranges: [Range], slots: [Slot], text: Int, end: Int) {
   require lists(ranges, 0, ranges.size, slots, text)
   claim every at in 0..=end { covered_before(ranges, at) == covered_in(slots, text, at) }
 
@@ -26,28 +26,29 @@ spec fn counts_trim(now: Report, was: Report, saving: Int, copied: Int) -> Bool 
     and now.bytes_below_threshold == was.bytes_below_threshold
 }
 
-spec fn Plan.is_swept_to(self, text: Int, place: Stored?) -> Bool {
-  stored = place else return @covered(text) == 0
-  @covered(text) > 0
-    and @is_kept_as(text, stored.text)
+// A freed text keeps its position for now, with no bytes.
+spec fn Plan.is_swept_to(self, text: Int, stored: Stored) -> Bool {
+  (if @covered(text) == 0 { stored.text.size == 0 } else { @is_kept_as(text, stored.text) })
     and stored.covered == @covered(text)
     and stored.excerpt_count == excerpts_in(@live, text)
 }
 
-spec fn Plan.is_carried_out(self, texts: [Stored?], slots: [Slot?]) -> Bool {
-  texts.size <= @texts.size
-    and slots.size <= @live.size
-    and (every text in 0..@texts.size { @is_swept_to(text, item_at(texts, text)) })
-    and every i in 0..@live.size { item_at(slots, i) == @slot_after(i) }
+spec fn Plan.has_moved(self, slots: [Slot]) -> Bool {
+  slots.size == @live.size and every i, slot in slots { slot == @moved(@live[i]) }
+}
+
+spec fn Plan.is_carried_out(self, texts: [Stored], slots: [Slot]) -> Bool {
+  texts.size == @texts.size
+    and (every text, stored in texts { @is_swept_to(text, stored) })
+    and @has_moved(slots)
 }
 
 proof fn unused_text_is_uncovered(plan: Plan, text: Int) {
   require are_readable(plan.live, plan.texts)
   claim (excerpts_in(plan.live, text) == 0) == (plan.covered(text) == 0)
 
-  if plan.live.find_where(place => points_into(place, text)) is some(i)
-      and plan.live[i] is some(slot) {
-    slot_is_within_cover(plan, i, slot)
+  if plan.live.find_where(slot => points_into(slot, text)) is some(i) {
+    slot_is_within_cover(plan, i)
   }
 }
 
@@ -56,7 +57,7 @@ proof fn stretch_is_list(
   ranges: [Range],
   from: Int,
   to: Int,
-  slots: [Slot?],
+  slots: [Slot],
   text: Int,
 ) {
   require lists(ranges, from, to, slots, text),
@@ -66,8 +67,8 @@ proof fn stretch_is_list(
 }
 
 // A trimmed text has no byte that its excerpts don't cover.
-proof fn trim_leaves_no_gap(plan: Plan, slots: [Slot?], text: Int, end: Int) {
-  require plan.trims(text), every i in 0..plan.live.size { item_at(slots, i) == plan.slot_after(i) }
+proof fn trim_leaves_no_gap(plan: Plan, slots: [Slot], text: Int, end: Int) {
+  require plan.trims(text), plan.has_moved(slots)
   decreases max(end, 0)
 
   spec kept = covered_in(plan.live, text, end)
@@ -76,94 +77,94 @@ proof fn trim_leaves_no_gap(plan: Plan, slots: [Slot?], text: Int, end: Int) {
 
   if end <= 0 { return }
   trim_leaves_no_gap(plan, slots, text, end - 1)
-  found = plan.live.find_where(
-    place => place is some(each) and each.text == text and each.start < end <= each.end
-  )
-  if found is some(i) and plan.live[i] is some(slot) {
-    slot_counts_fully(plan.live, i, slot, end)
-    slot_counts_fully(plan.live, i, slot, slot.end)
+  found = plan.live.find_where(each => each.text == text and each.start < end <= each.end)
+  if found is some(i) {
+    slot_counts_fully(plan.live, i, end)
+    slot_counts_fully(plan.live, i, plan.live[i].end)
   }
 }
 
-proof fn text_stays_accounted_for(plan: Plan, texts: [Stored?], slots: [Slot?], text: Int) {
+proof fn text_stays_accounted_for(plan: Plan, texts: [Stored], slots: [Slot], text: Int) {
   require are_readable(plan.live, plan.texts),
     plan.is_carried_out(texts, slots),
     0 <= text < texts.size
   claim is_accounted_for(texts[text], text, slots)
 
-  same_excerpts(slots, plan.live, text)
+  same_excerpts(slots, text, plan.live, text)
   if plan.trims(text) { trim_leaves_no_gap(plan, slots, text, plan.size(text)) }
 }
 
-proof fn same_excerpts(short: [Slot?], long: [Slot?], text: Int) {
-  require short.size <= long.size
-  require every i, place in long {
-    points_into(item_at(short, i), text) == points_into(place, text)
-  }
-
-  claim excerpts_in(short, text) == excerpts_in(long, text)
+proof fn same_excerpts(a: [Slot], a_text: Int, b: [Slot], b_text: Int) {
+  require a.size == b.size
+  require every i, slot in a { points_into(slot, a_text) == points_into(b[i], b_text) }
+  claim excerpts_in(a, a_text) == excerpts_in(b, b_text)
 }
 
-proof fn plan_keeps_rules(plan: Plan, texts: [Stored?], slots: [Slot?]) {
-  require are_readable(plan.live, plan.texts), plan.is_carried_out(texts, slots)
-  claim every i, place in plan.live {
-    if place is some(slot) {
-      item_at(slots, i) is some(now) and words_at(texts, now) == words_at(plan.texts, slot)
-    }
-  }
+proof fn slot_reads_the_same(plan: Plan, texts: [Stored], position: Int) {
+  require are_readable(plan.live, plan.texts), 0 <= position < plan.live.size
+  require texts.size == plan.texts.size,
+    every text, stored in texts { plan.is_swept_to(text, stored) }
 
+  spec slot = plan.live[position]
+  claim words_at(texts, plan.moved(slot)) == words_at(plan.texts, slot)
+
+  slot_is_within_cover(plan, position)
+  slot_counts_fully(plan.live, position, slot.end)
+}
+
+proof fn plan_keeps_rules(plan: Plan, texts: [Stored], slots: [Slot]) {
+  require are_readable(plan.live, plan.texts), plan.is_carried_out(texts, slots)
+  claim every i, slot in slots { words_at(texts, slot) == words_at(plan.texts, plan.live[i]) }
   claim are_readable(slots, texts), are_accounted_for(texts, slots)
 
-  prove every text, place in texts { is_accounted_for(place, text, slots) } by {
+  prove every i, slot in slots { words_at(texts, slot) == words_at(plan.texts, plan.live[i]) } by {
+    slot_reads_the_same(plan, texts, i)
+  }
+
+  prove every text, stored in texts { is_accounted_for(stored, text, slots) } by {
     text_stays_accounted_for(plan, texts, slots, text)
   }
 }
 
-proof fn savings_add_up(plan: Plan, texts: [Stored?], end: Int) {
-  require texts.size <= plan.texts.size, 0 <= end <= plan.texts.size
-  require every text in 0..plan.texts.size {
-    size_of(item_at(texts, text)) == plan.size_after(text)
-  }
-
-  claim plan.bytes_recovered(end)
-    == total_size(plan.texts[..end]) - total_size(texts[..min(end, texts.size)])
+proof fn savings_add_up(plan: Plan, texts: [Stored], end: Int) {
+  require texts.size == plan.texts.size, 0 <= end <= texts.size
+  require every text, stored in texts { stored.text.size == plan.size_after(text) }
+  claim plan.bytes_recovered(end) == total_size(plan.texts[..end]) - total_size(texts[..end])
 
   if end > 0 { savings_add_up(plan, texts, end - 1) }
 }
 
-spec fn Plan.keeps_sharing(self, a: Int, b: Int) -> Bool {
-  every i: Size {
-    every j: Size { @keeps_sharing_at(a, i, b, j) }
-  }
-}
-
-spec fn Plan.keeps_sharing_at(self, a: Int, i: Int, b: Int, j: Int) -> Bool {
-  is_same_byte(@slot_after(a), i, @slot_after(b), j)
-    == is_same_byte(item_at(@live, a), i, item_at(@live, b), j)
-}
-
 proof fn moving_keeps_sharing(plan: Plan, a: Int, b: Int) {
-  require are_readable(plan.live, plan.texts)
-  claim plan.keeps_sharing(a, b)
+  require are_readable(plan.live, plan.texts), 0 <= a < plan.live.size, 0 <= b < plan.live.size
+
+  spec (first, second) = (plan.live[a], plan.live[b])
+  claim are_shared_alike(plan.moved(first), plan.moved(second), first, second)
 
   prove every i: Size {
-    every j: Size { plan.keeps_sharing_at(a, i, b, j) }
-  } by {
-    if item_at(plan.live, a) is some(first) and item_at(plan.live, b) is some(second) {
-      byte_keeps_its_order(plan.live, a, first, first.start + i, second.start + j)
-      byte_keeps_its_order(plan.live, b, second, second.start + j, first.start + i)
+    every j: Size {
+      is_same_byte(plan.moved(first), i, plan.moved(second), j) == is_same_byte(first, i, second, j)
     }
+  } by {
+    byte_keeps_its_order(plan.live, a, first.start + i, second.start + j)
+    byte_keeps_its_order(plan.live, b, second.start + j, first.start + i)
   }
 }
 
 // A trim moves an excerpt's bytes together, and never moves a later byte onto one of them.
-proof fn byte_keeps_its_order(slots: [Slot?], position: Int, slot: Slot, at: Int, later: Int) {
-  require item_at(slots, position) == slot, slot.start <= min(at, slot.end)
+proof fn byte_keeps_its_order(slots: [Slot], position: Int, at: Int, later: Int) {
+  require 0 <= position < slots.size, slots[position].start <= min(at, slots[position].end)
 
+  spec slot = slots[position]
   spec start = covered_in(slots, slot.text, slot.start)
   claim covered_in(slots, slot.text, slot.end) == start + slot.end - slot.start
   claim if at < slot.end { covered_in(slots, slot.text, at) == start + at - slot.start }
   claim if at < min(slot.end, later) {
     covered_in(slots, slot.text, at) < covered_in(slots, slot.text, later)
+  }
+
+  slot_counts_fully(slots, position, slot.end)
+  if at < slot.end {
+    slot_counts_fully(slots, position, at)
+    slot_counts_fully(slots, position, at + 1)
   }
 }

@@ -1,0 +1,155 @@
+// Why closing the gaps in the table of texts changes nothing that an excerpt reads or shares.
+
+part of excerpts
+
+spec fn has_bytes(stored: Stored) -> Bool { stored.text.size > 0 }
+
+// How many texts before `end` stay. That's also the position that the one at `end` moves to.
+spec fn kept_before(texts: [Stored], end: Int) -> Int {
+  claim 0 <= result <= max(end, 0)
+
+  if end <= 0 { return 0 }
+  kept_before(texts, end - 1) + Int(end <= texts.size and has_bytes(texts[end - 1]))
+}
+
+spec fn renumbered(slot: Slot, texts: [Stored]) -> Slot {
+  if slot.start == slot.end { slot } else { Slot { ..slot, text: kept_before(texts, slot.text) } }
+}
+
+spec fn are_renumbered(slots: [Slot], was: [Slot], texts: [Stored]) -> Bool {
+  slots.size == was.size and every i, slot in slots { slot == renumbered(was[i], texts) }
+}
+
+spec fn kept_texts(texts: [Stored]) -> [Stored] { texts.filter(stored => has_bytes(stored)) }
+
+proof fn texts_move_down(texts: [Stored], end: Int) {
+  require 0 <= end <= texts.size
+
+  spec kept = kept_texts(texts[..end])
+  claim kept.size == kept_before(texts, end), total_size(kept) == total_size(texts[..end])
+  claim every text in 0..end {
+    if has_bytes(texts[text]) {
+      kept_before(texts, text) < kept.size
+        and identical(kept[kept_before(texts, text)], texts[text])
+    }
+  }
+
+  if end > 0 { texts_move_down(texts, end - 1) }
+}
+
+// No two texts move to the same position.
+proof fn texts_stay_apart(texts: [Stored], end: Int) {
+  require 0 <= end <= texts.size
+  claim every later in 0..=end {
+    every text in 0..later {
+      if has_bytes(texts[text]) { kept_before(texts, text) < kept_before(texts, later) }
+    }
+  }
+
+  if end > 0 { texts_stay_apart(texts, end - 1) }
+}
+
+proof fn same_cover(a: [Slot], a_text: Int, b: [Slot], b_text: Int, end: Int) {
+  require a.size == b.size
+  require every i, slot in a {
+    points_into(slot, a_text) == points_into(b[i], b_text)
+      and slot.start == b[i].start
+      and slot.end == b[i].end
+  }
+
+  claim covered_in(a, a_text, end) == covered_in(b, b_text, end)
+
+  if end > 0 { same_cover(a, a_text, b, b_text, end - 1) }
+}
+
+proof fn moved_texts_are_accounted_for(texts: [Stored], was: [Slot], slots: [Slot], end: Int) {
+  require are_readable(was, texts), are_accounted_for(texts, was), are_renumbered(slots, was, texts)
+  require 0 <= end <= texts.size
+  claim are_accounted_for(kept_texts(texts[..end]), slots)
+
+  if end <= 0 { return }
+  text = end - 1
+  moved_texts_are_accounted_for(texts, was, slots, text)
+  texts_move_down(texts, text)
+  if has_bytes(texts[text]) {
+    texts_stay_apart(texts, texts.size)
+    same_excerpts(slots, kept_before(texts, text), was, text)
+    same_cover(slots, kept_before(texts, text), was, text, texts[text].text.size)
+  }
+}
+
+proof fn renumbering_keeps_rules(texts: [Stored], was: [Slot], slots: [Slot]) {
+  require are_readable(was, texts), are_accounted_for(texts, was), are_renumbered(slots, was, texts)
+
+  spec kept = kept_texts(texts)
+  claim every i, slot in slots { words_at(kept, slot) == words_at(texts, was[i]) }
+  claim are_readable(slots, kept), are_accounted_for(kept, slots)
+  claim total_size(kept) == total_size(texts)
+
+  texts_move_down(texts, texts.size)
+  moved_texts_are_accounted_for(texts, was, slots, texts.size)
+}
+
+proof fn kept_as_planned(plan: Plan, texts: [Stored], end: Int) {
+  require texts.size == plan.texts.size, 0 <= end <= texts.size
+  require every text, stored in texts { stored.text.size == plan.size_after(text) }
+  claim every text in 0..=end { kept_before(texts, text) == plan.texts_kept(text) }
+
+  if end > 0 { kept_as_planned(plan, texts, end - 1) }
+}
+
+proof fn sizes_are_as_planned(plan: Plan, texts: [Stored]) {
+  require texts.size == plan.texts.size
+  require every text, stored in texts { stored.text.size == plan.size_after(text) }
+  claim plan.has_sizes(kept_texts(texts))
+
+  kept_as_planned(plan, texts, texts.size)
+  texts_move_down(texts, texts.size)
+}
+
+proof fn renumbering_keeps_sharing(texts: [Stored], a: Slot, b: Slot) {
+  require words_at(texts, a) is not none, words_at(texts, b) is not none
+  claim are_shared_alike(renumbered(a, texts), renumbered(b, texts), a, b)
+
+  texts_stay_apart(texts, texts.size)
+}
+
+// With no text to remove, every slot stays as it is.
+proof fn nothing_moves(texts: [Stored], end: Int) {
+  require 0 <= end <= texts.size, every stored in texts { has_bytes(stored) }
+  claim every text in 0..=end { kept_before(texts, text) == text }
+
+  if end > 0 { nothing_moves(texts, end - 1) }
+}
+
+// A handle finds its slot's position again, however the slot was rewritten.
+proof fn same_serials(a: [Slot], b: [Slot], serial: Int) {
+  require a.size == b.size, every i, slot in a { slot.serial == b[i].serial }
+  claim a.find_where(slot => slot.serial == serial) == b.find_where(slot => slot.serial == serial)
+}
+
+proof fn roots_share_alike(
+  plan: Plan,
+  swept: [Stored],
+  moved: [Slot],
+  slots: [Slot],
+  a: Int,
+  b: Int,
+) {
+  require are_readable(plan.live, plan.texts), plan.has_moved(moved)
+  require are_readable(moved, swept), are_renumbered(slots, moved, swept)
+  claim are_shared_alike(
+    slot_with(slots, a),
+    slot_with(slots, b),
+    slot_with(plan.live, a),
+    slot_with(plan.live, b),
+  )
+
+  same_serials(slots, plan.live, a)
+  same_serials(slots, plan.live, b)
+  if plan.live.find_where(slot => slot.serial == a) is some(first)
+      and plan.live.find_where(slot => slot.serial == b) is some(second) {
+    moving_keeps_sharing(plan, first, second)
+    renumbering_keeps_sharing(swept, moved[first], moved[second])
+  }
+}
