@@ -242,7 +242,6 @@ fn gather_ranges(
   var ranges = List.filled(total, Range { start: 0, end: 0, slot: 0 })
   spec empty = tallies
   for position, slot in slots {
-    invariant ranges.size == total
     invariant every text, tally in tallies {
       is_gathered(tally, empty[text], ranges, slots[..position], text)
     }
@@ -436,11 +435,7 @@ fn remove_freed_texts(edit texts: CompactList<Stored>, edit slots: CompactList<S
   claim identical(texts.items, kept_texts(was))
   claim are_renumbered(slots.items, old_slots, was)
 
-  if not texts.items.any(stored => stored.text.is_empty()) {
-    proof nothing_moves(was, was.size)
-    proof filter_all(was, stored => has_bytes(stored))
-    return
-  }
+  if not texts.items.any(stored => stored.text.is_empty()) { return }
 
   var kept = BitSet.new(), kept_count = 0, new_positions = List<Size>()
   new_positions.reserve(texts.items.size)
@@ -458,11 +453,6 @@ fn remove_freed_texts(edit texts: CompactList<Stored>, edit slots: CompactList<S
   texts.keep_only(kept)
   proof marking_is_filtering(was, kept, stored => has_bytes(stored))
   for position in 0..slots.items.size {
-    invariant slots.items.size == old_slots.size
-    invariant every i, each in slots.items {
-      each == if i < position { renumbered(old_slots[i], was) } else { old_slots[i] }
-    }
-
     edit slot = slots.at(position)
     if not slot.is_empty() { slot.text = new_positions[slot.text] }
   }

@@ -25,7 +25,6 @@ pub fn CompactList.keep_only(edit self, marked: BitSet) {
 
   var kept = 0
   for position in 0..@items.size {
-    invariant @items.size == was.size and 0 <= kept <= position
     invariant identical(@items[..kept], marked_items(was[..position], marked))
     invariant every i in position..was.size { identical(@items[i], was[i]) }
 

@@ -35,8 +35,6 @@ fn Directory.new(slots: [Slot], next_serial: Serial) -> Directory {
   for position, slot in slots {
     invariant starts.size
       == if position == 0 { 0 } else { directory.bucket_of(slots[position - 1].serial) + 1 }
-    invariant every start in starts { start <= position }
-    invariant every bucket in 1..starts.size { starts[bucket - 1] <= starts[bucket] }
     invariant every i in 0..position {
       is_in_bucket(starts + [position], directory.bucket_of(slots[i].serial), i)
     }

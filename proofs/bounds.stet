@@ -84,8 +84,6 @@ proof fn roots_bound_the_slots(heap: StringHeap, roots: [Excerpt]) {
   if roots.last() is some(last) {
     roots_bound_the_slots(heap, roots[..roots.size - 1])
     last_root_adds_one_slot(heap.slots.items, roots, heap.length_of(last))
-  } else {
-    filter_none(heap.slots.items, slot => is_root(slot, roots))
   }
 }
 

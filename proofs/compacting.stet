@@ -37,18 +37,6 @@ proof fn texts_move_down(texts: [Stored], end: Int) {
   if end > 0 { texts_move_down(texts, end - 1) }
 }
 
-// No two texts move to the same position.
-proof fn texts_stay_apart(texts: [Stored], end: Int) {
-  require 0 <= end <= texts.size
-  claim every later in 0..=end {
-    every text in 0..later {
-      if has_bytes(texts[text]) { kept_before(texts, text) < kept_before(texts, later) }
-    }
-  }
-
-  if end > 0 { texts_stay_apart(texts, end - 1) }
-}
-
 proof fn same_cover(a: [Slot], a_text: Int, b: [Slot], b_text: Int, end: Int) {
   require a.size == b.size
   require every i, slot in a {
@@ -72,8 +60,6 @@ proof fn moved_texts_are_accounted_for(texts: [Stored], was: [Slot], slots: [Slo
   moved_texts_are_accounted_for(texts, was, slots, text)
   texts_move_down(texts, text)
   if has_bytes(texts[text]) {
-    texts_stay_apart(texts, texts.size)
-    same_excerpts(slots, kept_before(texts, text), was, text)
     same_cover(slots, kept_before(texts, text), was, text, texts[text].text.size)
   }
 }
@@ -110,16 +96,6 @@ proof fn sizes_are_as_planned(plan: Plan, texts: [Stored]) {
 proof fn renumbering_keeps_sharing(texts: [Stored], a: Slot, b: Slot) {
   require words_at(texts, a) is not none, words_at(texts, b) is not none
   claim are_shared_alike(renumbered(a, texts), renumbered(b, texts), a, b)
-
-  texts_stay_apart(texts, texts.size)
-}
-
-// With no text to remove, every slot stays as it is.
-proof fn nothing_moves(texts: [Stored], end: Int) {
-  require 0 <= end <= texts.size, every stored in texts { has_bytes(stored) }
-  claim every text in 0..=end { kept_before(texts, text) == text }
-
-  if end > 0 { nothing_moves(texts, end - 1) }
 }
 
 // A handle finds its slot's position again, however the slot was rewritten.
@@ -145,6 +121,7 @@ proof fn roots_share_alike(
     slot_with(plan.live, b),
   )
 
+  // Both handles find the positions that they had among the live slots.
   same_serials(slots, plan.live, a)
   same_serials(slots, plan.live, b)
   if plan.live.find_where(slot => slot.serial == a) is some(first)

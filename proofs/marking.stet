@@ -30,37 +30,13 @@ proof fn roots_are_found(slots: [Slot], roots: [Excerpt], serial: Int) {
   if slots.size > 0 { roots_are_found(slots[..slots.size - 1], roots, serial) }
 }
 
-proof fn roots_are_fewer(slots: [Slot], roots: [Excerpt], text: Int) {
-  spec live = rooted(slots, roots)
-  claim excerpts_in(live, text) <= excerpts_in(slots, text)
-  claim if excerpts_in(live, text) == excerpts_in(slots, text) {
-    every slot in slots {
-      if points_into(slot, text) { is_root(slot, roots) }
-    }
-  }
-
-  if slots.size > 0 { roots_are_fewer(slots[..slots.size - 1], roots, text) }
-}
-
-proof fn roots_cover_less(slots: [Slot], roots: [Excerpt], text: Int, end: Int) {
-  spec covered = covered_in(rooted(slots, roots), text, end)
-  claim covered <= covered_in(slots, text, end)
-  claim covered == covered_in(slots, text, end)
-    or any slot in slots { points_into(slot, text) and not is_root(slot, roots) }
-
-  if end > 0 { roots_cover_less(slots, roots, text, end - 1) }
-}
-
 proof fn roots_keep_rules(slots: [Slot], roots: [Excerpt], texts: [Stored]) {
   require are_readable(slots, texts), are_accounted_for(texts, slots)
 
   spec live = rooted(slots, roots)
   claim are_readable(live, texts), are_upper_counts(texts, live)
 
-  prove every text, stored in texts { is_upper_count(stored, text, live) } by {
-    roots_are_fewer(slots, roots, text)
-    roots_cover_less(slots, roots, text, stored.text.size)
-  }
+  prove every text, stored in texts { is_upper_count(stored, text, live) }
 }
 
 spec fn is_range_of(range: Range, slots: [Slot], text: Int) -> Bool {

@@ -78,10 +78,7 @@ proof fn trim_leaves_no_gap(plan: Plan, slots: [Slot], text: Int, end: Int) {
   if end <= 0 { return }
   trim_leaves_no_gap(plan, slots, text, end - 1)
   found = plan.live.find_where(each => each.text == text and each.start < end <= each.end)
-  if found is some(i) {
-    slot_counts_fully(plan.live, i, end)
-    slot_counts_fully(plan.live, i, plan.live[i].end)
-  }
+  if found is some(i) { slot_counts_fully(plan.live, i, end) }
 }
 
 proof fn text_stays_accounted_for(plan: Plan, texts: [Stored], slots: [Slot], text: Int) {
@@ -109,7 +106,6 @@ proof fn slot_reads_the_same(plan: Plan, texts: [Stored], position: Int) {
   claim words_at(texts, plan.moved(slot)) == words_at(plan.texts, slot)
 
   slot_is_within_cover(plan, position)
-  slot_counts_fully(plan.live, position, slot.end)
 }
 
 proof fn plan_keeps_rules(plan: Plan, texts: [Stored], slots: [Slot]) {
@@ -160,11 +156,5 @@ proof fn byte_keeps_its_order(slots: [Slot], position: Int, at: Int, later: Int)
   claim if at < slot.end { covered_in(slots, slot.text, at) == start + at - slot.start }
   claim if at < min(slot.end, later) {
     covered_in(slots, slot.text, at) < covered_in(slots, slot.text, later)
-  }
-
-  slot_counts_fully(slots, position, slot.end)
-  if at < slot.end {
-    slot_counts_fully(slots, position, at)
-    slot_counts_fully(slots, position, at + 1)
   }
 }
