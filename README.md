@@ -53,10 +53,12 @@ bench/main.stet, built like the demo, took about this long on one core:
 
 | Texts, all dropped | Live excerpts | Left | Trimming | Collecting again |
 |-|-|-|-|-|
-| 100 of 10 MB | 10,000 of 200 bytes | 2 MB | 30 ms | 0.3 ms |
-| One of 1 GB | 1,000,000 of 100 bytes | 95 MB | 500 ms | 30 ms |
-| One of 10 MB | 1,000,000 of 1,000 bytes, overlapping | 10 MB | 200 ms | 30 ms |
-| 1,000,000 of 200 bytes | 1,000,000 of 50 bytes | 50 MB | 230 ms | 70 ms |
+| 100 of 10 MB | 10,000 of 200 bytes | 2 MB | 30 ms | 0.2 ms |
+| One of 1 GB | 1,000,000 of 100 bytes | 95 MB | 320 ms | 25 ms |
+| One of 10 MB | 1,000,000 of 1,000 bytes, overlapping | 10 MB | 190 ms | 25 ms |
+| 1,000,000 of 200 bytes | 1,000,000 of 50 bytes | 50 MB | 190 ms | 60 ms |
+
+Those excerpts are named in the order that they were made. In bench/scattered.stet, a million shuffled survivors take about 150 ms to collect again, and 250 ms to `get`.
 
 ## What's proved
 These hold for every heap, whatever calls built it. The claims are on `StringHeap` and its calls, and meaning.stet defines their terms.
@@ -67,7 +69,7 @@ These hold for every heap, whatever calls built it. The claims are on `StringHea
 - A text that the roots partly cover is trimmed exactly when its saving reaches both of the threshold's numbers, and then keeps only the covered bytes, each once. A text that they don't cover is freed.
 - So with `Threshold {}`, `size` is at most the roots' lengths added up.
 - Every excerpt that isn't a root is gone. It stays gone through all later calls on that heap, even when another takes its place.
-- The table of excerpts is left with no more entries than there are roots, and the table of texts with no more than that. The directory has at most one entry more.
+- The table of excerpts is left with no more entries than there are roots, and the table of texts with no more than that. The directory has at most one entry more than the table of excerpts.
 - Every number in the `Report` is exact, and `bytes_recovered` is how much `size` fell.
 - `collect` succeeds exactly when all its roots are its own and live, and otherwise names the right problem and changes nothing. It always ends, and never panics.
 
