@@ -1,23 +1,26 @@
 # Notes
 
 ## Open questions
-- **Should a collection move short texts that survive among freed ones?** Taken as no. Each text is its own allocation, and the allocator can't return a page while a survivor is on it. Keeping every hundredth of 2 million short texts, whole, leaves a `size` of 350 KB and 70 MB resident. That space isn't the heap's, and later texts reuse it. Returning it would mean copying texts that have nothing to save.
+None.
 
 ## Rules that must always hold
 1. An excerpt that I keep reads exactly the same bytes after a collection.
 2. Excerpts that overlapped still share their storage, so a collection never makes the heap larger.
 3. A text is trimmed only when the saving reaches my threshold.
-4. One quotation can't hold a whole transcript: once the saving reaches my threshold, only the bytes that live excerpts cover are kept.
+4. One quotation can't hold a whole transcript: once the saving reaches my threshold, only the bytes that live excerpts cover, with the margin that I gave that collection, are kept.
 5. The space that a collection says it recovered is exactly what the heap gave up.
 6. An excerpt that was collected never reads anything again, least of all someone else's words.
 7. A call that is refused changes nothing.
 8. An excerpt reads its own words or nothing, whichever heap I give it to.
-9. What I keep decides how much memory a heap holds after a collection, apart from texts below my threshold and spare capacity that I added.
+9. What I keep decides how much memory a heap holds after a collection, apart from texts below my threshold and spare capacity that I added. The allocator's pages are outside this rule.
+10. An excerpt always reads exactly what stood between its origin's offsets in the text that I added. Words that were apart are never joined.
+11. An excerpt's origin never changes while it's live.
+12. Widening a root by no more than the margin reads the same words after that collection as before it.
 
 ## Other rules that a user would notice
 - The heap holds UTF-8 text. Even an empty cut is refused in the middle of a character.
 - Live means named as a root. No call releases one excerpt.
-- An empty excerpt keeps no text alive, and goes on reading "" for as long as it's a root.
+- An empty excerpt keeps no text alive at any margin, and goes on reading "" for as long as it's a root. It has an origin but no context, so widening it gives another empty one at the same place.
 - Cutting an excerpt doesn't keep its source alive, and cutting the same range twice gives two excerpts that are unequal and are collected separately.
 - A root may be named more than once, and in any order.
 - Nothing is collected or trimmed except by `collect`.
@@ -25,3 +28,8 @@
 - Each text has to reach the threshold by itself, and a text with nothing to save is never copied. Once a text is trimmed, its pieces count as one text, and a later percentage is of their size.
 - `add` doesn't copy a text to drop its spare capacity.
 - `size` and the `Report` count only bytes of text. They leave out spare capacity and the heap's tables.
+- Short texts that survive among freed ones aren't moved.
+- An origin's source is the handle that `add` returned, even once that's collected, and its offsets are in the text as it was added. An origin keeps nothing alive.
+- Each side of a widening stops at its amount, at the end of the original text, at the first byte that has been trimmed away, and short of a character that wouldn't fit whole. It uses any bytes that the heap still holds, and getting less isn't a failure.
+- With a margin, each root covers what widening it by the margin would read, in the saving, the threshold and the report. A margin applies to that collection alone.
+- A negative amount fails with `:out_of_range`, even for an empty excerpt. A negative margin is the caller's mistake, which its type rules out, as a `Threshold`'s does.
