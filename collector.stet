@@ -192,7 +192,7 @@ fn mark_texts(
 
     edit tally = tallies[slot.text]
     tally.excerpt_count += 1
-    tally.longest = max(tally.longest, slot.end - slot.start)
+    tally.longest = max(tally.longest, slot.size())
   }
 
   ranges = gather_ranges(texts, slots, edit tallies, min_saving, plan)

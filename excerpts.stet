@@ -30,10 +30,31 @@ pub type Excerpt { heap_id: Int, serial: Serial }
 
 Excerpt is Equal
 
-// Where an excerpt's bytes are now. An empty excerpt needs no bytes, so its `text` is never used.
-type Slot { serial: Serial, text: Size, start: Size, end: Size }
+// Where an excerpt stood. `source` is the handle that `add` returned, which may have been collected
+// since, and the offsets are in bytes of the text as it was added.
+pub data Origin { source: Excerpt, start: Size, end: Size }
+
+type Slot {
+  serial: Serial,
+
+  // Where its bytes are now. An empty excerpt needs no bytes, so its `text` is never used.
+  text: Size,
+  start: Size,
+  end: Size,
+
+  // Where it stood. This isn't kept with the text, since an empty excerpt can outlive that.
+  source: Serial,
+  origin_start: Size,
+}
 
 fn Slot.is_empty(self) -> Bool { @start == @end }
+
+fn Slot.size(self) -> Int { @end - @start }
+
+// Moves both ends, and the origin with them. The offsets count from the slot's start.
+fn Slot.spanning(self, start: Int, end: Int) -> Slot {
+  Slot { ..self, start: @start + start, end: @start + end, origin_start: @origin_start + start }
+}
 
 type Stored {
   text: Text,
@@ -117,7 +138,9 @@ pub fn StringHeap.add(edit self, take text: Text) -> Excerpt {
 
   // A freed text's position is reused, but only empty excerpts can still name it.
   prove every slot in @slots.items { not points_into(slot, position) }
-  new_excerpt(@id, edit @slots, edit @next_serial, position, 0, end)
+  serial = @next_serial
+  whole = Slot { serial, text: position, start: 0, end, source: serial, origin_start: 0 }
+  new_excerpt(@id, edit @slots, edit @next_serial, whole)
 }
 
 // Returns an excerpt that shares the source's bytes from `start` up to but not including `end`.
@@ -156,7 +179,7 @@ pub fn StringHeap.cut(edit self, source: Excerpt, start: Int, end: Int) -> Excer
   if not (words.is_boundary(start) and words.is_boundary(end)) { fail :splits_character }
 
   if start < end { @texts.at(slot.text).excerpt_count += 1 }
-  new_excerpt(@id, edit @slots, edit @next_serial, slot.text, slot.start + start, slot.start + end)
+  new_excerpt(@id, edit @slots, edit @next_serial, slot.spanning(start, end))
 }
 
 // Lends an excerpt's words without copying them, or returns none if it has been collected or is
@@ -169,6 +192,16 @@ pub fn StringHeap.get(self, excerpt: Excerpt) -> Str? {
   claim if excerpt.heap_id != @id { result is none }
 
   @words_in(try @slot_of(excerpt))
+}
+
+// Says where an excerpt stood, or returns none if it has been collected or is another heap's.
+pub fn StringHeap.origin(self, excerpt: Excerpt) -> Origin? {
+  slot = try @slot_of(excerpt)
+  Origin {
+    source: Excerpt { heap_id: @id, serial: slot.source },
+    start: slot.origin_start,
+    end: slot.origin_start + slot.size(),
+  }
 }
 
 pub fn StringHeap.has(self, excerpt: Excerpt) -> Bool { @slot_of(excerpt) is not none }
@@ -186,16 +219,15 @@ fn StringHeap.words_in(self, slot: Slot) -> Str {
   if slot.is_empty() { "" } else { @texts.at(slot.text).text[slot.start..slot.end] }
 }
 
+// Stores a copy of `slot` under a new serial number.
 fn new_excerpt(
   heap_id: Int,
   edit slots: CompactList<Slot>,
   edit next_serial: Serial,
-  text: Size,
-  start: Size,
-  end: Size,
+  slot: Slot,
 ) -> Excerpt {
   serial = next_serial
   next_serial += 1
-  slots.push(Slot { serial, text, start, end })
+  slots.push(Slot { ..slot, serial })
   Excerpt { heap_id, serial }
 }

@@ -1,9 +1,9 @@
 // Compares the package, as a user sees it, with a slow model of the spec. The model never moves a
 // byte: it keeps every original, with a flag for each byte that the heap should still hold.
-import excerpts { Excerpt, Report, StringHeap, Threshold }
+import excerpts { Excerpt, Origin, Report, StringHeap, Threshold }
 import random
 
-data Original { text: Text, is_held: List<Bool>, is_freed: Bool = false }
+data Original { handle: Excerpt, text: Text, is_held: List<Bool>, is_freed: Bool = false }
 
 // `owner` is the number of the heap that made it.
 data Quote {
@@ -19,6 +19,11 @@ type Model { originals: List<Original> = [], quotes: List<Quote> = [] }
 
 fn Model.words(self, quote: Quote) -> Str? {
   if quote.is_live { @originals[quote.original].text[quote.start..quote.end] } else { none }
+}
+
+fn Model.origin(self, quote: Quote) -> Origin? {
+  if not quote.is_live { return none }
+  Origin { source: @originals[quote.original].handle, start: quote.start, end: quote.end }
 }
 
 fn Model.size(self) -> Int {
@@ -86,7 +91,7 @@ fn Pair.add(edit self, text: Str) {
     end: text.size,
   })
 
-  @model.originals.push(Original { text, is_held: List.filled(text.size, true) })
+  @model.originals.push(Original { handle, text, is_held: List.filled(text.size, true) })
 }
 
 fn Pair.cut(edit self, source: Quote, start: Int, end: Int) {
@@ -125,10 +130,12 @@ fn Pair.expect_agreement(self, foreign: [Quote]) {
   for quote in @model.quotes {
     expect @heap.get(quote.handle) == @model.words(quote)
     expect @heap.has(quote.handle) == quote.is_live
+    expect @heap.origin(quote.handle) == @model.origin(quote)
   }
 
   for quote in foreign {
     expect @heap.get(quote.handle) is none and not @heap.has(quote.handle)
+    expect @heap.origin(quote.handle) is none
     expect @model.quotes.all(own => own.handle != quote.handle)
   }
 }
