@@ -274,6 +274,7 @@ fn gather_ranges(
 // collection, and this spares them the sorting.
 fn Stored.might_be_trimmed(self, tally: Tally, min_saving: Threshold) -> Bool {
   if tally.longest == @text.size { return false }
+  if @covered == uncounted { return true }
   tally.excerpt_count < @excerpt_count or min_saving.allows_trim(@text.size, @covered)
 }
 
@@ -344,6 +345,8 @@ fn sweep_texts(
         position,
       )
       spec sorted_to = end
+    } else if tally.longest == stored.text.size {
+      stored.covered = tally.longest
     }
 
     report.bytes_below_threshold += stored.text.size - stored.covered
@@ -423,6 +426,8 @@ fn trim(
     slot.start = range.start
     slot.end = range.end
   }
+
+  stored.seams = find_seams(ranges, slots.items)
 }
 
 // Closes the gaps that freed texts leave in their table, and points the slots at the new positions.

@@ -6,6 +6,7 @@ pub module
 
 part directory
 part collector
+part context
 part meaning
 part proofs/marking
 part proofs/sweeping
@@ -20,6 +21,9 @@ import ./threshold
 
 pub type Percent = threshold.Percent
 pub type Threshold = threshold.Threshold
+
+// How many bytes of context to reach for on one side of an excerpt.
+pub type Margin = Int where it >= 0
 
 // Every excerpt of a heap has its own serial number, which is never used again. A handle holds that
 // and not a position, so that a collection can close the gaps in the tables.
@@ -59,13 +63,20 @@ fn Slot.spanning(self, start: Int, end: Int) -> Slot {
 type Stored {
   text: Text,
 
+  // Where a trim has put two stretches end to end that were apart in the original, in order.
+  seams: List<Size> = [],
+
   // The excerpts that point into the text, leaving out empty ones.
   excerpt_count: Size,
 
-  // The bytes that those excerpts cover. A cut lies within its source, so this only changes when a
-  // collection frees one of them.
+  // The bytes that those excerpts cover, or `uncounted`. A cut lies within its source, so it leaves
+  // this as it is.
   covered: Size,
 }
+
+// Says that the next collection has to count a text's cover again. It can't be mistaken for what an
+// excerpt covers, and an optional would make every text's entry larger.
+const uncounted = 0
 
 // It's unique because a copy would have the same id, and give the same handles to other words.
 pub unique type StringHeap {
@@ -180,6 +191,26 @@ pub fn StringHeap.cut(edit self, source: Excerpt, start: Int, end: Int) -> Excer
 
   if start < end { @texts.at(slot.text).excerpt_count += 1 }
   new_excerpt(@id, edit @slots, edit @next_serial, slot.spanning(start, end))
+}
+
+// Returns a new excerpt of this one with up to `before` and `after` bytes of its context, without
+// copying. Each side stops early at the end of the original text, at a byte that has been trimmed
+// away, and short of a character that wouldn't fit whole, so ask `origin` how far it got. An empty
+// excerpt has no context.
+pub fn StringHeap.widen(edit self, excerpt: Excerpt, before: Int, after: Int) -> Excerpt
+    fails Problem {
+  if not @owns(excerpt) { fail :wrong_heap }
+  slot = @slot_of(excerpt) else fail :collected
+  if before < 0 or after < 0 { fail :out_of_range }
+
+  wider = with_context(@texts.items, slot, before, after)
+  if not slot.is_empty() {
+    edit stored = @texts.at(slot.text)
+    stored.excerpt_count += 1
+    stored.covered = uncounted
+  }
+
+  new_excerpt(@id, edit @slots, edit @next_serial, wider)
 }
 
 // Lends an excerpt's words without copying them, or returns none if it has been collected or is

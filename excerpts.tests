@@ -178,9 +178,9 @@ test "excerpts are found across gaps of any size in their serial numbers" {
 }
 
 // README.md's bound is four places in each table, as compact_list.tests checks, and one bucket.
-test "a slot takes 48 bytes, a text 40 and a bucket 8" {
+test "a slot takes 48 bytes, a text 64 and a bucket 8" {
   var slots = List<Slot>(), texts = List<Stored>(), starts = List<Size>()
   expect sim.bytes_allocated(() => slots.reserve(1000)) == 48_000
-  expect sim.bytes_allocated(() => texts.reserve(1000)) == 40_000
+  expect sim.bytes_allocated(() => texts.reserve(1000)) == 64_000
   expect sim.bytes_allocated(() => starts.reserve(1000)) == 8000
 }

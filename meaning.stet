@@ -53,7 +53,7 @@ spec fn are_accounted_for(texts: [Stored], slots: [Slot]) -> Bool {
 
 spec fn is_accounted_for(stored: Stored, text: Int, slots: [Slot]) -> Bool {
   stored.excerpt_count == excerpts_in(slots, text)
-    and stored.covered == covered_in(slots, text, stored.text.size)
+    and (stored.covered == uncounted or stored.covered == covered_in(slots, text, stored.text.size))
 }
 
 // The heap has gone past this handle of its own, and doesn't have its excerpt.

@@ -5,8 +5,7 @@ part of excerpts
 // The counts that are cached beside a text may be too high once slots have been freed. They're
 // still right unless the text has lost an excerpt.
 spec fn is_upper_count(stored: Stored, text: Int, live: [Slot]) -> Bool {
-  covered_in(live, text, stored.text.size) <= stored.covered <= stored.text.size
-    and (excerpts_in(live, text) < stored.excerpt_count or is_accounted_for(stored, text, live))
+  excerpts_in(live, text) < stored.excerpt_count or is_accounted_for(stored, text, live)
 }
 
 spec fn are_upper_counts(texts: [Stored], live: [Slot]) -> Bool {

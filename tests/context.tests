@@ -3,6 +3,7 @@ import excerpts { Excerpt, Origin, Report, StringHeap, Threshold }
 
 const interview = "Well, as I was saying, I never signed it. Is that thing on?"
 const any_saving = Threshold {}
+const largest = Int.max_value()
 
 // Returns the transcript, and "I never signed it."
 fn file_interview(edit heap: StringHeap) -> (Excerpt, Excerpt) {
@@ -48,4 +49,86 @@ test "another heap's excerpt has no origin" {
   denial = a.add("I deny it")
   _ = b.add("I did it")
   expect b.origin(denial) is none
+}
+
+fn words_around(edit heap: StringHeap, excerpt: Excerpt, before: Int, after: Int) -> Text {
+  wider = heap.widen(excerpt, before, after)
+  heap.get(wider) else panic("a new excerpt is live")
+}
+
+test "widening makes an ordinary excerpt of a quotation and its context" {
+  var heap = StringHeap.new(), other = StringHeap.new()
+  (source, quote) = file_interview(edit heap)
+  wider = heap.widen(quote, 8, 3)
+  expect heap.get(wider) == "saying, I never signed it. Is"
+  expect heap.origin(wider) == Origin { source, start: 15, end: 44 }
+  expect words_around(edit heap, quote, largest, largest) == interview
+
+  same = heap.widen(quote, 0, 0)
+  expect heap.get(same) == "I never signed it." and same != quote
+  (before, after) = each((-1, 0), (0, -1), (Int.min_value(), largest))
+  expect heap.widen(quote, before, after) fails :out_of_range
+  expect heap.size == 59
+
+  _ = heap.collect([wider], any_saving)
+  expect heap.size == 29
+  expect heap.widen(quote, before, after) fails :collected
+  expect other.widen(quote, before, after) fails :wrong_heap
+}
+
+test "widening never joins words that were apart" {
+  var heap = StringHeap.new()
+  denial = heap.add("I did not take the money")
+  first = heap.cut(denial, 0, 6)
+  last = heap.cut(denial, 10, 24)
+  _ = heap.collect([first, last], any_saving)
+  expect heap.size == 20
+  expect words_around(edit heap, first, 100, 100) == "I did "
+  expect words_around(edit heap, last, 100, 100) == "take the money"
+
+  // The two touch where they're stored, and a second trim copies them as one piece.
+  did = heap.cut(first, 2, 6)
+  verb = heap.cut(last, 0, 4)
+  _ = heap.collect([did, verb], any_saving)
+  expect words_around(edit heap, did, 100, 100) == "did "
+  expect words_around(edit heap, verb, 100, 100) == "take"
+}
+
+test "widening reaches into a neighbor that really was one" {
+  var heap = StringHeap.new()
+  denial = heap.add("I did not take the money")
+  first = heap.cut(denial, 0, 6)
+  _ = heap.collect([first, heap.cut(denial, 6, 10)], any_saving)
+  expect words_around(edit heap, first, 100, 100) == "I did not "
+}
+
+test "widening stops short of a character that wouldn't fit whole" {
+  var heap = StringHeap.new()
+  source = heap.add("é€no🎙!")
+  word = heap.cut(source, 5, 7)
+  expect words_around(edit heap, word, 2, 3) == "no"
+
+  wider = heap.widen(word, 4, 4)
+  expect heap.get(wider) == "€no🎙" and heap.origin(wider) == Origin { source, start: 2, end: 11 }
+}
+
+test "an empty excerpt has no context" {
+  var heap = StringHeap.new()
+  source = heap.add(interview)
+  pause = heap.cut(source, 23, 23)
+  if each(false, true) { _ = heap.collect([pause], any_saving) }
+
+  wider = heap.widen(pause, 10, 10)
+  expect heap.get(wider) == "" and heap.origin(wider) == Origin { source, start: 23, end: 23 }
+  expect heap.widen(pause, 0, -1) fails :out_of_range
+}
+
+test "bytes that were below the threshold count as covered once a widened root has them" {
+  var heap = StringHeap.new()
+  (_, quote) = file_interview(edit heap)
+  expect heap.collect([quote], Threshold { bytes: 42 }).bytes_below_threshold == 41
+
+  (amount, uncovered) = each((8, 25), (largest, 0))
+  roots = [quote, heap.widen(quote, amount, amount)]
+  expect heap.collect(roots, Threshold { bytes: 42 }) == Report { bytes_below_threshold: uncovered }
 }

@@ -8,11 +8,13 @@ const transcript_size = 1_000_000
 // Enough for the tables and the marks of a few dozen excerpts.
 const bookkeeping = 10_000
 
-test "adding, cutting and reading copy no text" {
+test "adding, cutting, widening and reading copy no text" {
   var heap = StringHeap.new(), text = "x".repeat(transcript_size)
   allocated = sim.bytes_allocated(() => {
     quote = heap.cut(heap.add(replace(edit text, "")), 1, transcript_size)
     expect heap.get(quote)?.size == transcript_size - 1
+    wider = heap.widen(quote, 1, 1)
+    expect heap.get(wider)?.size == transcript_size
   })
 
   expect allocated < bookkeeping

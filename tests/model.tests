@@ -30,6 +30,25 @@ fn Model.size(self) -> Int {
   @originals.sum(original => original.is_held.count(held => held))
 }
 
+// Steps outward a byte at a time, and remembers the last place that was between two characters.
+fn Model.widened(self, quote: Quote, before: Int, after: Int) -> Quote {
+  if quote.start == quote.end { return quote }
+
+  original = @originals[quote.original]
+  var wider = quote
+  for at in reverse 0..quote.start {
+    if quote.start - at > before or not original.is_held[at] { break }
+    if original.text.is_boundary(at) { wider.start = at }
+  }
+
+  for at in quote.end..original.text.size {
+    if at + 1 - quote.end > after or not original.is_held[at] { break }
+    if original.text.is_boundary(at + 1) { wider.end = at + 1 }
+  }
+
+  wider
+}
+
 fn Model.covered_bytes(self, original: Size) -> List<Bool> {
   var is_covered = List.filled(@originals[original].text.size, false)
   for quote in @quotes {
@@ -114,6 +133,20 @@ fn Pair.cut(edit self, source: Quote, start: Int, end: Int) {
   }
 }
 
+fn Pair.widen(edit self, quote: Quote, before: Int, after: Int) {
+  if quote.owner != @number {
+    expect @heap.widen(quote.handle, before, after) fails :wrong_heap
+  } else if not quote.is_live {
+    expect @heap.widen(quote.handle, before, after) fails :collected
+  } else if before < 0 or after < 0 {
+    expect @heap.widen(quote.handle, before, after) fails :out_of_range
+  } else {
+    handle = @heap.widen(quote.handle, before, after)
+    expect @model.quotes.all(other => other.handle != handle)
+    @model.quotes.push(Quote { ..@model.widened(quote, before, after), handle })
+  }
+}
+
 fn Pair.collect(edit self, roots: [Quote], threshold: Threshold) {
   handles = roots.map(root => root.handle)
   if roots.any(root => root.owner != @number) {
@@ -152,6 +185,10 @@ fn random_text(edit rng: random.Rng, char_count: Size) -> Text {
   text
 }
 
+fn random_amount(edit rng: random.Rng) -> Int {
+  if rng.chance(0.15) { Int.max_value() } else { rng.below(7) }
+}
+
 // `foreign` are the quotes of other heaps, live or not.
 fn Pair.take_random_step(edit self, edit rng: random.Rng, foreign: [Quote]) {
   live = @model.quotes.filter(quote => quote.is_live)
@@ -160,10 +197,16 @@ fn Pair.take_random_step(edit self, edit rng: random.Rng, foreign: [Quote]) {
   // Now and then a step names an excerpt that may have been collected, or be another heap's.
   all = @model.quotes + foreign
   picked = rng.choice(if rng.chance(0.1) { all } else { live }) else never
-  if rng.chance(0.85) {
+  if rng.chance(0.7) {
     size = picked.end - picked.start
     start = rng.below(size + 2) - 1
     return @cut(picked, start, start + rng.below(size - start + 3) - 1)
+  }
+
+  if rng.chance(0.5) {
+    before = if rng.chance(0.05) { -1 } else { random_amount(edit rng) }
+    after = if rng.chance(0.05) { -1 } else { random_amount(edit rng) }
+    return @widen(picked, before, after)
   }
 
   var roots = live.filter(_ => rng.chance(0.7))
@@ -180,7 +223,7 @@ fn Pair.take_random_step(edit self, edit rng: random.Rng, foreign: [Quote]) {
 
 test "a heap agrees with the model after every step" (seed: u32) {
   var rng = random.new(seed), pair = Pair { number: 0, heap: StringHeap.new() }
-  for _ in 0..80 {
+  for _ in 0..100 {
     pair.take_random_step(edit rng, [])
     pair.expect_agreement([])
   }
@@ -189,10 +232,28 @@ test "a heap agrees with the model after every step" (seed: u32) {
 test "heaps that are given each other's excerpts agree with their models" (seed: u32) {
   var rng = random.new(seed)
   var pairs = List.filled_by(3, number => Pair { number, heap: StringHeap.new() })
-  for _ in 0..80 {
+  for _ in 0..100 {
     number = rng.below(pairs.size)
     foreign = pairs.flat_map(pair => pair.model.quotes).filter(quote => quote.owner != number)
     pairs[number].take_random_step(edit rng, foreign)
     pairs[number].expect_agreement(foreign)
+  }
+}
+
+// The histories above seldom leave a text in several stretches, and this one starts that way.
+test "a text in many stretches agrees with the model" (seed: u32) {
+  var rng = random.new(seed), pair = Pair { number: 0, heap: StringHeap.new() }
+  pair.add(random_text(edit rng, 80))
+  whole = pair.model.quotes[0]
+  for _ in 0..25 {
+    start = rng.below(whole.end)
+    pair.cut(whole, start, min(start + rng.below(9), whole.end))
+  }
+
+  cuts = copy pair.model.quotes[1..]
+  pair.collect(cuts, Threshold {})
+  for _ in 0..30 {
+    pair.take_random_step(edit rng, [])
+    pair.expect_agreement([])
   }
 }

@@ -57,6 +57,7 @@ test "another heap's root stops a collection, and is named before a collected on
 fn file_quotation(edit heap: StringHeap) -> Bool uses nothing {
   quote = heap.cut(heap.add("I deny it"), 2, 6)
   _ = heap.collect([quote], Threshold {})
+  _ = heap.origin(heap.widen(quote, 1, 1))
   heap.has(quote) and heap.get(quote) == "deny"
 }
 

@@ -1,0 +1,43 @@
+// Finds an excerpt's context. A trimmed text's stretches lie end to end, so the bytes beside an
+// excerpt are only its context as far as the nearest seams.
+
+part of excerpts
+
+// Moves a slot's ends out by as much of each amount as its stretch has whole characters for.
+fn with_context(texts: [Stored], slot: Slot, before: Margin, after: Margin) -> Slot {
+  if slot.is_empty() { return slot }
+
+  stored = texts[slot.text]
+  (first, last) = stored.stretch_at(slot.start)
+  var start = slot.start - min(before, slot.start - first)
+  var end = slot.end + min(after, last - slot.end)
+  while not stored.text.is_boundary(start) { start += 1 }
+  while not stored.text.is_boundary(end) { end -= 1 }
+  slot.spanning(start - slot.start, end - slot.start)
+}
+
+// Returns the start and the end of the stretch that has this byte.
+fn Stored.stretch_at(self, at: Size) -> (Size, Size) {
+  next = @seams.partition_point(seam => seam <= at)
+  start = if next == 0 { 0 } else { @seams[next - 1] }
+  end = if next == @seams.size { @text.size } else { @seams[next] }
+  (start, end)
+}
+
+// Lists the seams of a text that has just been trimmed to these ranges, which are sorted. Two
+// ranges are in the same stretch just when they've lost as many bytes before them, which finds the
+// seams of earlier trims too.
+fn find_seams(ranges: [Range], slots: [Slot]) -> List<Size> {
+  var seams = List<Size>(), dropped = slots[ranges[0].slot].dropped_before()
+  for range in ranges {
+    slot = slots[range.slot]
+    if slot.dropped_before() != dropped { seams.push(slot.start) }
+    dropped = slot.dropped_before()
+  }
+
+  seams.shrink_to_fit()
+  seams
+}
+
+// How many bytes of the original have been trimmed away before a slot that isn't empty.
+fn Slot.dropped_before(self) -> Int { @origin_start - @start }
