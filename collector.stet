@@ -34,9 +34,16 @@ type Marks { tallies: List<Tally>, ranges: List<Range> }
 // excerpt doesn't keep the one that it was cut from. A text that no root covers is freed, and one
 // that they partly cover is trimmed if the saving reaches `min_saving`. The roots stay valid either
 // way. If a root is another heap's, or has already been collected, this fails and changes nothing.
-pub fn StringHeap.collect(edit self, roots: [Excerpt], min_saving: Threshold) -> Report
-    fails Problem {
-  spec plan = (old self).plan(roots, min_saving)
+//
+// With a `margin`, each root covers what widening it by that on both sides would read, in this
+// collection alone.
+pub fn StringHeap.collect(
+  edit self,
+  roots: [Excerpt],
+  min_saving: Threshold,
+  margin: Margin = 0,
+) -> Report fails Problem {
+  spec plan = (old self).plan(roots, min_saving, margin)
 
   claim never panics
   claim terminates
@@ -68,9 +75,10 @@ pub fn StringHeap.collect(edit self, roots: [Excerpt], min_saving: Threshold) ->
   claim if succeeds { plan.has_sizes(@texts.items) }
 
   // One quotation can't hold a whole transcript: with no threshold in the way, the heap is never
-  // larger than a separate copy of each root would be.
+  // larger than a separate copy of each root and its margins would be.
   claim if succeeds {
-    @size - result.bytes_below_threshold <= roots.sum(root => @length_of(root))
+    @size - result.bytes_below_threshold
+      <= roots.sum(root => @length_of(root)) + 2 * margin * roots.size
   }
 
   claim if succeeds and min_saving == (Threshold {}) { result.bytes_below_threshold == 0 }
@@ -103,6 +111,7 @@ pub fn StringHeap.collect(edit self, roots: [Excerpt], min_saving: Threshold) ->
   proof roots_keep_rules(before, roots, plan.texts)
   if excerpts_freed > 0 { @directory = Directory(@slots.items, @next_serial) }
 
+  spans = add_margins(edit @texts, edit @slots, margin)
   var marks = mark_texts(@texts.items, @slots.items, min_saving, proof_only(plan))
   report = sweep_texts(
     edit @texts,
@@ -120,6 +129,7 @@ pub fn StringHeap.collect(edit self, roots: [Excerpt], min_saving: Threshold) ->
   remove_freed_texts(edit @texts, edit @slots)
   proof renumbering_keeps_rules(swept, moved, @slots.items)
   proof sizes_are_as_planned(plan, swept)
+  remove_margins(edit @texts, edit @slots, spans)
 
   prove every excerpt: Excerpt {
     @get(excerpt) == if roots.has(excerpt) { (old self).get(excerpt) } else { none }

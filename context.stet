@@ -24,6 +24,46 @@ fn Stored.stretch_at(self, at: Size) -> (Size, Size) {
   (start, end)
 }
 
+// Where a root lies within its context, from the context's start.
+data Span { start: Size, end: Size }
+
+// Widens every slot for the length of a collection, so that marking and trimming see the contexts
+// as the excerpts. Returns the spans that undo this, of which there are none without a margin.
+fn add_margins(
+  edit texts: CompactList<Stored>,
+  edit slots: CompactList<Slot>,
+  margin: Margin,
+) -> List<Span> {
+  var spans = List<Span>()
+  if margin == 0 { return spans }
+
+  spans.reserve(slots.items.size)
+  for position in 0..slots.items.size {
+    edit slot = slots.at(position)
+    context = with_context(texts.items, slot, margin, margin)
+    spans.push(Span { start: slot.start - context.start, end: slot.end - context.start })
+    slot = context
+  }
+
+  forget_covers(edit texts)
+  spans
+}
+
+fn remove_margins(edit texts: CompactList<Stored>, edit slots: CompactList<Slot>, spans: [Span]) {
+  if spans.is_empty() { return }
+
+  for position, span in spans {
+    edit slot = slots.at(position)
+    slot = slot.spanning(span.start, span.end)
+  }
+
+  forget_covers(edit texts)
+}
+
+fn forget_covers(edit texts: CompactList<Stored>) {
+  for position in 0..texts.items.size { texts.at(position).covered = uncounted }
+}
+
 // Lists the seams of a text that has just been trimmed to these ranges, which are sorted. Two
 // ranges are in the same stretch just when they've lost as many bytes before them, which finds the
 // seams of earlier trims too.

@@ -82,12 +82,13 @@ spec fn share_alike(after: StringHeap, before: StringHeap, a: Excerpt, b: Excerp
   are_shared_alike(after.slot_of(a), after.slot_of(b), before.slot_of(a), before.slot_of(b))
 }
 
-// What a collection has to do. `texts` are as they were before it, and `live` is the roots' slots.
-// Its methods take the position that a text had before it.
+// What a collection has to do. `texts` are as they were before it, and `live` is the roots' slots,
+// each widened by the margin. Its methods take the position that a text had before it.
 spec data Plan { texts: List<Stored>, live: List<Slot>, min_saving: Threshold }
 
-spec fn StringHeap.plan(self, roots: [Excerpt], min_saving: Threshold) -> Plan {
-  Plan { texts: @texts.items, live: rooted(@slots.items, roots), min_saving }
+spec fn StringHeap.plan(self, roots: [Excerpt], min_saving: Threshold, margin: Margin) -> Plan {
+  live = rooted(@slots.items, roots).map(slot => with_context(@texts.items, slot, margin, margin))
+  Plan { texts: @texts.items, live, min_saving }
 }
 
 spec fn is_root(slot: Slot, roots: [Excerpt]) -> Bool {

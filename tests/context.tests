@@ -132,3 +132,74 @@ test "bytes that were below the threshold count as covered once a widened root h
   roots = [quote, heap.widen(quote, amount, amount)]
   expect heap.collect(roots, Threshold { bytes: 42 }) == Report { bytes_below_threshold: uncovered }
 }
+
+test "a margin keeps context, and contexts that overlap are stored once" {
+  var heap = StringHeap.new()
+  denial = heap.add("I did not take the money")
+  roots = [heap.cut(denial, 0, 6), heap.cut(denial, 10, 24)]
+  margin = each(1, 2, 3, largest)
+  report = heap.collect(roots, any_saving, margin)
+  if margin == 1 {
+    expect heap.size == 22 and words_around(edit heap, roots[0], 100, 100) == "I did n"
+  } else {
+    expect heap.size == 24 and report == Report { excerpts_freed: 1 }
+  }
+}
+
+test "a smaller margin trims further, and a larger one brings nothing back" {
+  var heap = StringHeap.new()
+  (source, quote) = file_interview(edit heap)
+  expect heap.collect([quote], any_saving, margin: 8)
+    == Report { excerpts_freed: 1, texts_trimmed: 1, bytes_recovered: 25, bytes_copied: 34 }
+  expect heap.size == 34
+  expect heap.collect([quote], any_saving, margin: 8) == Report {}
+  expect heap.collect([quote], any_saving, margin: 20) == Report {}
+  expect heap.collect([quote], any_saving, margin: 3)
+    == Report { texts_trimmed: 1, bytes_recovered: 10, bytes_copied: 24 }
+
+  wider = heap.widen(quote, 100, 100)
+  expect heap.get(wider) == "g, I never signed it. Is"
+  expect heap.origin(wider) == Origin { source, start: 20, end: 44 }
+
+  _ = heap.collect([quote], any_saving)
+  expect heap.size == 18 and heap.get(quote) == "I never signed it."
+  expect heap.origin(quote) == Origin { source, start: 23, end: 41 }
+}
+
+test "a margin counts toward the threshold" {
+  var heap = StringHeap.new()
+  (_, quote) = file_interview(edit heap)
+  expect heap.collect([quote], Threshold { bytes: 26 }, margin: 8)
+    == Report { excerpts_freed: 1, bytes_below_threshold: 25 }
+
+  wider = heap.widen(quote, 8, 8)
+  expect heap.get(wider) == "saying, I never signed it. Is that"
+  expect heap.collect([quote, wider], Threshold { bytes: 26 })
+    == Report { bytes_below_threshold: 25 }
+  expect heap.collect([quote, wider], Threshold { bytes: 25 }).texts_trimmed == 1
+  expect heap.size == 34
+}
+
+test "a margin applies to one collection, even if nothing else changes" {
+  var heap = StringHeap.new()
+  (_, quote) = file_interview(edit heap)
+  for (margin, uncovered) in [(0, 41), (8, 25), (0, 41), (largest, 0), (0, 41)] {
+    report = heap.collect([quote], Threshold { bytes: 42 }, margin)
+    expect report.bytes_below_threshold == uncovered
+  }
+}
+
+test "a margin keeps only whole characters" {
+  var heap = StringHeap.new()
+  word = heap.cut(heap.add("é€no🎙!"), 5, 7)
+  _ = heap.collect([word], any_saving, margin: 4)
+  expect heap.size == 9 and words_around(edit heap, word, 4, 4) == "€no🎙"
+}
+
+test "an empty excerpt keeps no text alive at any margin" {
+  var heap = StringHeap.new()
+  source = heap.add(interview)
+  pause = heap.cut(source, 23, 23)
+  expect heap.collect([pause], any_saving, each(10, largest)).texts_freed == 1
+  expect heap.size == 0 and heap.origin(pause) == Origin { source, start: 23, end: 23 }
+}

@@ -49,17 +49,18 @@ fn Model.widened(self, quote: Quote, before: Int, after: Int) -> Quote {
   wider
 }
 
-fn Model.covered_bytes(self, original: Size) -> List<Bool> {
+fn Model.covered_bytes(self, original: Size, margin: Int) -> List<Bool> {
   var is_covered = List.filled(@originals[original].text.size, false)
   for quote in @quotes {
     if not quote.is_live or quote.original != original { continue }
-    for at in quote.start..quote.end { is_covered[at] = true }
+    context = @widened(quote, margin, margin)
+    for at in context.start..context.end { is_covered[at] = true }
   }
 
   is_covered
 }
 
-fn Model.collect(edit self, roots: [Excerpt], threshold: Threshold) -> Report {
+fn Model.collect(edit self, roots: [Excerpt], threshold: Threshold, margin: Int) -> Report {
   var report = Report {}
   root_set = Set.of(roots)
   for edit quote in @quotes {
@@ -70,7 +71,7 @@ fn Model.collect(edit self, roots: [Excerpt], threshold: Threshold) -> Report {
   }
 
   for number in 0..@originals.size {
-    is_covered = @covered_bytes(number)
+    is_covered = @covered_bytes(number, margin)
     edit original = @originals[number]
     if original.is_freed { continue }
 
@@ -147,14 +148,14 @@ fn Pair.widen(edit self, quote: Quote, before: Int, after: Int) {
   }
 }
 
-fn Pair.collect(edit self, roots: [Quote], threshold: Threshold) {
+fn Pair.collect(edit self, roots: [Quote], threshold: Threshold, margin: Int) {
   handles = roots.map(root => root.handle)
   if roots.any(root => root.owner != @number) {
-    expect @heap.collect(handles, threshold) fails :wrong_heap
+    expect @heap.collect(handles, threshold, margin) fails :wrong_heap
   } else if roots.all(root => root.is_live) {
-    expect @heap.collect(handles, threshold) == @model.collect(handles, threshold)
+    expect @heap.collect(handles, threshold, margin) == @model.collect(handles, threshold, margin)
   } else {
-    expect @heap.collect(handles, threshold) fails :collected
+    expect @heap.collect(handles, threshold, margin) fails :collected
   }
 }
 
@@ -218,7 +219,8 @@ fn Pair.take_random_step(edit self, edit rng: random.Rng, foreign: [Quote]) {
   rng.shuffle(edit roots)
   bytes = if rng.chance(0.5) { rng.below(12) } else { 0 }
   percent = if rng.chance(0.5) { rng.below(101) } else { 0 }
-  @collect(roots, Threshold { bytes, percent })
+  margin = if rng.chance(0.5) { random_amount(edit rng) } else { 0 }
+  @collect(roots, Threshold { bytes, percent }, margin)
 }
 
 test "a heap agrees with the model after every step" (seed: u32) {
@@ -251,7 +253,7 @@ test "a text in many stretches agrees with the model" (seed: u32) {
   }
 
   cuts = copy pair.model.quotes[1..]
-  pair.collect(cuts, Threshold {})
+  pair.collect(cuts, Threshold {}, rng.below(3))
   for _ in 0..30 {
     pair.take_random_step(edit rng, [])
     pair.expect_agreement([])
