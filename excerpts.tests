@@ -184,3 +184,16 @@ test "a slot takes 48 bytes, a text 64 and a bucket 8" {
   expect sim.bytes_allocated(() => texts.reserve(1000)) == 64_000
   expect sim.bytes_allocated(() => starts.reserve(1000)) == 8000
 }
+
+// Seams that were kept for stretches that are gone, or with room to spare, would break that bound.
+test "a text has a place for each seam between the stretches that it holds, and no more" {
+  var heap = StringHeap.new()
+  transcript = heap.add("word ".repeat(100))
+  words = List.filled_by(100, i => heap.cut(transcript, 5 * i, 5 * i + 4))
+  _ = heap.collect(words, any_saving)
+
+  kept = each(100, 34, 2, 1)
+  _ = heap.collect(words[..kept], any_saving)
+  edit seams = heap.texts.at(0).seams
+  expect seams.size == kept - 1 and sim.bytes_allocated(() => seams.push(0)) > 0
+}
