@@ -233,7 +233,7 @@ fn gather_ranges(
     invariant every text, each in tallies { plan.is_counted(text, each) }
     invariant every text, each in tallies {
       if each.ranges_end is none {
-        text >= position or each.excerpt_count == 0 or plan.can_skip(text)
+        text >= position or each.excerpt_count == 0 or plan.can_skip(text, each)
       } else {
         text < position and each.excerpt_count > 0
       }
@@ -381,6 +381,7 @@ fn trim(
 
   proved require plan.min_saving == min_saving, are_readable(plan.live, plan.texts)
   proved require text < plan.texts.size, plan.texts[text].text == stored.text
+  proved require identical(stored.lineage, plan.texts[text].lineage)
   proved require lists(ranges, 0, ranges.size, plan.live, text), plan.covered(text) > 0
   proved require was.size == plan.live.size,
     every i, slot in plan.live {
@@ -390,7 +391,7 @@ fn trim(
   proved require report.texts_trimmed < max_size,
     bytes_counted(report) + plan.size(text) <= max_size
   claim never panics
-  claim plan.is_kept_as(text, stored.text)
+  claim plan.is_kept_as(text, stored.text), identical(stored.lineage, plan.lineage_after(text))
   claim stored.covered == plan.covered(text), stored.excerpt_count == old stored.excerpt_count
   claim slots.items.size == was.size
   claim every i, slot in slots.items {
@@ -437,7 +438,18 @@ fn trim(
     slot.end = range.end
   }
 
-  stored.seams = find_seams(ranges, slots.items)
+  proof trim_keeps_lineage(plan, text, stored.text)
+  stored.lineage = proof_only(plan.lineage_after(text))
+  prove every k, range in ranges {
+    is_range_in_place(range, slots.items, stored.lineage.dropped)
+  } by {
+    prove is_range_of(sorted[k], plan.live, text)
+    slot_stays_in_place(plan, sorted[k].slot)
+  }
+
+  proof trim_leaves_ranges_in_order(plan, text, sorted, ranges)
+  seams = find_seams(ranges, slots.items, proof_only(stored.lineage.dropped))
+  stored.boxed_seams = if seams.is_empty() { none } else { Box.of(seams) }
 }
 
 // Closes the gaps that freed texts leave in their table, and points the slots at the new positions.

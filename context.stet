@@ -5,22 +5,52 @@ part of excerpts
 
 // Moves a slot's ends out by as much of each amount as its stretch has whole characters for.
 fn with_context(texts: [Stored], slot: Slot, before: Margin, after: Margin) -> Slot {
+  proved require is_readable(slot, texts)
+  claim never panics
+  claim terminates
+  claim result == widened(texts, slot, before, after)
+  claim is_readable(result, texts), is_context_of(result, slot, before, after)
+
   if slot.is_empty() { return slot }
 
   stored = texts[slot.text]
   (first, last) = stored.stretch_at(slot.start)
   var start = slot.start - min(before, slot.start - first)
   var end = slot.end + min(after, last - slot.end)
-  while not stored.text.is_boundary(start) { start += 1 }
-  while not stored.text.is_boundary(end) { end -= 1 }
+  spec (lowest, highest) = (start, end)
+  while not stored.text.is_boundary(start) {
+    invariant lowest <= start <= slot.start
+    invariant every at in lowest..start { not stored.text.is_boundary(at) }
+    decreases slot.start - start
+
+    start += 1
+  }
+
+  while not stored.text.is_boundary(end) {
+    invariant slot.end <= end <= highest
+    invariant every at in end + 1..=highest { not stored.text.is_boundary(at) }
+    decreases end
+
+    end -= 1
+  }
+
+  proof start_is_furthest(stored, slot, first, last, before, start)
+  proof end_is_furthest(stored, slot, first, last, after, end)
   slot.spanning(start - slot.start, end - slot.start)
 }
 
 // Returns the start and the end of the stretch that has this byte.
 fn Stored.stretch_at(self, at: Size) -> (Size, Size) {
-  next = @seams.partition_point(seam => seam <= at)
-  start = if next == 0 { 0 } else { @seams[next - 1] }
-  end = if next == @seams.size { @text.size } else { @seams[next] }
+  proved require at < @text.size
+  claim never panics
+  claim result.0 <= at < result.1, is_stretch(@lineage.dropped, result.0, result.1, at)
+
+  seams = seams_in(@boxed_seams)
+  proof unfold are_seams_of(seams, @lineage.dropped)
+  next = seams.partition_point(seam => seam <= at)
+  start = if next == 0 { 0 } else { seams[next - 1] }
+  end = if next == seams.size { @text.size } else { seams[next] }
+  proof seams_bound_a_stretch(self, seams, start, end, at)
   (start, end)
 }
 
@@ -67,14 +97,25 @@ fn forget_covers(edit texts: CompactList<Stored>) {
 // Lists the seams of a text that has just been trimmed to these ranges, which are sorted. Two
 // ranges are in the same stretch just when they've lost as many bytes before them, which finds the
 // seams of earlier trims too.
-fn find_seams(ranges: [Range], slots: [Slot]) -> List<Size> {
+fn find_seams(ranges: [Range], slots: [Slot], counts: ProofOnly<List<Int>>) -> List<Size> {
+  proved require ranges.size > 0, are_tiling(ranges, counts.size), never_falls(counts)
+  proved require every range in ranges { is_range_in_place(range, slots, counts) }
+  claim never panics
+  claim are_seams_of(result, counts)
+
+  prove has_byte(ranges, 0) and ranges[0].start == 0
   var seams = List<Size>(), dropped = slots[ranges[0].slot].dropped_before()
-  for range in ranges {
+  for done, range in ranges {
+    invariant dropped == counts[ranges[max(done - 1, 0)].start]
+    invariant are_seams_up_to(seams, counts, ranges[max(done - 1, 0)].start)
+
+    proof no_seam_between_ranges(ranges, slots, counts, done)
     slot = slots[range.slot]
     if slot.dropped_before() != dropped { seams.push(slot.start) }
     dropped = slot.dropped_before()
   }
 
+  proof no_seam_between_ranges(ranges, slots, counts, ranges.size)
   seams.shrink_to_fit()
   seams
 }

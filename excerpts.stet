@@ -12,6 +12,8 @@ part proofs/marking
 part proofs/sweeping
 part proofs/compacting
 part proofs/bounds
+part proofs/seams
+part proofs/widening
 
 import bitset { BitSet }
 import clock { random_id }
@@ -63,8 +65,8 @@ fn Slot.spanning(self, start: Int, end: Int) -> Slot {
 type Stored {
   text: Text,
 
-  // Where a trim has put two stretches end to end that were apart in the original, in order.
-  seams: List<Size> = [],
+  // Most texts have no seams, and the box keeps their entries small.
+  boxed_seams: Box<List<Size>>? = none,
 
   // The excerpts that point into the text, leaving out empty ones.
   excerpt_count: Size,
@@ -72,6 +74,14 @@ type Stored {
   // The bytes that those excerpts cover, or `uncounted`. A cut lies within its source, so it leaves
   // this as it is.
   covered: Size,
+
+  lineage: ProofOnly<Lineage> = proof_only(Lineage { original: [], dropped: [] }),
+}
+  claim @lineage.explains(@text), are_seams_of(seams_in(@boxed_seams), @lineage.dropped)
+
+// Where a trim has put two stretches end to end that were apart in the original, in order.
+fn seams_in(boxed: Box<List<Size>>?) -> [Size] {
+  if boxed is some(seams) { seams.value } else { [] }
 }
 
 // Says that the next collection has to count a text's cover again. It can't be mistaken for what an
@@ -145,7 +155,8 @@ pub fn StringHeap.add(edit self, take text: Text) -> Excerpt {
   end = text.size
   @size += end
   position = @texts.items.size
-  @texts.push(Stored { text, excerpt_count: Int(end > 0), covered: end })
+  lineage: ProofOnly<Lineage> = proof_only(untrimmed(text))
+  @texts.push(Stored { text, excerpt_count: Int(end > 0), covered: end, lineage })
 
   // A freed text's position is reused, but only empty excerpts can still name it.
   prove every slot in @slots.items { not points_into(slot, position) }
@@ -199,6 +210,41 @@ pub fn StringHeap.cut(edit self, source: Excerpt, start: Int, end: Int) -> Excer
 // excerpt has no context.
 pub fn StringHeap.widen(edit self, excerpt: Excerpt, before: Int, after: Int) -> Excerpt
     fails Problem {
+  claim never panics except [new_excerpt]
+  claim terminates
+
+  claim succeeds == ((old self).has(excerpt) and before >= 0 and after >= 0)
+  claim (fails :wrong_heap) == not @owns(excerpt)
+  claim (fails :collected) == (@owns(excerpt) and not (old self).has(excerpt))
+  claim (fails :out_of_range) == ((old self).has(excerpt) and (before < 0 or after < 0))
+
+  // Each side reaches as far as it can.
+  claim if succeeds and (old self).context_of(excerpt, before, after) is some(context) {
+    is_origin_of(@origin(result), @id, context)
+  }
+
+  // It never loses any of the quotation or reads more than was asked, and the quotation's bytes
+  // are shared and not copied.
+  claim if succeeds {
+    @origin(excerpt) is some(inner)
+      and @origin(result) is some(outer)
+      and outer.source == inner.source
+      and 0 <= inner.start - outer.start <= before
+      and 0 <= outer.end - inner.end <= after
+      and every i in 0..inner.end - inner.start {
+        is_same_byte(@slot_of(excerpt), i, @slot_of(result), inner.start - outer.start + i)
+      }
+  }
+
+  claim if succeeds and @get(excerpt) == "" { @origin(result) == @origin(excerpt) }
+  claim if succeeds { @has(result) and not (old self).has(result) }
+  claim if succeeds {
+    every other: Excerpt { other == result or @get(other) == (old self).get(other) }
+  }
+
+  claim if fails { identical(self, old self) }
+  claim @size == old @size
+
   if not @owns(excerpt) { fail :wrong_heap }
   slot = @slot_of(excerpt) else fail :collected
   if before < 0 or after < 0 { fail :out_of_range }
@@ -227,6 +273,9 @@ pub fn StringHeap.get(self, excerpt: Excerpt) -> Str? {
 
 // Says where an excerpt stood, or returns none if it has been collected or is another heap's.
 pub fn StringHeap.origin(self, excerpt: Excerpt) -> Origin? {
+  claim never panics
+  claim (result is not none) == @has(excerpt)
+
   slot = try @slot_of(excerpt)
   Origin {
     source: Excerpt { heap_id: @id, serial: slot.source },

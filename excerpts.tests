@@ -194,6 +194,8 @@ test "a text has a place for each seam between the stretches that it holds, and 
 
   kept = each(100, 34, 2, 1)
   _ = heap.collect(words[..kept], any_saving)
-  edit seams = heap.texts.at(0).seams
-  expect seams.size == kept - 1 and sim.bytes_allocated(() => seams.push(0)) > 0
+  expect seams_in(heap.texts.at(0).boxed_seams).size == kept - 1
+  if edit heap.texts.at(0).boxed_seams is some(seams) {
+    expect kept > 1 and sim.bytes_allocated(() => seams.value.push(0)) > 0
+  }
 }

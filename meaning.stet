@@ -21,8 +21,114 @@ spec fn words_at(texts: [Stored], slot: Slot) -> Str? {
   if slot.text < texts.size { texts[slot.text].text.slice(slot.start, slot.end) } else { none }
 }
 
+// Where a text's bytes came from. For each byte that it still has, `dropped` counts those of the
+// original that have been trimmed away before it. Bytes with the same count are one stretch.
+spec data Lineage { original: List<u8>, dropped: List<Int> }
+
+spec fn untrimmed(text: [u8]) -> Lineage { Lineage { original: text, dropped: text.map(_ => 0) } }
+
+// The text is some of the original's characters, whole and in order.
+spec fn Lineage.explains(self, text: [u8]) -> Bool {
+  opaque
+  @original.size <= max_size
+    and @dropped.size == text.size
+    and never_falls(@dropped)
+    and every at in 0..text.size { @explains_byte(text, at) }
+}
+
+spec fn Lineage.explains_byte(self, text: [u8], at: Int) -> Bool {
+  dropped = @dropped.get(at) else return false
+  at < text.size
+    and 0 <= dropped < @original.size - at
+    and text[at] == @original[at + dropped]
+    and text.is_boundary(at + 1) == @original.is_boundary(at + dropped + 1)
+}
+
+spec fn never_falls(counts: [Int]) -> Bool {
+  every later, count in counts {
+    every earlier in 0..later { counts[earlier] <= count }
+  }
+}
+
+// There's a seam wherever something was trimmed away between two bytes, and nowhere else.
+spec fn are_seams_of(seams: [Size], dropped: [Int]) -> Bool {
+  opaque
+  seams.is_sorted()
+    and (every seam in seams { 0 < seam < dropped.size })
+    and every at in 1..dropped.size { seams.has(at) == (dropped[at - 1] != dropped[at]) }
+}
+
+// A slot's bytes are in one stretch, and stood where its origin says.
+spec fn is_in_place(slot: Slot, dropped: [Int]) -> Bool {
+  slot.start < slot.end <= dropped.size
+    and dropped[slot.start] == slot.origin_start - slot.start
+    and dropped[slot.end - 1] == slot.origin_start - slot.start
+}
+
+spec fn is_readable(slot: Slot, texts: [Stored]) -> Bool {
+  words_at(texts, slot) is not none
+    and (slot.start == slot.end or is_in_place(slot, texts[slot.text].lineage.dropped))
+}
+
 spec fn are_readable(slots: [Slot], texts: [Stored]) -> Bool {
-  every slot in slots { words_at(texts, slot) is not none }
+  every slot in slots { is_readable(slot, texts) }
+}
+
+// The original's byte at `offset` is still held, in the stretch that has this count.
+spec fn Lineage.holds(self, dropped: Int, offset: Int) -> Bool {
+  @dropped.get(offset - dropped) == dropped
+}
+
+spec fn Lineage.can_start_at(self, dropped: Int, offset: Int) -> Bool {
+  0 <= dropped <= offset and @holds(dropped, offset) and @original.is_boundary(offset)
+}
+
+spec fn Lineage.can_end_at(self, dropped: Int, offset: Int) -> Bool {
+  offset <= max_size and @holds(dropped, offset - 1) and @original.is_boundary(offset)
+}
+
+// The furthest that an excerpt's start can move back, going no further than `limit`.
+spec fn Lineage.context_start(self, dropped: Int, start: Int, limit: Int) -> Int {
+  decreases start - limit
+  claim result == start or (limit <= result < start and @can_start_at(dropped, result))
+  claim every offset in limit..result { not @can_start_at(dropped, offset) }
+
+  if limit >= start { return start }
+  if @can_start_at(dropped, limit) { limit } else { @context_start(dropped, start, limit + 1) }
+}
+
+spec fn Lineage.context_end(self, dropped: Int, end: Int, limit: Int) -> Int {
+  decreases limit - end
+  claim result == end or (end < result <= limit and @can_end_at(dropped, result))
+  claim every offset in result + 1..=limit { not @can_end_at(dropped, offset) }
+
+  if limit <= end { return end }
+  if @can_end_at(dropped, limit) { limit } else { @context_end(dropped, end, limit - 1) }
+}
+
+spec fn origin_end(slot: Slot) -> Int { slot.origin_start + slot.end - slot.start }
+
+// A slot with its context. It's worked out in the original, and knows nothing of the seams.
+spec fn widened(texts: [Stored], slot: Slot, before: Int, after: Int) -> Slot {
+  if slot.start >= slot.end or slot.text >= texts.size { return slot }
+
+  lineage = texts[slot.text].lineage
+  dropped = slot.origin_start - slot.start
+  start = lineage.context_start(dropped, slot.origin_start, slot.origin_start - before)
+  end = lineage.context_end(dropped, origin_end(slot), origin_end(slot) + after)
+  Slot { ..slot, start: start - dropped, end: end - dropped, origin_start: start }
+}
+
+spec fn is_origin_of(origin: Origin?, heap_id: Int, slot: Slot) -> Bool {
+  origin is some(found)
+    and found.source == (Excerpt { heap_id, serial: slot.source })
+    and found.start == slot.origin_start
+    and found.end == origin_end(slot)
+}
+
+// What widening would make of an excerpt.
+spec fn StringHeap.context_of(self, excerpt: Excerpt, before: Int, after: Int) -> Slot? {
+  widened(@texts.items, try @slot_of(excerpt), before, after)
 }
 
 spec fn points_into(slot: Slot, text: Int) -> Bool { slot.text == text and slot.start != slot.end }
@@ -87,7 +193,7 @@ spec fn share_alike(after: StringHeap, before: StringHeap, a: Excerpt, b: Excerp
 spec data Plan { texts: List<Stored>, live: List<Slot>, min_saving: Threshold }
 
 spec fn StringHeap.plan(self, roots: [Excerpt], min_saving: Threshold, margin: Margin) -> Plan {
-  live = rooted(@slots.items, roots).map(slot => with_context(@texts.items, slot, margin, margin))
+  live = rooted(@slots.items, roots).map(slot => widened(@texts.items, slot, margin, margin))
   Plan { texts: @texts.items, live, min_saving }
 }
 
@@ -131,6 +237,23 @@ spec fn Plan.is_kept_as(self, text: Int, kept: Str) -> Bool {
       kept.slice(@moved(slot).start, @moved(slot).end) == words_at(@texts, slot)
     }
   }
+}
+
+spec fn Plan.lineage_after(self, text: Int) -> Lineage {
+  was = @texts.get(text)?.lineage else return untrimmed([])
+  if not @trims(text) { return was }
+  Lineage { ..was, dropped: dropped_after(was.dropped, @live, text, @size(text)) }
+}
+
+// The new counts of the covered bytes before `end`, once a trim has dropped the others too.
+spec fn dropped_after(dropped: [Int], slots: [Slot], text: Int, end: Int) -> [Int] {
+  claim result.size == covered_in(slots, text, end)
+
+  if end <= 0 { return [] }
+  at = end - 1
+  earlier = dropped_after(dropped, slots, text, at)
+  if not is_covered(slots, text, at) { return earlier }
+  earlier + [(dropped.get(at) else 0) + at - earlier.size]
 }
 
 spec fn Plan.size_after(self, text: Int) -> Int {

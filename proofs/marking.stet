@@ -62,19 +62,21 @@ spec fn Plan.is_counted(self, text: Int, tally: Tally) -> Bool {
   tally.excerpt_count == excerpts_in(@live, text) and tally.longest <= @covered(text)
 }
 
-// The text needs no trim, and its cached cover is still right.
-spec fn Plan.can_skip(self, text: Int) -> Bool {
-  0 <= text < @texts.size and @texts[text].covered == @covered(text) and not @trims(text)
+// The text needs no trim, and either one excerpt covers it all or its cached cover is still right.
+spec fn Plan.can_skip(self, text: Int, tally: Tally) -> Bool {
+  0 <= text < @texts.size
+    and (tally.longest == @size(text) or @texts[text].covered == @covered(text))
+    and not @trims(text)
 }
 
 spec fn Plan.is_marked(self, tallies: [Tally], ranges: [Range]) -> Bool {
   tallies.size == @texts.size
-    and (every text, tally in tallies { tally.excerpt_count == excerpts_in(@live, text) })
+    and (every text, tally in tallies { @is_counted(text, tally) })
     and (every text, tally in tallies {
       if tally.ranges_end is some(end) {
         lists(ranges, end - tally.excerpt_count, end, @live, text)
       } else {
-        tally.excerpt_count == 0 or @can_skip(text)
+        tally.excerpt_count == 0 or @can_skip(text, tally)
       }
     })
     and every later, tally in tallies {
@@ -104,6 +106,7 @@ spec fn have_room(tallies: [Tally], total: Int) -> Bool {
 spec fn is_gathered(tally: Tally, empty: Tally, ranges: [Range], seen: [Slot], text: Int) -> Bool {
   start = empty.ranges_end else return tally == empty
   tally.excerpt_count == empty.excerpt_count
+    and tally.longest == empty.longest
     and tally.ranges_end is some(end)
     and end == start + excerpts_in(seen, text)
     and lists(ranges, start, end, seen, text)
@@ -139,7 +142,7 @@ proof fn slot_is_within_cover(plan: Plan, position: Int) {
 proof fn skipping_is_safe(plan: Plan, text: Int, tally: Tally) {
   require 0 <= text < plan.texts.size, are_upper_counts(plan.texts, plan.live)
   require plan.is_counted(text, tally)
-  claim plan.texts[text].might_be_trimmed(tally, plan.min_saving) or plan.can_skip(text)
+  claim plan.texts[text].might_be_trimmed(tally, plan.min_saving) or plan.can_skip(text, tally)
 }
 
 proof fn list_is_untouched(

@@ -29,6 +29,7 @@ spec fn counts_trim(now: Report, was: Report, saving: Int, copied: Int) -> Bool 
 // A freed text keeps its position for now, with no bytes.
 spec fn Plan.is_swept_to(self, text: Int, stored: Stored) -> Bool {
   (if @covered(text) == 0 { stored.text.size == 0 } else { @is_kept_as(text, stored.text) })
+    and (@covered(text) == 0 or identical(stored.lineage, @lineage_after(text)))
     and stored.covered == @covered(text)
     and stored.excerpt_count == excerpts_in(@live, text)
 }
@@ -104,8 +105,10 @@ proof fn slot_reads_the_same(plan: Plan, texts: [Stored], position: Int) {
 
   spec slot = plan.live[position]
   claim words_at(texts, plan.moved(slot)) == words_at(plan.texts, slot)
+  claim is_readable(plan.moved(slot), texts)
 
   slot_is_within_cover(plan, position)
+  if slot.start != slot.end { slot_stays_in_place(plan, position) }
 }
 
 proof fn plan_keeps_rules(plan: Plan, texts: [Stored], slots: [Slot]) {
@@ -113,7 +116,9 @@ proof fn plan_keeps_rules(plan: Plan, texts: [Stored], slots: [Slot]) {
   claim every i, slot in slots { words_at(texts, slot) == words_at(plan.texts, plan.live[i]) }
   claim are_readable(slots, texts), are_accounted_for(texts, slots)
 
-  prove every i, slot in slots { words_at(texts, slot) == words_at(plan.texts, plan.live[i]) } by {
+  prove every i, slot in slots {
+    is_readable(slot, texts) and words_at(texts, slot) == words_at(plan.texts, plan.live[i])
+  } by {
     slot_reads_the_same(plan, texts, i)
   }
 

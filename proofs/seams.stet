@@ -1,0 +1,195 @@
+// Why a trim keeps each byte's place in the original, and finds exactly the seams.
+
+part of excerpts
+
+// The covered byte before `end` that a trim moves to `place`.
+spec fn byte_moved_to(slots: [Slot], text: Int, end: Int, place: Int) -> Int {
+  claim if 0 <= place < covered_in(slots, text, end) {
+    0 <= result < end
+      and is_covered(slots, text, result)
+      and covered_in(slots, text, result) == place
+  }
+
+  if end <= 0 { return 0 }
+  if covered_in(slots, text, end - 1) <= place {
+    end - 1
+  } else {
+    byte_moved_to(slots, text, end - 1, place)
+  }
+}
+
+proof fn cover_grows_slowly(slots: [Slot], text: Int, from: Int, to: Int) {
+  require 0 <= from <= to
+  decreases to - from
+  claim 0 <= covered_in(slots, text, to) - covered_in(slots, text, from) <= to - from
+  claim if from < to and is_covered(slots, text, from) {
+    covered_in(slots, text, from) < covered_in(slots, text, to)
+  }
+
+  if from < to { cover_grows_slowly(slots, text, from, to - 1) }
+}
+
+proof fn byte_keeps_its_offset(dropped: [Int], slots: [Slot], text: Int, end: Int, at: Int) {
+  require 0 <= at < end <= dropped.size, is_covered(slots, text, at)
+
+  spec place = covered_in(slots, text, at)
+  claim place < covered_in(slots, text, end)
+  claim place + dropped_after(dropped, slots, text, end)[place] == at + dropped[at]
+
+  if at < end - 1 { byte_keeps_its_offset(dropped, slots, text, end - 1, at) }
+}
+
+proof fn slot_stays_in_place(plan: Plan, position: Int) {
+  require are_readable(plan.live, plan.texts), 0 <= position < plan.live.size
+
+  spec slot = plan.live[position]
+
+  require slot.start != slot.end
+
+  claim is_in_place(plan.moved(slot), plan.lineage_after(slot.text).dropped)
+
+  dropped = plan.texts[slot.text].lineage.dropped
+  prove dropped.size == plan.size(slot.text)
+  slot_counts_fully(plan.live, position, slot.end - 1)
+  slot_counts_fully(plan.live, position, slot.end)
+  byte_keeps_its_offset(dropped, plan.live, slot.text, dropped.size, slot.start)
+  byte_keeps_its_offset(dropped, plan.live, slot.text, dropped.size, slot.end - 1)
+}
+
+proof fn counts_stay_in_order(dropped: [Int], slots: [Slot], text: Int, first: Int, second: Int) {
+  require never_falls(dropped), 0 <= first < second < covered_in(slots, text, dropped.size)
+
+  spec after = dropped_after(dropped, slots, text, dropped.size)
+  claim after[first] <= after[second]
+
+  a = byte_moved_to(slots, text, dropped.size, first)
+  b = byte_moved_to(slots, text, dropped.size, second)
+  byte_keeps_its_offset(dropped, slots, text, dropped.size, a)
+  byte_keeps_its_offset(dropped, slots, text, dropped.size, b)
+  cover_grows_slowly(slots, text, min(a, b), max(a, b))
+}
+
+// A kept byte is inside an excerpt, which reads the same and ends between two characters.
+proof fn kept_byte_is_explained(plan: Plan, text: Int, kept: Str, place: Int) {
+  require are_readable(plan.live, plan.texts), plan.trims(text), plan.is_kept_as(text, kept)
+  require 0 <= place < kept.size
+  claim plan.lineage_after(text).explains_byte(kept, place)
+
+  stored = plan.texts[text]
+  at = byte_moved_to(plan.live, text, plan.size(text), place)
+  prove stored.lineage.explains_byte(stored.text, at)
+  byte_keeps_its_offset(stored.lineage.dropped, plan.live, text, plan.size(text), at)
+  if plan.live.find_where(slot => slot.text == text and slot.start <= at < slot.end) is some(i) {
+    slot = plan.live[i]
+    moved = plan.moved(slot)
+    slot_counts_fully(plan.live, i, at)
+    slot_counts_fully(plan.live, i, slot.end)
+    prove kept.slice(moved.start, moved.end) == stored.text.slice(slot.start, slot.end)
+    same_words(kept, moved.start, stored.text, slot.start, slot.end - slot.start, at - slot.start)
+  }
+}
+
+proof fn same_words(a: Str, a_start: Int, b: Str, b_start: Int, size: Int, i: Int) {
+  require 0 <= i < size, b.slice(b_start, b_start + size) is not none
+  require a.slice(a_start, a_start + size) == b.slice(b_start, b_start + size)
+  claim a[a_start + i] == b[b_start + i]
+  claim a.is_boundary(a_start + i + 1) == b.is_boundary(b_start + i + 1)
+
+  prove a.bytes[a_start..a_start + size][i] == b.bytes[b_start..b_start + size][i]
+  prove if i + 1 < size {
+    a.bytes[a_start..a_start + size][i + 1] == b.bytes[b_start..b_start + size][i + 1]
+  }
+}
+
+proof fn trim_keeps_lineage(plan: Plan, text: Int, kept: Str) {
+  require are_readable(plan.live, plan.texts), plan.trims(text), plan.is_kept_as(text, kept)
+
+  spec after = plan.lineage_after(text)
+  claim after.explains(kept), never_falls(after.dropped), after.dropped.size == kept.size
+
+  stored = plan.texts[text]
+  unfold stored.lineage.explains(stored.text)
+  prove every place in 0..kept.size { after.explains_byte(kept, place) } by {
+    kept_byte_is_explained(plan, text, kept, place)
+  }
+
+  prove every later, count in after.dropped {
+    every earlier in 0..later { after.dropped[earlier] <= count }
+  } by {
+    counts_stay_in_order(stored.lineage.dropped, plan.live, text, earlier, later)
+  }
+}
+
+spec fn is_range_in_place(range: Range, slots: [Slot], dropped: [Int]) -> Bool {
+  range.slot < slots.size
+    and slots[range.slot].start == range.start
+    and slots[range.slot].end == range.end
+    and is_in_place(slots[range.slot], dropped)
+}
+
+spec fn has_byte(ranges: [Range], at: Int) -> Bool {
+  any range in ranges { range.start <= at < range.end }
+}
+
+// The ranges are in order, and cover every byte before `size`.
+spec fn are_tiling(ranges: [Range], size: Int) -> Bool {
+  opaque
+  (every later, range in ranges {
+    every earlier in 0..later { ranges[earlier].start <= range.start }
+  }) and every at in 0..size { has_byte(ranges, at) }
+}
+
+proof fn trim_leaves_ranges_in_order(plan: Plan, text: Int, sorted: [Range], ranges: [Range]) {
+  require lists(sorted, 0, sorted.size, plan.live, text), sorted.sorted((a, b) => a.start < b.start)
+  require ranges.size == sorted.size,
+    every k, range in ranges {
+      range.start == covered_in(plan.live, text, sorted[k].start)
+        and range.end == covered_in(plan.live, text, sorted[k].end)
+    }
+
+  claim are_tiling(ranges, plan.covered(text))
+
+  prove every later, range in ranges {
+    every earlier in 0..later { ranges[earlier].start <= range.start }
+  } by {
+    cover_grows_slowly(plan.live, text, sorted[earlier].start, sorted[later].start)
+  }
+
+  prove every place in 0..plan.covered(text) { has_byte(ranges, place) } by {
+    at = byte_moved_to(plan.live, text, plan.size(text), place)
+    prove has_byte(sorted, at)
+    if sorted.find_where(range => range.start <= at < range.end) is some(k) {
+      cover_grows_slowly(plan.live, text, sorted[k].start, at)
+      cover_grows_slowly(plan.live, text, at, sorted[k].end)
+      prove ranges[k].start <= place < ranges[k].end
+    }
+  }
+}
+
+spec fn are_seams_up_to(seams: [Size], dropped: [Int], last: Int) -> Bool {
+  0 <= last < dropped.size
+    and seams.is_sorted()
+    and (every seam in seams { 0 < seam <= last })
+    and every at in 1..=last { seams.has(at) == (dropped[at - 1] != dropped[at]) }
+}
+
+// The byte before a range belongs to an earlier one, which lies in one stretch.
+proof fn no_seam_between_ranges(ranges: [Range], slots: [Slot], dropped: [Int], next: Int) {
+  require are_tiling(ranges, dropped.size),
+    never_falls(dropped),
+    0 <= next <= ranges.size,
+    ranges.size > 0
+  require every range in ranges { is_range_in_place(range, slots, dropped) }
+
+  spec from = ranges[max(next - 1, 0)].start
+  spec to = if next < ranges.size { ranges[next].start } else { dropped.size }
+  claim from <= to, every at in from..to { dropped[at] == dropped[from] }
+
+  unfold are_tiling(ranges, dropped.size)
+  if from < to {
+    prove has_byte(ranges, to - 1)
+    if ranges.find_where(range => range.start < to <= range.end) is some(k) {
+      prove k < next and ranges[k].start <= from
+    }
+  }
+}
