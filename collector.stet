@@ -111,31 +111,15 @@ pub fn StringHeap.collect(
   proof roots_keep_rules(before, roots, plan.texts)
   if excerpts_freed > 0 { @directory = Directory(@slots.items, @next_serial) }
 
-  spans = add_margins(edit @texts, edit @slots, margin)
-  var marks = mark_texts(@texts.items, @slots.items, min_saving, proof_only(plan))
-  report = sweep_texts(
-    edit @texts,
-    edit @slots,
-    marks.tallies,
-    edit marks.ranges,
-    min_saving,
-    proof_only(plan),
-  )
-  proof savings_add_up(plan, @texts.items, plan.texts.size)
+  spec live = @slots.items
+  report = collect_with_margin(edit @texts, edit @slots, min_saving, margin, proof_only(plan))
   @size -= report.bytes_recovered
-  proof plan_keeps_rules(plan, @texts.items, @slots.items)
-
-  spec (swept, moved) = (@texts.items, @slots.items)
-  remove_freed_texts(edit @texts, edit @slots)
-  proof renumbering_keeps_rules(swept, moved, @slots.items)
-  proof sizes_are_as_planned(plan, swept)
-  remove_margins(edit @texts, edit @slots, spans)
 
   prove every excerpt: Excerpt {
     @get(excerpt) == if roots.has(excerpt) { (old self).get(excerpt) } else { none }
   } by {
     roots_are_found(before, roots, excerpt.serial)
-    same_serials(@slots.items, plan.live, excerpt.serial)
+    same_serials(@slots.items, live, excerpt.serial)
   }
 
   prove every a in roots {
@@ -143,10 +127,11 @@ pub fn StringHeap.collect(
   } by {
     roots_are_found(before, roots, a.serial)
     roots_are_found(before, roots, b.serial)
-    roots_share_alike(plan, swept, moved, @slots.items, a.serial, b.serial)
+    roots_share_alike(@slots.items, live, a.serial, b.serial)
   }
 
   proof roots_bound_the_slots(old self, roots)
+  proof margins_bound_the_contexts(plan.live, live, margin, roots.size)
   proof slots_bound_the_texts(plan, plan.texts.size)
   proof slots_bound_the_cover(plan)
   proof sum_same(roots, root => @length_of(root), root => (old self).length_of(root))
@@ -174,6 +159,77 @@ fn StringHeap.mark_slots(self, roots: [Excerpt]) -> BitSet fails Problem {
   }
 
   live_slots
+}
+
+// Frees and trims the texts, once only the roots' slots are left.
+fn collect_with_margin(
+  edit texts: CompactList<Stored>,
+  edit slots: CompactList<Slot>,
+  min_saving: Threshold,
+  margin: Margin,
+  plan: ProofOnly<Plan>,
+) -> Report {
+  spec live = old slots.items
+
+  proved require identical(plan.texts, texts.items), plan.min_saving == min_saving
+  proved require identical(plan.live, contexts_of(live, plan.texts, margin))
+  proved require are_readable(live, plan.texts), are_upper_counts(plan.texts, live)
+  proved require total_size(plan.texts) <= max_size
+  claim never panics
+  claim terminates
+  claim plan.is_met(texts.items, result)
+  claim are_readable(plan.live, plan.texts), are_contexts(plan.live, live, margin)
+  claim are_readable(slots.items, texts.items), are_accounted_for(texts.items, slots.items)
+  claim are_kept(slots.items, texts.items, live, plan.texts), all_share_alike(slots.items, live)
+
+  spans = add_margins(edit texts, edit slots, margin)
+  spec with_margins = Plan { ..plan, texts: texts.items }
+  proof same_bytes_same_size(texts.items, plan.texts)
+  report = collect_texts(edit texts, edit slots, min_saving, proof_only(with_margins))
+
+  spec (kept, contexts) = (texts.items, slots.items)
+  remove_margins(edit texts, edit slots, spans)
+  proof plan_ignores_caches(plan, with_margins, texts.items, kept, report)
+  prove every i, slot in slots.items {
+    is_readable(slot, texts.items) and is_kept(slot, texts.items, live[i], plan.texts)
+  } by {
+    prove is_kept(contexts[i], texts.items, plan.live[i], plan.texts)
+    narrowing_keeps_slot(slot, contexts[i], texts.items, live[i], plan.live[i], plan.texts, margin)
+  }
+
+  proof narrowing_keeps_sharing(slots.items, contexts, live, plan.live)
+  report
+}
+
+// Frees the texts that the slots don't cover, and trims those that are worth it.
+fn collect_texts(
+  edit texts: CompactList<Stored>,
+  edit slots: CompactList<Slot>,
+  min_saving: Threshold,
+  plan: ProofOnly<Plan>,
+) -> Report {
+  proved require identical(plan.texts, texts.items), identical(plan.live, slots.items)
+  proved require plan.min_saving == min_saving, total_size(plan.texts) <= max_size
+  proved require are_readable(plan.live, plan.texts), are_upper_counts(plan.texts, plan.live)
+  claim never panics
+  claim terminates
+  claim plan.is_met(texts.items, result)
+  claim are_readable(slots.items, texts.items), are_accounted_for(texts.items, slots.items)
+  claim are_kept(slots.items, texts.items, plan.live, plan.texts)
+  claim all_share_alike(slots.items, plan.live)
+
+  var marks = mark_texts(texts.items, slots.items, min_saving, plan)
+  report = sweep_texts(edit texts, edit slots, marks.tallies, edit marks.ranges, min_saving, plan)
+  proof savings_add_up(plan, texts.items, plan.texts.size)
+  proof plan_keeps_rules(plan, texts.items, slots.items)
+
+  spec (swept, moved) = (texts.items, slots.items)
+  remove_freed_texts(edit texts, edit slots)
+  proof renumbering_keeps_rules(swept, moved, slots.items)
+  proof sizes_are_as_planned(plan, swept)
+  proof slots_share_alike(plan, swept, moved, slots.items)
+  proof slots_are_kept(plan, swept, moved, slots.items)
+  report
 }
 
 // Finds what the live slots use of each text.

@@ -64,11 +64,31 @@ fn add_margins(
   edit slots: CompactList<Slot>,
   margin: Margin,
 ) -> List<Span> {
+  spec old_texts = old texts.items
+  spec own = old slots.items
+
+  proved require are_readable(own, old_texts), are_upper_counts(old_texts, own)
+  claim never panics
+  claim terminates
+  claim have_same_bytes(texts.items, old_texts)
+  claim identical(slots.items, contexts_of(own, old_texts, margin))
+  claim are_contexts(slots.items, own, margin), are_spans_of(result, own, slots.items)
+  claim are_readable(slots.items, old_texts), are_upper_counts(texts.items, slots.items)
+
   var spans = List<Span>()
   if margin == 0 { return spans }
 
   spans.reserve(slots.items.size)
   for position in 0..slots.items.size {
+    invariant spans.size == position and slots.items.size == own.size
+    invariant every i in position..own.size { slots.items[i] == own[i] }
+    invariant every i in 0..position {
+      slots.items[i] == widened(old_texts, own[i], margin, margin)
+        and is_readable(slots.items[i], old_texts)
+        and is_context_of(slots.items[i], own[i], margin, margin)
+        and is_span_of(spans[i], own[i], slots.items[i])
+    }
+
     edit slot = slots.at(position)
     context = with_context(texts.items, slot, margin, margin)
     spans.push(Span { start: slot.start - context.start, end: slot.end - context.start })
@@ -76,22 +96,54 @@ fn add_margins(
   }
 
   forget_covers(edit texts)
+  prove every text, stored in texts.items { is_upper_count(stored, text, slots.items) } by {
+    same_excerpts(slots.items, text, own, text)
+  }
+
   spans
 }
 
 fn remove_margins(edit texts: CompactList<Stored>, edit slots: CompactList<Slot>, spans: [Span]) {
+  spec old_texts = old texts.items
+  spec contexts = old slots.items
+
+  proved require spans.size == 0 or spans.size == contexts.size
+  proved require every i, span in spans { fits_in(span, contexts[i]) }
+  proved require are_accounted_for(old_texts, contexts)
+  claim never panics
+  claim have_same_bytes(texts.items, old_texts), are_spans_of(spans, slots.items, contexts)
+  claim are_accounted_for(texts.items, slots.items)
+
   if spans.is_empty() { return }
 
   for position, span in spans {
+    invariant slots.items.size == contexts.size
+    invariant every i in position..contexts.size { slots.items[i] == contexts[i] }
+    invariant every i in 0..position { is_span_of(spans[i], slots.items[i], contexts[i]) }
+
     edit slot = slots.at(position)
     slot = slot.spanning(span.start, span.end)
   }
 
   forget_covers(edit texts)
+  prove every text, stored in texts.items { is_accounted_for(stored, text, slots.items) } by {
+    same_excerpts(slots.items, text, contexts, text)
+  }
 }
 
 fn forget_covers(edit texts: CompactList<Stored>) {
-  for position in 0..texts.items.size { texts.at(position).covered = uncounted }
+  spec was = old texts.items
+
+  claim never panics
+  claim have_same_bytes(texts.items, was),
+    every stored in texts.items { stored.covered == uncounted }
+
+  for position in 0..texts.items.size {
+    invariant have_same_bytes(texts.items, was)
+    invariant every text in 0..position { texts.items[text].covered == uncounted }
+
+    texts.at(position).covered = uncounted
+  }
 }
 
 // Lists the seams of a text that has just been trimmed to these ranges, which are sorted. Two

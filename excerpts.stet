@@ -14,6 +14,7 @@ part proofs/compacting
 part proofs/bounds
 part proofs/seams
 part proofs/widening
+part proofs/margins
 
 import bitset { BitSet }
 import clock { random_id }

@@ -193,8 +193,12 @@ spec fn share_alike(after: StringHeap, before: StringHeap, a: Excerpt, b: Excerp
 spec data Plan { texts: List<Stored>, live: List<Slot>, min_saving: Threshold }
 
 spec fn StringHeap.plan(self, roots: [Excerpt], min_saving: Threshold, margin: Margin) -> Plan {
-  live = rooted(@slots.items, roots).map(slot => widened(@texts.items, slot, margin, margin))
+  live = contexts_of(rooted(@slots.items, roots), @texts.items, margin)
   Plan { texts: @texts.items, live, min_saving }
+}
+
+spec fn contexts_of(slots: [Slot], texts: [Stored], margin: Int) -> [Slot] {
+  slots.map(slot => widened(texts, slot, margin, margin))
 }
 
 spec fn is_root(slot: Slot, roots: [Excerpt]) -> Bool {
@@ -276,18 +280,23 @@ spec fn Plan.has_sizes(self, texts: [Stored]) -> Bool {
 
 // The report is right about the texts before `end`.
 spec fn Plan.is_reported(self, report: Report, end: Int) -> Bool {
-  texts = range_list(0, end)
-  report.texts_freed == texts.count(text => @frees(text))
+  report.texts_freed == @texts_freed(end)
     and report.texts_trimmed == @texts_trimmed(end)
     and report.bytes_recovered == @bytes_recovered(end)
-    and report.bytes_copied == texts.sum(text => if @trims(text) { @covered(text) } else { 0 })
+    and report.bytes_copied == @bytes_copied(end)
     and report.bytes_below_threshold == @bytes_left_uncovered(end)
 }
+
+spec fn Plan.texts_freed(self, end: Int) -> Int { range_list(0, end).count(text => @frees(text)) }
 
 spec fn Plan.texts_trimmed(self, end: Int) -> Int { range_list(0, end).count(text => @trims(text)) }
 
 spec fn Plan.bytes_recovered(self, end: Int) -> Int {
   range_list(0, end).sum(text => @size(text) - @size_after(text))
+}
+
+spec fn Plan.bytes_copied(self, end: Int) -> Int {
+  range_list(0, end).sum(text => if @trims(text) { @covered(text) } else { 0 })
 }
 
 spec fn Plan.bytes_left_uncovered(self, end: Int) -> Int {

@@ -98,3 +98,14 @@ proof fn slots_bound_the_texts(plan: Plan, end: Int) {
     unused_text_is_uncovered(plan, end - 1)
   }
 }
+
+proof fn margins_bound_the_contexts(contexts: [Slot], slots: [Slot], margin: Margin, count: Int) {
+  require are_contexts(contexts, slots, margin), slots.size <= count
+  decreases slots.size
+  claim total_length(contexts) <= total_length(slots) + 2 * margin * count
+
+  if slots.size > 0 {
+    fewer = slots.size - 1
+    margins_bound_the_contexts(contexts[..fewer], slots[..fewer], margin, count - 1)
+  }
+}

@@ -104,29 +104,69 @@ proof fn same_serials(a: [Slot], b: [Slot], serial: Int) {
   claim a.find_where(slot => slot.serial == serial) == b.find_where(slot => slot.serial == serial)
 }
 
-proof fn roots_share_alike(
-  plan: Plan,
-  swept: [Stored],
-  moved: [Slot],
-  slots: [Slot],
-  a: Int,
-  b: Int,
-) {
+spec fn all_share_alike(slots: [Slot], was: [Slot]) -> Bool {
+  opaque
+  slots.size == was.size and every i, a in slots {
+    every j, b in slots { are_shared_alike(a, b, was[i], was[j]) }
+  }
+}
+
+proof fn slots_share_alike(plan: Plan, swept: [Stored], moved: [Slot], slots: [Slot]) {
   require are_readable(plan.live, plan.texts), plan.has_moved(moved)
   require are_readable(moved, swept), are_renumbered(slots, moved, swept)
+  claim all_share_alike(slots, plan.live)
+
+  prove every i, a in slots {
+    every j, b in slots { are_shared_alike(a, b, plan.live[i], plan.live[j]) }
+  } by {
+    moving_keeps_sharing(plan, i, j)
+    renumbering_keeps_sharing(swept, moved[i], moved[j])
+  }
+}
+
+proof fn roots_share_alike(slots: [Slot], live: [Slot], a: Int, b: Int) {
+  require slots.size == live.size, every i, slot in slots { slot.serial == live[i].serial }
+  require all_share_alike(slots, live)
   claim are_shared_alike(
     slot_with(slots, a),
     slot_with(slots, b),
-    slot_with(plan.live, a),
-    slot_with(plan.live, b),
+    slot_with(live, a),
+    slot_with(live, b),
   )
 
   // Both handles find the positions that they had among the live slots.
-  same_serials(slots, plan.live, a)
-  same_serials(slots, plan.live, b)
-  if plan.live.find_where(slot => slot.serial == a) is some(first)
-      and plan.live.find_where(slot => slot.serial == b) is some(second) {
-    moving_keeps_sharing(plan, first, second)
-    renumbering_keeps_sharing(swept, moved[first], moved[second])
+  same_serials(slots, live, a)
+  same_serials(slots, live, b)
+  unfold all_share_alike(slots, live)
+}
+
+// It's the same excerpt, wherever its bytes are now.
+spec fn is_kept(slot: Slot, texts: [Stored], was: Slot, old_texts: [Stored]) -> Bool {
+  slot.serial == was.serial
+    and slot.source == was.source
+    and slot.origin_start == was.origin_start
+    and origin_end(slot) == origin_end(was)
+    and words_at(texts, slot) == words_at(old_texts, was)
+}
+
+spec fn are_kept(slots: [Slot], texts: [Stored], was: [Slot], old_texts: [Stored]) -> Bool {
+  slots.size == was.size and every i, slot in slots { is_kept(slot, texts, was[i], old_texts) }
+}
+
+proof fn slots_are_kept(plan: Plan, swept: [Stored], moved: [Slot], slots: [Slot]) {
+  require are_readable(plan.live, plan.texts), plan.is_carried_out(swept, moved)
+  require are_renumbered(slots, moved, swept)
+  claim are_kept(slots, kept_texts(swept), plan.live, plan.texts)
+
+  texts_move_down(swept, swept.size)
+  prove every i, slot in slots { is_kept(slot, kept_texts(swept), plan.live[i], plan.texts) } by {
+    slot_reads_the_same(plan, swept, i)
   }
+}
+
+// The texts that are left and the report are as planned.
+spec fn Plan.is_met(self, texts: [Stored], report: Report) -> Bool {
+  @has_sizes(texts)
+    and @is_reported(report, @texts.size)
+    and total_size(texts) == total_size(@texts) - report.bytes_recovered
 }
