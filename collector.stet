@@ -114,12 +114,13 @@ pub fn StringHeap.collect(
   spec live = @slots.items
   report = collect_with_margin(edit @texts, edit @slots, min_saving, margin, proof_only(plan))
   @size -= report.bytes_recovered
+  proof kept_slots_keep_originals(@slots.items, @texts.items, live, plan.texts, @originals)
 
   prove every excerpt: Excerpt {
-    @get(excerpt) == if roots.has(excerpt) { (old self).get(excerpt) } else { none }
+    @get(excerpt) == (if roots.has(excerpt) { (old self).get(excerpt) } else { none })
+      and @origin(excerpt) == if roots.has(excerpt) { (old self).origin(excerpt) } else { none }
   } by {
-    roots_are_found(before, roots, excerpt.serial)
-    same_serials(@slots.items, live, excerpt.serial)
+    only_roots_are_kept(self, old self, roots, excerpt)
   }
 
   prove every a in roots {

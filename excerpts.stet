@@ -15,6 +15,7 @@ part proofs/bounds
 part proofs/seams
 part proofs/widening
 part proofs/margins
+part proofs/origins
 
 import bitset { BitSet }
 import clock { random_id }
@@ -99,6 +100,9 @@ pub unique type StringHeap {
 
   // The bytes of text that the heap holds. A byte that several excerpts share counts once.
   pub readonly size: Size,
+
+  // Every text that was ever added, by its handle's serial number.
+  originals: ProofOnly<SpecMap<Int, List<u8>>> = proof_only(SpecMap<Int, List<u8>>()),
 }
   claim @size == total_size(@texts.items)
   claim are_in_order(@slots.items), every slot in @slots.items { slot.serial < @next_serial }
@@ -106,6 +110,26 @@ pub unique type StringHeap {
   claim @directory.starts.size <= @slots.items.size + 1
   claim are_readable(@slots.items, @texts.items)
   claim are_accounted_for(@texts.items, @slots.items)
+  claim are_from_originals(@slots.items, @texts.items, @originals)
+  claim every serial: Int {
+    if @originals.has(serial) { serial < @next_serial }
+  }
+
+  // A source always stands for the text that it was added with.
+  claim every method {
+    every source: Excerpt {
+      if (old self).text_added(source) is some(text) { @text_added(source) == text }
+    }
+  }
+
+  // An excerpt's origin never changes while it's live.
+  claim every method {
+    every excerpt: Excerpt {
+      if (old self).has(excerpt) and @has(excerpt) {
+        @origin(excerpt) == (old self).origin(excerpt)
+      }
+    }
+  }
 
   // A heap never disowns its excerpts, or takes on another's.
   claim every method { @id == old @id }
@@ -151,12 +175,15 @@ pub fn StringHeap.add(edit self, take text: Text) -> Excerpt {
   claim @owns(result) and @get(result) == old text
   claim @size == old @size + (old text).size
   claim not (old self).has(result)
+  claim (old self).text_added(result) is none and @text_added(result) == (old text).bytes
+  claim @origin(result) == Origin { source: result, start: 0, end: (old text).size }
   claim every other: Excerpt { other == result or @get(other) == (old self).get(other) }
 
   end = text.size
   @size += end
   position = @texts.items.size
   lineage: ProofOnly<Lineage> = proof_only(untrimmed(text))
+  @originals = proof_only(@originals.with_entry(@next_serial, text.bytes))
   @texts.push(Stored { text, excerpt_count: Int(end > 0), covered: end, lineage })
 
   // A freed text's position is reused, but only empty excerpts can still name it.
@@ -183,6 +210,14 @@ pub fn StringHeap.cut(edit self, source: Excerpt, start: Int, end: Int) -> Excer
   claim if succeeds { @owns(result) and not (old self).has(result) }
   claim if succeeds {
     every other: Excerpt { other == result or @get(other) == (old self).get(other) }
+  }
+
+  claim if succeeds {
+    @origin(source) is some(whole)
+      and @origin(result) is some(piece)
+      and piece.source == whole.source
+      and piece.start == whole.start + start
+      and piece.end == whole.start + end
   }
 
   // Each of its bytes is the source's own, and not a copy.
@@ -251,6 +286,7 @@ pub fn StringHeap.widen(edit self, excerpt: Excerpt, before: Int, after: Int) ->
   if before < 0 or after < 0 { fail :out_of_range }
 
   wider = with_context(@texts.items, slot, before, after)
+  proof slot_reads_its_original(wider, @texts.items)
   if not slot.is_empty() {
     edit stored = @texts.at(slot.text)
     stored.excerpt_count += 1
@@ -277,7 +313,16 @@ pub fn StringHeap.origin(self, excerpt: Excerpt) -> Origin? {
   claim never panics
   claim (result is not none) == @has(excerpt)
 
+  // An excerpt reads just what stood there in the text that was added, so words that were apart are
+  // never joined.
+  claim if result is some(origin) {
+    @text_added(origin.source) is some(text)
+      and origin.start <= origin.end <= text.size
+      and @get(excerpt)?.bytes == text[origin.start..origin.end]
+  }
+
   slot = try @slot_of(excerpt)
+  proof slot_reads_its_original(slot, @texts.items)
   Origin {
     source: Excerpt { heap_id: @id, serial: slot.source },
     start: slot.origin_start,

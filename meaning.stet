@@ -119,6 +119,28 @@ spec fn widened(texts: [Stored], slot: Slot, before: Int, after: Int) -> Slot {
   Slot { ..slot, start: start - dropped, end: end - dropped, origin_start: start }
 }
 
+// Each slot's origin is within the text that its source was added with, and its bytes are that
+// text's.
+spec fn are_from_originals(
+  slots: [Slot],
+  texts: [Stored],
+  originals: SpecMap<Int, List<u8>>,
+) -> Bool {
+  every slot in slots {
+    originals.get(slot.source) is some(original)
+      and origin_end(slot) <= original.size
+      and (slot.start == slot.end or lineage_of(texts, slot).original == original)
+  }
+}
+
+spec fn lineage_of(texts: [Stored], slot: Slot) -> Lineage {
+  if slot.text < texts.size { texts[slot.text].lineage } else { untrimmed([]) }
+}
+
+spec fn StringHeap.text_added(self, source: Excerpt) -> [u8]? {
+  if source.heap_id == @id { @originals.get(source.serial) } else { none }
+}
+
 spec fn is_origin_of(origin: Origin?, heap_id: Int, slot: Slot) -> Bool {
   origin is some(found)
     and found.source == (Excerpt { heap_id, serial: slot.source })

@@ -147,6 +147,8 @@ spec fn is_kept(slot: Slot, texts: [Stored], was: Slot, old_texts: [Stored]) -> 
     and slot.origin_start == was.origin_start
     and origin_end(slot) == origin_end(was)
     and words_at(texts, slot) == words_at(old_texts, was)
+    and (slot.start == slot.end
+      or lineage_of(texts, slot).original == lineage_of(old_texts, was).original)
 }
 
 spec fn are_kept(slots: [Slot], texts: [Stored], was: [Slot], old_texts: [Stored]) -> Bool {
