@@ -65,6 +65,11 @@ pub fn StringHeap.collect(
     }
   }
 
+  // Widening a root by no more than the margin reaches the same words as it did.
+  claim if succeeds {
+    every root in roots { widens_alike(self, old self, root, margin) }
+  }
+
   // Any two roots share just the bytes that they shared before.
   claim every a in roots {
     every b in roots { share_alike(self, old self, a, b) }
@@ -121,6 +126,10 @@ pub fn StringHeap.collect(
       and @origin(excerpt) == if roots.has(excerpt) { (old self).origin(excerpt) } else { none }
   } by {
     only_roots_are_kept(self, old self, roots, excerpt)
+  }
+
+  prove every root in roots { widens_alike(self, old self, root, margin) } by {
+    root_widens_alike(self, old self, roots, root, margin)
   }
 
   prove every a in roots {
@@ -182,6 +191,7 @@ fn collect_with_margin(
   claim are_readable(plan.live, plan.texts), are_contexts(plan.live, live, margin)
   claim are_readable(slots.items, texts.items), are_accounted_for(texts.items, slots.items)
   claim are_kept(slots.items, texts.items, live, plan.texts), all_share_alike(slots.items, live)
+  claim keep_contexts(slots.items, texts.items, live, plan.texts, margin)
 
   spans = add_margins(edit texts, edit slots, margin)
   spec with_margins = Plan { ..plan, texts: texts.items }
@@ -196,6 +206,15 @@ fn collect_with_margin(
   } by {
     prove is_kept(contexts[i], texts.items, plan.live[i], plan.texts)
     narrowing_keeps_slot(slot, contexts[i], texts.items, live[i], plan.live[i], plan.texts, margin)
+  }
+
+  prove every i, slot in slots.items {
+    keeps_context(slot, texts.items, live[i], plan.texts, margin)
+  } by {
+    prove is_kept(contexts[i], texts.items, plan.live[i], plan.texts)
+    prove plan.live[i] == widened(plan.texts, live[i], margin, margin)
+    prove is_kept(slot, texts.items, live[i], plan.texts)
+    margin_keeps_context(slot, contexts[i], texts.items, live[i], plan.texts, margin)
   }
 
   proof narrowing_keeps_sharing(slots.items, contexts, live, plan.live)

@@ -131,6 +131,13 @@ pub unique type StringHeap {
     }
   }
 
+  // Only a collection can change how far an excerpt widens.
+  claim every method except [collect] {
+    every excerpt: Excerpt {
+      if (old self).has(excerpt) { widens_alike(self, old self, excerpt, Int.max_value()) }
+    }
+  }
+
   // A heap never disowns its excerpts, or takes on another's.
   claim every method { @id == old @id }
 

@@ -153,6 +153,32 @@ spec fn StringHeap.context_of(self, excerpt: Excerpt, before: Int, after: Int) -
   widened(@texts.items, try @slot_of(excerpt), before, after)
 }
 
+// Widening the excerpt by up to `margin` on each side gives the same origin in both heaps.
+spec fn widens_alike(after: StringHeap, before: StringHeap, excerpt: Excerpt, margin: Int) -> Bool {
+  after.slot_of(excerpt) is some(slot)
+    and before.slot_of(excerpt) is some(was)
+    and keeps_context(slot, after.texts.items, was, before.texts.items, margin)
+}
+
+spec fn keeps_context(
+  slot: Slot,
+  texts: [Stored],
+  was: Slot,
+  old_texts: [Stored],
+  margin: Int,
+) -> Bool {
+  opaque
+  every before in 0..=margin {
+    every after in 0..=margin {
+      is_same_origin(widened(texts, slot, before, after), widened(old_texts, was, before, after))
+    }
+  }
+}
+
+spec fn is_same_origin(a: Slot, b: Slot) -> Bool {
+  a.source == b.source and a.origin_start == b.origin_start and origin_end(a) == origin_end(b)
+}
+
 spec fn points_into(slot: Slot, text: Int) -> Bool { slot.text == text and slot.start != slot.end }
 
 spec fn excerpts_in(slots: [Slot], text: Int) -> Int {

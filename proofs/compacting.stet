@@ -143,12 +143,16 @@ proof fn roots_share_alike(slots: [Slot], live: [Slot], a: Int, b: Int) {
 // It's the same excerpt, wherever its bytes are now.
 spec fn is_kept(slot: Slot, texts: [Stored], was: Slot, old_texts: [Stored]) -> Bool {
   slot.serial == was.serial
-    and slot.source == was.source
-    and slot.origin_start == was.origin_start
-    and origin_end(slot) == origin_end(was)
+    and is_same_origin(slot, was)
     and words_at(texts, slot) == words_at(old_texts, was)
     and (slot.start == slot.end
-      or lineage_of(texts, slot).original == lineage_of(old_texts, was).original)
+      or (lineage_of(texts, slot).original == lineage_of(old_texts, was).original
+        and gains_nothing(
+          lineage_of(texts, slot),
+          slot.origin_start - slot.start,
+          lineage_of(old_texts, was),
+          was.origin_start - was.start,
+        )))
 }
 
 spec fn are_kept(slots: [Slot], texts: [Stored], was: [Slot], old_texts: [Stored]) -> Bool {
@@ -163,6 +167,7 @@ proof fn slots_are_kept(plan: Plan, swept: [Stored], moved: [Slot], slots: [Slot
   texts_move_down(swept, swept.size)
   prove every i, slot in slots { is_kept(slot, kept_texts(swept), plan.live[i], plan.texts) } by {
     slot_reads_the_same(plan, swept, i)
+    if slot.start != slot.end { stretch_does_not_grow(plan, i) }
   }
 }
 

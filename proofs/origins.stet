@@ -59,3 +59,124 @@ proof fn only_roots_are_kept(
   roots_are_found(before.slots.items, roots, excerpt.serial)
   same_serials(heap.slots.items, live, excerpt.serial)
 }
+
+// A stretch has no byte that it didn't have. Each is named by its count of dropped bytes.
+spec fn gains_nothing(lineage: Lineage, dropped: Int, was: Lineage, old_dropped: Int) -> Bool {
+  opaque
+  every at, count in lineage.dropped {
+    if count == dropped { was.holds(old_dropped, at + count) }
+  }
+}
+
+proof fn stretch_does_not_grow(plan: Plan, position: Int) {
+  require are_readable(plan.live, plan.texts), 0 <= position < plan.live.size
+
+  spec slot = plan.live[position]
+
+  require slot.start != slot.end
+
+  spec was = lineage_of(plan.texts, slot)
+  spec after = plan.lineage_after(slot.text)
+  spec dropped = slot.origin_start - plan.moved(slot).start
+  claim gains_nothing(after, dropped, was, slot.origin_start - slot.start)
+
+  if not plan.trims(slot.text) { return }
+  unfold was.explains(plan.texts[slot.text].text)
+  prove every place, count in after.dropped {
+    if count == dropped { was.holds(slot.origin_start - slot.start, place + count) }
+  } by {
+    at = byte_moved_to(plan.live, slot.text, was.dropped.size, place)
+    byte_keeps_its_offset(was.dropped, plan.live, slot.text, was.dropped.size, at)
+    cover_grows_slowly(plan.live, slot.text, min(at, slot.start), max(at, slot.start))
+  }
+}
+
+spec fn keep_contexts(
+  slots: [Slot],
+  texts: [Stored],
+  was: [Slot],
+  old_texts: [Stored],
+  margin: Int,
+) -> Bool {
+  slots.size == was.size
+    and every i, slot in slots { keeps_context(slot, texts, was[i], old_texts, margin) }
+}
+
+proof fn context_is_held(context: Slot, texts: [Stored], offset: Int) {
+  require is_readable(context, texts), context.origin_start <= offset < origin_end(context)
+  claim lineage_of(texts, context).holds(context.origin_start - context.start, offset)
+
+  unfold lineage_of(texts, context).explains(texts[context.text].text)
+  boundaries_are_original(texts[context.text], offset - context.origin_start + context.start)
+}
+
+// What a side reached before is still held, and anything that it reaches now was held before.
+proof fn margin_keeps_context(
+  slot: Slot,
+  context: Slot,
+  texts: [Stored],
+  was: Slot,
+  old_texts: [Stored],
+  margin: Margin,
+) {
+  require is_readable(slot, texts), is_readable(context, texts), is_readable(was, old_texts)
+  require is_kept(slot, texts, was, old_texts),
+    is_same_origin(context, widened(old_texts, was, margin, margin))
+  require context.text == slot.text,
+    context.origin_start - context.start == slot.origin_start - slot.start
+  claim keeps_context(slot, texts, was, old_texts, margin)
+
+  if slot.start == slot.end { return }
+  (now, old_lineage) = (lineage_of(texts, slot), lineage_of(old_texts, was))
+  (dropped, old_dropped) = (slot.origin_start - slot.start, was.origin_start - was.start)
+  (start, end) = (slot.origin_start, origin_end(slot))
+  unfold gains_nothing(now, dropped, old_lineage, old_dropped)
+  prove every before in 0..=margin {
+    now.context_start(dropped, start, start - before)
+      == old_lineage.context_start(old_dropped, start, start - before)
+  } by {
+    reached = old_lineage.context_start(old_dropped, start, start - before)
+    reaches = now.context_start(dropped, start, start - before)
+    prove context.origin_start <= reached
+    context_is_held(context, texts, reached)
+    boundaries_are_original(texts[slot.text], reached - dropped)
+    prove reached == start or now.can_start_at(dropped, reached)
+    prove reaches == start or old_lineage.holds(old_dropped, reaches)
+    if reaches != start {
+      boundaries_are_original(old_texts[was.text], reaches - old_dropped)
+    }
+
+    prove reaches == start or old_lineage.can_start_at(old_dropped, reaches)
+  }
+
+  prove every after in 0..=margin {
+    now.context_end(dropped, end, end + after)
+      == old_lineage.context_end(old_dropped, end, end + after)
+  } by {
+    reached = old_lineage.context_end(old_dropped, end, end + after)
+    reaches = now.context_end(dropped, end, end + after)
+    prove reached <= origin_end(context)
+    context_is_held(context, texts, reached - 1)
+    prove reached == end or now.can_end_at(dropped, reached)
+    prove reaches == end or old_lineage.can_end_at(old_dropped, reaches)
+  }
+}
+
+proof fn root_widens_alike(
+  heap: StringHeap,
+  before: StringHeap,
+  roots: [Excerpt],
+  root: Excerpt,
+  margin: Margin,
+) {
+  spec live = rooted(before.slots.items, roots)
+
+  require heap.id == before.id, roots.has(root), before.has(root)
+  require are_kept(heap.slots.items, heap.texts.items, live, before.texts.items)
+  require keep_contexts(heap.slots.items, heap.texts.items, live, before.texts.items, margin)
+
+  claim widens_alike(heap, before, root, margin)
+
+  roots_are_found(before.slots.items, roots, root.serial)
+  same_serials(heap.slots.items, live, root.serial)
+}
