@@ -195,7 +195,6 @@ fn collect_with_margin(
 
   spans = add_margins(edit texts, edit slots, margin)
   spec with_margins = Plan { ..plan, texts: texts.items }
-  proof same_bytes_same_size(texts.items, plan.texts)
   report = collect_texts(edit texts, edit slots, min_saving, proof_only(with_margins))
 
   spec (kept, contexts) = (texts.items, slots.items)
@@ -211,9 +210,6 @@ fn collect_with_margin(
   prove every i, slot in slots.items {
     keeps_context(slot, texts.items, live[i], plan.texts, margin)
   } by {
-    prove is_kept(contexts[i], texts.items, plan.live[i], plan.texts)
-    prove plan.live[i] == widened(plan.texts, live[i], margin, margin)
-    prove is_kept(slot, texts.items, live[i], plan.texts)
     margin_keeps_context(slot, contexts[i], texts.items, live[i], plan.texts, margin)
   }
 

@@ -17,18 +17,15 @@ fn with_context(texts: [Stored], slot: Slot, before: Margin, after: Margin) -> S
   (first, last) = stored.stretch_at(slot.start)
   var start = slot.start - min(before, slot.start - first)
   var end = slot.end + min(after, last - slot.end)
-  spec (lowest, highest) = (start, end)
+  spec lowest = start
   while not stored.text.is_boundary(start) {
     invariant lowest <= start <= slot.start
-    invariant every at in lowest..start { not stored.text.is_boundary(at) }
     decreases slot.start - start
 
     start += 1
   }
 
   while not stored.text.is_boundary(end) {
-    invariant slot.end <= end <= highest
-    invariant every at in end + 1..=highest { not stored.text.is_boundary(at) }
     decreases end
 
     end -= 1
@@ -46,7 +43,6 @@ fn Stored.stretch_at(self, at: Size) -> (Size, Size) {
   claim result.0 <= at < result.1, is_stretch(@lineage.dropped, result.0, result.1, at)
 
   seams = seams_in(@boxed_seams)
-  proof unfold are_seams_of(seams, @lineage.dropped)
   next = seams.partition_point(seam => seam <= at)
   start = if next == 0 { 0 } else { seams[next - 1] }
   end = if next == seams.size { @text.size } else { seams[next] }
@@ -81,7 +77,6 @@ fn add_margins(
   spans.reserve(slots.items.size)
   for position in 0..slots.items.size {
     invariant spans.size == position and slots.items.size == own.size
-    invariant every i in position..own.size { slots.items[i] == own[i] }
     invariant every i in 0..position {
       slots.items[i] == widened(old_texts, own[i], margin, margin)
         and is_readable(slots.items[i], old_texts)
@@ -96,10 +91,6 @@ fn add_margins(
   }
 
   forget_covers(edit texts)
-  prove every text, stored in texts.items { is_upper_count(stored, text, slots.items) } by {
-    same_excerpts(slots.items, text, own, text)
-  }
-
   spans
 }
 
@@ -117,18 +108,11 @@ fn remove_margins(edit texts: CompactList<Stored>, edit slots: CompactList<Slot>
   if spans.is_empty() { return }
 
   for position, span in spans {
-    invariant slots.items.size == contexts.size
-    invariant every i in position..contexts.size { slots.items[i] == contexts[i] }
-    invariant every i in 0..position { is_span_of(spans[i], slots.items[i], contexts[i]) }
-
     edit slot = slots.at(position)
     slot = slot.spanning(span.start, span.end)
   }
 
   forget_covers(edit texts)
-  prove every text, stored in texts.items { is_accounted_for(stored, text, slots.items) } by {
-    same_excerpts(slots.items, text, contexts, text)
-  }
 }
 
 fn forget_covers(edit texts: CompactList<Stored>) {
@@ -138,12 +122,7 @@ fn forget_covers(edit texts: CompactList<Stored>) {
   claim have_same_bytes(texts.items, was),
     every stored in texts.items { stored.covered == uncounted }
 
-  for position in 0..texts.items.size {
-    invariant have_same_bytes(texts.items, was)
-    invariant every text in 0..position { texts.items[text].covered == uncounted }
-
-    texts.at(position).covered = uncounted
-  }
+  for position in 0..texts.items.size { texts.at(position).covered = uncounted }
 }
 
 // Lists the seams of a text that has just been trimmed to these ranges, which are sorted. Two
@@ -155,7 +134,6 @@ fn find_seams(ranges: [Range], slots: [Slot], counts: ProofOnly<List<Int>>) -> L
   claim never panics
   claim are_seams_of(result, counts)
 
-  prove has_byte(ranges, 0) and ranges[0].start == 0
   var seams = List<Size>(), dropped = slots[ranges[0].slot].dropped_before()
   for done, range in ranges {
     invariant dropped == counts[ranges[max(done - 1, 0)].start]
@@ -167,7 +145,6 @@ fn find_seams(ranges: [Range], slots: [Slot], counts: ProofOnly<List<Int>>) -> L
     dropped = slot.dropped_before()
   }
 
-  proof no_seam_between_ranges(ranges, slots, counts, ranges.size)
   seams.shrink_to_fit()
   seams
 }

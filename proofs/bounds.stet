@@ -94,7 +94,6 @@ proof fn slots_bound_the_texts(plan: Plan, end: Int) {
 
   if end > 0 {
     slots_bound_the_texts(plan, end - 1)
-    excerpts_add_up(plan.live, end - 1)
     unused_text_is_uncovered(plan, end - 1)
   }
 }

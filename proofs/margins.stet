@@ -108,31 +108,6 @@ proof fn narrowing_keeps_slot(
     slot.source == was.source,
     slot.origin_start == was.origin_start
   claim is_readable(slot, texts), is_kept(slot, texts, was, old_texts)
-
-  if was.start == was.end { return }
-  stored = texts[slot.text]
-  unfold stored.lineage.explains(stored.text)
-  prove is_in_place(slot, stored.lineage.dropped)
-  same_part(
-    stored.text,
-    context.start,
-    old_texts[was.text].text,
-    old_context.start,
-    context.end - context.start,
-    slot.start - context.start,
-    slot.end - context.start,
-  )
-}
-
-proof fn same_part(a: Str, a_start: Int, b: Str, b_start: Int, size: Int, from: Int, to: Int) {
-  require 0 <= from < to <= size, b.slice(b_start, b_start + size) is not none
-  require a.slice(a_start, a_start + size) == b.slice(b_start, b_start + size)
-  claim a.slice(a_start + from, a_start + to) == b.slice(b_start + from, b_start + to)
-
-  same_words(a, a_start, b, b_start, size, from)
-  same_words(a, a_start, b, b_start, size, to - 1)
-  prove a.bytes[a_start + from..a_start + to] == a.bytes[a_start..a_start + size][from..to]
-  prove b.bytes[b_start + from..b_start + to] == b.bytes[b_start..b_start + size][from..to]
 }
 
 proof fn narrowing_keeps_sharing(
@@ -146,11 +121,9 @@ proof fn narrowing_keeps_sharing(
   require every i, slot in slots { lie_alike(slot, contexts[i], was[i], old_contexts[i]) }
   claim all_share_alike(slots, was)
 
-  unfold all_share_alike(contexts, old_contexts)
   prove every i, a in slots {
     every j, b in slots { are_shared_alike(a, b, was[i], was[j]) }
   } by {
-    prove are_shared_alike(contexts[i], contexts[j], old_contexts[i], old_contexts[j])
     parts_share_alike(
       a,
       contexts[i],

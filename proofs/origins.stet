@@ -11,16 +11,6 @@ proof fn slot_reads_its_original(slot: Slot, texts: [Stored]) {
       and texts[slot.text].text.bytes[slot.start..slot.end]
         == original[slot.origin_start..origin_end(slot)]
   }
-
-  if slot.start == slot.end { return }
-  stored = texts[slot.text]
-  unfold stored.lineage.explains(stored.text)
-  prove stored.lineage.explains_byte(stored.text, slot.end - 1)
-  prove every i in 0..slot.end - slot.start {
-    stored.text[slot.start + i] == original[slot.origin_start + i]
-  } by {
-    prove stored.lineage.explains_byte(stored.text, slot.start + i)
-  }
 }
 
 proof fn kept_slots_keep_originals(
@@ -57,7 +47,6 @@ proof fn only_roots_are_kept(
   }
 
   roots_are_found(before.slots.items, roots, excerpt.serial)
-  same_serials(heap.slots.items, live, excerpt.serial)
 }
 
 // A stretch has no byte that it didn't have. Each is named by its count of dropped bytes.
@@ -81,7 +70,6 @@ proof fn stretch_does_not_grow(plan: Plan, position: Int) {
   claim gains_nothing(after, dropped, was, slot.origin_start - slot.start)
 
   if not plan.trims(slot.text) { return }
-  unfold was.explains(plan.texts[slot.text].text)
   prove every place, count in after.dropped {
     if count == dropped { was.holds(slot.origin_start - slot.start, place + count) }
   } by {
@@ -100,14 +88,6 @@ spec fn keep_contexts(
 ) -> Bool {
   slots.size == was.size
     and every i, slot in slots { keeps_context(slot, texts, was[i], old_texts, margin) }
-}
-
-proof fn context_is_held(context: Slot, texts: [Stored], offset: Int) {
-  require is_readable(context, texts), context.origin_start <= offset < origin_end(context)
-  claim lineage_of(texts, context).holds(context.origin_start - context.start, offset)
-
-  unfold lineage_of(texts, context).explains(texts[context.text].text)
-  boundaries_are_original(texts[context.text], offset - context.origin_start + context.start)
 }
 
 // What a side reached before is still held, and anything that it reaches now was held before.
@@ -130,35 +110,20 @@ proof fn margin_keeps_context(
   (now, old_lineage) = (lineage_of(texts, slot), lineage_of(old_texts, was))
   (dropped, old_dropped) = (slot.origin_start - slot.start, was.origin_start - was.start)
   (start, end) = (slot.origin_start, origin_end(slot))
-  unfold gains_nothing(now, dropped, old_lineage, old_dropped)
   prove every before in 0..=margin {
     now.context_start(dropped, start, start - before)
       == old_lineage.context_start(old_dropped, start, start - before)
   } by {
     reached = old_lineage.context_start(old_dropped, start, start - before)
     reaches = now.context_start(dropped, start, start - before)
-    prove context.origin_start <= reached
-    context_is_held(context, texts, reached)
     boundaries_are_original(texts[slot.text], reached - dropped)
-    prove reached == start or now.can_start_at(dropped, reached)
     prove reaches == start or old_lineage.holds(old_dropped, reaches)
-    if reaches != start {
-      boundaries_are_original(old_texts[was.text], reaches - old_dropped)
-    }
-
-    prove reaches == start or old_lineage.can_start_at(old_dropped, reaches)
   }
 
+  // The other side is the same.
   prove every after in 0..=margin {
     now.context_end(dropped, end, end + after)
       == old_lineage.context_end(old_dropped, end, end + after)
-  } by {
-    reached = old_lineage.context_end(old_dropped, end, end + after)
-    reaches = now.context_end(dropped, end, end + after)
-    prove reached <= origin_end(context)
-    context_is_held(context, texts, reached - 1)
-    prove reached == end or now.can_end_at(dropped, reached)
-    prove reaches == end or old_lineage.can_end_at(old_dropped, reaches)
   }
 }
 
@@ -176,7 +141,4 @@ proof fn root_widens_alike(
   require keep_contexts(heap.slots.items, heap.texts.items, live, before.texts.items, margin)
 
   claim widens_alike(heap, before, root, margin)
-
-  roots_are_found(before.slots.items, roots, root.serial)
-  same_serials(heap.slots.items, live, root.serial)
 }

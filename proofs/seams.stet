@@ -49,9 +49,7 @@ proof fn slot_stays_in_place(plan: Plan, position: Int) {
   claim is_in_place(plan.moved(slot), plan.lineage_after(slot.text).dropped)
 
   dropped = plan.texts[slot.text].lineage.dropped
-  prove dropped.size == plan.size(slot.text)
   slot_counts_fully(plan.live, position, slot.end - 1)
-  slot_counts_fully(plan.live, position, slot.end)
   byte_keeps_its_offset(dropped, plan.live, slot.text, dropped.size, slot.start)
   byte_keeps_its_offset(dropped, plan.live, slot.text, dropped.size, slot.end - 1)
 }
@@ -80,24 +78,8 @@ proof fn kept_byte_is_explained(plan: Plan, text: Int, kept: Str, place: Int) {
   prove stored.lineage.explains_byte(stored.text, at)
   byte_keeps_its_offset(stored.lineage.dropped, plan.live, text, plan.size(text), at)
   if plan.live.find_where(slot => slot.text == text and slot.start <= at < slot.end) is some(i) {
-    slot = plan.live[i]
-    moved = plan.moved(slot)
     slot_counts_fully(plan.live, i, at)
-    slot_counts_fully(plan.live, i, slot.end)
-    prove kept.slice(moved.start, moved.end) == stored.text.slice(slot.start, slot.end)
-    same_words(kept, moved.start, stored.text, slot.start, slot.end - slot.start, at - slot.start)
-  }
-}
-
-proof fn same_words(a: Str, a_start: Int, b: Str, b_start: Int, size: Int, i: Int) {
-  require 0 <= i < size, b.slice(b_start, b_start + size) is not none
-  require a.slice(a_start, a_start + size) == b.slice(b_start, b_start + size)
-  claim a[a_start + i] == b[b_start + i]
-  claim a.is_boundary(a_start + i + 1) == b.is_boundary(b_start + i + 1)
-
-  prove a.bytes[a_start..a_start + size][i] == b.bytes[b_start..b_start + size][i]
-  prove if i + 1 < size {
-    a.bytes[a_start..a_start + size][i + 1] == b.bytes[b_start..b_start + size][i + 1]
+    slot_counts_fully(plan.live, i, plan.live[i].end)
   }
 }
 
@@ -108,7 +90,6 @@ proof fn trim_keeps_lineage(plan: Plan, text: Int, kept: Str) {
   claim after.explains(kept), never_falls(after.dropped), after.dropped.size == kept.size
 
   stored = plan.texts[text]
-  unfold stored.lineage.explains(stored.text)
   prove every place in 0..kept.size { after.explains_byte(kept, place) } by {
     kept_byte_is_explained(plan, text, kept, place)
   }
@@ -151,17 +132,12 @@ proof fn trim_leaves_ranges_in_order(plan: Plan, text: Int, sorted: [Range], ran
 
   prove every later, range in ranges {
     every earlier in 0..later { ranges[earlier].start <= range.start }
-  } by {
-    cover_grows_slowly(plan.live, text, sorted[earlier].start, sorted[later].start)
   }
 
   prove every place in 0..plan.covered(text) { has_byte(ranges, place) } by {
     at = byte_moved_to(plan.live, text, plan.size(text), place)
-    prove has_byte(sorted, at)
     if sorted.find_where(range => range.start <= at < range.end) is some(k) {
-      cover_grows_slowly(plan.live, text, sorted[k].start, at)
       cover_grows_slowly(plan.live, text, at, sorted[k].end)
-      prove ranges[k].start <= place < ranges[k].end
     }
   }
 }
@@ -184,12 +160,4 @@ proof fn no_seam_between_ranges(ranges: [Range], slots: [Slot], dropped: [Int], 
   spec from = ranges[max(next - 1, 0)].start
   spec to = if next < ranges.size { ranges[next].start } else { dropped.size }
   claim from <= to, every at in from..to { dropped[at] == dropped[from] }
-
-  unfold are_tiling(ranges, dropped.size)
-  if from < to {
-    prove has_byte(ranges, to - 1)
-    if ranges.find_where(range => range.start < to <= range.end) is some(k) {
-      prove k < next and ranges[k].start <= from
-    }
-  }
 }

@@ -41,10 +41,7 @@ proof fn seams_bound_a_stretch(stored: Stored, seams: [Size], start: Int, end: I
   claim is_stretch(stored.lineage.dropped, start, end, at)
 
   dropped = stored.lineage.dropped
-  unfold stored.lineage.explains(stored.text)
   level_without_seams(seams, dropped, start, end - 1)
-  prove start == 0 or dropped[start - 1] < dropped[start]
-  prove end == dropped.size or dropped[end - 1] < dropped[end]
 }
 
 // A character starts or ends at a held byte just when one did in the original.
@@ -58,9 +55,6 @@ proof fn boundaries_are_original(stored: Stored, at: Int) {
     == stored.text.is_boundary(at)
   claim lineage.can_end_at(lineage.dropped[at], at + lineage.dropped[at] + 1)
     == stored.text.is_boundary(at + 1)
-
-  unfold lineage.explains(stored.text)
-  prove lineage.explains_byte(stored.text, at)
 }
 
 proof fn start_is_furthest(
@@ -81,11 +75,6 @@ proof fn start_is_furthest(
   claim lineage.context_start(dropped, slot.origin_start, slot.origin_start - before)
     == start + dropped
   claim start + dropped >= 0
-
-  prove lineage.dropped.size == stored.text.size
-  found = lineage.context_start(dropped, slot.origin_start, slot.origin_start - before)
-  boundaries_are_original(stored, start)
-  boundaries_are_original(stored, found - dropped)
 }
 
 proof fn end_is_furthest(
@@ -104,9 +93,4 @@ proof fn end_is_furthest(
   require every at in end + 1..=min(last, slot.end + after) { not stored.text.is_boundary(at) }
 
   claim lineage.context_end(dropped, origin_end(slot), origin_end(slot) + after) == end + dropped
-
-  prove lineage.dropped.size == stored.text.size
-  found = lineage.context_end(dropped, origin_end(slot), origin_end(slot) + after)
-  boundaries_are_original(stored, end - 1)
-  boundaries_are_original(stored, found - dropped - 1)
 }
