@@ -26,7 +26,9 @@ fn main() {
 | `add(text)` | Takes over a text, and returns an `Excerpt` of all of it. |
 | `cut(excerpt, start, end)` | Returns an excerpt of an excerpt, without copying. The offsets are in bytes, from the start of the source. It fails with `:wrong_heap`, `:collected`, `:out_of_range` or `:splits_character`. |
 | `get(excerpt)` | Lends its words, or returns none if it has been collected or is another heap's. `has` just says which. |
-| `collect(roots, min_saving)` | Frees every excerpt that isn't in `roots` and every text that they don't cover, trims the texts that are worth it, and returns a `Report`. It fails with `:wrong_heap` if a root is another heap's, or else with `:collected` if one is already gone. |
+| `origin(excerpt)` | Says where it stood, as an `Origin` with a `source`, a `start` and an `end`. It returns none when `get` does. |
+| `widen(excerpt, before, after)` | Returns a new excerpt with up to that many bytes of context on each side, without copying. It fails with `:wrong_heap`, `:collected`, or `:out_of_range` for a negative amount, in that order. |
+| `collect(roots, min_saving, margin = 0)` | Frees every excerpt that isn't in `roots` and every text that they don't cover, trims the texts that are worth it, and returns a `Report`. It fails with `:wrong_heap` if a root is another heap's, or else with `:collected` if one is already gone. |
 | `size` | The bytes of text held, with shared bytes counted once. |
 
 An `Excerpt` is a small handle that you can copy and store anywhere. It stays the same when its bytes move.
@@ -37,8 +39,30 @@ A text is trimmed when the saving reaches both of the `Threshold`'s numbers: `by
 
 demo/main.stet files three quotations from a 4 MB transcript. Build and run it with `stet build demo/main.stet -o tmp/demo && tmp/demo`.
 
+## Origins and context
+```stet
+  var heap = StringHeap.new()
+  transcript = heap.add("Well, as I was saying, I never signed it. Is that thing on?")
+  quote = heap.cut(transcript, 23, 41)
+  _ = heap.collect([quote], Threshold {}, margin: 8)
+
+  // Only the margin is left, so this gets 8 bytes on each side.
+  context = heap.widen(quote, 100, 100)
+  Console.print(heap.get(context) else panic("it's new"))  // saying, I never signed it. Is that
+  origin = heap.origin(context) else panic("it's new")
+  Console.print("{origin.source == transcript}, {origin.start} to {origin.end}")  // true, 15 to 49
+```
+
+An origin's `source` is the handle that `add` returned, even if that has been collected since, and it keeps nothing alive. Its offsets are in bytes of the text as it was added.
+
+Each side of a widening stops at its amount, at the end of the original text, at the first byte that has been trimmed away, and short of a character that wouldn't fit whole. Getting less isn't a failure, and `origin` says what you got. It uses whatever the heap still holds, so give collections a margin if you need context to be there.
+
+With a `margin`, each root covers what widening it by that much on both sides would read, in the saving, the threshold and the report. **A margin applies to that collection alone,** so a later one without it trims the context away, and nothing brings that back. A margin's type, `Margin`, is any Int from 0 up. A negative one panics, so check a number from outside with `Margin.of`.
+
+An empty excerpt has an origin but no context. Widening it gives another empty one at the same place, and it keeps no text alive at any margin.
+
 ## Memory
-After a collection, the heap's own memory, beyond its texts, is at most **136 bytes for each excerpt and 160 for each text that it still holds, plus 500 bytes**. There are never more texts than excerpts then. It doesn't matter which ones survived, how many there once were, or how gradually they went. A later collection doesn't visit what's gone either.
+After a collection, the heap's own memory, beyond its texts, is at most **200 bytes for each excerpt, 256 for each text and 16 for each separate stretch that it still holds, plus 700 bytes**. There are never more texts than excerpts then. It doesn't matter which ones survived, how many there once were, or how gradually they went. A later collection doesn't visit what's gone either.
 
 ## What to watch for
 - **A text's spare capacity stays with it** until it's trimmed or freed, and `size` doesn't count that. If you've shortened a Text with `truncate`, call its `shrink_to_fit` before you add it.
@@ -47,27 +71,41 @@ After a collection, the heap's own memory, beyond its texts, is at most **136 by
 ## How it works
 Marking gathers the live ranges of each text that might be trimmed. They're sorted, and those that overlap merge into one piece. If the saving is enough, the pieces are copied end to end into one new allocation, the excerpts are pointed at it, and the old one is freed. So while a text is being trimmed, it and its kept pieces are both in memory.
 
+A trimmed text lists the seams between its stretches, and `widen` finds the nearest two by binary search. Each excerpt carries its own origin. A collection with a margin widens its roots, collects as usual and narrows them again. It has to count each text's cover afresh, as does the first collection after it, or after a widening in that text.
+
 A collection also closes the gaps in the heap's tables of excerpts and texts, and gives a table's memory back once it has halved. A handle holds a serial number and not a position, and a small directory leads from that to a bucket of one or two excerpts on average. If the survivors are bunched together, a bucket is larger, and takes a binary search.
 
 bench/main.stet, built like the demo, took about this long on one core:
 
 | Texts, all dropped | Live excerpts | Left | Trimming | Collecting again |
 |-|-|-|-|-|
-| 100 of 10 MB | 10,000 of 200 bytes | 2 MB | 30 ms | 0.2 ms |
-| One of 1 GB | 1,000,000 of 100 bytes | 95 MB | 320 ms | 25 ms |
-| One of 10 MB | 1,000,000 of 1,000 bytes, overlapping | 10 MB | 190 ms | 25 ms |
-| 1,000,000 of 200 bytes | 1,000,000 of 50 bytes | 50 MB | 190 ms | 60 ms |
+| 100 of 10 MB | 10,000 of 200 bytes | 2 MB | 22 ms | 0.2 ms |
+| One of 1 GB | 1,000,000 of 100 bytes | 95 MB | 210 ms | 18 ms |
+| One of 10 MB | 1,000,000 of 1,000 bytes, overlapping | 10 MB | 110 ms | 18 ms |
+| 1,000,000 of 200 bytes | 1,000,000 of 50 bytes | 50 MB | 140 ms | 45 ms |
 
-Those excerpts are named in the order that they were made. In bench/scattered.stet, a million shuffled survivors take about 150 ms to collect again, and 250 ms to `get`.
+Those excerpts are named in the order that they were made. In bench/scattered.stet, a million shuffled survivors take about 80 ms to collect again, and as long to `get`. In bench/context.stet, a million stretches of one text take about 80 ms to collect with a margin, and 90 ms to widen.
 
 ## What's proved
 These hold for every heap, whatever calls built it. The claims are on `StringHeap` and its calls, and meaning.stet defines their terms.
 
-**A collection**
+**Origins**
+- A live excerpt reads exactly what stood between its origin's offsets in the text that its source was added with, so words that were apart are never joined. Any other excerpt has no origin.
+- An excerpt's origin never changes while it's live.
+- `add` makes a new source, whose origin is all of its own text. A cut's origin is that range of the origin that it was cut from.
+
+**Widening**
+- Each side reaches as far as it can within its amount, over whole characters that are still held with nothing trimmed away between. An empty excerpt stays as it is.
+- The result is a new excerpt of the same source, which includes the first and shares its bytes. `size` stays the same, and every other excerpt reads as before.
+- `widen` succeeds exactly when the excerpt is the heap's own and live and neither amount is negative, and otherwise names the right problem and changes nothing. It always ends.
+- Only a collection can change how far an excerpt widens.
+
+**A collection**, where each root covers what widening it by the margin would read
 - Every root reads exactly the same bytes afterward.
+- Widening a root by no more than the margin gives the same origin afterward, and so the same words.
 - Any two roots share just the bytes that they shared before, and `size` never rises.
 - A text that the roots partly cover is trimmed exactly when its saving reaches both of the threshold's numbers, and then keeps only the covered bytes, each once. A text that they don't cover is freed.
-- So with `Threshold {}`, `size` is at most the roots' lengths added up.
+- So with `Threshold {}`, `size` is at most the roots' lengths added up, plus twice the margin for each.
 - Every excerpt that isn't a root is gone. It stays gone through all later calls on that heap, even when another takes its place.
 - The table of excerpts is left with no more entries than there are roots, and the table of texts with no more than that. The directory has at most one entry more than the table of excerpts.
 - Every number in the `Report` is exact, and `bytes_recovered` is how much `size` fell.
@@ -78,20 +116,21 @@ These hold for every heap, whatever calls built it. The claims are on `StringHea
 - `add` returns a new excerpt that reads the text, and `size` grows by the text's size.
 - `cut` succeeds exactly when its source is the heap's own and live, and the range is valid, and otherwise names the right problem and changes nothing. The new excerpt reads that range from the source's own bytes, and `size` stays the same.
 - After an `add` or a `cut`, every other excerpt reads as before.
-- `get` returns words exactly when `has` is true, and never panics.
+- `get` returns words exactly when `has` is true. Neither it nor `origin` ever panics.
 - A heap's id never changes, and every excerpt that it makes carries it. An excerpt with any other id reads nothing.
 
 **Where the proofs stop.** They count bytes of text and entries in tables, and say nothing about allocations, spare capacity, time or running out of memory. They rely on the claims of Stet's own libraries, such as its sort and its bit set. That two heaps have different ids rests on `Random`, so a fake one that repeats itself can confuse them.
 
 ## What's checked at run time
-`add` and `cut` panic if a heap runs out of its 2^63 serial numbers, and `add` does if `size` would pass 2^56. `cut` is proved to have no panic outside the helper that numbers and stores the new excerpt.
+`add`, `cut` and `widen` panic if a heap runs out of its 2^63 serial numbers, and `add` does if `size` would pass 2^56. `cut` and `widen` are proved to have no panic outside the helper that numbers and stores the new excerpt. A margin is checked as it's passed, unless the compiler can see that it isn't negative.
 
 ## What's only tested
 - Heaps get different ids, and only `new` needs `Random` (tests/two_heaps.tests). A program that copies a heap doesn't compile (test/no-copies.sh).
 - The memory of a trimmed or freed text really leaves the process (test/gives-memory-back.sh). For texts of a few megabytes or less, Stet's allocator takes a second or two to return it.
-- `add`, `cut` and `get` copy no text, a trim allocates its kept bytes once, and a text below the threshold isn't copied (tests/memory.tests).
-- A table's memory follows its number of entries, which gives the bound above (compact_list.tests). A few survivors of millions of excerpts leave under 10 MB resident (test/tables-shrink.sh), and a later collection allocates only in proportion to its roots (tests/memory.tests).
-- `add`, and the helper that it shares with `cut`, don't panic for any other reason.
+- `add`, `cut`, `widen` and `get` copy no text, a trim allocates its kept bytes once, and a text below the threshold isn't copied (tests/memory.tests).
+- A table's memory follows its number of entries, and a text has room for just its own seams, which gives the bound above (compact_list.tests and excerpts.tests). A few survivors of millions of excerpts leave under 10 MB resident (test/tables-shrink.sh), and a later collection allocates only in proportion to its roots (tests/memory.tests).
+- `add`, and the helper that it shares with `cut` and `widen`, don't panic for any other reason.
 - The sizes in the table above run to the right result (test/real-size.sh). No test checks their times.
+- Widening doesn't scan the stretches: a million widenings among a million of them take under 5 seconds, and one survivor of those leaves under 10 MB resident (test/many-stretches.sh).
 
 As a check on the claims themselves, tests/model.tests compares the heap with a separate model that flags each byte, over random histories, of one heap and of several that are given each other's excerpts.
