@@ -16,6 +16,8 @@ None.
 10. An excerpt always reads exactly what stood between its origin's offsets in the text that I added. Words that were apart are never joined.
 11. An excerpt's origin never changes while it's live.
 12. Widening a root by no more than the margin reads the same words after that collection as before it.
+13. Every match reads exactly the phrase.
+14. A search changes no excerpt that I already have.
 
 ## Other rules that a user would notice
 - The heap holds UTF-8 text. Even an empty cut is refused in the middle of a character.
@@ -33,3 +35,6 @@ None.
 - Each side of a widening stops at its amount, at the end of the original text, at the first byte that has been trimmed away, and short of a character that wouldn't fit whole. It uses any bytes that the heap still holds, and getting less isn't a failure.
 - With a margin, each root covers what widening it by the margin would read, in the saving, the threshold and the report. A margin applies to that collection alone.
 - A negative amount fails with `:out_of_range`, even for an empty excerpt. A negative margin is the caller's mistake, which its type rules out, as a `Threshold`'s does.
+- A search lists each place where the phrase stood and all its bytes are still held, once, by the order that the texts were added and then from first to last. Matches may overlap, and an empty phrase has none.
+- Words that a trim has put side by side never match as one phrase, and nor do the end of one text and the start of the next.
+- A match is a new excerpt like any other. It isn't a root until it's named as one, and there's no limit on how many a search makes.
