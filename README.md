@@ -62,7 +62,7 @@ With a `margin`, each root covers what widening it by that much on both sides wo
 An empty excerpt has an origin but no context. Widening it gives another empty one at the same place, and it keeps no text alive at any margin.
 
 ## Memory
-After a collection, the heap's own memory, beyond its texts, is at most **200 bytes for each excerpt, 256 for each text and 16 for each separate stretch that it still holds, plus 700 bytes**. There are never more texts than excerpts then. It doesn't matter which ones survived, how many there once were, or how gradually they went. A later collection doesn't visit what's gone either.
+After a collection, the heap's own memory, beyond its texts, is at most **200 bytes for each excerpt, 320 for each text and 24 for each separate stretch that it still holds, plus 700 bytes**. There are never more texts than excerpts then. It doesn't matter which ones survived, how many there once were, or how gradually they went. A later collection doesn't visit what's gone either.
 
 ## What to watch for
 - **A text's spare capacity stays with it** until it's trimmed or freed, and `size` doesn't count that. If you've shortened a Text with `truncate`, call its `shrink_to_fit` before you add it.

@@ -408,7 +408,7 @@ fn sweep_texts(
     if tally.excerpt_count == 0 {
       report.texts_freed += 1
       report.bytes_recovered += stored.text.size
-      stored = Stored { text: "", excerpt_count: 0, covered: 0 }
+      stored = Stored("", stored.source)
       continue
     }
 
@@ -520,6 +520,7 @@ fn trim(
   }
 
   proof trim_leaves_ranges_in_order(plan, text, sorted, ranges)
+  stored.dropped_at_start = slots.at(ranges[0].slot).dropped_before()
   seams = find_seams(ranges, slots.items, proof_only(stored.lineage.dropped))
   stored.boxed_seams = if seams.is_empty() { none } else { Box.of(seams) }
 }

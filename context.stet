@@ -14,7 +14,7 @@ fn with_context(texts: [Stored], slot: Slot, before: Margin, after: Margin) -> S
   if slot.is_empty() { return slot }
 
   stored = texts[slot.text]
-  (first, last) = stored.stretch_at(slot.start)
+  Stretch { start: first, end: last, .. } = stored.stretch_at(slot.start)
   var start = slot.start - min(before, slot.start - first)
   var end = slot.end + min(after, last - slot.end)
   spec lowest = start
@@ -36,18 +36,21 @@ fn with_context(texts: [Stored], slot: Slot, before: Margin, after: Margin) -> S
   slot.spanning(start - slot.start, end - slot.start)
 }
 
-// Returns the start and the end of the stretch that has this byte.
-fn Stored.stretch_at(self, at: Size) -> (Size, Size) {
+// Where a stretch is stored, and how many bytes of the original have been trimmed away before it.
+data Stretch { start: Size, end: Size, dropped: Size }
+
+// Returns the stretch that has this byte.
+fn Stored.stretch_at(self, at: Size) -> Stretch {
   proved require at < @text.size
   claim never panics
-  claim result.0 <= at < result.1, is_stretch(@lineage.dropped, result.0, result.1, at)
+  claim result.start <= at < result.end, is_stretch(@lineage.dropped, result.start, result.end, at)
 
   seams = seams_in(@boxed_seams)
-  next = seams.partition_point(seam => seam <= at)
-  start = if next == 0 { 0 } else { seams[next - 1] }
-  end = if next == seams.size { @text.size } else { seams[next] }
-  proof seams_bound_a_stretch(self, seams, start, end, at)
-  (start, end)
+  next = seams.partition_point(seam => seam.at <= at)
+  opening = if next == 0 { Seam { at: 0, dropped: @dropped_at_start } } else { seams[next - 1] }
+  end = if next == seams.size { @text.size } else { seams[next].at }
+  proof seams_bound_a_stretch(self, seams, opening.at, end, at)
+  Stretch { start: opening.at, end, dropped: opening.dropped }
 }
 
 // Where a root lies within its context, from the context's start.
@@ -128,21 +131,23 @@ fn forget_covers(edit texts: CompactList<Stored>) {
 // Lists the seams of a text that has just been trimmed to these ranges, which are sorted. Two
 // ranges are in the same stretch just when they've lost as many bytes before them, which finds the
 // seams of earlier trims too.
-fn find_seams(ranges: [Range], slots: [Slot], counts: ProofOnly<List<Int>>) -> List<Size> {
+fn find_seams(ranges: [Range], slots: [Slot], counts: ProofOnly<List<Int>>) -> List<Seam> {
   proved require ranges.size > 0, are_tiling(ranges, counts.size), never_falls(counts)
   proved require every range in ranges { is_range_in_place(range, slots, counts) }
   claim never panics
   claim are_seams_of(result, counts)
 
-  var seams = List<Size>(), dropped = slots[ranges[0].slot].dropped_before()
+  var seams = List<Seam>(), dropped = slots[ranges[0].slot].dropped_before()
   for done, range in ranges {
     invariant dropped == counts[ranges[max(done - 1, 0)].start]
     invariant are_seams_up_to(seams, counts, ranges[max(done - 1, 0)].start)
 
     proof no_seam_between_ranges(ranges, slots, counts, done)
     slot = slots[range.slot]
-    if slot.dropped_before() != dropped { seams.push(slot.start) }
-    dropped = slot.dropped_before()
+    if slot.dropped_before() != dropped {
+      dropped = slot.dropped_before()
+      seams.push(Seam { at: slot.start, dropped })
+    }
   }
 
   seams.shrink_to_fit()

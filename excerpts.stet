@@ -67,8 +67,13 @@ fn Slot.spanning(self, start: Int, end: Int) -> Slot {
 type Stored {
   text: Text,
 
+  // Where its bytes stood: the handle that it was added with, and how many bytes have been trimmed
+  // away before its first stretch. The slots can't say, since a stretch may outlive its excerpts.
+  source: Serial,
+  dropped_at_start: Size = 0,
+
   // Most texts have no seams, and the box keeps their entries small.
-  boxed_seams: Box<List<Size>>? = none,
+  boxed_seams: Box<List<Seam>>? = none,
 
   // The excerpts that point into the text, leaving out empty ones.
   excerpt_count: Size,
@@ -77,12 +82,23 @@ type Stored {
   // this as it is.
   covered: Size,
 
-  lineage: ProofOnly<Lineage> = proof_only(Lineage { original: [], dropped: [] }),
+  lineage: ProofOnly<Lineage>,
 }
   claim @lineage.explains(@text), are_seams_of(seams_in(@boxed_seams), @lineage.dropped)
 
-// Where a trim has put two stretches end to end that were apart in the original, in order.
-fn seams_in(boxed: Box<List<Size>>?) -> [Size] {
+// A whole text, as it is when it's added with one excerpt of all of it.
+fn Stored.new(take text: Text, source: Serial) -> Stored {
+  size = text.size
+  lineage: ProofOnly<Lineage> = proof_only(untrimmed(text))
+  Stored { text, source, excerpt_count: Int(size > 0), covered: size, lineage }
+}
+
+// Where a trim has put two stretches end to end that were apart in the original. `dropped` counts
+// all the bytes that have been trimmed away before the second one.
+data Seam { at: Size, dropped: Size }
+
+// They're in order.
+fn seams_in(boxed: Box<List<Seam>>?) -> [Seam] {
   if boxed is some(seams) { seams.value } else { [] }
 }
 
@@ -189,13 +205,12 @@ pub fn StringHeap.add(edit self, take text: Text) -> Excerpt {
   end = text.size
   @size += end
   position = @texts.items.size
-  lineage: ProofOnly<Lineage> = proof_only(untrimmed(text))
-  @originals = proof_only(@originals.with_entry(@next_serial, text.bytes))
-  @texts.push(Stored { text, excerpt_count: Int(end > 0), covered: end, lineage })
+  serial = @next_serial
+  @originals = proof_only(@originals.with_entry(serial, text.bytes))
+  @texts.push(Stored(text, serial))
 
   // A freed text's position is reused, but only empty excerpts can still name it.
   prove every slot in @slots.items { not points_into(slot, position) }
-  serial = @next_serial
   whole = Slot { serial, text: position, start: 0, end, source: serial, origin_start: 0 }
   new_excerpt(@id, edit @slots, edit @next_serial, whole)
 }

@@ -178,10 +178,11 @@ test "excerpts are found across gaps of any size in their serial numbers" {
 }
 
 // README.md's bound is four places in each table, as compact_list.tests checks, and one bucket.
-test "a slot takes 48 bytes, a text 64 and a bucket 8" {
-  var slots = List<Slot>(), texts = List<Stored>(), starts = List<Size>()
+test "a slot takes 48 bytes, a text 80, a seam 16 and a bucket 8" {
+  var slots = List<Slot>(), texts = List<Stored>(), seams = List<Seam>(), starts = List<Size>()
   expect sim.bytes_allocated(() => slots.reserve(1000)) == 48_000
-  expect sim.bytes_allocated(() => texts.reserve(1000)) == 64_000
+  expect sim.bytes_allocated(() => texts.reserve(1000)) == 80_000
+  expect sim.bytes_allocated(() => seams.reserve(1000)) == 16_000
   expect sim.bytes_allocated(() => starts.reserve(1000)) == 8000
 }
 
@@ -196,6 +197,21 @@ test "a text has a place for each seam between the stretches that it holds, and 
   _ = heap.collect(words[..kept], any_saving)
   expect seams_in(heap.texts.at(0).boxed_seams).size == kept - 1
   if edit heap.texts.at(0).boxed_seams is some(seams) {
-    expect kept > 1 and sim.bytes_allocated(() => seams.value.push(0)) > 0
+    expect kept > 1 and sim.bytes_allocated(() => seams.value.push(seams.value[0])) > 0
   }
+}
+
+test "a text knows where each of its stretches stood, even one that no excerpt covers" {
+  var heap = StringHeap.new()
+  _ = heap.add("No comment.")
+  denial = heap.add("I did not take the money")
+  (did, money) = (heap.cut(denial, 2, 5), heap.cut(denial, 19, 24))
+  _ = heap.collect([heap.cut(denial, 1, 9), heap.cut(denial, 15, 24), did, money], any_saving)
+  _ = heap.collect([did, money], any_saving)
+  _ = heap.collect([each(did, money)], Threshold { bytes: 100 })
+
+  stored = heap.texts.at(0)
+  expect stored.text == "didmoney" and stored.source == denial.serial
+  expect stored.stretch_at(2) == Stretch { start: 0, end: 3, dropped: 2 }
+  expect stored.stretch_at(3) == Stretch { start: 3, end: 8, dropped: 16 }
 }

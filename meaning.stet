@@ -51,11 +51,23 @@ spec fn never_falls(counts: [Int]) -> Bool {
 }
 
 // There's a seam wherever something was trimmed away between two bytes, and nowhere else.
-spec fn are_seams_of(seams: [Size], dropped: [Int]) -> Bool {
+spec fn are_seams_of(seams: [Seam], dropped: [Int]) -> Bool {
   opaque
-  seams.is_sorted()
-    and (every seam in seams { 0 < seam < dropped.size })
-    and every at in 1..dropped.size { seams.has(at) == (dropped[at - 1] != dropped[at]) }
+  are_rising(seams)
+    and (every seam in seams {
+      0 < seam.at < dropped.size and seam.dropped == dropped[seam.at]
+    })
+    and every at in 1..dropped.size { has_seam(seams, at) == (dropped[at - 1] != dropped[at]) }
+}
+
+spec fn are_rising(seams: [Seam]) -> Bool {
+  every later, seam in seams {
+    every earlier in 0..later { seams[earlier].at <= seam.at }
+  }
+}
+
+spec fn has_seam(seams: [Seam], at: Int) -> Bool {
+  any seam in seams { seam.at == at }
 }
 
 // A slot's bytes are in one stretch, and stood where its origin says.

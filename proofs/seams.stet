@@ -142,11 +142,11 @@ proof fn trim_leaves_ranges_in_order(plan: Plan, text: Int, sorted: [Range], ran
   }
 }
 
-spec fn are_seams_up_to(seams: [Size], dropped: [Int], last: Int) -> Bool {
+spec fn are_seams_up_to(seams: [Seam], dropped: [Int], last: Int) -> Bool {
   0 <= last < dropped.size
-    and seams.is_sorted()
-    and (every seam in seams { 0 < seam <= last })
-    and every at in 1..=last { seams.has(at) == (dropped[at - 1] != dropped[at]) }
+    and are_rising(seams)
+    and (every seam in seams { 0 < seam.at <= last and seam.dropped == dropped[seam.at] })
+    and every at in 1..=last { has_seam(seams, at) == (dropped[at - 1] != dropped[at]) }
 }
 
 // The byte before a range belongs to an earlier one, which lies in one stretch.

@@ -24,20 +24,20 @@ spec fn is_context_of(context: Slot, slot: Slot, before: Int, after: Int) -> Boo
       <= slot.end + after
 }
 
-proof fn level_without_seams(seams: [Size], dropped: [Int], start: Int, last: Int) {
+proof fn level_without_seams(seams: [Seam], dropped: [Int], start: Int, last: Int) {
   require are_seams_of(seams, dropped), 0 <= start <= last < dropped.size
-  require every seam in seams { seam <= start or seam > last }
+  require every seam in seams { seam.at <= start or seam.at > last }
   decreases last - start
   claim dropped[start] == dropped[last]
 
   if start < last { level_without_seams(seams, dropped, start, last - 1) }
 }
 
-proof fn seams_bound_a_stretch(stored: Stored, seams: [Size], start: Int, end: Int, at: Int) {
+proof fn seams_bound_a_stretch(stored: Stored, seams: [Seam], start: Int, end: Int, at: Int) {
   require are_seams_of(seams, stored.lineage.dropped)
   require 0 <= start <= at < end <= stored.text.size
-  require start == 0 or seams.has(start), end == stored.text.size or seams.has(end)
-  require every seam in seams { seam <= start or seam >= end }
+  require start == 0 or has_seam(seams, start), end == stored.text.size or has_seam(seams, end)
+  require every seam in seams { seam.at <= start or seam.at >= end }
   claim is_stretch(stored.lineage.dropped, start, end, at)
 
   dropped = stored.lineage.dropped
