@@ -7,6 +7,7 @@ pub module
 part directory
 part collector
 part context
+part search
 part meaning
 part proofs/marking
 part proofs/sweeping
@@ -20,6 +21,7 @@ part proofs/origins
 import bitset { BitSet }
 import clock { random_id }
 import ./compact_list { CompactList, marking_is_filtering }
+import ./occurrences { occurrences }
 import ./ranges { Range, covered_before, covered_size, pack }
 import ./threshold
 

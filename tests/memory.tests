@@ -20,6 +20,13 @@ test "adding, cutting, widening and reading copy no text" {
   expect allocated < bookkeeping
 }
 
+test "a search copies neither the text nor the phrase" {
+  var heap = StringHeap.new()
+  _ = heap.add("x".repeat(transcript_size))
+  phrase = "x".repeat(transcript_size - 9)
+  expect sim.bytes_allocated(() => { expect heap.search(phrase).size == 10 }) < bookkeeping
+}
+
 test "a trim copies overlapping excerpts once, and a refused one copies nothing" {
   var heap = StringHeap.new()
   transcript = heap.add("x".repeat(transcript_size))

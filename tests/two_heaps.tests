@@ -58,6 +58,7 @@ fn file_quotation(edit heap: StringHeap) -> Bool uses nothing {
   quote = heap.cut(heap.add("I deny it"), 2, 6)
   _ = heap.collect([quote], Threshold {})
   _ = heap.origin(heap.widen(quote, 1, 1))
+  _ = heap.search("en")
   heap.has(quote) and heap.get(quote) == "deny"
 }
 
