@@ -49,6 +49,22 @@ fn Model.widened(self, quote: Quote, before: Int, after: Int) -> Quote {
   wider
 }
 
+// Tries every offset of every original, and returns the number and offset of each that matches.
+fn Model.places_of(self, phrase: Str) -> List<(Size, Size)> {
+  var places = List<(Size, Size)>()
+  if phrase.is_empty() { return places }
+
+  for number, original in @originals {
+    for start in 0..original.text.size {
+      end = start + phrase.size
+      if original.text.slice(start, end) != phrase { continue }
+      if original.is_held[start..end].all(held => held) { places.push((number, start)) }
+    }
+  }
+
+  places
+}
+
 fn Model.covered_bytes(self, original: Size, margin: Int) -> List<Bool> {
   var is_covered = List.filled(@originals[original].text.size, false)
   for quote in @quotes {
@@ -148,6 +164,17 @@ fn Pair.widen(edit self, quote: Quote, before: Int, after: Int) {
   }
 }
 
+fn Pair.search(edit self, phrase: Str) {
+  matches = @heap.search(phrase)
+  places = @model.places_of(phrase)
+  expect matches.size == places.size
+  for i, (original, start) in places {
+    handle = matches[i]
+    expect @model.quotes.all(other => other.handle != handle)
+    @model.quotes.push(Quote { handle, owner: @number, original, start, end: start + phrase.size })
+  }
+}
+
 fn Pair.collect(edit self, roots: [Quote], threshold: Threshold, margin: Int) {
   handles = roots.map(root => root.handle)
   if roots.any(root => root.owner != @number) {
@@ -186,6 +213,20 @@ fn random_text(edit rng: random.Rng, char_count: Size) -> Text {
   text
 }
 
+// Takes a few characters of a text, either as it was added, or with what's still held of it end to
+// end. So the phrase may have been trimmed away, or be made of words that were apart.
+fn Model.random_phrase(self, edit rng: random.Rng) -> Text {
+  original = rng.choice(@originals) else return ""
+  is_as_added = rng.chance(0.5)
+  var chars = List<Char>(), at = 0
+  for char in original.text.chars {
+    if is_as_added or original.is_held[at] { chars.push(char) }
+    at += char.utf8_size()
+  }
+
+  Text.from_chars(chars[rng.below(chars.size + 1)..].first_items(1 + rng.below(6)))
+}
+
 fn random_amount(edit rng: random.Rng) -> Int {
   if rng.chance(0.15) { Int.max_value() } else { rng.below(7) }
 }
@@ -194,6 +235,8 @@ fn random_amount(edit rng: random.Rng) -> Int {
 fn Pair.take_random_step(edit self, edit rng: random.Rng, foreign: [Quote]) {
   live = @model.quotes.filter(quote => quote.is_live)
   if live.is_empty() or rng.chance(0.1) { return @add(random_text(edit rng, rng.below(30))) }
+
+  if rng.chance(0.1) { return @search(@model.random_phrase(edit rng)) }
 
   // Now and then a step names an excerpt that may have been collected, or be another heap's.
   all = @model.quotes + foreign
@@ -256,6 +299,26 @@ test "a text in many stretches agrees with the model" (seed: u32) {
   pair.collect(cuts, Threshold {}, rng.below(3))
   for _ in 0..30 {
     pair.take_random_step(edit rng, [])
+    pair.expect_agreement([])
+  }
+}
+
+// In the texts above a phrase seldom occurs twice, and here its matches overlap and meet at seams.
+test "searches of texts that repeat themselves agree with the model" (seed: u32) {
+  var rng = random.new(seed), pair = Pair { number: 0, heap: StringHeap.new() }
+  for _ in 0..3 {
+    pair.add(List.filled_by(20, _ => if rng.chance(0.7) { "no" } else { "é" }).join(""))
+  }
+
+  for _ in 0..8 {
+    pair.search(pair.model.random_phrase(edit rng))
+    pair.expect_agreement([])
+
+    // Keeping every excerpt shows whether the collection notices what the matches now cover.
+    keeps_all = rng.chance(0.5)
+    roots = pair.model.quotes.filter(quote => quote.is_live and (keeps_all or rng.chance(0.5)))
+    margin = if rng.chance(0.3) { rng.below(4) } else { 0 }
+    pair.collect(roots, Threshold { percent: rng.below(60) }, margin)
     pair.expect_agreement([])
   }
 }
