@@ -1,0 +1,86 @@
+// Times searches of large heaps, and checks what they find.
+import excerpts { Excerpt, Origin, StringHeap, Threshold }
+import ./resident { wait_for_resident }
+
+// Comparing a long phrase at every match, or scanning the tables for each, would take minutes.
+const search_limit = 5s
+
+// Searches, checks how many matches there are and where the last one stood, and returns that one.
+fn timed_search(
+  edit heap: StringHeap,
+  name: Str,
+  phrase: Str,
+  count: Int,
+  last: Origin,
+) -> Excerpt {
+  size = heap.size
+  start = Clock.monotonic()
+  matches = heap.search(phrase)
+  elapsed = Clock.monotonic() - start
+  Console.print("  {name} {elapsed.ms()} ms")
+  if elapsed > search_limit { panic("a search took too long") }
+  if matches.size != count or heap.size != size { panic("a search found the wrong places") }
+
+  found = matches[count - 1]
+  if heap.get(found) != phrase or heap.origin(found) != last { panic("the last match is wrong") }
+  found
+}
+
+fn one_match() {
+  var heap = StringHeap.new()
+  source = heap.add("word ".repeat(20_000_000) + "never")
+  last = Origin { source, start: 100_000_000, end: 100_000_005 }
+  _ = timed_search(edit heap, "one match in 100 MB", "never", 1, last)
+
+  // All but the end of this phrase matches at every word.
+  phrase = "word ".repeat(200_000) + "never"
+  _ = timed_search(edit heap, "a 1 MB near miss", phrase, 1, Origin { ..last, start: 99_000_000 })
+}
+
+fn many_matches() {
+  var heap = StringHeap.new()
+  source = heap.add("word ".repeat(1_000_000))
+  last = Origin { source, start: 4_999_995, end: 4_999_999 }
+  word = timed_search(edit heap, "a million matches", "word", 1_000_000, last)
+
+  _ = heap.collect([word], Threshold {})
+  wait_for_resident("the last match", resident => resident < 10_000_000)
+  if heap.size != 4 or heap.origin(word) != last { panic("the last match changed") }
+}
+
+fn overlapping_matches() {
+  var heap = StringHeap.new()
+  source = heap.add("no, ".repeat(2_000_000))
+  last = Origin { source, start: 4_000_000, end: 8_000_000 }
+  _ = timed_search(
+    edit heap,
+    "a million overlaps of 4 MB",
+    "no, ".repeat(1_000_000),
+    1_000_001,
+    last,
+  )
+}
+
+fn many_stretches() {
+  var heap = StringHeap.new()
+  source = heap.add("word ".repeat(1_000_000))
+  _ = heap.collect(heap.search("word"), Threshold {})
+  last = Origin { source, start: 4_999_996, end: 4_999_998 }
+  _ = timed_search(edit heap, "a million stretches", "or", 1_000_000, last)
+  if not heap.search("dw").is_empty() { panic("words that were apart were joined") }
+}
+
+fn many_texts() {
+  var heap = StringHeap.new()
+  for _ in 1..1_000_000 { _ = heap.add("No comment.") }
+  last = Origin { source: heap.add("No comment."), start: 3, end: 10 }
+  _ = timed_search(edit heap, "a million texts", "comment", 1_000_000, last)
+}
+
+fn main() {
+  one_match()
+  many_matches()
+  overlapping_matches()
+  many_stretches()
+  many_texts()
+}
