@@ -120,6 +120,7 @@ pub fn StringHeap.collect(
   report = collect_with_margin(edit @texts, edit @slots, min_saving, margin, proof_only(plan))
   @size -= report.bytes_recovered
   proof kept_slots_keep_originals(@slots.items, @texts.items, live, plan.texts, @originals)
+  proof texts_stay_as_added(@texts.items, plan.texts, @originals)
 
   prove every excerpt: Excerpt {
     @get(excerpt) == (if roots.has(excerpt) { (old self).get(excerpt) } else { none })
@@ -192,6 +193,7 @@ fn collect_with_margin(
   claim are_readable(slots.items, texts.items), are_accounted_for(texts.items, slots.items)
   claim are_kept(slots.items, texts.items, live, plan.texts), all_share_alike(slots.items, live)
   claim keep_contexts(slots.items, texts.items, live, plan.texts, margin)
+  claim keep_sources(texts.items, plan.texts)
 
   spans = add_margins(edit texts, edit slots, margin)
   spec with_margins = Plan { ..plan, texts: texts.items }
@@ -200,6 +202,7 @@ fn collect_with_margin(
   spec (kept, contexts) = (texts.items, slots.items)
   remove_margins(edit texts, edit slots, spans)
   proof plan_ignores_caches(plan, with_margins, texts.items, kept, report)
+  proof sources_ignore_caches(texts.items, kept, with_margins.texts, plan.texts)
   prove every i, slot in slots.items {
     is_readable(slot, texts.items) and is_kept(slot, texts.items, live[i], plan.texts)
   } by {
@@ -232,7 +235,7 @@ fn collect_texts(
   claim plan.is_met(texts.items, result)
   claim are_readable(slots.items, texts.items), are_accounted_for(texts.items, slots.items)
   claim are_kept(slots.items, texts.items, plan.live, plan.texts)
-  claim all_share_alike(slots.items, plan.live)
+  claim all_share_alike(slots.items, plan.live), keep_sources(texts.items, plan.texts)
 
   var marks = mark_texts(texts.items, slots.items, min_saving, plan)
   report = sweep_texts(edit texts, edit slots, marks.tallies, edit marks.ranges, min_saving, plan)
@@ -245,6 +248,7 @@ fn collect_texts(
   proof sizes_are_as_planned(plan, swept)
   proof slots_share_alike(plan, swept, moved, slots.items)
   proof slots_are_kept(plan, swept, moved, slots.items)
+  proof kept_texts_keep_sources(swept, plan.texts, swept.size)
   report
 }
 
@@ -520,6 +524,7 @@ fn trim(
   }
 
   proof trim_leaves_ranges_in_order(plan, text, sorted, ranges)
+  proof first_range_starts_the_text(ranges, stored.text.size)
   stored.dropped_at_start = slots.at(ranges[0].slot).dropped_before()
   seams = find_seams(ranges, slots.items, proof_only(stored.lineage.dropped))
   stored.boxed_seams = if seams.is_empty() { none } else { Box.of(seams) }

@@ -44,6 +44,7 @@ fn Stored.stretch_at(self, at: Size) -> Stretch {
   proved require at < @text.size
   claim never panics
   claim result.start <= at < result.end, is_stretch(@lineage.dropped, result.start, result.end, at)
+  claim result.dropped == @lineage.dropped[at]
 
   seams = seams_in(@boxed_seams)
   next = seams.partition_point(seam => seam.at <= at)

@@ -17,6 +17,7 @@ part proofs/seams
 part proofs/widening
 part proofs/margins
 part proofs/origins
+part proofs/searching
 
 import bitset { BitSet }
 import clock { random_id }
@@ -87,11 +88,12 @@ type Stored {
   lineage: ProofOnly<Lineage>,
 }
   claim @lineage.explains(@text), are_seams_of(seams_in(@boxed_seams), @lineage.dropped)
+  claim @source == @lineage.source, @text.size == 0 or @lineage.dropped.get(0) == @dropped_at_start
 
 // A whole text, as it is when it's added with one excerpt of all of it.
 fn Stored.new(take text: Text, source: Serial) -> Stored {
   size = text.size
-  lineage: ProofOnly<Lineage> = proof_only(untrimmed(text))
+  lineage: ProofOnly<Lineage> = proof_only(untrimmed(source, text))
   Stored { text, source, excerpt_count: Int(size > 0), covered: size, lineage }
 }
 
@@ -129,6 +131,7 @@ pub unique type StringHeap {
   claim are_readable(@slots.items, @texts.items)
   claim are_accounted_for(@texts.items, @slots.items)
   claim are_from_originals(@slots.items, @texts.items, @originals)
+  claim are_as_added(@texts.items, @originals)
   claim every serial: Int {
     if @originals.has(serial) { serial < @next_serial }
   }

@@ -23,9 +23,11 @@ spec fn words_at(texts: [Stored], slot: Slot) -> Str? {
 
 // Where a text's bytes came from. For each byte that it still has, `dropped` counts those of the
 // original that have been trimmed away before it. Bytes with the same count are one stretch.
-spec data Lineage { original: List<u8>, dropped: List<Int> }
+spec data Lineage { source: Int, original: List<u8>, dropped: List<Int> }
 
-spec fn untrimmed(text: [u8]) -> Lineage { Lineage { original: text, dropped: text.map(_ => 0) } }
+spec fn untrimmed(source: Int, text: [u8]) -> Lineage {
+  Lineage { source, original: text, dropped: text.map(_ => 0) }
+}
 
 // The text is some of the original's characters, whole and in order.
 spec fn Lineage.explains(self, text: [u8]) -> Bool {
@@ -142,11 +144,24 @@ spec fn are_from_originals(
     originals.get(slot.source) is some(original)
       and origin_end(slot) <= original.size
       and (slot.start == slot.end or lineage_of(texts, slot).original == original)
+      and (slot.start == slot.end or lineage_of(texts, slot).source == slot.source)
+  }
+}
+
+// Each text is what's left of the one that its source was added with, and they're in that order.
+spec fn are_as_added(texts: [Stored], originals: SpecMap<Int, List<u8>>) -> Bool {
+  have_rising_sources(texts)
+    and every stored in texts { originals.get(stored.source) == stored.lineage.original }
+}
+
+spec fn have_rising_sources(texts: [Stored]) -> Bool {
+  every later, stored in texts {
+    every earlier in 0..later { texts[earlier].source < stored.source }
   }
 }
 
 spec fn lineage_of(texts: [Stored], slot: Slot) -> Lineage {
-  if slot.text < texts.size { texts[slot.text].lineage } else { untrimmed([]) }
+  if slot.text < texts.size { texts[slot.text].lineage } else { untrimmed(0, []) }
 }
 
 spec fn StringHeap.text_added(self, source: Excerpt) -> [u8]? {
@@ -304,7 +319,7 @@ spec fn Plan.is_kept_as(self, text: Int, kept: Str) -> Bool {
 }
 
 spec fn Plan.lineage_after(self, text: Int) -> Lineage {
-  was = @texts.get(text)?.lineage else return untrimmed([])
+  was = @texts.get(text)?.lineage else return untrimmed(0, [])
   if not @trims(text) { return was }
   Lineage { ..was, dropped: dropped_after(was.dropped, @live, text, @size(text)) }
 }

@@ -147,6 +147,7 @@ spec fn is_kept(slot: Slot, texts: [Stored], was: Slot, old_texts: [Stored]) -> 
     and words_at(texts, slot) == words_at(old_texts, was)
     and (slot.start == slot.end
       or (lineage_of(texts, slot).original == lineage_of(old_texts, was).original
+        and lineage_of(texts, slot).source == lineage_of(old_texts, was).source
         and gains_nothing(
           lineage_of(texts, slot),
           slot.origin_start - slot.start,

@@ -142,3 +142,42 @@ proof fn root_widens_alike(
 
   claim widens_alike(heap, before, root, margin)
 }
+
+spec fn is_same_original(stored: Stored, was: Stored) -> Bool {
+  stored.source == was.source and stored.lineage.original == was.lineage.original
+}
+
+// Each text is what's left of an old one, and they're in the same order.
+spec fn keep_sources(texts: [Stored], was: [Stored]) -> Bool {
+  opaque
+  (have_rising_sources(texts) or not have_rising_sources(was)) and every stored in texts {
+    any earlier in was { is_same_original(stored, earlier) }
+  }
+}
+
+proof fn kept_texts_keep_sources(swept: [Stored], was: [Stored], end: Int) {
+  require swept.size == was.size, 0 <= end <= swept.size
+  require every text, stored in swept {
+    not has_bytes(stored) or is_same_original(stored, was[text])
+  }
+
+  claim keep_sources(kept_texts(swept[..end]), was[..end])
+
+  if end > 0 { kept_texts_keep_sources(swept, was, end - 1) }
+}
+
+proof fn sources_ignore_caches(
+  texts: [Stored],
+  kept: [Stored],
+  with_margins: [Stored],
+  was: [Stored],
+) {
+  require have_same_bytes(texts, kept), keep_sources(kept, with_margins)
+  require have_same_bytes(with_margins, was)
+  claim keep_sources(texts, was)
+}
+
+proof fn texts_stay_as_added(texts: [Stored], was: [Stored], originals: SpecMap<Int, List<u8>>) {
+  require keep_sources(texts, was), are_as_added(was, originals)
+  claim are_as_added(texts, originals)
+}

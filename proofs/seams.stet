@@ -120,6 +120,13 @@ spec fn are_tiling(ranges: [Range], size: Int) -> Bool {
   }) and every at in 0..size { has_byte(ranges, at) }
 }
 
+proof fn first_range_starts_the_text(ranges: [Range], size: Int) {
+  require are_tiling(ranges, size), size > 0
+  claim ranges.size > 0 and ranges[0].start == 0
+
+  prove has_byte(ranges, 0)
+}
+
 proof fn trim_leaves_ranges_in_order(plan: Plan, text: Int, sorted: [Range], ranges: [Range]) {
   require lists(sorted, 0, sorted.size, plan.live, text), sorted.sorted((a, b) => a.start < b.start)
   require ranges.size == sorted.size,
