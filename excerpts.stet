@@ -206,6 +206,9 @@ pub fn StringHeap.add(edit self, take text: Text) -> Excerpt {
   claim (old self).text_added(result) is none and @text_added(result) == (old text).bytes
   claim @origin(result) == Origin { source: result, start: 0, end: (old text).size }
   claim every other: Excerpt { other == result or @get(other) == (old self).get(other) }
+  claim every source: Excerpt {
+    if (old self).text_added(source) is not none { is_added_before(source, result) }
+  }
 
   end = text.size
   @size += end

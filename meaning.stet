@@ -175,6 +175,36 @@ spec fn is_origin_of(origin: Origin?, heap_id: Int, slot: Slot) -> Bool {
     and found.end == origin_end(slot)
 }
 
+spec fn is_added_before(a: Excerpt, b: Excerpt) -> Bool { a.serial < b.serial }
+
+spec fn stands_before(a: Origin?, b: Origin?) -> Bool {
+  a is some(first)
+    and b is some(second)
+    and (is_added_before(first.source, second.source)
+      or (first.source == second.source and first.start < second.start))
+}
+
+spec fn stands_at(origin: Origin?, source: Excerpt, start: Int) -> Bool {
+  origin is some(found) and found.source == source and found.start == start
+}
+
+// The original's byte at `offset` hasn't been trimmed away.
+spec fn Lineage.has_byte(self, offset: Int) -> Bool {
+  any at, count in @dropped { at + count == offset }
+}
+
+// The phrase stood at `start` in the text that was added, and the heap still holds each of its
+// bytes. This knows nothing of the seams or the excerpts.
+spec fn StringHeap.holds_phrase(self, phrase: [u8], source: Excerpt, start: Int) -> Bool {
+  phrase.size > 0
+    and @text_added(source) is some(text)
+    and appears_at(text, phrase, start)
+    and any stored in @texts.items {
+      stored.source == source.serial
+        and every offset in start..start + phrase.size { stored.lineage.has_byte(offset) }
+    }
+}
+
 // What widening would make of an excerpt.
 spec fn StringHeap.context_of(self, excerpt: Excerpt, before: Int, after: Int) -> Slot? {
   widened(@texts.items, try @slot_of(excerpt), before, after)

@@ -16,6 +16,32 @@ pub fn StringHeap.search(edit self, phrase: Str) -> List<Excerpt> {
   // Every match is new, and reads exactly the phrase.
   claim every found in result { @get(found) == phrase and not (old self).has(found) }
 
+  // There's a match just where the phrase stood and is still held.
+  claim every source: Excerpt {
+    every start: Size {
+      (old self).holds_phrase(phrase, source, start)
+        == any found in result { stands_at(@origin(found), source, start) }
+    }
+  }
+
+  // A phrase that can be read in a live excerpt is never missed.
+  claim every excerpt: Excerpt {
+    if not phrase.is_empty()
+        and (old self).get(excerpt) is some(words)
+        and (old self).origin(excerpt) is some(origin) {
+      every at in 0..words.size {
+        if appears_at(words, phrase, at) {
+          any found in result { stands_at(@origin(found), origin.source, origin.start + at) }
+        }
+      }
+    }
+  }
+
+  // They're in order, so no place is listed twice.
+  claim every later, found in result {
+    every earlier in 0..later { stands_before(@origin(result[earlier]), @origin(found)) }
+  }
+
   // No other excerpt changes, and nothing is copied.
   claim every other: Excerpt { result.has(other) or @get(other) == (old self).get(other) }
   claim @size == old @size
@@ -36,6 +62,28 @@ pub fn StringHeap.search(edit self, phrase: Str) -> List<Excerpt> {
     match_is_found(self, old self, matches, places, phrase, i)
   }
 
+  proof matches_are_in_order(self, old self, matches, places, phrase)
+  prove every source: Excerpt {
+    every start: Size {
+      (old self).holds_phrase(phrase, source, start)
+        == any found in matches { stands_at(@origin(found), source, start) }
+    }
+  } by {
+    matches_are_just_the_places(self, old self, matches, places, phrase, source, start)
+  }
+
+  prove every excerpt: Excerpt {
+    if (old self).get(excerpt) is some(words) and (old self).origin(excerpt) is some(origin) {
+      every at in 0..words.size {
+        if appears_at(words, phrase, at) {
+          (old self).holds_phrase(phrase, origin.source, origin.start + at)
+        }
+      }
+    }
+  } by {
+    excerpt_holds_its_phrases(old self, excerpt, phrase)
+  }
+
   prove every other: Excerpt {
     matches.has(other) or @slot_of(other) == (old self).slot_of(other)
   } by {
@@ -53,27 +101,44 @@ fn find_places(texts: [Stored], phrase: Str) -> List<Place> {
   proved require phrase.size > 0
   claim never panics
   claim terminates
-  claim every place in result { is_match(place, texts, phrase) }
+  claim are_places_before(result, texts, phrase, texts.size, 0)
 
   var places = List<Place>()
   for text, stored in texts {
-    invariant every place in places { is_match(place, texts, phrase) }
+    invariant are_places_before(places, texts, phrase, text, 0)
 
     var at = 0
     while at < stored.text.size {
-      invariant at >= 0, every place in places { is_match(place, texts, phrase) }
+      invariant 0 <= at <= stored.text.size, are_places_before(places, texts, phrase, text, at)
       decreases stored.text.size - at
 
       stretch = stored.stretch_at(at)
-      for offset in occurrences(stored.text.bytes[at..stretch.end], phrase) {
-        invariant every place in places { is_match(place, texts, phrase) }
+      offsets = occurrences(stored.text.bytes[at..stretch.end], phrase)
+      for done, offset in offsets {
+        invariant are_places_before(
+          places,
+          texts,
+          phrase,
+          text,
+          if done == 0 { at } else { at + offsets[done - 1] + 1 },
+        )
 
         start = at + offset
         proof boundaries_are_original(stored, start)
         proof utf8_match(stored.text, phrase, start)
+        spec from = if done == 0 { at } else { at + offsets[done - 1] + 1 }
+        proof skip_to(places, texts, phrase, text, at, stretch.end, offsets, from, start)
+        proof add_place(places, texts, phrase, Place {
+          text,
+          start,
+          origin_start: start + stretch.dropped,
+        })
+
         places.push(Place { text, start, origin_start: start + stretch.dropped })
       }
 
+      spec from = if offsets.size == 0 { at } else { at + offsets[offsets.size - 1] + 1 }
+      proof skip_to(places, texts, phrase, text, at, stretch.end, offsets, from, stretch.end)
       at = stretch.end
     }
   }

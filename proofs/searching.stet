@@ -1,4 +1,5 @@
-// Why a search's matches read the phrase, and leave the other excerpts alone.
+// Why a search's matches are just the places that have the phrase, and leave the other excerpts
+// alone.
 
 part of excerpts
 
@@ -90,5 +91,240 @@ proof fn other_slot_stays(
 
   if heap.owns(other) and was.next_serial <= other.serial < heap.next_serial {
     prove matches[other.serial - was.next_serial] == other
+  }
+}
+
+// The phrase is stored here, with no seam inside it.
+spec fn Stored.has_phrase_at(self, phrase: [u8], start: Int) -> Bool {
+  appears_at(@text, phrase, start)
+    and @lineage.dropped.get(start) == @lineage.dropped.get(start + phrase.size - 1)
+}
+
+spec fn is_before(text: Int, start: Int, other_text: Int, other_start: Int) -> Bool {
+  text < other_text or (text == other_text and start < other_start)
+}
+
+spec fn has_place(places: [Place], text: Int, start: Int) -> Bool {
+  any place in places { place.text == text and place.start == start }
+}
+
+// They're all the matches that start before byte `end` of this text, in order.
+spec fn are_places_before(
+  places: [Place],
+  texts: [Stored],
+  phrase: [u8],
+  text: Int,
+  end: Int,
+) -> Bool {
+  opaque
+  (every place in places {
+    is_match(place, texts, phrase) and is_before(place.text, place.start, text, end)
+  })
+    and (every later, place in places {
+      every earlier in 0..later {
+        is_before(places[earlier].text, places[earlier].start, place.text, place.start)
+      }
+    })
+    and every position, stored in texts {
+      every start in 0..stored.text.size {
+        if is_before(position, start, text, end) and stored.has_phrase_at(phrase, start) {
+          has_place(places, position, start)
+        }
+      }
+    }
+}
+
+proof fn add_place(places: [Place], texts: [Stored], phrase: [u8], place: Place) {
+  require are_places_before(places, texts, phrase, place.text, place.start),
+    is_match(place, texts, phrase)
+  claim are_places_before(places + [place], texts, phrase, place.text, place.start + 1)
+}
+
+// `offsets` are the occurrences from `at` to the end of its stretch, and none is in `from..to`.
+proof fn skip_to(
+  places: [Place],
+  texts: [Stored],
+  phrase: [u8],
+  text: Int,
+  at: Int,
+  end: Int,
+  offsets: [Size],
+  from: Int,
+  to: Int,
+) {
+  require 0 <= text < texts.size,
+    phrase.size > 0,
+    0 <= at <= from <= to <= end <= texts[text].text.size
+
+  spec stored = texts[text]
+  spec rest = stored.text.bytes[at..end]
+
+  require are_places_before(places, texts, phrase, text, from)
+  require every i, count in stored.lineage.dropped {
+    i < at or (count == stored.lineage.dropped[at]) == (i < end)
+  }
+
+  require every i in 0..rest.size { not appears_at(rest, phrase, i) or offsets.has(i) }
+  require every offset in offsets { not from <= at + offset < to }
+
+  claim are_places_before(places, texts, phrase, text, to)
+
+  prove every start in from..to { not stored.has_phrase_at(phrase, start) } by {
+    prove not appears_at(rest, phrase, start - at)
+  }
+}
+
+// Bytes that were neighbors in the original, and are both still held, are in one stretch.
+proof fn held_bytes_are_together(stored: Stored, at: Int, size: Int) {
+  spec dropped = stored.lineage.dropped
+
+  require 0 <= at < dropped.size, size > 0
+  require every offset in at + dropped[at]..at + dropped[at] + size {
+    stored.lineage.has_byte(offset)
+  }
+
+  decreases size
+
+  claim at + size <= dropped.size, every i in at..at + size { dropped[i] == dropped[at] }
+
+  if size == 1 { return }
+  held_bytes_are_together(stored, at, size - 1)
+  prove never_falls(dropped)
+  prove stored.lineage.has_byte(at + dropped[at] + size - 1)
+}
+
+// A stored phrase stood in the original, and each of its bytes is held.
+proof fn stored_phrase_is_held(heap: StringHeap, phrase: [u8], text: Int, start: Int) {
+  require 0 <= text < heap.texts.items.size, phrase.size > 0
+
+  spec stored = heap.texts.items[text]
+
+  require stored.has_phrase_at(phrase, start)
+
+  spec count = stored.lineage.dropped.get(start) else 0
+  claim heap.holds_phrase(
+    phrase,
+    Excerpt { heap_id: heap.id, serial: stored.source },
+    start + count,
+  )
+
+  prove every i in start..start + phrase.size {
+    stored.lineage.dropped[i] == count and stored.lineage.explains_byte(stored.text, i)
+  }
+
+  prove every offset in start + count..start + count + phrase.size {
+    stored.lineage.has_byte(offset)
+  } by {
+    prove stored.lineage.dropped[offset - count] == count
+  }
+
+  prove appears_at(stored.lineage.original, phrase, start + count)
+}
+
+proof fn held_phrase_has_a_place(
+  heap: StringHeap,
+  places: [Place],
+  phrase: [u8],
+  source: Excerpt,
+  start: Int,
+) {
+  spec texts = heap.texts.items
+
+  require heap.holds_phrase(phrase, source, start),
+    are_places_before(places, texts, phrase, texts.size, 0)
+
+  claim any place in places {
+    place.origin_start == start and texts.get(place.text)?.source == source.serial
+  }
+
+  text = texts.find_where(stored => stored.source == source.serial) else never
+  stored = texts[text]
+  prove every offset in start..start + phrase.size { stored.lineage.has_byte(offset) }
+  prove stored.lineage.has_byte(start)
+  dropped = stored.lineage.dropped
+  at = range_list(0, dropped.size).find_where(i => i + dropped[i] == start) else never
+  held_bytes_are_together(stored, at, phrase.size)
+  prove every i in at..at + phrase.size { stored.lineage.explains_byte(stored.text, i) }
+  prove stored.has_phrase_at(phrase, at)
+  prove has_place(places, text, at)
+}
+
+proof fn matches_are_just_the_places(
+  heap: StringHeap,
+  was: StringHeap,
+  matches: [Excerpt],
+  places: [Place],
+  phrase: Str,
+  source: Excerpt,
+  start: Int,
+) {
+  spec texts = was.texts.items
+
+  require is_extension_of(heap, was), are_new_matches(matches, heap, was, places, phrase.size)
+  require phrase.size > 0, are_places_before(places, texts, phrase, texts.size, 0)
+
+  claim was.holds_phrase(phrase, source, start)
+    == any found in matches { stands_at(heap.origin(found), source, start) }
+
+  if was.holds_phrase(phrase, source, start) {
+    held_phrase_has_a_place(was, places, phrase, source, start)
+    i = places.find_where(
+      place => place.origin_start == start and texts.get(place.text)?.source == source.serial
+    ) else never
+    match_is_found(heap, was, matches, places, phrase, i)
+    prove stands_at(heap.origin(matches[i]), source, start)
+  } else if matches.find_where(found => stands_at(heap.origin(found), source, start)) is some(i) {
+    match_is_found(heap, was, matches, places, phrase, i)
+    stored_phrase_is_held(was, phrase, places[i].text, places[i].start)
+  }
+}
+
+proof fn matches_are_in_order(
+  heap: StringHeap,
+  was: StringHeap,
+  matches: [Excerpt],
+  places: [Place],
+  phrase: Str,
+) {
+  spec texts = was.texts.items
+
+  require is_extension_of(heap, was), are_new_matches(matches, heap, was, places, phrase.size)
+  require phrase.size > 0, are_places_before(places, texts, phrase, texts.size, 0)
+
+  claim every later, found in matches {
+    every earlier in 0..later {
+      stands_before(heap.origin(matches[earlier]), heap.origin(found))
+    }
+  }
+
+  prove every later, found in matches {
+    every earlier in 0..later {
+      stands_before(heap.origin(matches[earlier]), heap.origin(found))
+    }
+  } by {
+    match_is_found(heap, was, matches, places, phrase, earlier)
+    match_is_found(heap, was, matches, places, phrase, later)
+    prove never_falls(texts[places[later].text].lineage.dropped)
+  }
+}
+
+proof fn excerpt_holds_its_phrases(heap: StringHeap, excerpt: Excerpt, phrase: [u8]) {
+  require phrase.size > 0
+  claim if heap.get(excerpt) is some(words) and heap.origin(excerpt) is some(origin) {
+    every at in 0..words.size {
+      if appears_at(words, phrase, at) {
+        heap.holds_phrase(phrase, origin.source, origin.start + at)
+      }
+    }
+  }
+
+  slot = heap.slot_of(excerpt) else return
+  words = heap.get(excerpt) else return
+  source = Excerpt { heap_id: heap.id, serial: slot.source }
+  prove every at in 0..words.size {
+    if appears_at(words, phrase, at) { heap.holds_phrase(phrase, source, slot.origin_start + at) }
+  } by {
+    prove never_falls(heap.texts.items[slot.text].lineage.dropped)
+    stored_phrase_is_held(heap, phrase, slot.text, slot.start + at)
   }
 }
