@@ -10,7 +10,6 @@ internal fn occurrences(text: [u8], phrase: [u8]) -> List<Size> {
 
   var starts = List<Size>()
   while next_occurrence(text, phrase, starts) is some(start) {
-    invariant are_first_occurrences(starts, text, phrase)
     decreases text.size - searched_to(starts)
 
     starts.push(start)
@@ -59,8 +58,7 @@ spec fn are_first_occurrences(starts: [Size], text: [u8], phrase: [u8]) -> Bool 
     and every at in 0..searched_to(starts) { not appears_at(text, phrase, at) or starts.has(at) }
 }
 
-// From the first of two neighboring occurrences on, each byte equals the one a gap later. So the
-// second gap has an occurrence just where the first one does.
+// If the text goes on repeating after two neighboring occurrences, the third is as far off again.
 proof fn gap_repeats(text: [u8], phrase: [u8], first: Int, gap: Int) {
   spec last = first + gap
   spec end = last + phrase.size
@@ -72,6 +70,8 @@ proof fn gap_repeats(text: [u8], phrase: [u8], first: Int, gap: Int) {
   claim appears_at(text, phrase, last + gap)
   claim every at in last + 1..last + gap { not appears_at(text, phrase, at) }
 
+  // Each byte equals the one a gap earlier, so a closer occurrence would have one a gap earlier
+  // too.
   prove every i in last..end + gap { text[i] == text[i - gap] }
   prove every at in last + 1..last + gap { not appears_at(text, phrase, at) } by {
     prove not appears_at(text, phrase, at - gap)

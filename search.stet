@@ -114,30 +114,18 @@ fn find_places(texts: [Stored], phrase: Str) -> List<Place> {
 
       stretch = stored.stretch_at(at)
       offsets = occurrences(stored.text.bytes[at..stretch.end], phrase)
+      spec var from = at
       for done, offset in offsets {
-        invariant are_places_before(
-          places,
-          texts,
-          phrase,
-          text,
-          if done == 0 { at } else { at + offsets[done - 1] + 1 },
-        )
+        invariant from == if done == 0 { at } else { at + offsets[done - 1] + 1 }
+        invariant are_places_before(places, texts, phrase, text, from)
 
         start = at + offset
-        proof boundaries_are_original(stored, start)
         proof utf8_match(stored.text, phrase, start)
-        spec from = if done == 0 { at } else { at + offsets[done - 1] + 1 }
         proof skip_to(places, texts, phrase, text, at, stretch.end, offsets, from, start)
-        proof add_place(places, texts, phrase, Place {
-          text,
-          start,
-          origin_start: start + stretch.dropped,
-        })
-
         places.push(Place { text, start, origin_start: start + stretch.dropped })
+        spec from = start + 1
       }
 
-      spec from = if offsets.size == 0 { at } else { at + offsets[offsets.size - 1] + 1 }
       proof skip_to(places, texts, phrase, text, at, stretch.end, offsets, from, stretch.end)
       at = stretch.end
     }

@@ -123,8 +123,6 @@ spec fn are_tiling(ranges: [Range], size: Int) -> Bool {
 proof fn first_range_starts_the_text(ranges: [Range], size: Int) {
   require are_tiling(ranges, size), size > 0
   claim ranges.size > 0 and ranges[0].start == 0
-
-  prove has_byte(ranges, 0)
 }
 
 proof fn trim_leaves_ranges_in_order(plan: Plan, text: Int, sorted: [Range], ranges: [Range]) {
@@ -136,10 +134,6 @@ proof fn trim_leaves_ranges_in_order(plan: Plan, text: Int, sorted: [Range], ran
     }
 
   claim are_tiling(ranges, plan.covered(text))
-
-  prove every later, range in ranges {
-    every earlier in 0..later { ranges[earlier].start <= range.start }
-  }
 
   prove every place in 0..plan.covered(text) { has_byte(ranges, place) } by {
     at = byte_moved_to(plan.live, text, plan.size(text), place)

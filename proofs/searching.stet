@@ -88,10 +88,6 @@ proof fn other_slot_stays(
 ) {
   require is_extension_of(heap, was), are_new_matches(matches, heap, was, places, size)
   claim matches.has(other) or heap.slot_of(other) == was.slot_of(other)
-
-  if heap.owns(other) and was.next_serial <= other.serial < heap.next_serial {
-    prove matches[other.serial - was.next_serial] == other
-  }
 }
 
 // The phrase is stored here, with no seam inside it.
@@ -132,12 +128,6 @@ spec fn are_places_before(
         }
       }
     }
-}
-
-proof fn add_place(places: [Place], texts: [Stored], phrase: [u8], place: Place) {
-  require are_places_before(places, texts, phrase, place.text, place.start),
-    is_match(place, texts, phrase)
-  claim are_places_before(places + [place], texts, phrase, place.text, place.start + 1)
 }
 
 // `offsets` are the occurrences from `at` to the end of its stretch, and none is in `from..to`.
@@ -189,8 +179,6 @@ proof fn held_bytes_are_together(stored: Stored, at: Int, size: Int) {
 
   if size == 1 { return }
   held_bytes_are_together(stored, at, size - 1)
-  prove never_falls(dropped)
-  prove stored.lineage.has_byte(at + dropped[at] + size - 1)
 }
 
 // A stored phrase stood in the original, and each of its bytes is held.
@@ -208,17 +196,11 @@ proof fn stored_phrase_is_held(heap: StringHeap, phrase: [u8], text: Int, start:
     start + count,
   )
 
-  prove every i in start..start + phrase.size {
-    stored.lineage.dropped[i] == count and stored.lineage.explains_byte(stored.text, i)
-  }
-
   prove every offset in start + count..start + count + phrase.size {
     stored.lineage.has_byte(offset)
   } by {
     prove stored.lineage.dropped[offset - count] == count
   }
-
-  prove appears_at(stored.lineage.original, phrase, start + count)
 }
 
 proof fn held_phrase_has_a_place(
@@ -239,14 +221,12 @@ proof fn held_phrase_has_a_place(
 
   text = texts.find_where(stored => stored.source == source.serial) else never
   stored = texts[text]
-  prove every offset in start..start + phrase.size { stored.lineage.has_byte(offset) }
   prove stored.lineage.has_byte(start)
   dropped = stored.lineage.dropped
   at = range_list(0, dropped.size).find_where(i => i + dropped[i] == start) else never
   held_bytes_are_together(stored, at, phrase.size)
   prove every i in at..at + phrase.size { stored.lineage.explains_byte(stored.text, i) }
   prove stored.has_phrase_at(phrase, at)
-  prove has_place(places, text, at)
 }
 
 proof fn matches_are_just_the_places(
@@ -272,7 +252,6 @@ proof fn matches_are_just_the_places(
       place => place.origin_start == start and texts.get(place.text)?.source == source.serial
     ) else never
     match_is_found(heap, was, matches, places, phrase, i)
-    prove stands_at(heap.origin(matches[i]), source, start)
   } else if matches.find_where(found => stands_at(heap.origin(found), source, start)) is some(i) {
     match_is_found(heap, was, matches, places, phrase, i)
     stored_phrase_is_held(was, phrase, places[i].text, places[i].start)
@@ -302,7 +281,6 @@ proof fn matches_are_in_order(
       stands_before(heap.origin(matches[earlier]), heap.origin(found))
     }
   } by {
-    match_is_found(heap, was, matches, places, phrase, earlier)
     match_is_found(heap, was, matches, places, phrase, later)
     prove never_falls(texts[places[later].text].lineage.dropped)
   }
