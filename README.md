@@ -28,6 +28,7 @@ fn main() {
 | `get(excerpt)` | Lends its words, or returns none if it has been collected or is another heap's. `has` just says which. |
 | `origin(excerpt)` | Says where it stood, as an `Origin` with a `source`, a `start` and an `end`. It returns none when `get` does. |
 | `widen(excerpt, before, after)` | Returns a new excerpt with up to that many bytes of context on each side, without copying. It fails with `:wrong_heap`, `:collected`, or `:out_of_range` for a negative amount, in that order. |
+| `search(phrase)` | Returns a list of new excerpts, one for each place where the phrase occurs in the text that's still held, without copying. It never fails. |
 | `collect(roots, min_saving, margin = 0)` | Frees every excerpt that isn't in `roots` and every text that they don't cover, trims the texts that are worth it, and returns a `Report`. It fails with `:wrong_heap` if a root is another heap's, or else with `:collected` if one is already gone. |
 | `size` | The bytes of text held, with shared bytes counted once. |
 
@@ -61,17 +62,35 @@ With a `margin`, each root covers what widening it by that much on both sides wo
 
 An empty excerpt has an origin but no context. Widening it gives another empty one at the same place, and it keeps no text alive at any margin.
 
+## Searching
+```stet
+  var heap = StringHeap.new()
+  transcript = heap.add("Well, as I was saying, I never signed it. Is that thing on?")
+  for found in heap.search("as") {
+    origin = heap.origin(found) else panic("it's new")
+    // true, 6 to 8, and then true, 12 to 14
+    Console.print("{origin.source == transcript}, {origin.start} to {origin.end}")
+  }
+```
+
+A search looks through whatever the heap holds, whether that's there for an excerpt or a margin, is below the threshold, or hasn't been collected yet. The match is exact, byte for byte, and matches that overlap all count. Words that a trim has put side by side never match as one phrase. An empty phrase, or one that isn't there, gives an empty list.
+
+Each place is listed once, in the order that the texts were added and then from first to last. A match is an ordinary excerpt, so it's gone after the next collection unless you name it as a root. To search for words that `get` lent you from the same heap, pass `copy words`.
+
 ## Memory
 After a collection, the heap's own memory, beyond its texts, is at most **200 bytes for each excerpt, 320 for each text and 24 for each separate stretch that it still holds, plus 700 bytes**. There are never more texts than excerpts then. It doesn't matter which ones survived, how many there once were, or how gradually they went. A later collection doesn't visit what's gone either.
 
 ## What to watch for
 - **A text's spare capacity stays with it** until it's trimmed or freed, and `size` doesn't count that. If you've shortened a Text with `truncate`, call its `shrink_to_fit` before you add it.
+- **Every match is an excerpt,** which takes about 50 bytes in the heap until it's collected, and about 100 while the search runs. There's no limit on their number, so a search of a gigabyte for one letter can take several gigabytes.
 - **Short texts that survive among freed ones hold the allocator's pages.** If you keep every hundredth of 2 million short texts, whole, about 70 MB stays resident for later allocations to use.
 
 ## How it works
 Marking gathers the live ranges of each text that might be trimmed. They're sorted, and those that overlap merge into one piece. If the saving is enough, the pieces are copied end to end into one new allocation, the excerpts are pointed at it, and the old one is freed. So while a text is being trimmed, it and its kept pieces are both in memory.
 
-A trimmed text lists the seams between its stretches, and `widen` finds the nearest two by binary search. Each excerpt carries its own origin. A collection with a margin widens its roots, collects as usual and narrows them again. It has to count each text's cover afresh, as does the first collection after it, or after a widening in that text.
+A trimmed text lists the seams between its stretches, and `widen` finds the nearest two by binary search. Each excerpt carries its own origin. A collection with a margin widens its roots, collects as usual and narrows them again. It has to count each text's cover afresh, as does the first collection after it, or after a widening or a match in that text.
+
+A text also remembers its source and how much was trimmed away before each stretch, so a match has an origin even where no excerpt is left. A search reads one stretch at a time, and takes time in proportion to the bytes held, however long the phrase is and however its matches overlap.
 
 A collection also closes the gaps in the heap's tables of excerpts and texts, and gives a table's memory back once it has halved. A handle holds a serial number and not a position, and a small directory leads from that to a bucket of one or two excerpts on average. If the survivors are bunched together, a bucket is larger, and takes a binary search.
 
@@ -84,7 +103,7 @@ bench/main.stet, built like the demo, took about this long on one core:
 | One of 10 MB | 1,000,000 of 1,000 bytes, overlapping | 10 MB | 110 ms | 18 ms |
 | 1,000,000 of 200 bytes | 1,000,000 of 50 bytes | 50 MB | 140 ms | 45 ms |
 
-Those excerpts are named in the order that they were made. In bench/scattered.stet, a million shuffled survivors take about 80 ms to collect again, and as long to `get`. In bench/context.stet, a million stretches of one text take about 80 ms to collect with a margin, and 90 ms to widen.
+Those excerpts are named in the order that they were made. In bench/scattered.stet, a million shuffled survivors take about 80 ms to collect again, and as long to `get`. In bench/context.stet, a million stretches of one text take about 80 ms to collect with a margin, and 90 ms to widen. In bench/search.stet, a search takes about 12 ms to find one match in 100 MB, and 60 ms to find a million in 5 MB.
 
 ## What's proved
 These hold for every heap, whatever calls built it. The claims are on `StringHeap` and its calls, and meaning.stet defines their terms.
@@ -99,6 +118,12 @@ These hold for every heap, whatever calls built it. The claims are on `StringHea
 - The result is a new excerpt of the same source, which includes the first and shares its bytes. `size` stays the same, and every other excerpt reads as before.
 - `widen` succeeds exactly when the excerpt is the heap's own and live and neither amount is negative, and otherwise names the right problem and changes nothing. It always ends.
 - Only a collection can change how far an excerpt widens.
+
+**Searching**
+- Every match is a new excerpt that reads exactly the phrase.
+- There's a match just where the phrase stood in a text as it was added, and all its bytes are still held. So a phrase that can be read in a live excerpt is never missed. An empty phrase has none.
+- The matches are in the order that their texts were added, and then from first to last, and no place is listed twice.
+- Every other excerpt reads as before, has the same origin and widens as far. `size` stays the same, and a search always ends.
 
 **A collection**, where each root covers what widening it by the margin would read
 - Every root reads exactly the same bytes afterward.
@@ -119,18 +144,19 @@ These hold for every heap, whatever calls built it. The claims are on `StringHea
 - `get` returns words exactly when `has` is true. Neither it nor `origin` ever panics.
 - A heap's id never changes, and every excerpt that it makes carries it. An excerpt with any other id reads nothing.
 
-**Where the proofs stop.** They count bytes of text and entries in tables, and say nothing about allocations, spare capacity, time or running out of memory. They rely on the claims of Stet's own libraries, such as its sort and its bit set. That two heaps have different ids rests on `Random`, so a fake one that repeats itself can confuse them.
+**Where the proofs stop.** They count bytes of text and entries in tables, and say nothing about allocations, spare capacity, time or running out of memory. They rely on the claims of Stet's own libraries, such as its sort, its bit set and its search for bytes. That two heaps have different ids rests on `Random`, so a fake one that repeats itself can confuse them.
 
 ## What's checked at run time
-`add`, `cut` and `widen` panic if a heap runs out of its 2^63 serial numbers, and `add` does if `size` would pass 2^56. `cut` and `widen` are proved to have no panic outside the helper that numbers and stores the new excerpt. A margin is checked as it's passed, unless the compiler can see that it isn't negative.
+`add`, `cut`, `widen` and `search` panic if a heap runs out of its 2^63 serial numbers, and `add` does if `size` would pass 2^56. `cut`, `widen` and `search` are proved to have no panic outside the helper that numbers and stores the new excerpt. A margin is checked as it's passed, unless the compiler can see that it isn't negative.
 
 ## What's only tested
 - Heaps get different ids, and only `new` needs `Random` (tests/two_heaps.tests). A program that copies a heap doesn't compile (test/no-copies.sh).
 - The memory of a trimmed or freed text really leaves the process (test/gives-memory-back.sh). For texts of a few megabytes or less, Stet's allocator takes a second or two to return it.
-- `add`, `cut`, `widen` and `get` copy no text, a trim allocates its kept bytes once, and a text below the threshold isn't copied (tests/memory.tests).
+- `add`, `cut`, `widen`, `search` and `get` copy no text, a trim allocates its kept bytes once, and a text below the threshold isn't copied (tests/memory.tests).
 - A table's memory follows its number of entries, and a text has room for just its own seams, which gives the bound above (compact_list.tests and excerpts.tests). A few survivors of millions of excerpts leave under 10 MB resident (test/tables-shrink.sh), and a later collection allocates only in proportion to its roots (tests/memory.tests).
-- `add`, and the helper that it shares with `cut` and `widen`, don't panic for any other reason.
+- `add`, and the helper that it shares with `cut`, `widen` and `search`, don't panic for any other reason.
 - The sizes in the table above run to the right result (test/real-size.sh). No test checks their times.
 - Widening doesn't scan the stretches: a million widenings among a million of them take under 5 seconds, and one survivor of those leaves under 10 MB resident (test/many-stretches.sh).
+- A search takes under 5 seconds in 100 MB, among a million texts or stretches, and with a million matches, even if they're long and overlap. One survivor of a million matches leaves under 10 MB resident (test/large-searches.sh).
 
 As a check on the claims themselves, tests/model.tests compares the heap with a separate model that flags each byte, over random histories, of one heap and of several that are given each other's excerpts.
