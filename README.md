@@ -114,27 +114,27 @@ These hold for every heap, whatever calls built it. The claims are on `StringHea
 - `add` makes a new source, whose origin is all of its own text. A cut's origin is that range of the origin that it was cut from.
 
 **Widening**
-- Each side reaches as far as it can within its amount, over whole characters that are still held with nothing trimmed away between. An empty excerpt stays as it is.
-- The result is a new excerpt of the same source, which includes the first and shares its bytes. `size` stays the same, and every other excerpt reads as before.
+- Each side reaches as far as it can within its amount, without splitting a character or crossing a byte that has been trimmed away. An empty excerpt gives another empty one at the same place.
+- The result is a new excerpt of the same source, which includes the one that you widened and shares its bytes. `size` stays the same, and every other excerpt reads as before.
 - `widen` succeeds exactly when the excerpt is the heap's own and live and neither amount is negative, and otherwise names the right problem and changes nothing. It always ends.
 - Only a collection can change how far an excerpt widens.
 
 **Searching**
 - Every match is a new excerpt that reads exactly the phrase.
-- There's a match just where the phrase stood in a text as it was added, and all its bytes are still held. So a phrase that can be read in a live excerpt is never missed. An empty phrase has none.
+- A place is listed exactly when the phrase stood there in the text that was added, and the heap still holds all of those bytes. So a phrase that can be read in a live excerpt is never missed. An empty phrase has none.
 - The matches are in the order that their texts were added, and then from first to last, and no place is listed twice.
 - Every other excerpt reads as before, has the same origin and widens as far. `size` stays the same, and a search always ends.
 
 **A collection**, where each root covers what widening it by the margin would read
+- `collect` succeeds exactly when all its roots are the heap's own and live, and otherwise names the right problem and changes nothing. It always ends, and never panics once it has a valid margin and threshold.
 - Every root reads exactly the same bytes afterward.
 - Widening a root by no more than the margin gives the same origin afterward, and so the same words.
 - Any two roots share just the bytes that they shared before, and `size` never rises.
 - A text that the roots partly cover is trimmed exactly when its saving reaches both of the threshold's numbers, and then keeps only the covered bytes, each once. A text that they don't cover is freed.
 - So with `Threshold {}`, `size` is at most the roots' lengths added up, plus twice the margin for each.
 - Every excerpt that isn't a root is gone. It stays gone through all later calls on that heap, even when another takes its place.
-- The table of excerpts is left with no more entries than there are roots, and the table of texts with no more than that. The directory has at most one entry more than the table of excerpts.
+- The heap's tables shrink with the roots. Those of excerpts and of texts are each left with at most one entry for each root, and the directory with at most one more than that.
 - Every number in the `Report` is exact, and `bytes_recovered` is how much `size` fell.
-- `collect` succeeds exactly when all its roots are its own and live, and otherwise names the right problem and changes nothing. It always ends, and never panics.
 
 **The other calls**
 - `size` is always the sum of the sizes of the texts that the heap holds.
@@ -142,12 +142,12 @@ These hold for every heap, whatever calls built it. The claims are on `StringHea
 - `cut` succeeds exactly when its source is the heap's own and live, and the range is valid, and otherwise names the right problem and changes nothing. The new excerpt reads that range from the source's own bytes, and `size` stays the same.
 - After an `add` or a `cut`, every other excerpt reads as before.
 - `get` returns words exactly when `has` is true. Neither it nor `origin` ever panics.
-- A heap's id never changes, and every excerpt that it makes carries it. An excerpt with any other id reads nothing.
+- An excerpt reads nothing in another heap, as long as the two heaps have different ids. A heap's id never changes.
 
-**Where the proofs stop.** They count bytes of text and entries in tables, and say nothing about allocations, spare capacity, time or running out of memory. They rely on the claims of Stet's own libraries, such as its sort, its bit set and its search for bytes. That two heaps have different ids rests on `Random`, so a fake one that repeats itself can confuse them.
+**Where the proofs stop.** They count bytes of text and entries in tables, so a small `size` doesn't prove that a heap uses little memory. They say nothing about allocations, spare capacity, time or running out of memory. They rely on the claims of Stet's own libraries, such as its sort, its bit set and its search for bytes. That two heaps have different ids rests on `Random`, so a fake one that repeats itself can confuse them.
 
 ## What's checked at run time
-`add`, `cut`, `widen` and `search` panic if a heap runs out of its 2^63 serial numbers, and `add` does if `size` would pass 2^56. `cut`, `widen` and `search` are proved to have no panic outside the helper that numbers and stores the new excerpt. A margin is checked as it's passed, unless the compiler can see that it isn't negative.
+`add`, `cut`, `widen` and `search` panic if a heap runs out of its 2^63 serial numbers, and `add` does if `size` would pass 2^56. `cut`, `widen` and `search` are proved to have no panic outside the helper that numbers and stores the new excerpt. Your own code panics if it passes a negative margin, or builds a `Threshold` whose `bytes` is outside 0 to 2^56 or whose `percent` is outside 0 to 100.
 
 ## What's only tested
 - Heaps get different ids, and only `new` needs `Random` (tests/two_heaps.tests). A program that copies a heap doesn't compile (test/no-copies.sh).
