@@ -126,10 +126,10 @@ test "each text has to reach the threshold by itself, but an unused one is alway
 
 test "a trimmed text can be cut and trimmed again" {
   var heap = StringHeap.new()
-  transcript = heap.add("¿Sí? No. Quizá mañana.")
+  transcript = heap.add("¿Sí? No, de ninguna manera. Quizá mañana.")
   first = heap.cut(transcript, 0, 6)
-  last = heap.cut(transcript, 11, 26)
-  _ = heap.collect([first, last], any_saving)
+  last = heap.cut(transcript, 30, 45)
+  expect heap.collect([first, last], any_saving).texts_trimmed == 1
 
   // The two pieces are neighbors now, but neither excerpt can reach into the other.
   expect heap.cut(first, 0, 7) fails :out_of_range
@@ -189,8 +189,8 @@ test "a slot takes 48 bytes, a text 80, a seam 16 and a bucket 8" {
 // Seams that were kept for stretches that are gone, or with room to spare, would break that bound.
 test "a text has a place for each seam between the stretches that it holds, and no more" {
   var heap = StringHeap.new()
-  transcript = heap.add("word ".repeat(100))
-  words = List.filled_by(100, i => heap.cut(transcript, 5 * i, 5 * i + 4))
+  transcript = heap.add("word".pad_end(20).repeat(100))
+  words = List.filled_by(100, i => heap.cut(transcript, 20 * i, 20 * i + 4))
   _ = heap.collect(words, any_saving)
 
   kept = each(100, 34, 2, 1)
@@ -204,14 +204,15 @@ test "a text has a place for each seam between the stretches that it holds, and 
 test "a text knows where each of its stretches stood, even one that no excerpt covers" {
   var heap = StringHeap.new()
   _ = heap.add("No comment.")
-  denial = heap.add("I did not take the money")
-  (did, money) = (heap.cut(denial, 2, 5), heap.cut(denial, 19, 24))
-  _ = heap.collect([heap.cut(denial, 1, 9), heap.cut(denial, 15, 24), did, money], any_saving)
+  denial = heap.add("I did not, at any time, take the money")
+  (did, money) = (heap.cut(denial, 2, 5), heap.cut(denial, 33, 38))
+  _ = heap.collect([heap.cut(denial, 1, 9), heap.cut(denial, 29, 38), did, money], any_saving)
+  expect heap.size == 17
   _ = heap.collect([did, money], any_saving)
   _ = heap.collect([each(did, money)], Threshold { bytes: 100 })
 
   stored = heap.texts.at(0)
   expect stored.text == "didmoney" and stored.source == denial.serial
   expect stored.stretch_at(2) == Stretch { start: 0, end: 3, dropped: 2 }
-  expect stored.stretch_at(3) == Stretch { start: 3, end: 8, dropped: 16 }
+  expect stored.stretch_at(3) == Stretch { start: 3, end: 8, dropped: 30 }
 }

@@ -23,13 +23,16 @@ fn run(edit heap: StringHeap, words: [Word]) {
 
 fn main() {
   var rng = random.new(1), heap = StringHeap.new(), words = List<Word>()
-  transcript = heap.add(List.filled_by(word_count, number => number.zero_pad(7)).join(" "))
+  transcript =
+    heap.add(List.filled_by(word_count, number => number.zero_pad(7).pad_end(24)).join(""))
   for number in 0..word_count {
-    excerpt = heap.cut(transcript, 8 * number, 8 * number + 7)
+    excerpt = heap.cut(transcript, 24 * number, 24 * number + 7)
     if rng.chance(0.5) { words.push(Word { excerpt, number }) }
   }
 
   _ = heap.collect(words.map(word => word.excerpt), Threshold {})
+  if heap.size != 7 * words.size { panic("the text wasn't trimmed to its words") }
+
   Console.print("a random half of two million words, in order")
   run(edit heap, words)
 

@@ -63,9 +63,11 @@ fn overlapping_matches() {
 
 fn many_stretches() {
   var heap = StringHeap.new()
-  source = heap.add("word ".repeat(1_000_000))
+  source = heap.add("word".pad_end(20).repeat(1_000_000))
   _ = heap.collect(heap.search("word"), Threshold {})
-  last = Origin { source, start: 4_999_996, end: 4_999_998 }
+  if heap.size != 4_000_000 { panic("the text wasn't trimmed to its words") }
+
+  last = Origin { source, start: 19_999_981, end: 19_999_983 }
   _ = timed_search(edit heap, "a million stretches", "or", 1_000_000, last)
   if not heap.search("dw").is_empty() { panic("words that were apart were joined") }
 }

@@ -78,9 +78,9 @@ test "widening makes an ordinary excerpt of a quotation and its context" {
 
 test "widening never joins words that were apart" {
   var heap = StringHeap.new()
-  denial = heap.add("I did not take the money")
+  denial = heap.add("I did not, at any time, take the money")
   first = heap.cut(denial, 0, 6)
-  last = heap.cut(denial, 10, 24)
+  last = heap.cut(denial, 24, 38)
   _ = heap.collect([first, last], any_saving)
   expect heap.size == 20
   expect words_around(edit heap, first, 100, 100) == "I did "
@@ -135,14 +135,14 @@ test "bytes that were below the threshold count as covered once a widened root h
 
 test "a margin keeps context, and contexts that overlap are stored once" {
   var heap = StringHeap.new()
-  denial = heap.add("I did not take the money")
-  roots = [heap.cut(denial, 0, 6), heap.cut(denial, 10, 24)]
-  margin = each(1, 2, 3, largest)
+  denial = heap.add("I did not, at any time, take the money")
+  roots = [heap.cut(denial, 0, 6), heap.cut(denial, 24, 38)]
+  margin = each(1, 9, 10, largest)
   report = heap.collect(roots, any_saving, margin)
   if margin == 1 {
     expect heap.size == 22 and words_around(edit heap, roots[0], 100, 100) == "I did n"
   } else {
-    expect heap.size == 24 and report == Report { excerpts_freed: 1 }
+    expect heap.size == 38 and report == Report { excerpts_freed: 1 }
   }
 }
 

@@ -130,6 +130,18 @@ fn Pair.add(edit self, text: Str) {
   @model.originals.push(Original { handle, text, is_held: List.filled(text.size, true) })
 }
 
+// Adds a text with a blank tail, and cuts that into pieces. A collection that drops one saves
+// enough for several new stretches, so the words can still be trimmed apart at gaps as small as a
+// byte.
+fn Pair.add_with_tail(edit self, words: Str) {
+  (count, size) = (6, 64)
+  @add(words + " ".repeat(count * size))
+  whole = @model.quotes[@model.quotes.size - 1]
+  for i in 0..count {
+    @cut(whole, words.size + i * size, words.size + (i + 1) * size)
+  }
+}
+
 fn Pair.cut(edit self, source: Quote, start: Int, end: Int) {
   if source.owner != @number {
     expect @heap.cut(source.handle, start, end) fails :wrong_heap
@@ -219,7 +231,7 @@ fn Model.random_phrase(self, edit rng: random.Rng) -> Text {
   original = rng.choice(@originals) else return ""
   is_as_added = rng.chance(0.5)
   var chars = List<Char>(), at = 0
-  for char in original.text.chars {
+  for char in original.text.trim_end().chars {
     if is_as_added or original.is_held[at] { chars.push(char) }
     at += char.utf8_size()
   }
@@ -234,7 +246,9 @@ fn random_amount(edit rng: random.Rng) -> Int {
 // `foreign` are the quotes of other heaps, live or not.
 fn Pair.take_random_step(edit self, edit rng: random.Rng, foreign: [Quote]) {
   live = @model.quotes.filter(quote => quote.is_live)
-  if live.is_empty() or rng.chance(0.1) { return @add(random_text(edit rng, rng.below(30))) }
+  if live.is_empty() or rng.chance(0.1) {
+    return @add(random_text(edit rng, rng.below(if rng.chance(0.3) { 30 } else { 150 })))
+  }
 
   if rng.chance(0.1) { return @search(@model.random_phrase(edit rng)) }
 
@@ -288,16 +302,17 @@ test "heaps that are given each other's excerpts agree with their models" (seed:
 // The histories above seldom leave a text in several stretches, and this one starts that way.
 test "a text in many stretches agrees with the model" (seed: u32) {
   var rng = random.new(seed), pair = Pair { number: 0, heap: StringHeap.new() }
-  pair.add(random_text(edit rng, 80))
+  words = random_text(edit rng, 80)
+  pair.add_with_tail(words)
   whole = pair.model.quotes[0]
   for _ in 0..25 {
-    start = rng.below(whole.end)
-    pair.cut(whole, start, min(start + rng.below(9), whole.end))
+    start = rng.below(words.size)
+    pair.cut(whole, start, min(start + rng.below(9), words.size))
   }
 
-  cuts = copy pair.model.quotes[1..]
+  cuts = copy pair.model.quotes[4..]
   pair.collect(cuts, Threshold {}, rng.below(3))
-  for _ in 0..30 {
+  for _ in 0..40 {
     pair.take_random_step(edit rng, [])
     pair.expect_agreement([])
   }
@@ -307,10 +322,10 @@ test "a text in many stretches agrees with the model" (seed: u32) {
 test "searches of texts that repeat themselves agree with the model" (seed: u32) {
   var rng = random.new(seed), pair = Pair { number: 0, heap: StringHeap.new() }
   for _ in 0..3 {
-    pair.add(List.filled_by(20, _ => if rng.chance(0.7) { "no" } else { "é" }).join(""))
+    pair.add_with_tail(List.filled_by(20, _ => if rng.chance(0.7) { "no" } else { "é" }).join(""))
   }
 
-  for _ in 0..8 {
+  for _ in 0..10 {
     pair.search(pair.model.random_phrase(edit rng))
     pair.expect_agreement([])
 

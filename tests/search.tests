@@ -90,21 +90,21 @@ test "a search looks below the threshold, even in a stretch that has no excerpt 
 
 test "a search never joins words that were apart" {
   var heap = StringHeap.new()
-  denial = heap.add("I did not take the money")
-  roots = [heap.cut(denial, 0, 6), heap.cut(denial, 10, 18), heap.cut(denial, 18, 24)]
-  _ = heap.collect(roots, any_saving)
+  denial = heap.add("I did not, at any time, take the money")
+  roots = [heap.cut(denial, 0, 6), heap.cut(denial, 24, 32), heap.cut(denial, 32, 38)]
+  expect heap.collect(roots, any_saving).texts_trimmed == 1
   _ = heap.add(" back")
   expect heap.search(each("I did take", "did not", "money back")).is_empty()
 
   // These two quotations really were neighbors.
-  expect origins_of(edit heap, "the money") == [at(denial, 15, 24)]
+  expect origins_of(edit heap, "the money") == [at(denial, 29, 38)]
 }
 
 test "words that only meet at a seam don't hide a match that overlaps them" {
   var heap = StringHeap.new()
-  denial = heap.add("no, sir, no, no")
-  _ = heap.collect([heap.cut(denial, 0, 4), heap.cut(denial, 9, 15)], any_saving)
-  expect origins_of(edit heap, "no, no") == [at(denial, 9, 15)]
+  denial = heap.add("no, sir, certainly never, no, no")
+  _ = heap.collect([heap.cut(denial, 0, 4), heap.cut(denial, 26, 32)], any_saving)
+  expect heap.size == 10 and origins_of(edit heap, "no, no") == [at(denial, 26, 32)]
 }
 
 test "the phrase can be a copy of one of the heap's own excerpts" {
