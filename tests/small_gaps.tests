@@ -1,0 +1,61 @@
+// A trim has to save 16 bytes for each stretch that it adds.
+import excerpts { Report, StringHeap, Threshold }
+
+const interview = "Well, as I was saying, I never signed it. Is that thing on?"
+const any_saving = Threshold {}
+
+// Keeps the interview's first 21 bytes, and those from `start` on.
+fn recovered_and_left(start: Size, margin: Size) -> (Int, Int, Int) {
+  var heap = StringHeap.new()
+  source = heap.add(interview)
+  report = heap.collect([heap.cut(source, 0, 21), heap.cut(source, start, 59)], any_saving, margin)
+  (report.bytes_recovered, report.bytes_below_threshold, heap.size)
+}
+
+test "a second stretch has to save 16 bytes, after the margins" {
+  expect recovered_and_left(37, 0) == (16, 0, 43)
+  expect recovered_and_left(36, 0) == (0, 15, 59)
+  expect recovered_and_left(37, 1) == (0, 14, 59)
+}
+
+test "a trim that leaves one stretch only has to save a byte" {
+  var heap = StringHeap.new()
+  quote = heap.cut(heap.add(interview), 0, 58)
+  expect heap.collect([quote], any_saving).bytes_recovered == 1
+}
+
+test "the whole text's saving counts, and only the stretches that are added cost anything" {
+  var heap = StringHeap.new()
+  source = heap.add(interview)
+  (i, word) = (heap.cut(source, 23, 24), heap.cut(source, 25, 30))
+  _ = heap.collect([i, word], any_saving)
+  wider = heap.widen(i, 100, 100)
+  expect heap.size == 6 and heap.get(wider) == "I" and heap.search("Inever").is_empty()
+
+  report = heap.collect([heap.cut(word, 0, 1), heap.cut(word, 2, 5)], any_saving)
+  expect report.bytes_recovered == 2 and heap.size == 4
+}
+
+test "excerpts that touch across a seam are still two stretches" {
+  var heap = StringHeap.new()
+  source = heap.add(interview)
+  (i, word) = (heap.cut(source, 23, 24), heap.cut(source, 25, 30))
+  _ = heap.collect([i, word], any_saving)
+
+  report = heap.collect([i, heap.cut(word, 0, 1), heap.cut(word, 2, 5)], any_saving)
+  expect report == Report { excerpts_freed: 1, bytes_below_threshold: 1 }
+}
+
+test "a gap that's too small to trim can be widened into and searched" {
+  var heap = StringHeap.new()
+  denial = heap.add("I did not take the money")
+  (first, last) = (heap.cut(denial, 0, 6), heap.cut(denial, 10, 24))
+  expect heap.collect([first, last], any_saving)
+    == Report { excerpts_freed: 1, bytes_below_threshold: 4 }
+  expect heap.collect([first, last], any_saving) == Report { bytes_below_threshold: 4 }
+
+  wider = heap.widen(first, 100, 100)
+  expect heap.size == 24 and heap.get(wider) == "I did not take the money"
+  expect heap.search("did not").size == 1
+  expect heap.collect([last], any_saving).bytes_recovered == 10 and heap.size == 14
+}
