@@ -96,8 +96,9 @@ pub fn StringHeap.collect(
     result.bytes_recovered >= result.texts_trimmed * min_saving.bytes
   }
 
-  // The heap never grows, and the report is exact.
+  // The heap never grows, even counting its seams, and the report is exact.
   claim @size <= old @size
+  claim total_footprint(@texts.items) <= total_footprint(old @texts.items)
   claim if succeeds { @size == old @size - result.bytes_recovered }
   claim if succeeds { plan.is_reported(result, plan.texts.size) }
   claim if succeeds {
@@ -483,6 +484,9 @@ fn trim(
   // A text is either left alone, or shrinks by at least the threshold.
   claim stored.text == old stored.text
     or min_saving.allows_trim(old stored.text.size, stored.text.size)
+
+  // Its seams never outweigh what it lost.
+  claim footprint(stored) <= footprint(old stored)
 
   ranges.sort_by_int(range => range.start)
   spec sorted = ranges

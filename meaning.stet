@@ -5,6 +5,11 @@ part of excerpts
 
 spec fn total_size(texts: [Stored]) -> Int { texts.sum(stored => stored.text.size) }
 
+// The memory that a trim can change: a text's bytes, and 16 for each seam that it lists.
+spec fn footprint(stored: Stored) -> Int { stored.text.size + 16 * seams_in(stored.boxed_seams).size }
+
+spec fn total_footprint(texts: [Stored]) -> Int { texts.sum(stored => footprint(stored)) }
+
 spec fn are_in_order(slots: [Slot]) -> Bool {
   every later, slot in slots {
     every earlier in 0..later { slots[earlier].serial < slot.serial }

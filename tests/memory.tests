@@ -8,6 +8,8 @@ const transcript_size = 1_000_000
 // Enough for the tables and the marks of a few dozen excerpts.
 const bookkeeping = 10_000
 
+const never_reached = Threshold { percent: 100 }
+
 test "adding, cutting, widening and reading copy no text" {
   var heap = StringHeap.new(), text = "x".repeat(transcript_size)
   allocated = sim.bytes_allocated(() => {
@@ -36,6 +38,51 @@ test "a trim copies overlapping excerpts once, and a refused one copies nothing"
   allocated = bytes_allocated_to_collect(edit heap, quotes, Threshold { percent: 70 })
   expect 300_000 <= allocated < 300_000 + bookkeeping
   expect bytes_allocated_to_collect(edit heap, quotes, Threshold {}) < bookkeeping
+}
+
+// README.md gives this amount.
+const fixed_amount = 24
+
+// All that a trim allocates stays with the text, in place of what the last trim allocated.
+test "no trim leaves a text with more memory than it had, whatever its gaps" (seed: u32) {
+  var rng = random.new(seed), heap = StringHeap.new(), held = 1 + rng.below(2000)
+  var roots: List<Excerpt> = [heap.add("x".repeat(held))]
+  for _ in 0..6 {
+    widest_gap = rng.below(40)
+    roots = roots.flat_map(root => cut_apart(edit heap, edit rng, root, widest_gap))
+    _ = heap.collect(roots, never_reached)
+
+    // Each of these has one excerpt to free, so they do the same work apart from the trim.
+    _ = heap.cut(roots[0], 0, 1)
+    marking = bytes_allocated_to_collect(edit heap, roots, never_reached)
+    _ = heap.cut(roots[0], 0, 1)
+    size = heap.size
+    trimming = bytes_allocated_to_collect(edit heap, roots, Threshold {}) - marking
+    if heap.size == size {
+      expect trimming == 0
+    } else {
+      expect heap.size <= trimming <= held + fixed_amount
+      held = trimming
+    }
+  }
+}
+
+// Returns at least one piece of the excerpt.
+fn cut_apart(
+  edit heap: StringHeap,
+  edit rng: random.Rng,
+  whole: Excerpt,
+  widest_gap: Size,
+) -> List<Excerpt> {
+  size = heap.get(whole)?.size else panic("it's a root")
+  var pieces = List<Excerpt>(), start = 0
+  while start < size {
+    end = start + 1 + rng.below(min(size - start, 100))
+    pieces.push(heap.cut(whole, start, end))
+    start = end + rng.below(widest_gap + 1)
+  }
+
+  pieces
 }
 
 // A collection's marks are as long as the tables that it walks, so this measures its work too.
