@@ -5,9 +5,9 @@ None.
 
 ## Rules that must always hold
 1. An excerpt that I keep reads exactly the same bytes after a collection.
-2. Excerpts that overlapped still share their storage, so a collection never makes the heap larger.
-3. A text is trimmed only when the saving reaches my threshold.
-4. One quotation can't hold a whole transcript: once the saving reaches my threshold, only the bytes that live excerpts cover, with the margin that I gave that collection, are kept.
+2. Excerpts that overlapped still share their storage, so a collection never makes the heap larger. Nor does trimming make it take more memory, apart from a small fixed amount for the text.
+3. A text is trimmed only when the saving reaches my threshold, and is at least 16 bytes for each separate stretch that the trim adds.
+4. One quotation can't hold a whole transcript: once the saving reaches both, only the bytes that live excerpts cover, with the margin that I gave that collection, are kept. With no threshold, the size after a collection is at most the roots' lengths, plus twice the margin and 16 bytes for each root.
 5. The space that a collection says it recovered is exactly what the heap gave up.
 6. An excerpt that was collected never reads anything again, least of all someone else's words.
 7. A call that is refused changes nothing.
@@ -28,6 +28,8 @@ None.
 - Nothing is collected or trimmed except by `collect`.
 - A text that no root covers is always freed, whatever the threshold.
 - Each text has to reach the threshold by itself, and a text with nothing to save is never copied. Once a text is trimmed, its pieces count as one text, and a later percentage is of their size.
+- The stretches that a trim adds are those that the text would have afterward, less those that it has now. An untrimmed text has one. It's the whole text's saving that counts, and a text is trimmed to exactly its covered bytes or not at all.
+- The uncovered bytes of a text that stays because of its stretches are reported as below the threshold, even with no threshold.
 - `add` doesn't copy a text to drop its spare capacity.
 - `size` and the `Report` count only bytes of text. They leave out spare capacity and the heap's tables.
 - Short texts that survive among freed ones aren't moved.

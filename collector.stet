@@ -19,7 +19,7 @@ pub data Report {
   bytes_copied: Size = 0,
 
   // Bytes that no live excerpt covers, but that stayed because their text's saving didn't reach the
-  // threshold. A lower one would recover them.
+  // threshold, or 16 bytes for each stretch that a trim would add.
   bytes_below_threshold: Size = 0,
 }
 
@@ -32,8 +32,9 @@ type Marks { tallies: List<Tally>, ranges: List<Range> }
 
 // Keeps the excerpts in `roots`, which may repeat and be in any order, and frees all the others. An
 // excerpt doesn't keep the one that it was cut from. A text that no root covers is freed, and one
-// that they partly cover is trimmed if the saving reaches `min_saving`. The roots stay valid either
-// way. If a root is another heap's, or has already been collected, this fails and changes nothing.
+// that they partly cover is trimmed if the saving reaches `min_saving`, and is at least 16 bytes
+// for each separate stretch that the trim adds. The roots stay valid either way. If a root is
+// another heap's, or has already been collected, this fails and changes nothing.
 //
 // With a `margin`, each root covers what widening it by that on both sides would read, in this
 // collection alone.
@@ -80,13 +81,20 @@ pub fn StringHeap.collect(
   claim if succeeds { plan.has_sizes(@texts.items) }
 
   // One quotation can't hold a whole transcript: with no threshold in the way, the heap is never
-  // larger than a separate copy of each root and its margins would be.
+  // larger than a separate copy of each root and its margins would be, with 16 bytes for each.
   claim if succeeds {
     @size - result.bytes_below_threshold
       <= roots.sum(root => @length_of(root)) + 2 * margin * roots.size
   }
 
-  claim if succeeds and min_saving == (Threshold {}) { result.bytes_below_threshold == 0 }
+  claim if succeeds and min_saving == (Threshold {}) {
+    @size <= roots.sum(root => @length_of(root)) + (2 * margin + 16) * roots.size
+  }
+
+  // The first root in each text doesn't even need those 16.
+  claim if succeeds and min_saving == (Threshold {}) {
+    result.bytes_below_threshold <= 16 * (@slots.items.size - @texts.items.size)
+  }
 
   // Nor can it hold the tables: they have no more places than there are roots.
   claim if succeeds { @texts.items.size <= @slots.items.size <= roots.size }
@@ -498,6 +506,10 @@ fn trim(
   prove stored.covered == plan.covered(text)
   if not min_saving.allows_trim(stored.text.size, stored.covered) { return }
 
+  seam_count = count_seams(ranges, slots.items)
+  seams_added = seam_count - seams_in(stored.boxed_seams).size
+  if stored.text.size - stored.covered < seams_added * seam_size { return }
+
   report.texts_trimmed += 1
   report.bytes_recovered += stored.text.size - stored.covered
   report.bytes_copied += stored.covered
@@ -530,7 +542,7 @@ fn trim(
   proof trim_leaves_ranges_in_order(plan, text, sorted, ranges)
   proof first_range_starts_the_text(ranges, stored.text.size)
   stored.dropped_at_start = slots.at(ranges[0].slot).dropped_before()
-  seams = find_seams(ranges, slots.items, proof_only(stored.lineage.dropped))
+  seams = find_seams(ranges, slots.items, seam_count, proof_only(stored.lineage.dropped))
   stored.boxed_seams = if seams.is_empty() { none } else { Box.of(seams) }
 }
 

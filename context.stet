@@ -129,29 +129,50 @@ fn forget_covers(edit texts: CompactList<Stored>) {
   for position in 0..texts.items.size { texts.at(position).covered = uncounted }
 }
 
+// Counts the seams that a text would have if it were trimmed to these ranges, which are sorted.
+// There's one at each gap, and one where two ranges only touch because of an earlier trim.
+fn count_seams(ranges: [Range], slots: [Slot]) -> Size {
+  var count = 0, reach = ranges[0].start, dropped = slots[ranges[0].slot].dropped_before()
+  for range in ranges {
+    slot = slots[range.slot]
+    if range.start > reach or slot.dropped_before() != dropped { count += 1 }
+    reach = max(reach, range.end)
+    dropped = slot.dropped_before()
+  }
+
+  count
+}
+
 // Lists the seams of a text that has just been trimmed to these ranges, which are sorted. Two
 // ranges are in the same stretch just when they've lost as many bytes before them, which finds the
 // seams of earlier trims too.
-fn find_seams(ranges: [Range], slots: [Slot], counts: ProofOnly<List<Int>>) -> List<Seam> {
+fn find_seams(
+  ranges: [Range],
+  slots: [Slot],
+  seam_count: Size,
+  counts: ProofOnly<List<Int>>,
+) -> List<Seam> {
   proved require ranges.size > 0, are_tiling(ranges, counts.size), never_falls(counts)
   proved require every range in ranges { is_range_in_place(range, slots, counts) }
   claim never panics
   claim are_seams_of(result, counts)
 
-  var seams = List<Seam>(), dropped = slots[ranges[0].slot].dropped_before()
+  // `reserve` would leave a short list with room to spare.
+  var seams = List.filled(seam_count, Seam { at: 0, dropped: 0 }), found = 0
+  var dropped = slots[ranges[0].slot].dropped_before()
   for done, range in ranges {
     invariant dropped == counts[ranges[max(done - 1, 0)].start]
-    invariant are_seams_up_to(seams, counts, ranges[max(done - 1, 0)].start)
+    invariant are_seams_up_to(seams[..found], counts, ranges[max(done - 1, 0)].start)
 
     proof no_seam_between_ranges(ranges, slots, counts, done)
     slot = slots[range.slot]
     if slot.dropped_before() != dropped {
       dropped = slot.dropped_before()
-      seams.push(Seam { at: slot.start, dropped })
+      seams[found] = Seam { at: slot.start, dropped }
+      found += 1
     }
   }
 
-  seams.shrink_to_fit()
   seams
 }
 

@@ -101,6 +101,9 @@ fn Stored.new(take text: Text, source: Serial) -> Stored {
 // all the bytes that have been trimmed away before the second one.
 data Seam { at: Size, dropped: Size }
 
+// A trim has to save this many bytes for each seam that it adds.
+const seam_size = 16
+
 // They're in order.
 fn seams_in(boxed: Box<List<Seam>>?) -> [Seam] {
   if boxed is some(seams) { seams.value } else { [] }

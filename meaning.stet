@@ -6,7 +6,9 @@ part of excerpts
 spec fn total_size(texts: [Stored]) -> Int { texts.sum(stored => stored.text.size) }
 
 // The memory that a trim can change: a text's bytes, and 16 for each seam that it lists.
-spec fn footprint(stored: Stored) -> Int { stored.text.size + 16 * seams_in(stored.boxed_seams).size }
+spec fn footprint(stored: Stored) -> Int {
+  stored.text.size + 16 * seams_in(stored.boxed_seams).size
+}
 
 spec fn total_footprint(texts: [Stored]) -> Int { texts.sum(stored => footprint(stored)) }
 
@@ -32,6 +34,12 @@ spec data Lineage { source: Int, original: List<u8>, dropped: List<Int> }
 
 spec fn untrimmed(source: Int, text: [u8]) -> Lineage {
   Lineage { source, original: text, dropped: text.map(_ => 0) }
+}
+
+spec fn stretches_in(dropped: [Int]) -> Int {
+  last = dropped.last() else return 0
+  earlier = dropped[..dropped.size - 1]
+  stretches_in(earlier) + Int(earlier.last() != last)
 }
 
 // The text is some of the original's characters, whole and in order.
@@ -328,7 +336,15 @@ spec fn Plan.covered(self, text: Int) -> Int { covered_in(@live, text, @size(tex
 spec fn Plan.frees(self, text: Int) -> Bool { 0 <= text < @texts.size and @covered(text) == 0 }
 
 spec fn Plan.trims(self, text: Int) -> Bool {
-  @covered(text) > 0 and @min_saving.is_reached(@size(text), @covered(text))
+  @covered(text) > 0
+    and @min_saving.is_reached(@size(text), @covered(text))
+    and @size(text) - @covered(text) >= 16 * @stretches_added(text)
+}
+
+// How many stretches a text would have after a trim, less how many it has now.
+spec fn Plan.stretches_added(self, text: Int) -> Int {
+  dropped = @texts.get(text)?.lineage.dropped else return 0
+  stretches_in(dropped_after(dropped, @live, text, dropped.size)) - stretches_in(dropped)
 }
 
 // A trim moves each excerpt down by the uncovered bytes before it, and nothing else moves one.

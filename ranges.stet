@@ -54,8 +54,7 @@ internal fn covered_size(ranges: [Range]) -> Size {
 // Returns the stretches of `text` that the ranges cover, and moves each range to where its bytes
 // are in the result.
 //
-// Ranges that overlap or touch merge into one piece. The pieces lie end to end in one allocation,
-// so that a piece has no overhead that could outweigh the gap before it.
+// Ranges that overlap or touch merge into one piece. The pieces lie end to end in one allocation.
 internal fn pack(text: Str, edit ranges: [Range]) -> Text {
   spec before = old ranges
 

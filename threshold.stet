@@ -2,8 +2,8 @@
 
 pub type Percent = Int where 0 <= it <= 100
 
-// How much a trim has to save. It has to reach both numbers, so `Threshold {}` trims every text
-// that has a byte to spare.
+// How much a trim has to save. It has to reach both numbers, so `Threshold {}` asks for just one
+// byte. A trim also has to save 16 bytes for each separate stretch that it adds.
 pub data Threshold {
   bytes: Size = 0,
 

@@ -40,8 +40,8 @@ test "a trim copies overlapping excerpts once, and a refused one copies nothing"
   expect bytes_allocated_to_collect(edit heap, quotes, Threshold {}) < bookkeeping
 }
 
-// README.md gives this amount.
-const fixed_amount = 24
+// The box for a text's seams takes 24 bytes, and a Text's memory is rounded up to a multiple of 16.
+const fixed_amount = 40
 
 // All that a trim allocates stays with the text, in place of what the last trim allocated.
 test "no trim leaves a text with more memory than it had, whatever its gaps" (seed: u32) {

@@ -76,6 +76,8 @@ fn Model.covered_bytes(self, original: Size, margin: Int) -> List<Bool> {
   is_covered
 }
 
+fn stretch_count(flags: [Bool]) -> Int { flags.chunks_by(flag => flag).count(run => run[0]) }
+
 fn Model.collect(edit self, roots: [Excerpt], threshold: Threshold, margin: Int) -> Report {
   var report = Report {}
   root_set = Set.of(roots)
@@ -94,12 +96,14 @@ fn Model.collect(edit self, roots: [Excerpt], threshold: Threshold, margin: Int)
     held = original.is_held.count(flag => flag)
     covered = is_covered.count(flag => flag)
     saving = held - covered
+    stretches_added = stretch_count(is_covered) - stretch_count(original.is_held)
     if covered == 0 {
       original.is_freed = true
       report.texts_freed += 1
     } else if saving > 0
         and saving >= threshold.bytes
-        and saving * 100 / held >= threshold.percent {
+        and saving * 100 / held >= threshold.percent
+        and saving >= 16 * stretches_added {
       report.texts_trimmed += 1
       report.bytes_copied += covered
     } else {
