@@ -369,8 +369,8 @@ fn gather_ranges(
 // collection, and this spares them the sorting.
 fn Stored.might_be_trimmed(self, tally: Tally, min_saving: Threshold) -> Bool {
   if tally.longest == @text.size { return false }
-  if @covered == uncounted { return true }
-  tally.excerpt_count < @excerpt_count or min_saving.allows_trim(@text.size, @covered)
+  if @covered == uncounted or tally.excerpt_count < @excerpt_count { return true }
+  not @is_too_scattered and min_saving.allows_trim(@text.size, @covered)
 }
 
 // Frees the bytes of the texts that nothing covers, and trims those that are worth it.
@@ -442,6 +442,7 @@ fn sweep_texts(
       spec sorted_to = end
     } else if tally.longest == stored.text.size {
       stored.covered = tally.longest
+      stored.is_too_scattered = false
     }
 
     report.bytes_below_threshold += stored.text.size - stored.covered
@@ -503,12 +504,14 @@ fn trim(
   prove every range in sorted { stored.text.slice(range.start, range.end) is not none }
 
   stored.covered = covered_size(ranges)
+  stored.is_too_scattered = false
   prove stored.covered == plan.covered(text)
   if not min_saving.allows_trim(stored.text.size, stored.covered) { return }
 
   seam_count = count_seams(ranges, slots.items)
   seams_added = seam_count - seams_in(stored.boxed_seams).size
-  if stored.text.size - stored.covered < seams_added * seam_size { return }
+  stored.is_too_scattered = stored.text.size - stored.covered < seams_added * seam_size
+  if stored.is_too_scattered { return }
 
   report.texts_trimmed += 1
   report.bytes_recovered += stored.text.size - stored.covered

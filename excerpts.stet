@@ -85,6 +85,10 @@ type Stored {
   // this as it is.
   covered: Size,
 
+  // Trimming to those bytes was found to add more seams than it would pay for. This means nothing
+  // while they're `uncounted`.
+  is_too_scattered: Bool = false,
+
   lineage: ProofOnly<Lineage>,
 }
   claim @lineage.explains(@text), are_seams_of(seams_in(@boxed_seams), @lineage.dropped)

@@ -40,6 +40,15 @@ test "a trim copies overlapping excerpts once, and a refused one copies nothing"
   expect bytes_allocated_to_collect(edit heap, quotes, Threshold {}) < bookkeeping
 }
 
+// Sorting its ranges again would take a list of them.
+test "a text whose gaps are too small to trim isn't sorted again for the same roots" {
+  var heap = StringHeap.new()
+  _ = heap.add("the ".repeat(5000))
+  words = heap.search("the")
+  expect heap.collect(words, Threshold {}).bytes_below_threshold == 5000
+  expect bytes_allocated_to_collect(edit heap, words, Threshold {}) < bookkeeping
+}
+
 // The box for a text's seams takes 24 bytes, and a Text's memory is rounded up to a multiple of 16.
 const fixed_amount = 40
 

@@ -59,3 +59,18 @@ test "a gap that's too small to trim can be widened into and searched" {
   expect heap.search("did not").size == 1
   expect heap.collect([last], any_saving).bytes_recovered == 10 and heap.size == 14
 }
+
+test "a text that was left for its small gaps is trimmed once they're filled" {
+  var heap = StringHeap.new()
+  denial = heap.add("I did not take the money")
+  (first, last) = (heap.cut(denial, 0, 6), heap.cut(denial, 10, 18))
+  expect heap.collect([first, last], any_saving).bytes_below_threshold == 10
+
+  report = match each(0..3) {
+    0 => heap.collect([first, last], any_saving, margin: 2)
+    1 => heap.collect([first, last, heap.widen(first, 0, 4)], any_saving)
+    else => heap.collect([first, last, heap.search("not ")[0]], any_saving)
+  }
+
+  expect report.texts_trimmed == 1 and report.bytes_below_threshold == 0
+}
