@@ -79,10 +79,33 @@ fn many_texts() {
   _ = timed_search(edit heap, "a million texts", "comment", 1_000_000, last)
 }
 
+// Searches a thousand times, and checks where the first and the last match stood.
+fn timed_pages(edit heap: StringHeap, name: Str, phrase: Str, limit: Size, first: Origin, last: Origin) {
+  start = Clock.monotonic()
+  for _ in 0..1000 {
+    page = heap.search(phrase, limit)
+    if page.size != limit or heap.origin(page[0]) != first or heap.origin(page[limit - 1]) != last {
+      panic("a search with a limit found the wrong places")
+    }
+
+    if Clock.monotonic() - start > 1s { panic("a search didn't stop once it had enough") }
+  }
+
+  Console.print("  a thousand times {name} {(Clock.monotonic() - start).ms()} ms")
+}
+
+fn first_page() {
+  var heap = StringHeap.new()
+  source = heap.add("Well, as I was saying, I never signed it.\n".repeat(2_400_000))
+  (first, last) = (Origin { source, start: 5, end: 6 }, Origin { source, start: 518, end: 519 })
+  timed_pages(edit heap, "100 spaces of 100 MB", " ", 100, first, last)
+}
+
 fn main() {
   one_match()
   many_matches()
   overlapping_matches()
   many_stretches()
   many_texts()
+  first_page()
 }

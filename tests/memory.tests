@@ -29,6 +29,12 @@ test "a search copies neither the text nor the phrase" {
   expect sim.bytes_allocated(() => { expect heap.search(phrase).size == 10 }) < bookkeeping
 }
 
+test "a page of the spaces in 100 MB takes under a megabyte" {
+  var heap = StringHeap.new()
+  _ = heap.add("Well, as I was saying, I never signed it.\n".repeat(2_400_000))
+  expect sim.bytes_allocated(() => { expect heap.search(" ", limit: 100).size == 100 }) < 1_000_000
+}
+
 test "a trim copies overlapping excerpts once, and a refused one copies nothing" {
   var heap = StringHeap.new()
   transcript = heap.add("x".repeat(transcript_size))

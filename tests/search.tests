@@ -114,3 +114,13 @@ test "the phrase can be a copy of one of the heap's own excerpts" {
   phrase = heap.get(word) else panic("it's new")
   expect heap.search(copy phrase).size == 2
 }
+
+test "a limit gives the first matches, and makes no other excerpts" {
+  var heap = StringHeap.new()
+  (first, second) = (heap.add("no, no, no"), heap.add("I said no."))
+  all = [at(first, 0, 2), at(first, 4, 6), at(first, 8, 10), at(second, 7, 9)]
+  (limit, count) = each((0, 0), (2, 2), (3, 3), (4, 4), (5, 4), (Int.max_value(), 4))
+  matches = heap.search("no", limit)
+  expect matches.filter_map(found => heap.origin(found)) == all[..count] and matches.size == count
+  expect heap.collect([], any_saving).excerpts_freed == 2 + count
+}
