@@ -32,6 +32,9 @@ pub type Threshold = threshold.Threshold
 // How many bytes of context to reach for on one side of an excerpt.
 pub type Margin = Int where it >= 0
 
+// The most matches that a search may return.
+pub type Limit = Int where it >= 0
+
 // Every excerpt of a heap has its own serial number, which is never used again. A handle holds that
 // and not a position, so that a collection can close the gaps in the tables.
 type Serial = Int where it >= 1

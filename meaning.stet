@@ -201,6 +201,21 @@ spec fn stands_at(origin: Origin?, source: Excerpt, start: Int) -> Bool {
   origin is some(found) and found.source == source and found.start == start
 }
 
+// A search already had as many matches as its limit before it came to this place.
+spec fn StringHeap.is_past_limit(
+  self,
+  matches: [Excerpt],
+  limit: Int,
+  source: Excerpt,
+  start: Int,
+) -> Bool {
+  matches.size == limit and every found in matches {
+    @origin(found) is some(origin)
+      and (is_added_before(origin.source, source)
+        or (origin.source == source and origin.start < start))
+  }
+}
+
 // The original's byte at `offset` hasn't been trimmed away.
 spec fn Lineage.has_byte(self, offset: Int) -> Bool {
   any at, count in @dropped { at + count == offset }

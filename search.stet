@@ -9,28 +9,35 @@ data Place { text: Size, start: Size, origin_start: Size }
 // Returns a new excerpt for each place where `phrase` occurs in the text that's still held, whether
 // or not an excerpt covers it. They're in the order that the texts were added, and then from first
 // to last. The bytes have to be the same, matches may overlap, and an empty phrase has none.
-pub fn StringHeap.search(edit self, phrase: Str) -> List<Excerpt> {
+//
+// With a `limit`, it returns only that many from the start of that list, and looks no further.
+pub fn StringHeap.search(edit self, phrase: Str, limit: Limit = Int.max_value()) -> List<Excerpt> {
   claim never panics except [new_excerpt]
   claim terminates
 
   // Every match is new, and reads exactly the phrase.
   claim every found in result { @get(found) == phrase and not (old self).has(found) }
 
-  // There's a match just where the phrase stood and is still held.
+  // It makes no more excerpts than the caller allowed, whether or not it returns them.
+  claim result.size <= limit, @slots.items.size == old @slots.items.size + result.size
+
+  // There's a match just where the phrase stood and is still held, until the limit is reached.
   claim every source: Excerpt {
     every start: Size {
-      (old self).holds_phrase(phrase, source, start)
+      ((old self).holds_phrase(phrase, source, start)
+          and not @is_past_limit(result, limit, source, start))
         == any found in result { stands_at(@origin(found), source, start) }
     }
   }
 
-  // A phrase that can be read in a live excerpt is never missed.
+  // A phrase that can be read in a live excerpt is never missed before then.
   claim every excerpt: Excerpt {
     if not phrase.is_empty()
         and (old self).get(excerpt) is some(words)
         and (old self).origin(excerpt) is some(origin) {
       every at in 0..words.size {
-        if appears_at(words, phrase, at) {
+        if appears_at(words, phrase, at)
+            and not @is_past_limit(result, limit, origin.source, origin.start + at) {
           any found in result { stands_at(@origin(found), origin.source, origin.start + at) }
         }
       }

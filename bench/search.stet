@@ -80,7 +80,14 @@ fn many_texts() {
 }
 
 // Searches a thousand times, and checks where the first and the last match stood.
-fn timed_pages(edit heap: StringHeap, name: Str, phrase: Str, limit: Size, first: Origin, last: Origin) {
+fn timed_pages(
+  edit heap: StringHeap,
+  name: Str,
+  phrase: Str,
+  limit: Size,
+  first: Origin,
+  last: Origin,
+) {
   start = Clock.monotonic()
   for _ in 0..1000 {
     page = heap.search(phrase, limit)
@@ -101,6 +108,21 @@ fn first_page() {
   timed_pages(edit heap, "100 spaces of 100 MB", " ", 100, first, last)
 }
 
+// Nothing after the first word matches, so a search that looked for one more would read it all.
+fn long_remainders() {
+  var heap = StringHeap.new()
+  source = heap.add("never " + "word ".repeat(20_000_000))
+  for _ in 0..1_000_000 { _ = heap.add("No comment.") }
+  first = Origin { source, start: 0, end: 5 }
+  timed_pages(edit heap, "the start of 100 MB and a million texts", "never", 1, first, first)
+
+  var trimmed = StringHeap.new()
+  words = trimmed.add("word".pad_end(20).repeat(1_000_000))
+  _ = trimmed.collect(trimmed.search("word"), Threshold {})
+  word = Origin { source: words, start: 0, end: 4 }
+  timed_pages(edit trimmed, "the start of a million stretches", "word", 1, word, word)
+}
+
 fn main() {
   one_match()
   many_matches()
@@ -108,4 +130,5 @@ fn main() {
   many_stretches()
   many_texts()
   first_page()
+  long_remainders()
 }

@@ -35,6 +35,17 @@ test "a page of the spaces in 100 MB takes under a megabyte" {
   expect sim.bytes_allocated(() => { expect heap.search(" ", limit: 100).size == 100 }) < 1_000_000
 }
 
+test "a search's memory follows its matches, and not its limit or what it leaves out" (seed: u32) {
+  var rng = random.new(seed), heap = StringHeap.new()
+  for _ in 0..1 + rng.below(3) { _ = heap.add("no, ".repeat(rng.below(1 << rng.below(13)))) }
+  phrase = "no, ".repeat(1 + rng.below(3))
+  limit = if rng.chance(0.2) { Int.max_value() } else { rng.below(1 << rng.below(10)) }
+
+  var count = 0
+  allocated = sim.bytes_allocated(() => { count = heap.search(phrase, limit).size })
+  expect count <= limit and allocated <= 500 * count
+}
+
 test "a trim copies overlapping excerpts once, and a refused one copies nothing" {
   var heap = StringHeap.new()
   transcript = heap.add("x".repeat(transcript_size))

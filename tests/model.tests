@@ -180,9 +180,10 @@ fn Pair.widen(edit self, quote: Quote, before: Int, after: Int) {
   }
 }
 
-fn Pair.search(edit self, phrase: Str) {
-  matches = @heap.search(phrase)
-  places = @model.places_of(phrase)
+fn Pair.search(edit self, phrase: Str, limit: Int? = none) {
+  matches = if limit is some(most) { @heap.search(phrase, most) } else { @heap.search(phrase) }
+  var places = @model.places_of(phrase)
+  if limit is some(most) and most < places.size { places.truncate(most) }
   expect matches.size == places.size
   for i, (original, start) in places {
     handle = matches[i]
@@ -255,6 +256,9 @@ fn Pair.take_random_step(edit self, edit rng: random.Rng, foreign: [Quote]) {
   }
 
   if rng.chance(0.1) { return @search(@model.random_phrase(edit rng)) }
+  if rng.chance(0.05) {
+    return @search(@model.random_phrase(edit rng), random_amount(edit rng))
+  }
 
   // Now and then a step names an excerpt that may have been collected, or be another heap's.
   all = @model.quotes + foreign
@@ -331,6 +335,7 @@ test "searches of texts that repeat themselves agree with the model" (seed: u32)
 
   for _ in 0..10 {
     pair.search(pair.model.random_phrase(edit rng))
+    pair.search(pair.model.random_phrase(edit rng), rng.below(1 << rng.below(7)))
     pair.expect_agreement([])
 
     // Keeping every excerpt shows whether the collection notices what the matches now cover.
