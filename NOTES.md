@@ -18,6 +18,7 @@ None.
 12. Widening a root by no more than the margin reads the same words after that collection as before it.
 13. Every match reads exactly the phrase.
 14. A search changes no excerpt that I already have.
+15. A search with a limit finds just the first places that it would find without one.
 
 ## Other rules that a user would notice
 - The heap holds UTF-8 text. Even an empty cut is refused in the middle of a character.
@@ -39,4 +40,5 @@ None.
 - A negative amount fails with `:out_of_range`, even for an empty excerpt. A negative margin is the caller's mistake, which its type rules out, as a `Threshold`'s does.
 - A search lists each place where the phrase stood and all its bytes are still held, once, by the order that the texts were added and then from first to last. Matches may overlap, and an empty phrase has none.
 - Words that a trim has put side by side never match as one phrase, and nor do the end of one text and the start of the next.
-- A match is a new excerpt like any other. It isn't a root until it's named as one, and there's no limit on how many a search makes.
+- A match is a new excerpt like any other. It isn't a root until it's named as one.
+- A search has no limit unless it's given one, from 0 up. It then makes only the matches that it returns, and stops once it has enough. A negative limit is ruled out as a negative margin is.

@@ -1,15 +1,17 @@
 // Finds every place where a phrase occurs in one run of bytes, in linear time even if they overlap.
 
-// Returns the offsets at which the phrase starts, in order.
-internal fn occurrences(text: [u8], phrase: [u8]) -> List<Size> {
-  require phrase.size > 0
+// Returns the offsets at which the phrase starts, in order, and stops once it has `limit` of them.
+internal fn occurrences(text: [u8], phrase: [u8], limit: Int) -> List<Size> {
+  require phrase.size > 0, limit >= 0
   claim never panics
   claim terminates
-  claim are_first_occurrences(result, text, phrase)
-  claim every at in 0..text.size { not appears_at(text, phrase, at) or result.has(at) }
+  claim are_first_occurrences(result, text, phrase), result.size <= limit
+  claim if result.size < limit {
+    every at in 0..text.size { not appears_at(text, phrase, at) or result.has(at) }
+  }
 
   var starts = List<Size>()
-  while next_occurrence(text, phrase, starts) is some(start) {
+  while starts.size < limit and next_occurrence(text, phrase, starts) is some(start) {
     decreases text.size - searched_to(starts)
 
     starts.push(start)

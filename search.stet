@@ -53,9 +53,9 @@ pub fn StringHeap.search(edit self, phrase: Str, limit: Limit = Int.max_value())
   claim every other: Excerpt { result.has(other) or @get(other) == (old self).get(other) }
   claim @size == old @size
 
-  if phrase.is_empty() { return [] }
+  if phrase.is_empty() or limit == 0 { return [] }
 
-  places = find_places(@texts.items, phrase)
+  places = find_places(@texts.items, phrase, limit)
   var matches = List<Excerpt>()
   matches.reserve(places.size)
   for done, place in places {
@@ -104,8 +104,8 @@ pub fn StringHeap.search(edit self, phrase: Str, limit: Limit = Int.max_value())
   matches
 }
 
-fn find_places(texts: [Stored], phrase: Str) -> List<Place> {
-  proved require phrase.size > 0
+fn find_places(texts: [Stored], phrase: Str, limit: Limit) -> List<Place> {
+  proved require phrase.size > 0, limit > 0
   claim never panics
   claim terminates
   claim are_places_before(result, texts, phrase, texts.size, 0)
@@ -120,7 +120,7 @@ fn find_places(texts: [Stored], phrase: Str) -> List<Place> {
       decreases stored.text.size - at
 
       stretch = stored.stretch_at(at)
-      offsets = occurrences(stored.text.bytes[at..stretch.end], phrase)
+      offsets = occurrences(stored.text.bytes[at..stretch.end], phrase, limit - places.size)
       spec var from = at
       for done, offset in offsets {
         invariant from == if done == 0 { at } else { at + offsets[done - 1] + 1 }
@@ -132,6 +132,8 @@ fn find_places(texts: [Stored], phrase: Str) -> List<Place> {
         places.push(Place { text, start, origin_start: start + stretch.dropped })
         spec from = start + 1
       }
+
+      if places.size == limit { return places }
 
       proof skip_to(places, texts, phrase, text, at, stretch.end, offsets, from, stretch.end)
       at = stretch.end
