@@ -1,5 +1,5 @@
 // What a user is shown when a call is refused.
-import excerpts { StringHeap }
+import excerpts { StringHeap, Threshold }
 
 fn message_of(call: fn() fails excerpts.Problem) -> Text? {
   call() catch problem { return "{problem}" }
@@ -15,4 +15,31 @@ test "a negative amount and a bad range are shown as the same problem" {
   message = "the range isn't within the excerpt, or an amount is negative"
   expect message_of(() => { _ = heap.widen(source, -1, 0) }) == message
   expect message_of(() => { _ = heap.cut(source, 0, 60) }) == message
+}
+
+test "every refusal names a mistake that the call really made" {
+  var heap = StringHeap.new(), other = StringHeap.new()
+  (live, gone) = (heap.add("né"), heap.add("né"))
+  _ = heap.collect([live], Threshold {})
+  excerpt = each(live, gone, other.add("né"))
+  (a, b) = (each(-1..5), each(-1..5))
+
+  var mistakes = List<Text>()
+  if excerpt == gone { mistakes.push("been collected") }
+  if excerpt != gone and excerpt != live { mistakes.push("another heap") }
+  message = match each(0..3) {
+    0 => {
+      if not 0 <= a <= b <= 3 { mistakes.push("range isn't within") }
+      if a == 2 or b == 2 { mistakes.push("middle of a character") }
+      message_of(() => { _ = heap.cut(excerpt, a, b) })
+    }
+    1 => {
+      if a < 0 or b < 0 { mistakes.push("amount is negative") }
+      message_of(() => { _ = heap.widen(excerpt, a, b) })
+    }
+    else => message_of(() => { _ = heap.collect([excerpt], Threshold {}) })
+  }
+
+  expect (message is none) == mistakes.is_empty()
+  if message is some(shown) { expect mistakes.any(mistake => shown.contains(mistake)) }
 }
