@@ -186,7 +186,7 @@ Problem is Shown {
     match self {
       :wrong_heap => "the excerpt belongs to another heap"
       :collected => "the excerpt has been collected"
-      :out_of_range => "the range isn't within the excerpt"
+      :out_of_range => "the range isn't within the excerpt, or an amount is negative"
       :splits_character => "the range starts or ends in the middle of a character"
     }
   }

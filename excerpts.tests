@@ -151,7 +151,7 @@ test "each problem says what went wrong" {
   expect Problem.all.map(problem => "{problem}") == [
     "the excerpt belongs to another heap",
     "the excerpt has been collected",
-    "the range isn't within the excerpt",
+    "the range isn't within the excerpt, or an amount is negative",
     "the range starts or ends in the middle of a character",
   ]
 }
