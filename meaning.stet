@@ -201,6 +201,11 @@ spec fn stands_at(origin: Origin?, source: Excerpt, start: Int) -> Bool {
   origin is some(found) and found.source == source and found.start == start
 }
 
+spec fn stands_before_place(origin: Origin?, source: Excerpt, start: Int) -> Bool {
+  origin is some(found)
+    and (is_added_before(found.source, source) or (found.source == source and found.start < start))
+}
+
 // A search already had as many matches as its limit before it came to this place.
 spec fn StringHeap.is_past_limit(
   self,
@@ -209,11 +214,8 @@ spec fn StringHeap.is_past_limit(
   source: Excerpt,
   start: Int,
 ) -> Bool {
-  matches.size == limit and every found in matches {
-    @origin(found) is some(origin)
-      and (is_added_before(origin.source, source)
-        or (origin.source == source and origin.start < start))
-  }
+  matches.size == limit
+    and every found in matches { stands_before_place(@origin(found), source, start) }
 }
 
 // The original's byte at `offset` hasn't been trimmed away.

@@ -69,14 +69,15 @@ pub fn StringHeap.search(edit self, phrase: Str, limit: Limit = Int.max_value())
     match_is_found(self, old self, matches, places, phrase, i)
   }
 
-  proof matches_are_in_order(self, old self, matches, places, phrase)
+  proof matches_are_in_order(self, old self, matches, places, phrase, limit)
   prove every source: Excerpt {
     every start: Size {
-      (old self).holds_phrase(phrase, source, start)
+      ((old self).holds_phrase(phrase, source, start)
+          and not @is_past_limit(matches, limit, source, start))
         == any found in matches { stands_at(@origin(found), source, start) }
     }
   } by {
-    matches_are_just_the_places(self, old self, matches, places, phrase, source, start)
+    matches_are_just_the_places(self, old self, matches, places, phrase, limit, source, start)
   }
 
   prove every excerpt: Excerpt {
@@ -108,23 +109,27 @@ fn find_places(texts: [Stored], phrase: Str, limit: Limit) -> List<Place> {
   proved require phrase.size > 0, limit > 0
   claim never panics
   claim terminates
-  claim are_places_before(result, texts, phrase, texts.size, 0)
+  claim are_first_places(result, texts, phrase, limit)
 
   var places = List<Place>()
   for text, stored in texts {
-    invariant are_places_before(places, texts, phrase, text, 0)
+    invariant places.size < limit, are_places_before(places, texts, phrase, text, 0)
 
     var at = 0
     while at < stored.text.size {
       invariant 0 <= at <= stored.text.size, are_places_before(places, texts, phrase, text, at)
+      invariant places.size < limit
       decreases stored.text.size - at
 
       stretch = stored.stretch_at(at)
       offsets = occurrences(stored.text.bytes[at..stretch.end], phrase, limit - places.size)
       spec var from = at
+      spec earlier = places.size
       for done, offset in offsets {
         invariant from == if done == 0 { at } else { at + offsets[done - 1] + 1 }
         invariant are_places_before(places, texts, phrase, text, from)
+        invariant places.size == earlier + done
+        invariant done == 0 or ends_at(places, text, from)
 
         start = at + offset
         proof utf8_match(stored.text, phrase, start)

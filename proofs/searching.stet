@@ -130,7 +130,24 @@ spec fn are_places_before(
     }
 }
 
-// `offsets` are the occurrences from `at` to the end of its stretch, and none is in `from..to`.
+// The last place is in this text, and starts just before byte `end`.
+spec fn ends_at(places: [Place], text: Int, end: Int) -> Bool {
+  places.last() is some(last) and last.text == text and last.start + 1 == end
+}
+
+// They're all the matches, or else `limit` of them with none missing before the last.
+spec fn are_first_places(places: [Place], texts: [Stored], phrase: [u8], limit: Int) -> Bool {
+  if places.size < limit {
+    return are_places_before(places, texts, phrase, texts.size, 0)
+  }
+
+  places.size == limit
+    and places.last() is some(last)
+    and are_places_before(places, texts, phrase, last.text, last.start + 1)
+}
+
+// `offsets` are the occurrences in the stretch from `at` to `end`, at least as far as `to`, and
+// none is in `from..to`.
 proof fn skip_to(
   places: [Place],
   texts: [Stored],
@@ -154,7 +171,7 @@ proof fn skip_to(
     i < at or (count == stored.lineage.dropped[at]) == (i < end)
   }
 
-  require every i in 0..rest.size { not appears_at(rest, phrase, i) or offsets.has(i) }
+  require every i in 0..to - at { not appears_at(rest, phrase, i) or offsets.has(i) }
   require every offset in offsets { not from <= at + offset < to }
 
   claim are_places_before(places, texts, phrase, text, to)
@@ -203,21 +220,29 @@ proof fn stored_phrase_is_held(heap: StringHeap, phrase: [u8], text: Int, start:
   }
 }
 
+spec fn stood_before(place: Place, texts: [Stored], source: Excerpt, start: Int) -> Bool {
+  texts.get(place.text) is some(stored)
+    and is_before(stored.source, place.origin_start, source.serial, start)
+}
+
+// A held phrase has a place, unless the limit was reached before it.
 proof fn held_phrase_has_a_place(
   heap: StringHeap,
   places: [Place],
   phrase: [u8],
+  limit: Int,
   source: Excerpt,
   start: Int,
 ) {
   spec texts = heap.texts.items
 
-  require heap.holds_phrase(phrase, source, start),
-    are_places_before(places, texts, phrase, texts.size, 0)
+  require heap.holds_phrase(phrase, source, start), are_first_places(places, texts, phrase, limit)
 
-  claim any place in places {
+  claim (any place in places {
     place.origin_start == start and texts.get(place.text)?.source == source.serial
-  }
+  })
+    or (places.size == limit
+      and every place in places { stood_before(place, texts, source, start) })
 
   text = texts.find_where(stored => stored.source == source.serial) else never
   stored = texts[text]
@@ -227,6 +252,14 @@ proof fn held_phrase_has_a_place(
   held_bytes_are_together(stored, at, phrase.size)
   prove every i in at..at + phrase.size { stored.lineage.explains_byte(stored.text, i) }
   prove stored.has_phrase_at(phrase, at)
+  if has_place(places, text, at) { return }
+  prove never_falls(dropped)
+  prove places.size == limit
+  prove every place in places {
+    is_match(place, texts, phrase) and is_before(place.text, place.start, text, at)
+  }
+
+  prove every place in places { stood_before(place, texts, source, start) }
 }
 
 proof fn matches_are_just_the_places(
@@ -235,23 +268,35 @@ proof fn matches_are_just_the_places(
   matches: [Excerpt],
   places: [Place],
   phrase: Str,
+  limit: Int,
   source: Excerpt,
   start: Int,
 ) {
   spec texts = was.texts.items
 
   require is_extension_of(heap, was), are_new_matches(matches, heap, was, places, phrase.size)
-  require phrase.size > 0, are_places_before(places, texts, phrase, texts.size, 0)
+  require phrase.size > 0, are_first_places(places, texts, phrase, limit)
 
-  claim was.holds_phrase(phrase, source, start)
+  claim (was.holds_phrase(phrase, source, start)
+      and not heap.is_past_limit(matches, limit, source, start))
     == any found in matches { stands_at(heap.origin(found), source, start) }
 
   if was.holds_phrase(phrase, source, start) {
-    held_phrase_has_a_place(was, places, phrase, source, start)
-    i = places.find_where(
+    held_phrase_has_a_place(was, places, phrase, limit, source, start)
+    listed = places.find_where(
       place => place.origin_start == start and texts.get(place.text)?.source == source.serial
-    ) else never
-    match_is_found(heap, was, matches, places, phrase, i)
+    )
+    if listed is some(i) {
+      match_is_found(heap, was, matches, places, phrase, i)
+      prove stands_at(heap.origin(matches[i]), source, start)
+    } else {
+      prove every i, found in matches {
+        stands_before_place(heap.origin(found), source, start)
+      } by {
+        match_is_found(heap, was, matches, places, phrase, i)
+        prove stood_before(places[i], texts, source, start)
+      }
+    }
   } else if matches.find_where(found => stands_at(heap.origin(found), source, start)) is some(i) {
     match_is_found(heap, was, matches, places, phrase, i)
     stored_phrase_is_held(was, phrase, places[i].text, places[i].start)
@@ -264,11 +309,12 @@ proof fn matches_are_in_order(
   matches: [Excerpt],
   places: [Place],
   phrase: Str,
+  limit: Int,
 ) {
   spec texts = was.texts.items
 
   require is_extension_of(heap, was), are_new_matches(matches, heap, was, places, phrase.size)
-  require phrase.size > 0, are_places_before(places, texts, phrase, texts.size, 0)
+  require phrase.size > 0, are_first_places(places, texts, phrase, limit)
 
   claim every later, found in matches {
     every earlier in 0..later {
