@@ -156,6 +156,7 @@ pub fn StringHeap.collect(
   proof slots_bound_the_cover(plan)
   proof sum_same(roots, root => @length_of(root), root => (old self).length_of(root))
   proof plan_adds_up(plan, plan.texts.size)
+  proof slots_bound_the_gaps(plan, plan.texts.size)
   Report { ..report, excerpts_freed }
 }
 
@@ -479,6 +480,7 @@ fn trim(
   claim never panics
   claim plan.is_kept_as(text, stored.text), identical(stored.lineage, plan.lineage_after(text))
   claim stored.covered == plan.covered(text), stored.excerpt_count == old stored.excerpt_count
+  claim plan.explains_scatter(text, stored)
   claim slots.items.size == was.size
   claim every i, slot in slots.items {
     slot == if points_into(plan.live[i], text) { plan.moved(plan.live[i]) } else { was[i] }
@@ -508,8 +510,11 @@ fn trim(
   prove stored.covered == plan.covered(text)
   if not min_saving.allows_trim(stored.text.size, stored.covered) { return }
 
-  seam_count = count_seams(ranges, slots.items)
+  prove never_falls(stored.lineage.dropped)
+  prove every range in sorted { is_range_in_place(range, plan.live, stored.lineage.dropped) }
+  seam_count = count_seams(ranges, slots.items, plan, text)
   seams_added = seam_count - seams_in(stored.boxed_seams).size
+  prove seams_added == plan.stretches_added(text)
   stored.is_too_scattered = stored.text.size - stored.covered < seams_added * seam_size
   if stored.is_too_scattered { return }
 

@@ -131,15 +131,31 @@ fn forget_covers(edit texts: CompactList<Stored>) {
 
 // Counts the seams that a text would have if it were trimmed to these ranges, which are sorted.
 // There's one at each gap, and one where two ranges only touch because of an earlier trim.
-fn count_seams(ranges: [Range], slots: [Slot]) -> Size {
-  var count = 0, reach = ranges[0].start, dropped = slots[ranges[0].slot].dropped_before()
-  for range in ranges {
+fn count_seams(ranges: [Range], slots: [Slot], plan: ProofOnly<Plan>, text: Size) -> Size {
+  proved require ranges.size > 0, text < plan.texts.size
+
+  spec counts = plan.texts[text].lineage.dropped
+
+  proved require are_sorted_ranges(ranges, counts, plan.live, text)
+  proved require every range in ranges { is_range_in_place(range, slots, counts) }
+  claim never panics
+  claim result + 1 == stretches_in(dropped_after(counts, plan.live, text, counts.size))
+
+  var count = 0, reach = ranges[0].end, dropped = slots[ranges[0].slot].dropped_before()
+  proof first_range_opens_a_stretch(ranges, counts, plan.live, text)
+  for done, range in ranges[1..] {
+    invariant is_furthest_end(ranges, done + 1, reach), 0 < reach <= counts.size
+    invariant dropped == counts[reach - 1]
+    invariant count + 1 == stretches_covered(counts, plan.live, text, reach)
+
+    proof next_range_may_open_one(ranges, counts, plan.live, text, done + 1, reach)
     slot = slots[range.slot]
     if range.start > reach or slot.dropped_before() != dropped { count += 1 }
     reach = max(reach, range.end)
     dropped = slot.dropped_before()
   }
 
+  proof last_range_ends_the_count(ranges, counts, plan.live, text, reach)
   count
 }
 
@@ -154,14 +170,17 @@ fn find_seams(
 ) -> List<Seam> {
   proved require ranges.size > 0, are_tiling(ranges, counts.size), never_falls(counts)
   proved require every range in ranges { is_range_in_place(range, slots, counts) }
+  proved require seam_count + 1 == stretches_in(counts)
   claim never panics
-  claim are_seams_of(result, counts)
+  claim are_seams_of(result, counts), result.size == seam_count
 
   // `reserve` would leave a short list with room to spare.
   var seams = List.filled(seam_count, Seam { at: 0, dropped: 0 }), found = 0
   var dropped = slots[ranges[0].slot].dropped_before()
   for done, range in ranges {
     invariant dropped == counts[ranges[max(done - 1, 0)].start]
+    invariant 0 <= found <= seam_count == seams.size
+    invariant found + 1 == stretches_in(counts[..ranges[max(done - 1, 0)].start + 1])
     invariant are_seams_up_to(seams[..found], counts, ranges[max(done - 1, 0)].start)
 
     proof no_seam_between_ranges(ranges, slots, counts, done)
@@ -173,6 +192,7 @@ fn find_seams(
     }
   }
 
+  proof no_seam_between_ranges(ranges, slots, counts, ranges.size)
   seams
 }
 

@@ -14,6 +14,7 @@ part proofs/sweeping
 part proofs/compacting
 part proofs/bounds
 part proofs/seams
+part proofs/stretches
 part proofs/widening
 part proofs/margins
 part proofs/origins
@@ -96,11 +97,13 @@ type Stored {
 }
   claim @lineage.explains(@text), are_seams_of(seams_in(@boxed_seams), @lineage.dropped)
   claim @source == @lineage.source, @text.size == 0 or @lineage.dropped.get(0) == @dropped_at_start
+  claim seams_in(@boxed_seams).size == max(stretches_in(@lineage.dropped) - 1, 0)
 
 // A whole text, as it is when it's added with one excerpt of all of it.
 fn Stored.new(take text: Text, source: Serial) -> Stored {
   size = text.size
   lineage: ProofOnly<Lineage> = proof_only(untrimmed(source, text))
+  proof untrimmed_is_one_stretch(source, text)
   Stored { text, source, excerpt_count: Int(size > 0), covered: size, lineage }
 }
 
@@ -230,6 +233,8 @@ pub fn StringHeap.add(edit self, take text: Text) -> Excerpt {
   // A freed text's position is reused, but only empty excerpts can still name it.
   prove every slot in @slots.items { not points_into(slot, position) }
   whole = Slot { serial, text: position, start: 0, end, source: serial, origin_start: 0 }
+  proof new_slot_keeps_covers(@texts.items, @slots.items, whole)
+  proof slot_counts_fully(@slots.items + [whole], @slots.items.size, end)
   new_excerpt(@id, edit @slots, edit @next_serial, whole)
 }
 
@@ -277,7 +282,10 @@ pub fn StringHeap.cut(edit self, source: Excerpt, start: Int, end: Int) -> Excer
   if not (words.is_boundary(start) and words.is_boundary(end)) { fail :splits_character }
 
   if start < end { @texts.at(slot.text).excerpt_count += 1 }
-  new_excerpt(@id, edit @slots, edit @next_serial, slot.spanning(start, end))
+  narrower = slot.spanning(start, end)
+  prove every text in 0..@texts.items.size { covers_nothing_new(narrower, @slots.items, text) }
+  proof new_slot_keeps_covers(@texts.items, @slots.items, Slot { ..narrower, serial: @next_serial })
+  new_excerpt(@id, edit @slots, edit @next_serial, narrower)
 }
 
 // Returns a new excerpt of this one with up to `before` and `after` bytes of its context, without
@@ -333,6 +341,7 @@ pub fn StringHeap.widen(edit self, excerpt: Excerpt, before: Int, after: Int) ->
     stored.covered = uncounted
   }
 
+  proof new_slot_keeps_covers(@texts.items, @slots.items, Slot { ..wider, serial: @next_serial })
   new_excerpt(@id, edit @slots, edit @next_serial, wider)
 }
 

@@ -37,6 +37,8 @@ spec fn untrimmed(source: Int, text: [u8]) -> Lineage {
 }
 
 spec fn stretches_in(dropped: [Int]) -> Int {
+  claim min(dropped.size, 1) <= result <= dropped.size
+
   last = dropped.last() else return 0
   earlier = dropped[..dropped.size - 1]
   stretches_in(earlier) + Int(earlier.last() != last)
@@ -295,6 +297,13 @@ spec fn are_accounted_for(texts: [Stored], slots: [Slot]) -> Bool {
 spec fn is_accounted_for(stored: Stored, text: Int, slots: [Slot]) -> Bool {
   stored.excerpt_count == excerpts_in(slots, text)
     and (stored.covered == uncounted or stored.covered == covered_in(slots, text, stored.text.size))
+    and (stored.covered == uncounted
+      or not stored.is_too_scattered
+      or trims_at_a_loss(stored, text, slots))
+}
+
+spec fn trims_at_a_loss(stored: Stored, text: Int, slots: [Slot]) -> Bool {
+  stored.text.size - stored.covered < 16 * stretches_gained(stored.lineage.dropped, slots, text)
 }
 
 // The heap has gone past this handle of its own, and doesn't have its excerpt.
@@ -358,10 +367,14 @@ spec fn Plan.trims(self, text: Int) -> Bool {
     and @size(text) - @covered(text) >= 16 * @stretches_added(text)
 }
 
-// How many stretches a text would have after a trim, less how many it has now.
 spec fn Plan.stretches_added(self, text: Int) -> Int {
-  dropped = @texts.get(text)?.lineage.dropped else return 0
-  stretches_in(dropped_after(dropped, @live, text, dropped.size)) - stretches_in(dropped)
+  stored = @texts.get(text) else return 0
+  stretches_gained(stored.lineage.dropped, @live, text)
+}
+
+// How many stretches a text would have if it were trimmed to these slots, less how many it has now.
+spec fn stretches_gained(dropped: [Int], slots: [Slot], text: Int) -> Int {
+  stretches_in(dropped_after(dropped, slots, text, dropped.size)) - stretches_in(dropped)
 }
 
 // A trim moves each excerpt down by the uncovered bytes before it, and nothing else moves one.

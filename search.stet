@@ -165,5 +165,6 @@ fn StringHeap.add_match(edit self, place: Place, size: Size) -> Excerpt {
 
   source = stored.source
   slot = Slot { serial: @next_serial, text, start, end: start + size, source, origin_start }
+  proof new_slot_keeps_covers(@texts.items, @slots.items, slot)
   new_excerpt(@id, edit @slots, edit @next_serial, slot)
 }

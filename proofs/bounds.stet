@@ -9,7 +9,6 @@ proof fn plan_adds_up(plan: Plan, end: Int) {
   require 0 <= end <= plan.texts.size
   claim total_size(plan.texts[..end])
     == plan.bytes_recovered(end) + plan.bytes_left_uncovered(end) + plan.bytes_covered(end)
-  claim if plan.min_saving == (Threshold {}) { plan.bytes_left_uncovered(end) == 0 }
   claim plan.bytes_recovered(end) >= plan.texts_trimmed(end) * plan.min_saving.bytes
 
   if end > 0 { plan_adds_up(plan, end - 1) }
@@ -96,6 +95,23 @@ proof fn slots_bound_the_texts(plan: Plan, end: Int) {
     slots_bound_the_texts(plan, end - 1)
     unused_text_is_uncovered(plan, end - 1)
   }
+}
+
+// With no threshold, a text only stays if it has over one excerpt for each 16 bytes of its gaps.
+proof fn slots_bound_the_gaps(plan: Plan, end: Int) {
+  require are_readable(plan.live, plan.texts), 0 <= end <= plan.texts.size
+  claim if plan.min_saving == (Threshold {}) {
+    plan.bytes_left_uncovered(end) <= 16 * (excerpts_before(plan.live, end) - plan.texts_kept(end))
+  }
+
+  if end <= 0 { return }
+  text = end - 1
+  slots_bound_the_gaps(plan, text)
+  unused_text_is_uncovered(plan, text)
+  excerpts_add_up(plan.live, text)
+  trim_leaves_covered_stretches(plan.texts[text].lineage.dropped, plan.live, text, plan.size(text))
+  excerpts_bound_the_stretches(plan, text, plan.size(text))
+  starts_add_up(plan.live, text, plan.size(text))
 }
 
 proof fn margins_bound_the_contexts(contexts: [Slot], slots: [Slot], margin: Margin, count: Int) {

@@ -27,6 +27,7 @@ proof fn texts_move_down(texts: [Stored], end: Int) {
 
   spec kept = kept_texts(texts[..end])
   claim kept.size == kept_before(texts, end), total_size(kept) == total_size(texts[..end])
+  claim total_footprint(kept) <= total_footprint(texts[..end])
   claim every text in 0..end {
     if has_bytes(texts[text]) {
       kept_before(texts, text) < kept.size
@@ -37,17 +38,17 @@ proof fn texts_move_down(texts: [Stored], end: Int) {
   if end > 0 { texts_move_down(texts, end - 1) }
 }
 
-proof fn same_cover(a: [Slot], a_text: Int, b: [Slot], b_text: Int, end: Int) {
+proof fn same_cover(a: [Slot], a_text: Int, b: [Slot], b_text: Int, end: Int, dropped: [Int]) {
   require a.size == b.size
   require every i, slot in a {
     points_into(slot, a_text) == points_into(b[i], b_text)
-      and slot.start == b[i].start
-      and slot.end == b[i].end
+      and (not points_into(slot, a_text) or (slot.start == b[i].start and slot.end == b[i].end))
   }
 
   claim covered_in(a, a_text, end) == covered_in(b, b_text, end)
+  claim identical(dropped_after(dropped, a, a_text, end), dropped_after(dropped, b, b_text, end))
 
-  if end > 0 { same_cover(a, a_text, b, b_text, end - 1) }
+  if end > 0 { same_cover(a, a_text, b, b_text, end - 1, dropped) }
 }
 
 proof fn moved_texts_are_accounted_for(texts: [Stored], was: [Slot], slots: [Slot], end: Int) {
@@ -60,7 +61,14 @@ proof fn moved_texts_are_accounted_for(texts: [Stored], was: [Slot], slots: [Slo
   moved_texts_are_accounted_for(texts, was, slots, text)
   texts_move_down(texts, text)
   if has_bytes(texts[text]) {
-    same_cover(slots, kept_before(texts, text), was, text, texts[text].text.size)
+    same_cover(
+      slots,
+      kept_before(texts, text),
+      was,
+      text,
+      texts[text].text.size,
+      texts[text].lineage.dropped,
+    )
   }
 }
 
@@ -70,7 +78,7 @@ proof fn renumbering_keeps_rules(texts: [Stored], was: [Slot], slots: [Slot]) {
   spec kept = kept_texts(texts)
   claim every i, slot in slots { words_at(kept, slot) == words_at(texts, was[i]) }
   claim are_readable(slots, kept), are_accounted_for(kept, slots)
-  claim total_size(kept) == total_size(texts)
+  claim total_size(kept) == total_size(texts), total_footprint(kept) <= total_footprint(texts)
 
   texts_move_down(texts, texts.size)
   moved_texts_are_accounted_for(texts, was, slots, texts.size)
@@ -177,4 +185,5 @@ spec fn Plan.is_met(self, texts: [Stored], report: Report) -> Bool {
   @has_sizes(texts)
     and @is_reported(report, @texts.size)
     and total_size(texts) == total_size(@texts) - report.bytes_recovered
+    and total_footprint(texts) <= total_footprint(@texts)
 }

@@ -43,7 +43,7 @@ spec fn are_spans_of(spans: [Span], slots: [Slot], contexts: [Slot]) -> Bool {
 
 proof fn same_bytes_same_size(texts: [Stored], was: [Stored]) {
   require have_same_bytes(texts, was)
-  claim total_size(texts) == total_size(was)
+  claim total_size(texts) == total_size(was), total_footprint(texts) == total_footprint(was)
 }
 
 proof fn same_counts(plan: Plan, other: Plan, end: Int) {

@@ -35,7 +35,12 @@ proof fn roots_keep_rules(slots: [Slot], roots: [Excerpt], texts: [Stored]) {
   spec live = rooted(slots, roots)
   claim are_readable(live, texts), are_upper_counts(texts, live)
 
-  prove every text, stored in texts { is_upper_count(stored, text, live) }
+  prove every text, stored in texts { is_upper_count(stored, text, live) } by {
+    roots_keep_cover(slots, roots, text)
+    if excerpts_in(live, text) == excerpts_in(slots, text) {
+      same_bytes_covered(stored.lineage.dropped, live, slots, text, stored.text.size)
+    }
+  }
 }
 
 spec fn is_range_of(range: Range, slots: [Slot], text: Int) -> Bool {
@@ -66,6 +71,7 @@ spec fn Plan.is_counted(self, text: Int, tally: Tally) -> Bool {
 spec fn Plan.can_skip(self, text: Int, tally: Tally) -> Bool {
   0 <= text < @texts.size
     and (tally.longest == @size(text) or @texts[text].covered == @covered(text))
+    and (tally.longest == @size(text) or @explains_scatter(text, @texts[text]))
     and not @trims(text)
 }
 

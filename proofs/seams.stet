@@ -161,4 +161,15 @@ proof fn no_seam_between_ranges(ranges: [Range], slots: [Slot], dropped: [Int], 
   spec from = ranges[max(next - 1, 0)].start
   spec to = if next < ranges.size { ranges[next].start } else { dropped.size }
   claim from <= to, every at in from..to { dropped[at] == dropped[from] }
+  claim if next < ranges.size {
+    stretches_in(dropped[..to + 1])
+        == stretches_in(dropped[..from + 1]) + Int(dropped[to] != dropped[from])
+      and stretches_in(dropped[..to + 1]) <= stretches_in(dropped)
+  } else {
+    stretches_in(dropped) == stretches_in(dropped[..from + 1])
+  }
+
+  prove from <= to and every at in from..to { dropped[at] == dropped[from] }
+  if from < to { level_bytes_add_no_stretch(dropped, from, to) }
+  if next < ranges.size { front_has_fewer_stretches(dropped, to + 1) }
 }

@@ -26,12 +26,20 @@ spec fn counts_trim(now: Report, was: Report, saving: Int, copied: Int) -> Bool 
     and now.bytes_below_threshold == was.bytes_below_threshold
 }
 
+// A text is only marked as too scattered if it stays for that reason.
+spec fn Plan.explains_scatter(self, text: Int, stored: Stored) -> Bool {
+  not stored.is_too_scattered or @size(text) - @covered(text) < 16 * @stretches_added(text)
+}
+
 // A freed text keeps its position for now, with no bytes.
 spec fn Plan.is_swept_to(self, text: Int, stored: Stored) -> Bool {
   (if @covered(text) == 0 { stored.text.size == 0 } else { @is_kept_as(text, stored.text) })
     and (@covered(text) == 0 or identical(stored.lineage, @lineage_after(text)))
     and stored.covered == @covered(text)
     and stored.excerpt_count == excerpts_in(@live, text)
+    and @explains_scatter(text, stored)
+    and @texts.get(text) is some(was)
+    and footprint(stored) <= footprint(was)
 }
 
 spec fn Plan.has_moved(self, slots: [Slot]) -> Bool {
@@ -89,7 +97,11 @@ proof fn text_stays_accounted_for(plan: Plan, texts: [Stored], slots: [Slot], te
   claim is_accounted_for(texts[text], text, slots)
 
   same_excerpts(slots, text, plan.live, text)
-  if plan.trims(text) { trim_leaves_no_gap(plan, slots, text, plan.size(text)) }
+  if plan.trims(text) {
+    trim_leaves_no_gap(plan, slots, text, plan.size(text))
+  } else {
+    same_cover(slots, text, plan.live, text, plan.size(text), plan.texts[text].lineage.dropped)
+  }
 }
 
 proof fn same_excerpts(a: [Slot], a_text: Int, b: [Slot], b_text: Int) {
@@ -130,7 +142,9 @@ proof fn plan_keeps_rules(plan: Plan, texts: [Stored], slots: [Slot]) {
 proof fn savings_add_up(plan: Plan, texts: [Stored], end: Int) {
   require texts.size == plan.texts.size, 0 <= end <= texts.size
   require every text, stored in texts { stored.text.size == plan.size_after(text) }
+  require every text, stored in texts { footprint(stored) <= footprint(plan.texts[text]) }
   claim plan.bytes_recovered(end) == total_size(plan.texts[..end]) - total_size(texts[..end])
+  claim total_footprint(texts[..end]) <= total_footprint(plan.texts[..end])
 
   if end > 0 { savings_add_up(plan, texts, end - 1) }
 }

@@ -1,0 +1,224 @@
+// How many stretches a trim would leave, and why the collector counts them rightly.
+
+part of excerpts
+
+// The byte is covered, and doesn't carry on a stretch from the one before it.
+spec fn opens_stretch(dropped: [Int], slots: [Slot], text: Int, at: Int) -> Bool {
+  is_covered(slots, text, at)
+    and not (is_covered(slots, text, at - 1) and dropped.get(at - 1) == dropped.get(at))
+}
+
+// How many stretches the covered bytes before `end` are in.
+spec fn stretches_covered(dropped: [Int], slots: [Slot], text: Int, end: Int) -> Int {
+  claim 0 <= result <= max(end, 0)
+
+  if end <= 0 { return 0 }
+  stretches_covered(dropped, slots, text, end - 1)
+    + Int(opens_stretch(dropped, slots, text, end - 1))
+}
+
+// A gap raises the next byte's count, so it always ends a stretch.
+proof fn trim_leaves_covered_stretches(dropped: [Int], slots: [Slot], text: Int, end: Int) {
+  require never_falls(dropped), 0 <= end <= dropped.size
+
+  spec after = dropped_after(dropped, slots, text, end)
+  claim stretches_in(after) == stretches_covered(dropped, slots, text, end)
+  claim if after.last() is some(last) {
+    last <= dropped[end - 1] + end - after.size
+      and (last == dropped[end - 1] + end - after.size) == is_covered(slots, text, end - 1)
+  }
+
+  if end <= 0 { return }
+  trim_leaves_covered_stretches(dropped, slots, text, end - 1)
+  earlier = dropped_after(dropped, slots, text, end - 1)
+  if is_covered(slots, text, end - 1) { prove identical(after[..after.size - 1], earlier) }
+}
+
+proof fn none_opens_between(dropped: [Int], slots: [Slot], text: Int, from: Int, to: Int) {
+  require 0 <= from <= to, every at in from..to { not opens_stretch(dropped, slots, text, at) }
+  decreases to - from
+  claim stretches_covered(dropped, slots, text, to) == stretches_covered(dropped, slots, text, from)
+
+  if from < to { none_opens_between(dropped, slots, text, from, to - 1) }
+}
+
+// `reach` is the furthest end of the first `done` ranges.
+spec fn is_furthest_end(ranges: [Range], done: Int, reach: Int) -> Bool {
+  0 < done <= ranges.size
+    and (every k in 0..done { ranges[k].end <= reach })
+    and any k in 0..done { ranges[k].end == reach }
+}
+
+// They're the ranges of a text's excerpts, in order, and each is in one stretch.
+spec fn are_sorted_ranges(ranges: [Range], dropped: [Int], slots: [Slot], text: Int) -> Bool {
+  lists(ranges, 0, ranges.size, slots, text)
+    and ranges.sorted((a, b) => a.start < b.start)
+    and never_falls(dropped)
+    and every range in ranges { is_range_in_place(range, slots, dropped) }
+}
+
+proof fn first_range_opens_a_stretch(ranges: [Range], dropped: [Int], slots: [Slot], text: Int) {
+  require are_sorted_ranges(ranges, dropped, slots, text), ranges.size > 0
+
+  spec first = ranges[0]
+  claim stretches_covered(dropped, slots, text, first.end) == 1
+
+  unfold lists(ranges, 0, ranges.size, slots, text)
+  prove every at in -1..first.start { not is_covered(slots, text, at) }
+  prove every at in first.start..first.end { is_covered(slots, text, at) }
+  none_opens_between(dropped, slots, text, 0, first.start)
+  none_opens_between(dropped, slots, text, first.start + 1, first.end)
+}
+
+proof fn next_range_may_open_one(
+  ranges: [Range],
+  dropped: [Int],
+  slots: [Slot],
+  text: Int,
+  done: Int,
+  reach: Int,
+) {
+  require are_sorted_ranges(ranges, dropped, slots, text),
+    is_furthest_end(ranges, done, reach),
+    done < ranges.size
+
+  spec next = ranges[done]
+  claim 0 < reach <= dropped.size, dropped[max(reach, next.end) - 1] == dropped[next.start]
+  claim stretches_covered(dropped, slots, text, max(reach, next.end))
+    == stretches_covered(dropped, slots, text, reach)
+      + Int(next.start > reach or dropped[next.start] != dropped[reach - 1])
+
+  unfold lists(ranges, 0, ranges.size, slots, text)
+  prove is_covered(slots, text, reach - 1)
+  prove every at in next.start..next.end {
+    is_covered(slots, text, at) and dropped[at] == dropped[next.start]
+  }
+
+  if next.start < reach {
+    prove dropped[next.start] == dropped[reach - 1]
+    none_opens_between(dropped, slots, text, reach, max(reach, next.end))
+  } else {
+    prove every at in reach..next.start { not is_covered(slots, text, at) }
+    none_opens_between(dropped, slots, text, reach, next.start)
+    none_opens_between(dropped, slots, text, next.start + 1, next.end)
+  }
+}
+
+proof fn last_range_ends_the_count(
+  ranges: [Range],
+  dropped: [Int],
+  slots: [Slot],
+  text: Int,
+  reach: Int,
+) {
+  require are_sorted_ranges(ranges, dropped, slots, text),
+    is_furthest_end(ranges, ranges.size, reach)
+  claim stretches_in(dropped_after(dropped, slots, text, dropped.size))
+    == stretches_covered(dropped, slots, text, reach)
+
+  unfold lists(ranges, 0, ranges.size, slots, text)
+  prove every at in reach..dropped.size { not is_covered(slots, text, at) }
+  none_opens_between(dropped, slots, text, reach, dropped.size)
+  trim_leaves_covered_stretches(dropped, slots, text, dropped.size)
+}
+
+// The bytes from `from` to `to` are in one stretch.
+proof fn level_bytes_add_no_stretch(dropped: [Int], from: Int, to: Int) {
+  require 0 <= from < to <= dropped.size, every at in from..to { dropped[at] == dropped[from] }
+  decreases to - from
+  claim stretches_in(dropped[..to]) == stretches_in(dropped[..from + 1])
+
+  if from + 1 < to { level_bytes_add_no_stretch(dropped, from, to - 1) }
+}
+
+proof fn front_has_fewer_stretches(dropped: [Int], end: Int) {
+  require 0 <= end <= dropped.size
+  decreases dropped.size - end
+  claim stretches_in(dropped[..end]) <= stretches_in(dropped)
+
+  if end < dropped.size { front_has_fewer_stretches(dropped, end + 1) }
+}
+
+proof fn untrimmed_is_one_stretch(source: Int, text: [u8]) {
+  claim stretches_in(untrimmed(source, text).dropped) == Int(text.size > 0)
+
+  if text.size > 0 {
+    level_bytes_add_no_stretch(untrimmed(source, text).dropped, 0, text.size)
+  }
+}
+
+// Each stretch opens where an excerpt starts.
+proof fn excerpts_bound_the_stretches(plan: Plan, text: Int, end: Int) {
+  require are_readable(plan.live, plan.texts),
+    0 <= text < plan.texts.size,
+    0 <= end <= plan.size(text)
+
+  spec dropped = plan.texts[text].lineage.dropped
+  claim stretches_covered(dropped, plan.live, text, end)
+    <= excerpts_starting_before(plan.live, text, end)
+
+  if end <= 0 { return }
+  excerpts_bound_the_stretches(plan, text, end - 1)
+  prove never_falls(dropped)
+  starts_add_up(plan.live, text, end - 1)
+  if opens_stretch(dropped, plan.live, text, end - 1) {
+    prove any slot in plan.live { points_into(slot, text) and slot.start == end - 1 }
+  }
+}
+
+spec fn excerpts_starting_before(slots: [Slot], text: Int, end: Int) -> Int {
+  slots.count(slot => points_into(slot, text) and slot.start < end)
+}
+
+proof fn starts_add_up(slots: [Slot], text: Int, at: Int) {
+  claim excerpts_starting_before(slots, text, at + 1)
+    >= excerpts_starting_before(slots, text, at)
+      + Int(any slot in slots { points_into(slot, text) and slot.start == at })
+  claim excerpts_starting_before(slots, text, at) <= excerpts_in(slots, text)
+
+  if slots.size > 0 { starts_add_up(slots[..slots.size - 1], text, at) }
+}
+
+// A trim depends only on which bytes are covered, and not on how excerpts divide them.
+proof fn same_bytes_covered(dropped: [Int], a: [Slot], b: [Slot], text: Int, end: Int) {
+  require every at in 0..end { is_covered(a, text, at) == is_covered(b, text, at) }
+  claim covered_in(a, text, end) == covered_in(b, text, end)
+  claim identical(dropped_after(dropped, a, text, end), dropped_after(dropped, b, text, end))
+
+  if end > 0 { same_bytes_covered(dropped, a, b, text, end - 1) }
+}
+
+spec fn covers_nothing_new(slot: Slot, slots: [Slot], text: Int) -> Bool {
+  not points_into(slot, text) or any outer in slots {
+    outer.text == text and outer.start <= slot.start and slot.end <= outer.end
+  }
+}
+
+// What's cached beside a text stays right when a new slot covers no new bytes of it.
+proof fn new_slot_keeps_covers(texts: [Stored], slots: [Slot], slot: Slot) {
+  claim every text, stored in texts {
+    if covers_nothing_new(slot, slots, text) { cover_alike(stored, text, slots + [slot], slots) }
+  }
+
+  prove every text, stored in texts {
+    if covers_nothing_new(slot, slots, text) { cover_alike(stored, text, slots + [slot], slots) }
+  } by {
+    same_bytes_covered(stored.lineage.dropped, slots + [slot], slots, text, stored.text.size)
+  }
+}
+
+spec fn cover_alike(stored: Stored, text: Int, a: [Slot], b: [Slot]) -> Bool {
+  covered_in(a, text, stored.text.size) == covered_in(b, text, stored.text.size)
+    and stretches_gained(stored.lineage.dropped, a, text)
+      == stretches_gained(stored.lineage.dropped, b, text)
+}
+
+proof fn roots_keep_cover(slots: [Slot], roots: [Excerpt], text: Int) {
+  spec live = rooted(slots, roots)
+  claim excerpts_in(live, text) <= excerpts_in(slots, text)
+  claim if excerpts_in(live, text) == excerpts_in(slots, text) {
+    every at: Int { is_covered(live, text, at) == is_covered(slots, text, at) }
+  }
+
+  if slots.size > 0 { roots_keep_cover(slots[..slots.size - 1], roots, text) }
+}
