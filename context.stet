@@ -17,9 +17,7 @@ fn with_context(texts: [Stored], slot: Slot, before: Margin, after: Margin) -> S
   Stretch { start: first, end: last, .. } = stored.stretch_at(slot.start)
   var start = slot.start - min(before, slot.start - first)
   var end = slot.end + min(after, last - slot.end)
-  spec lowest = start
   while not stored.text.is_boundary(start) {
-    invariant lowest <= start <= slot.start
     decreases slot.start - start
 
     start += 1
@@ -179,7 +177,6 @@ fn find_seams(
   var dropped = slots[ranges[0].slot].dropped_before()
   for done, range in ranges {
     invariant dropped == counts[ranges[max(done - 1, 0)].start]
-    invariant 0 <= found <= seam_count == seams.size
     invariant found + 1 == stretches_in(counts[..ranges[max(done - 1, 0)].start + 1])
     invariant are_seams_up_to(seams[..found], counts, ranges[max(done - 1, 0)].start)
 

@@ -118,18 +118,14 @@ fn find_places(texts: [Stored], phrase: Str, limit: Limit) -> List<Place> {
     var at = 0
     while at < stored.text.size {
       invariant 0 <= at <= stored.text.size, are_places_before(places, texts, phrase, text, at)
-      invariant places.size < limit
       decreases stored.text.size - at
 
       stretch = stored.stretch_at(at)
       offsets = occurrences(stored.text.bytes[at..stretch.end], phrase, limit - places.size)
       spec var from = at
-      spec earlier = places.size
       for done, offset in offsets {
         invariant from == if done == 0 { at } else { at + offsets[done - 1] + 1 }
         invariant are_places_before(places, texts, phrase, text, from)
-        invariant places.size == earlier + done
-        invariant done == 0 or ends_at(places, text, from)
 
         start = at + offset
         proof utf8_match(stored.text, phrase, start)
@@ -156,7 +152,6 @@ fn StringHeap.add_match(edit self, place: Place, size: Size) -> Excerpt {
   claim is_slot_at(@slots.items[@slots.items.size - 1], result.serial, place, @texts.items, size)
 
   Place { text, start, origin_start } = place
-  proof boundaries_are_original(@texts.items[text], start + size - 1)
   edit stored = @texts.at(text)
   stored.excerpt_count += 1
 

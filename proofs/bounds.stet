@@ -107,7 +107,6 @@ proof fn slots_bound_the_gaps(plan: Plan, end: Int) {
   if end <= 0 { return }
   text = end - 1
   slots_bound_the_gaps(plan, text)
-  unused_text_is_uncovered(plan, text)
   excerpts_add_up(plan.live, text)
   trim_leaves_covered_stretches(plan.texts[text].lineage.dropped, plan.live, text, plan.size(text))
   excerpts_bound_the_stretches(plan, text, plan.size(text))

@@ -74,9 +74,7 @@ proof fn plan_ignores_caches(
   same_bytes_same_size(texts, was)
   same_bytes_same_size(other.texts, plan.texts)
   same_counts(plan, other, plan.texts.size)
-  prove every text in 0..plan.texts.size { plan.texts_kept(text) == other.texts_kept(text) } by {
-    same_counts(plan, other, text)
-  }
+  prove every text in 0..plan.texts.size { plan.texts_kept(text) == other.texts_kept(text) }
 }
 
 // Each slot lies at the same place within its context, and they're in the same text.

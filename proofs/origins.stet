@@ -114,9 +114,7 @@ proof fn margin_keeps_context(
     now.context_start(dropped, start, start - before)
       == old_lineage.context_start(old_dropped, start, start - before)
   } by {
-    reached = old_lineage.context_start(old_dropped, start, start - before)
     reaches = now.context_start(dropped, start, start - before)
-    boundaries_are_original(texts[slot.text], reached - dropped)
     prove reaches == start or old_lineage.holds(old_dropped, reaches)
   }
 

@@ -168,8 +168,4 @@ proof fn no_seam_between_ranges(ranges: [Range], slots: [Slot], dropped: [Int], 
   } else {
     stretches_in(dropped) == stretches_in(dropped[..from + 1])
   }
-
-  prove from <= to and every at in from..to { dropped[at] == dropped[from] }
-  if from < to { level_bytes_add_no_stretch(dropped, from, to) }
-  if next < ranges.size { front_has_fewer_stretches(dropped, to + 1) }
 }

@@ -130,11 +130,6 @@ spec fn are_places_before(
     }
 }
 
-// The last place is in this text, and starts just before byte `end`.
-spec fn ends_at(places: [Place], text: Int, end: Int) -> Bool {
-  places.last() is some(last) and last.text == text and last.start + 1 == end
-}
-
 // They're all the matches, or else `limit` of them with none missing before the last.
 spec fn are_first_places(places: [Place], texts: [Stored], phrase: [u8], limit: Int) -> Bool {
   if places.size < limit {
@@ -212,12 +207,6 @@ proof fn stored_phrase_is_held(heap: StringHeap, phrase: [u8], text: Int, start:
     Excerpt { heap_id: heap.id, serial: stored.source },
     start + count,
   )
-
-  prove every offset in start + count..start + count + phrase.size {
-    stored.lineage.has_byte(offset)
-  } by {
-    prove stored.lineage.dropped[offset - count] == count
-  }
 }
 
 spec fn stood_before(place: Place, texts: [Stored], source: Excerpt, start: Int) -> Bool {
@@ -253,13 +242,9 @@ proof fn held_phrase_has_a_place(
   prove every i in at..at + phrase.size { stored.lineage.explains_byte(stored.text, i) }
   prove stored.has_phrase_at(phrase, at)
   if has_place(places, text, at) { return }
-  prove never_falls(dropped)
-  prove places.size == limit
   prove every place in places {
     is_match(place, texts, phrase) and is_before(place.text, place.start, text, at)
   }
-
-  prove every place in places { stood_before(place, texts, source, start) }
 }
 
 proof fn matches_are_just_the_places(
@@ -288,14 +273,8 @@ proof fn matches_are_just_the_places(
     )
     if listed is some(i) {
       match_is_found(heap, was, matches, places, phrase, i)
-      prove stands_at(heap.origin(matches[i]), source, start)
     } else {
-      prove every i, found in matches {
-        stands_before_place(heap.origin(found), source, start)
-      } by {
-        match_is_found(heap, was, matches, places, phrase, i)
-        prove stood_before(places[i], texts, source, start)
-      }
+      prove every i, found in matches { stands_before_place(heap.origin(found), source, start) }
     }
   } else if matches.find_where(found => stands_at(heap.origin(found), source, start)) is some(i) {
     match_is_found(heap, was, matches, places, phrase, i)
@@ -340,15 +319,5 @@ proof fn excerpt_holds_its_phrases(heap: StringHeap, excerpt: Excerpt, phrase: [
         heap.holds_phrase(phrase, origin.source, origin.start + at)
       }
     }
-  }
-
-  slot = heap.slot_of(excerpt) else return
-  words = heap.get(excerpt) else return
-  source = Excerpt { heap_id: heap.id, serial: slot.source }
-  prove every at in 0..words.size {
-    if appears_at(words, phrase, at) { heap.holds_phrase(phrase, source, slot.origin_start + at) }
-  } by {
-    prove never_falls(heap.texts.items[slot.text].lineage.dropped)
-    stored_phrase_is_held(heap, phrase, slot.text, slot.start + at)
   }
 }

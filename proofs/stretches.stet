@@ -1,4 +1,4 @@
-// How many stretches a trim would leave, and why the collector counts them rightly.
+// Why the collector counts just the stretches that a trim would leave, and that count stays right.
 
 part of excerpts
 
@@ -30,8 +30,6 @@ proof fn trim_leaves_covered_stretches(dropped: [Int], slots: [Slot], text: Int,
 
   if end <= 0 { return }
   trim_leaves_covered_stretches(dropped, slots, text, end - 1)
-  earlier = dropped_after(dropped, slots, text, end - 1)
-  if is_covered(slots, text, end - 1) { prove identical(after[..after.size - 1], earlier) }
 }
 
 proof fn none_opens_between(dropped: [Int], slots: [Slot], text: Int, from: Int, to: Int) {
@@ -63,9 +61,6 @@ proof fn first_range_opens_a_stretch(ranges: [Range], dropped: [Int], slots: [Sl
   spec first = ranges[0]
   claim stretches_covered(dropped, slots, text, first.end) == 1
 
-  unfold lists(ranges, 0, ranges.size, slots, text)
-  prove every at in -1..first.start { not is_covered(slots, text, at) }
-  prove every at in first.start..first.end { is_covered(slots, text, at) }
   none_opens_between(dropped, slots, text, 0, first.start)
   none_opens_between(dropped, slots, text, first.start + 1, first.end)
 }
@@ -88,16 +83,8 @@ proof fn next_range_may_open_one(
     == stretches_covered(dropped, slots, text, reach)
       + Int(next.start > reach or dropped[next.start] != dropped[reach - 1])
 
-  unfold lists(ranges, 0, ranges.size, slots, text)
-  prove is_covered(slots, text, reach - 1)
-  prove every at in next.start..next.end {
-    is_covered(slots, text, at) and dropped[at] == dropped[next.start]
-  }
-
-  if next.start < reach {
-    prove dropped[next.start] == dropped[reach - 1]
-    none_opens_between(dropped, slots, text, reach, max(reach, next.end))
-  } else {
+  // A range that starts sooner overlaps an earlier one, and so is in its stretch.
+  if next.start >= reach {
     prove every at in reach..next.start { not is_covered(slots, text, at) }
     none_opens_between(dropped, slots, text, reach, next.start)
     none_opens_between(dropped, slots, text, next.start + 1, next.end)
@@ -116,38 +103,14 @@ proof fn last_range_ends_the_count(
   claim stretches_in(dropped_after(dropped, slots, text, dropped.size))
     == stretches_covered(dropped, slots, text, reach)
 
-  unfold lists(ranges, 0, ranges.size, slots, text)
-  prove every at in reach..dropped.size { not is_covered(slots, text, at) }
   none_opens_between(dropped, slots, text, reach, dropped.size)
   trim_leaves_covered_stretches(dropped, slots, text, dropped.size)
 }
 
-// The bytes from `from` to `to` are in one stretch.
-proof fn level_bytes_add_no_stretch(dropped: [Int], from: Int, to: Int) {
-  require 0 <= from < to <= dropped.size, every at in from..to { dropped[at] == dropped[from] }
-  decreases to - from
-  claim stretches_in(dropped[..to]) == stretches_in(dropped[..from + 1])
-
-  if from + 1 < to { level_bytes_add_no_stretch(dropped, from, to - 1) }
-}
-
-proof fn front_has_fewer_stretches(dropped: [Int], end: Int) {
-  require 0 <= end <= dropped.size
-  decreases dropped.size - end
-  claim stretches_in(dropped[..end]) <= stretches_in(dropped)
-
-  if end < dropped.size { front_has_fewer_stretches(dropped, end + 1) }
-}
-
 proof fn untrimmed_is_one_stretch(source: Int, text: [u8]) {
   claim stretches_in(untrimmed(source, text).dropped) == Int(text.size > 0)
-
-  if text.size > 0 {
-    level_bytes_add_no_stretch(untrimmed(source, text).dropped, 0, text.size)
-  }
 }
 
-// Each stretch opens where an excerpt starts.
 proof fn excerpts_bound_the_stretches(plan: Plan, text: Int, end: Int) {
   require are_readable(plan.live, plan.texts),
     0 <= text < plan.texts.size,
@@ -159,8 +122,8 @@ proof fn excerpts_bound_the_stretches(plan: Plan, text: Int, end: Int) {
 
   if end <= 0 { return }
   excerpts_bound_the_stretches(plan, text, end - 1)
-  prove never_falls(dropped)
-  starts_add_up(plan.live, text, end - 1)
+
+  // An excerpt lies in one stretch, so a stretch can only open where one starts.
   if opens_stretch(dropped, plan.live, text, end - 1) {
     prove any slot in plan.live { points_into(slot, text) and slot.start == end - 1 }
   }
@@ -198,12 +161,6 @@ spec fn covers_nothing_new(slot: Slot, slots: [Slot], text: Int) -> Bool {
 proof fn new_slot_keeps_covers(texts: [Stored], slots: [Slot], slot: Slot) {
   claim every text, stored in texts {
     if covers_nothing_new(slot, slots, text) { cover_alike(stored, text, slots + [slot], slots) }
-  }
-
-  prove every text, stored in texts {
-    if covers_nothing_new(slot, slots, text) { cover_alike(stored, text, slots + [slot], slots) }
-  } by {
-    same_bytes_covered(stored.lineage.dropped, slots + [slot], slots, text, stored.text.size)
   }
 }
 

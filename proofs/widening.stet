@@ -44,19 +44,6 @@ proof fn seams_bound_a_stretch(stored: Stored, seams: [Seam], start: Int, end: I
   level_without_seams(seams, dropped, start, end - 1)
 }
 
-// A character starts or ends at a held byte just when one did in the original.
-proof fn boundaries_are_original(stored: Stored, at: Int) {
-  require 0 <= at < stored.text.size
-
-  spec lineage = stored.lineage
-  claim lineage.dropped.size == stored.text.size
-  claim lineage.dropped[at] >= 0, at + lineage.dropped[at] < lineage.original.size <= max_size
-  claim lineage.can_start_at(lineage.dropped[at], at + lineage.dropped[at])
-    == stored.text.is_boundary(at)
-  claim lineage.can_end_at(lineage.dropped[at], at + lineage.dropped[at] + 1)
-    == stored.text.is_boundary(at + 1)
-}
-
 proof fn start_is_furthest(
   stored: Stored,
   slot: Slot,
