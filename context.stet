@@ -147,10 +147,13 @@ fn count_seams(ranges: [Range], slots: [Slot], plan: ProofOnly<Plan>, text: Size
     invariant count + 1 == stretches_covered(counts, plan.live, text, reach)
 
     proof next_range_may_open_one(ranges, counts, plan.live, text, done + 1, reach)
-    slot = slots[range.slot]
-    if range.start > reach or slot.dropped_before() != dropped { count += 1 }
+    if range.start >= reach {
+      slot = slots[range.slot]
+      if range.start > reach or slot.dropped_before() != dropped { count += 1 }
+      dropped = slot.dropped_before()
+    }
+
     reach = max(reach, range.end)
-    dropped = slot.dropped_before()
   }
 
   proof last_range_ends_the_count(ranges, counts, plan.live, text, reach)

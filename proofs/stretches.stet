@@ -79,6 +79,7 @@ proof fn next_range_may_open_one(
 
   spec next = ranges[done]
   claim 0 < reach <= dropped.size, dropped[max(reach, next.end) - 1] == dropped[next.start]
+  claim if next.start < reach { dropped[next.start] == dropped[reach - 1] }
   claim stretches_covered(dropped, slots, text, max(reach, next.end))
     == stretches_covered(dropped, slots, text, reach)
       + Int(next.start > reach or dropped[next.start] != dropped[reach - 1])
