@@ -1,7 +1,7 @@
 # Notes
 
 ## Open questions
-None.
+1. Does rule 2's fixed amount have to cover the allocator's rounding? I took it to be about the memory that the heap asks for, as rule 9 is. A trim that saves just 16 bytes for each stretch can leave a text of 100 KB with about a tenth more resident memory, and avoiding that would mean refusing trims that rule 4 calls for.
 
 ## Rules that must always hold
 1. An excerpt that I keep reads exactly the same bytes after a collection.
