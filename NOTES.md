@@ -7,7 +7,7 @@
 1. An excerpt that I keep reads exactly the same bytes after a collection.
 2. Excerpts that overlapped still share their storage, so a collection never makes the heap larger. Nor does trimming make it take more memory, apart from a small fixed amount for the text.
 3. A text is trimmed only when the saving reaches my threshold, and is at least 16 bytes for each separate stretch that the trim adds.
-4. One quotation can't hold a whole transcript: once the saving reaches both, only the bytes that live excerpts cover, with the margin that I gave that collection, are kept. With no threshold, the size after a collection is at most the roots' lengths, plus twice the margin and 16 bytes for each root.
+4. One quotation can't hold a whole transcript: once the saving is enough for rule 3, only the bytes that live excerpts cover, with the margin that I gave that collection, are kept. With no threshold, the size after a collection is at most the roots' lengths, plus twice the margin and 16 bytes for each root.
 5. The space that a collection says it recovered is exactly what the heap gave up.
 6. An excerpt that was collected never reads anything again, least of all someone else's words.
 7. A call that is refused changes nothing.
