@@ -5,9 +5,9 @@ const interview = "Well, as I was saying, I never signed it. Is that thing on?"
 const any_saving = Threshold {}
 
 // Searches, and checks that each match reads the phrase and that the heap's size stays the same.
-fn origins_of(edit heap: StringHeap, phrase: Str) -> List<Origin> {
+fn origins_of(edit heap: StringHeap, phrase: Str, limit: Size? = none) -> List<Origin> {
   size = heap.size
-  matches = heap.search(phrase)
+  matches = if limit is some(most) { heap.search(phrase, most) } else { heap.search(phrase) }
   expect heap.size == size and matches.all(found => heap.get(found) == phrase)
   matches.map(found => heap.origin(found) else panic("a match is live"))
 }
@@ -123,4 +123,40 @@ test "a limit gives the first matches, and makes no other excerpts" {
   matches = heap.search("no", limit)
   expect matches.filter_map(found => heap.origin(found)) == all[..count] and matches.size == count
   expect heap.collect([], any_saving).excerpts_freed == 2 + count
+}
+
+test "a limit counts matches across stretches, and none at a seam" {
+  var heap = StringHeap.new()
+  denial = heap.add("no, sir, certainly never, no, no")
+  _ = heap.collect([heap.cut(denial, 0, 4), heap.cut(denial, 26, 32)], any_saving)
+  expect origins_of(edit heap, "no, no", limit: 1) == [at(denial, 26, 32)]
+  expect origins_of(edit heap, "no", limit: 2) == [at(denial, 0, 2), at(denial, 26, 28)]
+  expect heap.collect([], any_saving).excerpts_freed == 5
+}
+
+test "a match's margin keeps the matches that its limit left out" {
+  var heap = StringHeap.new()
+  source = heap.add(interview)
+  first = heap.search("as", limit: 1)
+  expect heap.collect(first, any_saving, margin: 6).bytes_recovered == 45 and heap.size == 14
+  expect origins_of(edit heap, "as") == [at(source, 6, 8), at(source, 12, 14)]
+
+  wider = heap.widen(heap.search("as")[1], 100, 100)
+  expect heap.get(wider) == "Well, as I was"
+}
+
+test "a search finds nothing in a freed text, though its twin is held below the threshold" {
+  var heap = StringHeap.new()
+  _ = heap.add(interview)
+  second = heap.add(interview)
+  expect heap.collect([heap.cut(second, 23, 41)], Threshold { percent: 100 })
+    == Report { excerpts_freed: 2, texts_freed: 1, bytes_recovered: 59, bytes_below_threshold: 41 }
+  expect origins_of(edit heap, "Well") == [at(second, 0, 4)]
+}
+
+test "a search compares bytes, so a combining accent doesn't match a composed one" {
+  var heap = StringHeap.new()
+  source = heap.add("cafe\u{301}")
+  expect heap.search("\u{E9}").is_empty()
+  expect origins_of(edit heap, "e") == [at(source, 3, 4)]
 }

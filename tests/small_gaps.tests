@@ -74,3 +74,24 @@ test "a text that was left for its small gaps is trimmed once they're filled" {
 
   expect report.texts_trimmed == 1 and report.bytes_below_threshold == 0
 }
+
+test "a third stretch has to save another 16 bytes" {
+  var heap = StringHeap.new()
+  source = heap.add(interview)
+  (start, expected) = each((54, (32, 0, 27)), (53, (0, 31, 59)))
+  roots = [heap.cut(source, 0, 4), heap.cut(source, 23, 41), heap.cut(source, start, 59)]
+  report = heap.collect(roots, any_saving)
+  expect (report.bytes_recovered, report.bytes_below_threshold, heap.size) == expected
+}
+
+test "a stretch that goes pays for one that's added" {
+  var heap = StringHeap.new()
+  source = heap.add(interview)
+  (well, quote) = (heap.cut(source, 0, 4), heap.cut(source, 23, 41))
+  expect heap.collect([well, quote, heap.cut(source, 54, 59)], any_saving).bytes_recovered == 32
+
+  (i, rest) = (heap.cut(quote, 0, 1), heap.cut(quote, 2, 18))
+  expect heap.collect([i, rest, well], any_saving).bytes_recovered == 6 and heap.size == 21
+  (around_i, around_rest) = (heap.widen(i, 100, 100), heap.widen(rest, 100, 100))
+  expect heap.get(around_i) == "I" and heap.get(around_rest) == "never signed it."
+}
