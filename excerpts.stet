@@ -5,6 +5,7 @@
 pub module
 
 part directory
+part seams
 part collector
 part context
 part search
@@ -105,18 +106,6 @@ fn Stored.new(take text: Text, source: Serial) -> Stored {
   lineage: ProofOnly<Lineage> = proof_only(untrimmed(source, text))
   proof untrimmed_is_one_stretch(source, text)
   Stored { text, source, excerpt_count: Int(size > 0), covered: size, lineage }
-}
-
-// Where a trim has put two stretches end to end that were apart in the original. `dropped` counts
-// all the bytes that have been trimmed away before the second one.
-data Seam { at: Size, dropped: Size }
-
-// A trim has to save this many bytes for each seam that it adds.
-const seam_size = 16
-
-// They're in order.
-fn seams_in(boxed: Box<List<Seam>>?) -> [Seam] {
-  if boxed is some(seams) { seams.value } else { [] }
 }
 
 // Says that the next collection has to count a text's cover again. It can't be mistaken for what an
