@@ -1,4 +1,4 @@
-// Marks the live excerpts, sweeps away the rest, and trims the texts that are worth it.
+// Runs a collection: it frees the excerpts that aren't roots, and then marks and sweeps the texts.
 
 part of excerpts
 
@@ -22,13 +22,6 @@ pub data Report {
   // threshold, or 16 bytes for each stretch that a trim would add.
   bytes_below_threshold: Size = 0,
 }
-
-// What marking found in one text. Its ranges are gathered only if it might be trimmed, and then
-// they're the `excerpt_count` items of `Marks.ranges` that come before `ranges_end`.
-type Tally { excerpt_count: Size = 0, longest: Size = 0, ranges_end: Size? = none }
-
-// The tallies are in the order of the texts' positions.
-type Marks { tallies: List<Tally>, ranges: List<Range> }
 
 // Keeps the excerpts in `roots`, which may repeat and be in any order, and frees all the others. An
 // excerpt doesn't keep the one that it was cut from. A text that no root covers is freed, and one
@@ -260,329 +253,4 @@ fn collect_texts(
   proof slots_are_kept(plan, swept, moved, slots.items)
   proof kept_texts_keep_sources(swept, plan.texts, swept.size)
   report
-}
-
-// Finds what the live slots use of each text.
-fn mark_texts(
-  texts: [Stored],
-  slots: [Slot],
-  min_saving: Threshold,
-  plan: ProofOnly<Plan>,
-) -> Marks {
-  proved require identical(plan.texts, texts), identical(plan.live, slots)
-  proved require plan.min_saving == min_saving, are_readable(slots, texts)
-  proved require are_upper_counts(texts, slots)
-  claim never panics
-  claim plan.is_marked(result.tallies, result.ranges)
-
-  var tallies = List.filled(texts.size, Tally {})
-  for done, slot in slots {
-    invariant every text, tally in tallies {
-      tally.excerpt_count == excerpts_in(slots[..done], text)
-        and tally.longest <= plan.covered(text)
-        and tally.ranges_end is none
-    }
-
-    proof slot_is_within_cover(plan, done)
-    if slot.is_empty() { continue }
-
-    edit tally = tallies[slot.text]
-    tally.excerpt_count += 1
-    tally.longest = max(tally.longest, slot.size())
-  }
-
-  ranges = gather_ranges(texts, slots, edit tallies, min_saving, plan)
-  Marks { tallies, ranges }
-}
-
-// Lists the live ranges of the texts that might be trimmed, grouped by text with a counting sort.
-fn gather_ranges(
-  texts: [Stored],
-  slots: [Slot],
-  edit tallies: [Tally],
-  min_saving: Threshold,
-  plan: ProofOnly<Plan>,
-) -> List<Range> {
-  proved require identical(plan.texts, texts), identical(plan.live, slots)
-  proved require plan.min_saving == min_saving, are_readable(slots, texts)
-  proved require are_upper_counts(texts, slots), tallies.size == texts.size
-  proved require every text, tally in tallies {
-    plan.is_counted(text, tally) and tally.ranges_end is none
-  }
-
-  claim never panics
-  claim plan.is_marked(tallies, result)
-
-  var total = 0
-  for position, edit tally in tallies {
-    invariant have_room(tallies, total) and total <= excerpts_before(slots, position)
-    invariant every text, each in tallies { plan.is_counted(text, each) }
-    invariant every text, each in tallies {
-      if each.ranges_end is none {
-        text >= position or each.excerpt_count == 0 or plan.can_skip(text, each)
-      } else {
-        text < position and each.excerpt_count > 0
-      }
-    }
-
-    proof excerpts_add_up(slots, position)
-    proof skipping_is_safe(plan, position, tally)
-    if tally.excerpt_count > 0 and texts[position].might_be_trimmed(tally, min_saving) {
-      tally.ranges_end = total
-      total += tally.excerpt_count
-    }
-  }
-
-  if total == 0 { return [] }
-
-  var ranges = List.filled(total, Range { start: 0, end: 0, slot: 0 })
-  spec empty = tallies
-  for position, slot in slots {
-    invariant every text, tally in tallies {
-      is_gathered(tally, empty[text], ranges, slots[..position], text)
-    }
-
-    spec (old_seen, old_ranges, old_tallies) = (slots[..position], ranges, tallies)
-    spec seen = slots[..position + 1]
-    proof front_has_fewer(slots, position, slot.text)
-    if not slot.is_empty() and edit tallies[slot.text].ranges_end is some(end) {
-      ranges[end] = Range { start: slot.start, end: slot.end, slot: position }
-      end += 1
-    }
-
-    // No text outgrows its stretch, so the write can't have landed in another's.
-    prove every text, tally in tallies { is_gathered(tally, empty[text], ranges, seen, text) } by {
-      front_has_fewer(slots, position, text)
-      if empty[text].ranges_end is some(from) and old_tallies[text].ranges_end is some(to) {
-        if points_into(slot, text) {
-          list_grows(old_ranges, from, to, slots, position, ranges[to])
-        } else {
-          list_is_untouched(old_ranges, ranges, from, to, slots, position, text)
-        }
-      }
-    }
-  }
-
-  ranges
-}
-
-// Most texts in a long-lived heap are either still open or were dealt with by an earlier
-// collection, and this spares them the sorting.
-fn Stored.might_be_trimmed(self, tally: Tally, min_saving: Threshold) -> Bool {
-  if tally.longest == @text.size { return false }
-  if @covered == uncounted or tally.excerpt_count < @excerpt_count { return true }
-  not @is_too_scattered and min_saving.allows_trim(@text.size, @covered)
-}
-
-// Frees the bytes of the texts that nothing covers, and trims those that are worth it.
-fn sweep_texts(
-  edit texts: CompactList<Stored>,
-  edit slots: CompactList<Slot>,
-  tallies: [Tally],
-  edit ranges: [Range],
-  min_saving: Threshold,
-  plan: ProofOnly<Plan>,
-) -> Report {
-  spec gathered = old ranges
-
-  proved require identical(plan.texts, texts.items), identical(plan.live, slots.items)
-  proved require plan.min_saving == min_saving
-  proved require are_readable(plan.live, plan.texts), plan.is_marked(tallies, ranges)
-  proved require total_size(plan.texts) <= max_size
-  claim never panics
-  claim plan.is_carried_out(texts.items, slots.items)
-  claim plan.is_reported(result, plan.texts.size)
-
-  var report = Report {}
-
-  // Each trim reorders only its own stretch of the ranges, so those from here on are as gathered.
-  spec var sorted_to = 0
-  for position, tally in tallies {
-    invariant texts.items.size == plan.texts.size and slots.items.size == plan.live.size
-    invariant every text, each in texts.items {
-      if text < position { plan.is_swept_to(text, each) } else { identical(each, plan.texts[text]) }
-    }
-
-    invariant every i, slot in plan.live {
-      slots.items[i] == if slot.text < position { plan.moved(slot) } else { slot }
-    }
-
-    invariant sorted_to >= 0 and every k in sorted_to..ranges.size { ranges[k] == gathered[k] }
-    invariant every text, each in tallies {
-      if text >= position and each.ranges_end is some(end) { sorted_to <= end - each.excerpt_count }
-    }
-
-    invariant plan.is_reported(report, position)
-    invariant bytes_counted(report) + total_size(plan.texts[position..]) <= max_size
-
-    edit stored = texts.at(position)
-    prove total_size(plan.texts[position..])
-      == stored.text.size + total_size(plan.texts[position + 1..])
-    proof unused_text_is_uncovered(plan, position)
-    if tally.excerpt_count == 0 {
-      report.texts_freed += 1
-      report.bytes_recovered += stored.text.size
-      stored = Stored("", stored.source)
-      continue
-    }
-
-    stored.excerpt_count = tally.excerpt_count
-    if tally.ranges_end is some(end) {
-      start = end - tally.excerpt_count
-      proof unfold lists(gathered, start, end, plan.live, position)
-      proof stretch_is_list(ranges[start..end], gathered, start, end, plan.live, position)
-      trim(
-        edit stored,
-        edit ranges[start..end],
-        edit slots,
-        min_saving,
-        edit report,
-        plan,
-        position,
-      )
-      spec sorted_to = end
-    } else if tally.longest == stored.text.size {
-      stored.covered = tally.longest
-      stored.is_too_scattered = false
-    }
-
-    report.bytes_below_threshold += stored.text.size - stored.covered
-  }
-
-  report
-}
-
-// Cuts a text down to its live ranges if that saves enough, and points their slots at the result.
-// Only the proof uses `text`, which is the text's position.
-fn trim(
-  edit stored: Stored,
-  edit ranges: [Range],
-  edit slots: CompactList<Slot>,
-  min_saving: Threshold,
-  edit report: Report,
-  plan: ProofOnly<Plan>,
-  text: Size,
-) {
-  spec was = old slots.items
-  spec saving = plan.size(text) - plan.covered(text)
-
-  proved require plan.min_saving == min_saving, are_readable(plan.live, plan.texts)
-  proved require text < plan.texts.size, plan.texts[text].text == stored.text
-  proved require identical(stored.lineage, plan.texts[text].lineage)
-  proved require lists(ranges, 0, ranges.size, plan.live, text), plan.covered(text) > 0
-  proved require was.size == plan.live.size,
-    every i, slot in plan.live {
-      if points_into(slot, text) { was[i] == slot }
-    }
-
-  proved require report.texts_trimmed < max_size,
-    bytes_counted(report) + plan.size(text) <= max_size
-  claim never panics
-  claim plan.is_kept_as(text, stored.text), identical(stored.lineage, plan.lineage_after(text))
-  claim stored.covered == plan.covered(text), stored.excerpt_count == old stored.excerpt_count
-  claim plan.explains_scatter(text, stored)
-  claim slots.items.size == was.size
-  claim every i, slot in slots.items {
-    slot == if points_into(plan.live[i], text) { plan.moved(plan.live[i]) } else { was[i] }
-  }
-
-  claim if plan.trims(text) {
-    counts_trim(report, old report, saving, plan.covered(text))
-  } else {
-    report == old report
-  }
-
-  // A text is either left alone, or shrinks by at least the threshold.
-  claim stored.text == old stored.text
-    or min_saving.allows_trim(old stored.text.size, stored.text.size)
-
-  // Its seams never outweigh what it lost.
-  claim footprint(stored) <= footprint(old stored)
-
-  ranges.sort_by_int(range => range.start)
-  spec sorted = ranges
-  proof list_has_same_cover(sorted, plan.live, text, plan.size(text))
-  proof unfold lists(sorted, 0, sorted.size, plan.live, text)
-  prove every range in sorted { stored.text.slice(range.start, range.end) is not none }
-
-  stored.covered = covered_size(ranges)
-  stored.is_too_scattered = false
-  prove stored.covered == plan.covered(text)
-  if not min_saving.allows_trim(stored.text.size, stored.covered) { return }
-
-  prove never_falls(stored.lineage.dropped)
-  prove every range in sorted { is_range_in_place(range, plan.live, stored.lineage.dropped) }
-  seam_count = count_seams(ranges, slots.items, plan, text)
-  seams_added = seam_count - seams_in(stored.boxed_seams).size
-  prove seams_added == plan.stretches_added(text)
-  stored.is_too_scattered = stored.text.size - stored.covered < seams_added * seam_size
-  if stored.is_too_scattered { return }
-
-  report.texts_trimmed += 1
-  report.bytes_recovered += stored.text.size - stored.covered
-  report.bytes_copied += stored.covered
-
-  stored.text = pack(stored.text, edit ranges)
-  for done, range in ranges {
-    invariant every k in 0..done {
-      slots.items[sorted[k].slot] == plan.moved(plan.live[sorted[k].slot])
-    }
-
-    invariant every i, each in slots.items {
-      each == was[i] or (points_into(plan.live[i], text) and each == plan.moved(plan.live[i]))
-    }
-
-    prove is_range_of(sorted[done], plan.live, text)
-    edit slot = slots.at(range.slot)
-    slot.start = range.start
-    slot.end = range.end
-  }
-
-  proof trim_keeps_lineage(plan, text, stored.text)
-  stored.lineage = proof_only(plan.lineage_after(text))
-  prove every k, range in ranges {
-    is_range_in_place(range, slots.items, stored.lineage.dropped)
-  } by {
-    prove is_range_of(sorted[k], plan.live, text)
-    slot_stays_in_place(plan, sorted[k].slot)
-  }
-
-  proof trim_leaves_ranges_in_order(plan, text, sorted, ranges)
-  proof first_range_starts_the_text(ranges, stored.text.size)
-  stored.dropped_at_start = slots.at(ranges[0].slot).dropped_before()
-  seams = find_seams(ranges, slots.items, seam_count, proof_only(stored.lineage.dropped))
-  stored.boxed_seams = if seams.is_empty() { none } else { Box.of(seams) }
-}
-
-// Closes the gaps that freed texts leave in their table, and points the slots at the new positions.
-fn remove_freed_texts(edit texts: CompactList<Stored>, edit slots: CompactList<Slot>) {
-  spec was = old texts.items
-  spec old_slots = old slots.items
-
-  proved require are_readable(old_slots, was)
-  claim never panics
-  claim identical(texts.items, kept_texts(was))
-  claim are_renumbered(slots.items, old_slots, was)
-
-  if not texts.items.any(stored => stored.text.is_empty()) { return }
-
-  var kept = BitSet.new(), kept_count = 0, new_positions = List<Size>()
-  new_positions.reserve(texts.items.size)
-  for position, stored in texts.items {
-    invariant kept_count == kept_before(was, position) and new_positions.size == position
-    invariant every text, each in new_positions { each == kept_before(was, text) }
-    invariant every text, each in was { kept.has(text) == (text < position and has_bytes(each)) }
-
-    new_positions.push(kept_count)
-    if stored.text.is_empty() { continue }
-    kept.add(position)
-    kept_count += 1
-  }
-
-  texts.keep_only(kept)
-  proof marking_is_filtering(was, kept, stored => has_bytes(stored))
-  for position in 0..slots.items.size {
-    edit slot = slots.at(position)
-    if not slot.is_empty() { slot.text = new_positions[slot.text] }
-  }
 }

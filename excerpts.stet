@@ -7,6 +7,9 @@ pub module
 part directory
 part seams
 part collector
+part marking
+part sweeping
+part trimming
 part context
 part search
 part meaning
