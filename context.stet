@@ -74,7 +74,7 @@ fn add_margins(
     slot = context
   }
 
-  forget_covers(edit texts)
+  forget_extents(edit texts)
   spans
 }
 
@@ -96,15 +96,15 @@ fn remove_margins(edit texts: CompactList<Stored>, edit slots: CompactList<Slot>
     slot = slot.spanning(span.start, span.end)
   }
 
-  forget_covers(edit texts)
+  forget_extents(edit texts)
 }
 
-fn forget_covers(edit texts: CompactList<Stored>) {
+fn forget_extents(edit texts: CompactList<Stored>) {
   spec was = old texts.items
 
   claim never panics
   claim have_same_bytes(texts.items, was),
-    every stored in texts.items { stored.covered == uncounted }
+    every stored in texts.items { stored.cover.extent() is :uncounted }
 
-  for position in 0..texts.items.size { texts.at(position).covered = uncounted }
+  for position in 0..texts.items.size { texts.at(position).cover.forget_extent() }
 }

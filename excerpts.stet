@@ -27,6 +27,7 @@ part proofs/searching
 import bitset { BitSet }
 import clock { random_id }
 import ./compact_list { CompactList, marking_is_filtering }
+import ./cover { Cover }
 import ./occurrences { occurrences }
 import ./ranges { Range, covered_before, covered_size, pack }
 import ./threshold
@@ -86,16 +87,8 @@ type Stored {
   // Most texts have no seams, and the box keeps their entries small.
   boxed_seams: Box<List<Seam>>? = none,
 
-  // The excerpts that point into the text, leaving out empty ones.
-  excerpt_count: Size,
-
-  // The bytes that those excerpts cover, or `uncounted`. A cut lies within its source, so it leaves
-  // this as it is.
-  covered: Size,
-
-  // Trimming to those bytes was found to add more seams than it would pay for. This means nothing
-  // while they're `uncounted`.
-  is_too_scattered: Bool = false,
+  // Every new excerpt that points into the text has to be added to this.
+  cover: Cover,
 
   lineage: ProofOnly<Lineage>,
 }
@@ -108,12 +101,8 @@ fn Stored.new(take text: Text, source: Serial) -> Stored {
   size = text.size
   lineage: ProofOnly<Lineage> = proof_only(untrimmed(source, text))
   proof untrimmed_is_one_stretch(source, text)
-  Stored { text, source, excerpt_count: Int(size > 0), covered: size, lineage }
+  Stored { text, source, cover: Cover(Int(size > 0), :counted(size)), lineage }
 }
-
-// Says that the next collection has to count a text's cover again. It can't be mistaken for what an
-// excerpt covers, and an optional would make every text's entry larger.
-const uncounted = 0
 
 // It's unique because a copy would have the same id, and give the same handles to other words.
 pub unique type StringHeap {
@@ -273,7 +262,7 @@ pub fn StringHeap.cut(edit self, source: Excerpt, start: Int, end: Int) -> Excer
   if not 0 <= start <= end <= words.size { fail :out_of_range }
   if not (words.is_boundary(start) and words.is_boundary(end)) { fail :splits_character }
 
-  if start < end { @texts.at(slot.text).excerpt_count += 1 }
+  if start < end { @texts.at(slot.text).cover.add_inner_excerpt() }
   narrower = slot.spanning(start, end)
   prove every text in 0..@texts.items.size { covers_nothing_new(narrower, @slots.items, text) }
   proof new_slot_keeps_covers(@texts.items, @slots.items, Slot { ..narrower, serial: @next_serial })
@@ -327,12 +316,7 @@ pub fn StringHeap.widen(edit self, excerpt: Excerpt, before: Int, after: Int) ->
 
   wider = with_context(@texts.items, slot, before, after)
   proof slot_reads_its_original(wider, @texts.items)
-  if not slot.is_empty() {
-    edit stored = @texts.at(slot.text)
-    stored.excerpt_count += 1
-    stored.covered = uncounted
-  }
-
+  if not slot.is_empty() { @texts.at(slot.text).cover.add_excerpt() }
   proof new_slot_keeps_covers(@texts.items, @slots.items, Slot { ..wider, serial: @next_serial })
   new_excerpt(@id, edit @slots, edit @next_serial, wider)
 }

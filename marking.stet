@@ -118,6 +118,9 @@ fn gather_ranges(
 // collection, and this spares them the sorting.
 fn Stored.might_be_trimmed(self, tally: Tally, min_saving: Threshold) -> Bool {
   if tally.longest == @text.size { return false }
-  if @covered == uncounted or tally.excerpt_count < @excerpt_count { return true }
-  not @is_too_scattered and min_saving.allows_trim(@text.size, @covered)
+  match @cover.extent_of_survivors(tally.excerpt_count) {
+    :uncounted => true
+    :counted(bytes) => min_saving.allows_trim(@text.size, bytes)
+    :too_scattered(_) => false
+  }
 }

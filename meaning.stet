@@ -289,21 +289,24 @@ spec fn covered_in(slots: [Slot], text: Int, at: Int) -> Int {
   }
 }
 
-// The counts that are cached beside each text are right.
+// What each text remembers about its cover is right.
 spec fn are_accounted_for(texts: [Stored], slots: [Slot]) -> Bool {
-  every text, stored in texts { is_accounted_for(stored, text, slots) }
+  every text, stored in texts { is_cover_of(stored.cover, stored, text, slots) }
 }
 
-spec fn is_accounted_for(stored: Stored, text: Int, slots: [Slot]) -> Bool {
-  stored.excerpt_count == excerpts_in(slots, text)
-    and (stored.covered == uncounted or stored.covered == covered_in(slots, text, stored.text.size))
-    and (stored.covered == uncounted
-      or not stored.is_too_scattered
-      or trims_at_a_loss(stored, text, slots))
+spec fn is_cover_of(cover: Cover, stored: Stored, text: Int, slots: [Slot]) -> Bool {
+  covered = covered_in(slots, text, stored.text.size)
+  cover.excerpt_count == excerpts_in(slots, text) and match cover.extent() {
+    :uncounted => true
+    :counted(bytes) => bytes == covered
+    :too_scattered(bytes) => bytes == covered and trims_at_a_loss(stored, text, slots)
+  }
 }
 
+// Trimming the text to these slots would save less than 16 bytes for each stretch that it adds.
 spec fn trims_at_a_loss(stored: Stored, text: Int, slots: [Slot]) -> Bool {
-  stored.text.size - stored.covered < 16 * stretches_gained(stored.lineage.dropped, slots, text)
+  stored.text.size - covered_in(slots, text, stored.text.size)
+    < 16 * stretches_gained(stored.lineage.dropped, slots, text)
 }
 
 // The heap has gone past this handle of its own, and doesn't have its excerpt.
@@ -364,12 +367,7 @@ spec fn Plan.frees(self, text: Int) -> Bool { 0 <= text < @texts.size and @cover
 spec fn Plan.trims(self, text: Int) -> Bool {
   @covered(text) > 0
     and @min_saving.is_reached(@size(text), @covered(text))
-    and @size(text) - @covered(text) >= 16 * @stretches_added(text)
-}
-
-spec fn Plan.stretches_added(self, text: Int) -> Int {
-  stored = @texts.get(text) else return 0
-  stretches_gained(stored.lineage.dropped, @live, text)
+    and not trims_at_a_loss(@texts[text], text, @live)
 }
 
 // How many stretches a text would have if it were trimmed to these slots, less how many it has now.

@@ -153,10 +153,7 @@ fn StringHeap.add_match(edit self, place: Place, size: Size) -> Excerpt {
 
   Place { text, start, origin_start } = place
   edit stored = @texts.at(text)
-  stored.excerpt_count += 1
-
-  // A match may cover bytes that no other excerpt does.
-  stored.covered = uncounted
+  stored.cover.add_excerpt()
 
   source = stored.source
   slot = Slot { serial: @next_serial, text, start, end: start + size, source, origin_start }

@@ -55,7 +55,6 @@ fn sweep_texts(
       continue
     }
 
-    stored.excerpt_count = tally.excerpt_count
     if tally.ranges_end is some(end) {
       start = end - tally.excerpt_count
       proof unfold lists(gathered, start, end, plan.live, position)
@@ -71,11 +70,10 @@ fn sweep_texts(
       )
       spec sorted_to = end
     } else if tally.longest == stored.text.size {
-      stored.covered = tally.longest
-      stored.is_too_scattered = false
+      stored.cover = Cover(tally.excerpt_count, :counted(tally.longest))
     }
 
-    report.bytes_below_threshold += stored.text.size - stored.covered
+    report.bytes_below_threshold += stored.text.size - (stored.cover.bytes() else never)
   }
 
   report

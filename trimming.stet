@@ -20,6 +20,7 @@ fn trim(
   proved require text < plan.texts.size, plan.texts[text].text == stored.text
   proved require identical(stored.lineage, plan.texts[text].lineage)
   proved require lists(ranges, 0, ranges.size, plan.live, text), plan.covered(text) > 0
+  proved require ranges.size == excerpts_in(plan.live, text)
   proved require was.size == plan.live.size,
     every i, slot in plan.live {
       if points_into(slot, text) { was[i] == slot }
@@ -29,8 +30,7 @@ fn trim(
     bytes_counted(report) + plan.size(text) <= max_size
   claim never panics
   claim plan.is_kept_as(text, stored.text), identical(stored.lineage, plan.lineage_after(text))
-  claim stored.covered == plan.covered(text), stored.excerpt_count == old stored.excerpt_count
-  claim plan.explains_scatter(text, stored)
+  claim plan.is_measured_by(text, stored.cover)
   claim slots.items.size == was.size
   claim every i, slot in slots.items {
     slot == if points_into(plan.live[i], text) { plan.moved(plan.live[i]) } else { was[i] }
@@ -55,22 +55,24 @@ fn trim(
   proof unfold lists(sorted, 0, sorted.size, plan.live, text)
   prove every range in sorted { stored.text.slice(range.start, range.end) is not none }
 
-  stored.covered = covered_size(ranges)
-  stored.is_too_scattered = false
-  prove stored.covered == plan.covered(text)
-  if not min_saving.allows_trim(stored.text.size, stored.covered) { return }
+  covered = covered_size(ranges)
+  stored.cover = Cover(ranges.size, :counted(covered))
+  prove covered == plan.covered(text)
+  if not min_saving.allows_trim(stored.text.size, covered) { return }
 
   prove never_falls(stored.lineage.dropped)
   prove every range in sorted { is_range_in_place(range, plan.live, stored.lineage.dropped) }
   seam_count = count_seams(ranges, slots.items, plan, text)
   seams_added = seam_count - seams_in(stored.boxed_seams).size
-  prove seams_added == plan.stretches_added(text)
-  stored.is_too_scattered = stored.text.size - stored.covered < seams_added * seam_size
-  if stored.is_too_scattered { return }
+  prove seams_added == stretches_gained(stored.lineage.dropped, plan.live, text)
+  if stored.text.size - covered < seams_added * seam_size {
+    stored.cover = Cover(ranges.size, :too_scattered(covered))
+    return
+  }
 
   report.texts_trimmed += 1
-  report.bytes_recovered += stored.text.size - stored.covered
-  report.bytes_copied += stored.covered
+  report.bytes_recovered += stored.text.size - covered
+  report.bytes_copied += covered
 
   stored.text = pack(stored.text, edit ranges)
   for done, range in ranges {

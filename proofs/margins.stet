@@ -6,7 +6,7 @@ part of excerpts
 spec fn have_same_bytes(texts: [Stored], was: [Stored]) -> Bool {
   texts.size == was.size and every text, stored in texts {
     stored.text == was[text].text
-      and stored.excerpt_count == was[text].excerpt_count
+      and stored.cover.excerpt_count == was[text].cover.excerpt_count
       and identical(stored.lineage, was[text].lineage)
   }
 }

@@ -5,7 +5,8 @@ part of excerpts
 // The counts that are cached beside a text may be too high once slots have been freed. They're
 // still right unless the text has lost an excerpt.
 spec fn is_upper_count(stored: Stored, text: Int, live: [Slot]) -> Bool {
-  excerpts_in(live, text) < stored.excerpt_count or is_accounted_for(stored, text, live)
+  excerpts_in(live, text) < stored.cover.excerpt_count
+    or is_cover_of(stored.cover, stored, text, live)
 }
 
 spec fn are_upper_counts(texts: [Stored], live: [Slot]) -> Bool {
@@ -70,8 +71,7 @@ spec fn Plan.is_counted(self, text: Int, tally: Tally) -> Bool {
 // The text needs no trim, and either one excerpt covers it all or its cached cover is still right.
 spec fn Plan.can_skip(self, text: Int, tally: Tally) -> Bool {
   0 <= text < @texts.size
-    and (tally.longest == @size(text) or @texts[text].covered == @covered(text))
-    and (tally.longest == @size(text) or @explains_scatter(text, @texts[text]))
+    and (tally.longest == @size(text) or @is_measured_by(text, @texts[text].cover))
     and not @trims(text)
 }
 

@@ -26,18 +26,18 @@ spec fn counts_trim(now: Report, was: Report, saving: Int, copied: Int) -> Bool 
     and now.bytes_below_threshold == was.bytes_below_threshold
 }
 
-// A text is only marked as too scattered if it stays for that reason.
-spec fn Plan.explains_scatter(self, text: Int, stored: Stored) -> Bool {
-  not stored.is_too_scattered or @size(text) - @covered(text) < 16 * @stretches_added(text)
+// The cover has been counted, and is right for the text as it was before any trim.
+spec fn Plan.is_measured_by(self, text: Int, cover: Cover) -> Bool {
+  cover.extent() is not :uncounted
+    and @texts.get(text) is some(was)
+    and is_cover_of(cover, was, text, @live)
 }
 
 // A freed text keeps its position for now, with no bytes.
 spec fn Plan.is_swept_to(self, text: Int, stored: Stored) -> Bool {
   (if @covered(text) == 0 { stored.text.size == 0 } else { @is_kept_as(text, stored.text) })
     and (@covered(text) == 0 or identical(stored.lineage, @lineage_after(text)))
-    and stored.covered == @covered(text)
-    and stored.excerpt_count == excerpts_in(@live, text)
-    and @explains_scatter(text, stored)
+    and @is_measured_by(text, stored.cover)
     and @texts.get(text) is some(was)
     and footprint(stored) <= footprint(was)
 }
@@ -94,7 +94,7 @@ proof fn text_stays_accounted_for(plan: Plan, texts: [Stored], slots: [Slot], te
   require are_readable(plan.live, plan.texts),
     plan.is_carried_out(texts, slots),
     0 <= text < texts.size
-  claim is_accounted_for(texts[text], text, slots)
+  claim is_cover_of(texts[text].cover, texts[text], text, slots)
 
   same_excerpts(slots, text, plan.live, text)
   if plan.trims(text) {
@@ -134,7 +134,7 @@ proof fn plan_keeps_rules(plan: Plan, texts: [Stored], slots: [Slot]) {
     slot_reads_the_same(plan, texts, i)
   }
 
-  prove every text, stored in texts { is_accounted_for(stored, text, slots) } by {
+  prove every text, stored in texts { is_cover_of(stored.cover, stored, text, slots) } by {
     text_stays_accounted_for(plan, texts, slots, text)
   }
 }
