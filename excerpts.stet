@@ -79,22 +79,20 @@ fn Slot.spanning(self, start: Int, end: Int) -> Slot {
 type Stored {
   text: Text,
 
-  // Where its bytes stood: the handle that it was added with, and how many bytes have been trimmed
-  // away before its first stretch. The slots can't say, since a stretch may outlive its excerpts.
+  // Where its bytes stood: the handle that it was added with, and where each stretch was in that.
+  // The slots can't say, since a stretch may outlive its excerpts.
   source: Serial,
-  dropped_at_start: Size = 0,
-
-  // Most texts have no seams, and the box keeps their entries small.
-  boxed_seams: Box<List<Seam>>? = none,
+  seams: Seams = Seams {},
 
   // Every new excerpt that points into the text has to be added to this.
   cover: Cover,
 
   lineage: ProofOnly<Lineage>,
 }
-  claim @lineage.explains(@text), are_seams_of(seams_in(@boxed_seams), @lineage.dropped)
-  claim @source == @lineage.source, @text.size == 0 or @lineage.dropped.get(0) == @dropped_at_start
-  claim seams_in(@boxed_seams).size == max(stretches_in(@lineage.dropped) - 1, 0)
+  claim @lineage.explains(@text), are_seams_of(@seams.items(), @lineage.dropped)
+  claim @source == @lineage.source,
+    @text.size == 0 or @lineage.dropped.get(0) == @seams.dropped_at_start
+  claim @seams.items().size == max(stretches_in(@lineage.dropped) - 1, 0)
 
 // A whole text, as it is when it's added with one excerpt of all of it.
 fn Stored.new(take text: Text, source: Serial) -> Stored {

@@ -195,8 +195,8 @@ test "a text has a place for each seam between the stretches that it holds, and 
 
   kept = each(100, 34, 2, 1)
   _ = heap.collect(words[..kept], any_saving)
-  expect seams_in(heap.texts.at(0).boxed_seams).size == kept - 1
-  if edit heap.texts.at(0).boxed_seams is some(seams) {
+  expect heap.texts.at(0).seams.items().size == kept - 1
+  if edit heap.texts.at(0).seams.boxed is some(seams) {
     expect kept > 1 and sim.bytes_allocated(() => seams.value.push(seams.value[0])) > 0
   }
 }

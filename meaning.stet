@@ -6,9 +6,7 @@ part of excerpts
 spec fn total_size(texts: [Stored]) -> Int { texts.sum(stored => stored.text.size) }
 
 // The memory that a trim can change: a text's bytes, and 16 for each seam that it lists.
-spec fn footprint(stored: Stored) -> Int {
-  stored.text.size + 16 * seams_in(stored.boxed_seams).size
-}
+spec fn footprint(stored: Stored) -> Int { stored.text.size + 16 * stored.seams.items().size }
 
 spec fn total_footprint(texts: [Stored]) -> Int { texts.sum(stored => footprint(stored)) }
 

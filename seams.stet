@@ -10,9 +10,17 @@ data Seam { at: Size, dropped: Size }
 // A trim has to save this many bytes for each seam that it adds.
 const seam_size = 16
 
+type Seams {
+  // How many bytes have been trimmed away before the first stretch.
+  dropped_at_start: Size = 0,
+
+  // Most texts have no seams, and the box keeps their entries small.
+  boxed: Box<List<Seam>>? = none,
+}
+
 // They're in order.
-fn seams_in(boxed: Box<List<Seam>>?) -> [Seam] {
-  if boxed is some(seams) { seams.value } else { [] }
+fn Seams.items(self) -> [Seam] {
+  if @boxed is some(seams) { seams.value } else { [] }
 }
 
 // Where a stretch is stored, and how many bytes of the original have been trimmed away before it.
@@ -25,9 +33,14 @@ fn Stored.stretch_at(self, at: Size) -> Stretch {
   claim result.start <= at < result.end, is_stretch(@lineage.dropped, result.start, result.end, at)
   claim result.dropped == @lineage.dropped[at]
 
-  seams = seams_in(@boxed_seams)
+  seams = @seams.items()
   next = seams.partition_point(seam => seam.at <= at)
-  opening = if next == 0 { Seam { at: 0, dropped: @dropped_at_start } } else { seams[next - 1] }
+  opening = if next == 0 {
+    Seam { at: 0, dropped: @seams.dropped_at_start }
+  } else {
+    seams[next - 1]
+  }
+
   end = if next == seams.size { @text.size } else { seams[next].at }
   proof seams_bound_a_stretch(self, seams, opening.at, end, at)
   Stretch { start: opening.at, end, dropped: opening.dropped }
@@ -74,16 +87,19 @@ fn find_seams(
   slots: [Slot],
   seam_count: Size,
   counts: ProofOnly<List<Int>>,
-) -> List<Seam> {
+) -> Seams {
   proved require ranges.size > 0, are_tiling(ranges, counts.size), never_falls(counts)
   proved require every range in ranges { is_range_in_place(range, slots, counts) }
   proved require seam_count + 1 == stretches_in(counts)
   claim never panics
-  claim are_seams_of(result, counts), result.size == seam_count
+  claim are_seams_of(result.items(), counts), result.items().size == seam_count
+  claim counts.get(0) == result.dropped_at_start
 
   // `reserve` would leave a short list with room to spare.
   var seams = List.filled(seam_count, Seam { at: 0, dropped: 0 }), found = 0
-  var dropped = slots[ranges[0].slot].dropped_before()
+  proof first_range_starts_the_text(ranges, counts.size)
+  dropped_at_start = slots[ranges[0].slot].dropped_before()
+  var dropped = dropped_at_start
   for done, range in ranges {
     invariant dropped == counts[ranges[max(done - 1, 0)].start]
     invariant found + 1 == stretches_in(counts[..ranges[max(done - 1, 0)].start + 1])
@@ -99,7 +115,7 @@ fn find_seams(
   }
 
   proof no_seam_between_ranges(ranges, slots, counts, ranges.size)
-  seams
+  Seams { dropped_at_start, boxed: if seams.is_empty() { none } else { Box.of(seams) } }
 }
 
 // How many bytes of the original have been trimmed away before a slot that isn't empty.

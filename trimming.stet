@@ -63,7 +63,7 @@ fn trim(
   prove never_falls(stored.lineage.dropped)
   prove every range in sorted { is_range_in_place(range, plan.live, stored.lineage.dropped) }
   seam_count = count_seams(ranges, slots.items, plan, text)
-  seams_added = seam_count - seams_in(stored.boxed_seams).size
+  seams_added = seam_count - stored.seams.items().size
   prove seams_added == stretches_gained(stored.lineage.dropped, plan.live, text)
   if stored.text.size - covered < seams_added * seam_size {
     stored.cover = Cover(ranges.size, :too_scattered(covered))
@@ -100,8 +100,5 @@ fn trim(
   }
 
   proof trim_leaves_ranges_in_order(plan, text, sorted, ranges)
-  proof first_range_starts_the_text(ranges, stored.text.size)
-  stored.dropped_at_start = slots.at(ranges[0].slot).dropped_before()
-  seams = find_seams(ranges, slots.items, seam_count, proof_only(stored.lineage.dropped))
-  stored.boxed_seams = if seams.is_empty() { none } else { Box.of(seams) }
+  stored.seams = find_seams(ranges, slots.items, seam_count, proof_only(stored.lineage.dropped))
 }
