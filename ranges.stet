@@ -29,7 +29,9 @@ spec fn covered_bytes(text: [u8], ranges: [Range], at: Int) -> [u8] {
   if covers(ranges, at - 1) { earlier + [text[at - 1]] } else { earlier }
 }
 
-spec fn is_sorted_by_start(ranges: [Range]) -> Bool { ranges.sorted((a, b) => a.start < b.start) }
+pub spec fn is_sorted_by_start(ranges: [Range]) -> Bool {
+  ranges.sorted((a, b) => a.start < b.start)
+}
 
 // Counts the bytes that at least one range covers.
 internal fn covered_size(ranges: [Range]) -> Size {

@@ -48,7 +48,9 @@ fn Stored.stretch_at(self, at: Size) -> Stretch {
 
 // Counts the seams that a text would have if it were trimmed to these ranges, which are sorted.
 // There's one at each gap, and one where two ranges only touch because of an earlier trim.
-fn count_seams(ranges: [Range], slots: [Slot], plan: ProofOnly<Plan>, text: Size) -> Size {
+fn count_seams(ranges: [Range], slots: [Slot], plan: ProofOnly<Plan>) -> Size {
+  spec text = plan.text_of(ranges)
+
   proved require ranges.size > 0, text < plan.texts.size
 
   spec counts = plan.texts[text].lineage.dropped

@@ -48,9 +48,10 @@ fn sweep_texts(
     prove total_size(plan.texts[position..])
       == stored.text.size + total_size(plan.texts[position + 1..])
     proof unused_text_is_uncovered(plan, position)
+    old_size = stored.text.size
     if tally.excerpt_count == 0 {
       report.texts_freed += 1
-      report.bytes_recovered += stored.text.size
+      report.bytes_recovered += old_size
       stored = Stored("", stored.source)
       continue
     }
@@ -59,21 +60,21 @@ fn sweep_texts(
       start = end - tally.excerpt_count
       proof unfold lists(gathered, start, end, plan.live, position)
       proof stretch_is_list(ranges[start..end], gathered, start, end, plan.live, position)
-      trim(
-        edit stored,
-        edit ranges[start..end],
-        edit slots,
-        min_saving,
-        edit report,
-        plan,
-        position,
-      )
+      proof ranges_name_their_text(plan, ranges[start..end], position)
+      trim_if_worthwhile(edit stored, edit ranges[start..end], edit slots, min_saving, plan)
       spec sorted_to = end
-    } else if tally.longest == stored.text.size {
-      stored.cover = Cover(tally.excerpt_count, :counted(tally.longest))
+      if stored.text.size < old_size {
+        report.texts_trimmed += 1
+        report.bytes_recovered += old_size - stored.text.size
+        report.bytes_copied += stored.text.size
+        continue
+      }
+    } else if tally.longest == old_size {
+      stored.cover = Cover(tally.excerpt_count, :counted(old_size))
+      continue
     }
 
-    report.bytes_below_threshold += stored.text.size - (stored.cover.bytes() else never)
+    report.bytes_below_threshold += old_size - (stored.cover.bytes() else never)
   }
 
   report

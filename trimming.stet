@@ -1,46 +1,24 @@
-// Decides whether one text is worth trimming, and trims it.
+// Decides whether one text is worth trimming, and trims it. Each function here takes the ranges of
+// all that text's live excerpts.
 
 part of excerpts
 
-// Cuts a text down to its live ranges if that saves enough, and points their slots at the result.
-// Only the proof uses `text`, which is the text's position.
-fn trim(
+// A text is either left, with what was learned of its cover, or trimmed to have this many seams.
+type Verdict = leave(Extent) | trim(Size)
+
+// Brings the text's cover up to date either way.
+fn trim_if_worthwhile(
   edit stored: Stored,
   edit ranges: [Range],
   edit slots: CompactList<Slot>,
   min_saving: Threshold,
-  edit report: Report,
   plan: ProofOnly<Plan>,
-  text: Size,
 ) {
-  spec was = old slots.items
-  spec saving = plan.size(text) - plan.covered(text)
+  spec text = plan.text_of(old ranges)
 
-  proved require plan.min_saving == min_saving, are_readable(plan.live, plan.texts)
-  proved require text < plan.texts.size, plan.texts[text].text == stored.text
-  proved require identical(stored.lineage, plan.texts[text].lineage)
-  proved require lists(ranges, 0, ranges.size, plan.live, text), plan.covered(text) > 0
-  proved require ranges.size == excerpts_in(plan.live, text)
-  proved require was.size == plan.live.size,
-    every i, slot in plan.live {
-      if points_into(slot, text) { was[i] == slot }
-    }
-
-  proved require report.texts_trimmed < max_size,
-    bytes_counted(report) + plan.size(text) <= max_size
+  proved require plan.min_saving == min_saving, plan.is_unswept(text, stored, ranges, slots.items)
   claim never panics
-  claim plan.is_kept_as(text, stored.text), identical(stored.lineage, plan.lineage_after(text))
-  claim plan.is_measured_by(text, stored.cover)
-  claim slots.items.size == was.size
-  claim every i, slot in slots.items {
-    slot == if points_into(plan.live[i], text) { plan.moved(plan.live[i]) } else { was[i] }
-  }
-
-  claim if plan.trims(text) {
-    counts_trim(report, old report, saving, plan.covered(text))
-  } else {
-    report == old report
-  }
+  claim plan.is_swept_to(text, stored), plan.has_moved_in(text, slots.items, old slots.items)
 
   // A text is either left alone, or shrinks by at least the threshold.
   claim stored.text == old stored.text
@@ -50,45 +28,71 @@ fn trim(
   claim footprint(stored) <= footprint(old stored)
 
   ranges.sort_by_int(range => range.start)
-  spec sorted = ranges
+  prove plan.is_unswept(text, stored, ranges, slots.items)
+  proof ranges_name_their_text(plan, ranges, text)
+  match judge(stored, ranges, slots.items, min_saving, plan) {
+    :leave(extent) => stored.cover = Cover(ranges.size, extent)
+    :trim(seam_count) => trim(edit stored, edit ranges, edit slots, seam_count, plan)
+  }
+}
+
+// A trim has to reach the threshold, and pay for the seams that it adds.
+fn judge(
+  stored: Stored,
+  ranges: [Range],
+  slots: [Slot],
+  min_saving: Threshold,
+  plan: ProofOnly<Plan>,
+) -> Verdict {
+  spec text = plan.text_of(ranges)
+
+  proved require plan.min_saving == min_saving, plan.is_unswept(text, stored, ranges, slots)
+  proved require is_sorted_by_start(ranges)
+  claim never panics
+  claim match result {
+    :leave(extent) => not plan.trims(text) and plan.is_measured_by(text, Cover(ranges.size, extent))
+    :trim(seam_count) =>
+      plan.trims(text) and seam_count + 1 == stretches_in(plan.lineage_after(text).dropped)
+  }
+
+  proof list_has_same_cover(ranges, plan.live, text, plan.size(text))
+  proof unfold lists(ranges, 0, ranges.size, plan.live, text)
+  covered = covered_size(ranges)
+  prove covered == plan.covered(text)
+  if not min_saving.allows_trim(stored.text.size, covered) { return :leave(:counted(covered)) }
+
+  prove never_falls(stored.lineage.dropped)
+  prove every range in ranges { is_range_in_place(range, plan.live, stored.lineage.dropped) }
+  seam_count = count_seams(ranges, slots, plan)
+  seams_added = seam_count - stored.seams.items().size
+  prove seams_added == stretches_gained(stored.lineage.dropped, plan.live, text)
+  if stored.text.size - covered < seams_added * seam_size { return :leave(:too_scattered(covered)) }
+
+  :trim(seam_count)
+}
+
+// Cuts a text down to its ranges, and points their slots at the result.
+fn trim(
+  edit stored: Stored,
+  edit ranges: [Range],
+  edit slots: CompactList<Slot>,
+  seam_count: Size,
+  plan: ProofOnly<Plan>,
+) {
+  spec sorted = old ranges
+  spec text = plan.text_of(sorted)
+
+  proved require plan.is_unswept(text, stored, ranges, slots.items), is_sorted_by_start(ranges)
+  proved require plan.trims(text), seam_count + 1 == stretches_in(plan.lineage_after(text).dropped)
+  claim never panics
+  claim plan.is_swept_to(text, stored), plan.has_moved_in(text, slots.items, old slots.items)
+
   proof list_has_same_cover(sorted, plan.live, text, plan.size(text))
   proof unfold lists(sorted, 0, sorted.size, plan.live, text)
   prove every range in sorted { stored.text.slice(range.start, range.end) is not none }
-
-  covered = covered_size(ranges)
-  stored.cover = Cover(ranges.size, :counted(covered))
-  prove covered == plan.covered(text)
-  if not min_saving.allows_trim(stored.text.size, covered) { return }
-
-  prove never_falls(stored.lineage.dropped)
-  prove every range in sorted { is_range_in_place(range, plan.live, stored.lineage.dropped) }
-  seam_count = count_seams(ranges, slots.items, plan, text)
-  seams_added = seam_count - stored.seams.items().size
-  prove seams_added == stretches_gained(stored.lineage.dropped, plan.live, text)
-  if stored.text.size - covered < seams_added * seam_size {
-    stored.cover = Cover(ranges.size, :too_scattered(covered))
-    return
-  }
-
-  report.texts_trimmed += 1
-  report.bytes_recovered += stored.text.size - covered
-  report.bytes_copied += covered
-
   stored.text = pack(stored.text, edit ranges)
-  for done, range in ranges {
-    invariant every k in 0..done {
-      slots.items[sorted[k].slot] == plan.moved(plan.live[sorted[k].slot])
-    }
-
-    invariant every i, each in slots.items {
-      each == was[i] or (points_into(plan.live[i], text) and each == plan.moved(plan.live[i]))
-    }
-
-    prove is_range_of(sorted[done], plan.live, text)
-    edit slot = slots.at(range.slot)
-    slot.start = range.start
-    slot.end = range.end
-  }
+  stored.cover = Cover(ranges.size, :counted(stored.text.size))
+  move_slots(edit slots, ranges, proof_only(sorted), plan)
 
   proof trim_keeps_lineage(plan, text, stored.text)
   stored.lineage = proof_only(plan.lineage_after(text))
@@ -101,4 +105,37 @@ fn trim(
 
   proof trim_leaves_ranges_in_order(plan, text, sorted, ranges)
   stored.seams = find_seams(ranges, slots.items, seam_count, proof_only(stored.lineage.dropped))
+}
+
+// Gives each range's slot the offsets that the range has been packed to.
+fn move_slots(
+  edit slots: CompactList<Slot>,
+  ranges: [Range],
+  unpacked: ProofOnly<List<Range>>,
+  plan: ProofOnly<Plan>,
+) {
+  spec was = old slots.items
+  spec text = plan.text_of(unpacked)
+
+  proved require plan.trims(text), plan.is_unmoved_in(text, was)
+  proved require lists(unpacked, 0, unpacked.size, plan.live, text),
+    plan.has_packed(text, ranges, unpacked)
+  claim never panics
+  claim plan.has_moved_in(text, slots.items, was)
+
+  proof unfold lists(unpacked, 0, unpacked.size, plan.live, text)
+  for done, range in ranges {
+    invariant every k in 0..done {
+      slots.items[unpacked[k].slot] == plan.moved(plan.live[unpacked[k].slot])
+    }
+
+    invariant every i, each in slots.items {
+      each == was[i] or (points_into(plan.live[i], text) and each == plan.moved(plan.live[i]))
+    }
+
+    prove is_range_of(unpacked[done], plan.live, text)
+    edit slot = slots.at(range.slot)
+    slot.start = range.start
+    slot.end = range.end
+  }
 }

@@ -127,12 +127,7 @@ proof fn first_range_starts_the_text(ranges: [Range], size: Int) {
 
 proof fn trim_leaves_ranges_in_order(plan: Plan, text: Int, sorted: [Range], ranges: [Range]) {
   require lists(sorted, 0, sorted.size, plan.live, text), sorted.sorted((a, b) => a.start < b.start)
-  require ranges.size == sorted.size,
-    every k, range in ranges {
-      range.start == covered_in(plan.live, text, sorted[k].start)
-        and range.end == covered_in(plan.live, text, sorted[k].end)
-    }
-
+  require plan.has_packed(text, ranges, sorted)
   claim are_tiling(ranges, plan.covered(text))
 
   prove every place in 0..plan.covered(text) { has_byte(ranges, place) } by {

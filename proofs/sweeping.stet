@@ -17,15 +17,6 @@ spec fn bytes_counted(report: Report) -> Int {
   report.bytes_recovered + report.bytes_copied + report.bytes_below_threshold
 }
 
-spec fn counts_trim(now: Report, was: Report, saving: Int, copied: Int) -> Bool {
-  now.texts_trimmed == was.texts_trimmed + 1
-    and now.bytes_recovered == was.bytes_recovered + saving
-    and now.bytes_copied == was.bytes_copied + copied
-    and now.excerpts_freed == was.excerpts_freed
-    and now.texts_freed == was.texts_freed
-    and now.bytes_below_threshold == was.bytes_below_threshold
-}
-
 // The cover has been counted, and is right for the text as it was before any trim.
 spec fn Plan.is_measured_by(self, text: Int, cover: Cover) -> Bool {
   cover.extent() is not :uncounted
@@ -40,6 +31,49 @@ spec fn Plan.is_swept_to(self, text: Int, stored: Stored) -> Bool {
     and @is_measured_by(text, stored.cover)
     and @texts.get(text) is some(was)
     and footprint(stored) <= footprint(was)
+}
+
+// The text that these ranges are in.
+spec fn Plan.text_of(self, ranges: [Range]) -> Size {
+  first = ranges.first() else return 0
+  @live.get(first.slot)?.text else 0
+}
+
+proof fn ranges_name_their_text(plan: Plan, ranges: [Range], text: Int) {
+  require lists(ranges, 0, ranges.size, plan.live, text), ranges.size > 0
+  claim plan.text_of(ranges) == text
+}
+
+// The sweep hasn't yet changed this text or its slots, and these are its ranges.
+spec fn Plan.is_unswept(self, text: Int, stored: Stored, ranges: [Range], slots: [Slot]) -> Bool {
+  are_readable(@live, @texts)
+    and identical(@texts.get(text), stored)
+    and @covered(text) > 0
+    and lists(ranges, 0, ranges.size, @live, text)
+    and ranges.size == excerpts_in(@live, text)
+    and @is_unmoved_in(text, slots)
+}
+
+spec fn Plan.is_unmoved_in(self, text: Int, slots: [Slot]) -> Bool {
+  slots.size == @live.size and every i, slot in @live {
+    if points_into(slot, text) { slots[i] == slot }
+  }
+}
+
+// Each of the text's ranges has moved down by the uncovered bytes before it.
+spec fn Plan.has_packed(self, text: Int, ranges: [Range], was: [Range]) -> Bool {
+  ranges.size == was.size and every k, range in ranges {
+    range.slot == was[k].slot
+      and range.start == covered_in(@live, text, was[k].start)
+      and range.end == covered_in(@live, text, was[k].end)
+  }
+}
+
+// This text's slots have moved as planned, and no others have.
+spec fn Plan.has_moved_in(self, text: Int, slots: [Slot], was: [Slot]) -> Bool {
+  slots.size == @live.size and was.size == @live.size and every i, slot in slots {
+    slot == if points_into(@live[i], text) { @moved(@live[i]) } else { was[i] }
+  }
 }
 
 spec fn Plan.has_moved(self, slots: [Slot]) -> Bool {
