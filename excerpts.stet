@@ -29,7 +29,7 @@ import clock { random_id }
 import ./compact_list { CompactList, marking_is_filtering }
 import ./cover { Cover, Extent }
 import ./occurrences { occurrences }
-import ./ranges { Range, covered_before, covered_size, is_sorted_by_start, pack }
+import ./ranges { Range, covered_before, covered_size, covers, is_reach, is_sorted_by_start, pack }
 import ./threshold
 
 pub type Percent = threshold.Percent

@@ -3,6 +3,9 @@
 
 part of excerpts
 
+// The largest `Size`.
+const max_size = 1 << 56
+
 spec fn total_size(texts: [Stored]) -> Int { texts.sum(stored => stored.text.size) }
 
 // The memory that a trim can change: a text's bytes, and 16 for each seam that it lists.

@@ -8,7 +8,7 @@ part proofs/ranges
 // The bytes that a live excerpt covers, and the slot to rewrite if they move.
 pub data Range { start: Size, end: Size, slot: Size }
 
-spec fn covers(ranges: [Range], at: Int) -> Bool {
+pub spec fn covers(ranges: [Range], at: Int) -> Bool {
   any range in ranges { range.start <= at < range.end }
 }
 
@@ -31,6 +31,13 @@ spec fn covered_bytes(text: [u8], ranges: [Range], at: Int) -> [u8] {
 
 pub spec fn is_sorted_by_start(ranges: [Range]) -> Bool {
   ranges.sorted((a, b) => a.start < b.start)
+}
+
+// `reach` is the furthest end of the first `done` ranges.
+pub spec fn is_reach(ranges: [Range], done: Int, reach: Int) -> Bool {
+  0 <= done <= ranges.size
+    and (every i in 0..done { ranges[i].end <= reach })
+    and (reach == 0 or any i in 0..done { ranges[i].end == reach })
 }
 
 // Counts the bytes that at least one range covers.

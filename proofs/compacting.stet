@@ -38,19 +38,6 @@ proof fn texts_move_down(texts: [Stored], end: Int) {
   if end > 0 { texts_move_down(texts, end - 1) }
 }
 
-proof fn same_cover(a: [Slot], a_text: Int, b: [Slot], b_text: Int, end: Int, dropped: [Int]) {
-  require a.size == b.size
-  require every i, slot in a {
-    points_into(slot, a_text) == points_into(b[i], b_text)
-      and (not points_into(slot, a_text) or (slot.start == b[i].start and slot.end == b[i].end))
-  }
-
-  claim covered_in(a, a_text, end) == covered_in(b, b_text, end)
-  claim identical(dropped_after(dropped, a, a_text, end), dropped_after(dropped, b, b_text, end))
-
-  if end > 0 { same_cover(a, a_text, b, b_text, end - 1, dropped) }
-}
-
 proof fn moved_texts_are_accounted_for(texts: [Stored], was: [Slot], slots: [Slot], end: Int) {
   require are_readable(was, texts), are_accounted_for(texts, was), are_renumbered(slots, was, texts)
   require 0 <= end <= texts.size
@@ -60,16 +47,13 @@ proof fn moved_texts_are_accounted_for(texts: [Stored], was: [Slot], slots: [Slo
   text = end - 1
   moved_texts_are_accounted_for(texts, was, slots, text)
   texts_move_down(texts, text)
-  if has_bytes(texts[text]) {
-    same_cover(
-      slots,
-      kept_before(texts, text),
-      was,
-      text,
-      texts[text].text.size,
-      texts[text].lineage.dropped,
-    )
-  }
+  stored = texts[text]
+  if not has_bytes(stored) { return }
+
+  new_index = kept_before(texts, text)
+  prove every i, slot in slots { points_into(slot, new_index) == points_into(was[i], text) }
+  same_excerpts(slots, new_index, was, text)
+  same_cover(slots, new_index, was, text, stored.text.size, stored.lineage.dropped)
 }
 
 proof fn renumbering_keeps_rules(texts: [Stored], was: [Slot], slots: [Slot]) {

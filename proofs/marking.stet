@@ -39,7 +39,7 @@ proof fn roots_keep_rules(slots: [Slot], roots: [Excerpt], texts: [Stored]) {
   prove every text, stored in texts { is_upper_count(stored, text, live) } by {
     roots_keep_cover(slots, roots, text)
     if excerpts_in(live, text) == excerpts_in(slots, text) {
-      same_bytes_covered(stored.lineage.dropped, live, slots, text, stored.text.size)
+      same_cover(live, text, slots, text, stored.text.size, stored.lineage.dropped)
     }
   }
 }

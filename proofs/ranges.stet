@@ -10,13 +10,6 @@ spec fn covers_none(ranges: [Range], from: Int, to: Int) -> Bool {
   every at in from..to { not covers(ranges, at) }
 }
 
-// `reach` is the furthest end of the first `done` ranges.
-spec fn is_reach(ranges: [Range], done: Int, reach: Int) -> Bool {
-  0 <= done <= ranges.size
-    and (every i in 0..done { ranges[i].end <= reach })
-    and (reach == 0 or any i in 0..done { ranges[i].end == reach })
-}
-
 // This is why the ranges are sorted: no later one can fill the gap before the next one.
 proof fn next_range(ranges: [Range], done: Int, reach: Int) {
   require is_sorted_by_start(ranges), is_reach(ranges, done, reach), done < ranges.size

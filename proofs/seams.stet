@@ -108,16 +108,10 @@ spec fn is_range_in_place(range: Range, slots: [Slot], dropped: [Int]) -> Bool {
     and is_in_place(slots[range.slot], dropped)
 }
 
-spec fn has_byte(ranges: [Range], at: Int) -> Bool {
-  any range in ranges { range.start <= at < range.end }
-}
-
 // The ranges are in order, and cover every byte before `size`.
 spec fn are_tiling(ranges: [Range], size: Int) -> Bool {
   opaque
-  (every later, range in ranges {
-    every earlier in 0..later { ranges[earlier].start <= range.start }
-  }) and every at in 0..size { has_byte(ranges, at) }
+  is_sorted_by_start(ranges) and every at in 0..size { covers(ranges, at) }
 }
 
 proof fn first_range_starts_the_text(ranges: [Range], size: Int) {
@@ -126,11 +120,11 @@ proof fn first_range_starts_the_text(ranges: [Range], size: Int) {
 }
 
 proof fn trim_leaves_ranges_in_order(plan: Plan, text: Int, sorted: [Range], ranges: [Range]) {
-  require lists(sorted, 0, sorted.size, plan.live, text), sorted.sorted((a, b) => a.start < b.start)
+  require lists(sorted, 0, sorted.size, plan.live, text), is_sorted_by_start(sorted)
   require plan.has_packed(text, ranges, sorted)
   claim are_tiling(ranges, plan.covered(text))
 
-  prove every place in 0..plan.covered(text) { has_byte(ranges, place) } by {
+  prove every place in 0..plan.covered(text) { covers(ranges, place) } by {
     at = byte_moved_to(plan.live, text, plan.size(text), place)
     if sorted.find_where(range => range.start <= at < range.end) is some(k) {
       cover_grows_slowly(plan.live, text, at, sorted[k].end)

@@ -40,17 +40,10 @@ proof fn none_opens_between(dropped: [Int], slots: [Slot], text: Int, from: Int,
   if from < to { none_opens_between(dropped, slots, text, from, to - 1) }
 }
 
-// `reach` is the furthest end of the first `done` ranges.
-spec fn is_furthest_end(ranges: [Range], done: Int, reach: Int) -> Bool {
-  0 < done <= ranges.size
-    and (every k in 0..done { ranges[k].end <= reach })
-    and any k in 0..done { ranges[k].end == reach }
-}
-
 // They're the ranges of a text's excerpts, in order, and each is in one stretch.
 spec fn are_sorted_ranges(ranges: [Range], dropped: [Int], slots: [Slot], text: Int) -> Bool {
   lists(ranges, 0, ranges.size, slots, text)
-    and ranges.sorted((a, b) => a.start < b.start)
+    and is_sorted_by_start(ranges)
     and never_falls(dropped)
     and every range in ranges { is_range_in_place(range, slots, dropped) }
 }
@@ -74,8 +67,8 @@ proof fn next_range_may_open_one(
   reach: Int,
 ) {
   require are_sorted_ranges(ranges, dropped, slots, text),
-    is_furthest_end(ranges, done, reach),
-    done < ranges.size
+    is_reach(ranges, done, reach),
+    0 < done < ranges.size
 
   spec next = ranges[done]
   claim 0 < reach <= dropped.size, dropped[max(reach, next.end) - 1] == dropped[next.start]
@@ -99,8 +92,7 @@ proof fn last_range_ends_the_count(
   text: Int,
   reach: Int,
 ) {
-  require are_sorted_ranges(ranges, dropped, slots, text),
-    is_furthest_end(ranges, ranges.size, reach)
+  require are_sorted_ranges(ranges, dropped, slots, text), is_reach(ranges, ranges.size, reach)
   claim stretches_in(dropped_after(dropped, slots, text, dropped.size))
     == stretches_covered(dropped, slots, text, reach)
 
@@ -144,12 +136,12 @@ proof fn starts_add_up(slots: [Slot], text: Int, at: Int) {
 }
 
 // A trim depends only on which bytes are covered, and not on how excerpts divide them.
-proof fn same_bytes_covered(dropped: [Int], a: [Slot], b: [Slot], text: Int, end: Int) {
-  require every at in 0..end { is_covered(a, text, at) == is_covered(b, text, at) }
-  claim covered_in(a, text, end) == covered_in(b, text, end)
-  claim identical(dropped_after(dropped, a, text, end), dropped_after(dropped, b, text, end))
+proof fn same_cover(a: [Slot], a_text: Int, b: [Slot], b_text: Int, end: Int, dropped: [Int]) {
+  require every at in 0..end { is_covered(a, a_text, at) == is_covered(b, b_text, at) }
+  claim covered_in(a, a_text, end) == covered_in(b, b_text, end)
+  claim identical(dropped_after(dropped, a, a_text, end), dropped_after(dropped, b, b_text, end))
 
-  if end > 0 { same_bytes_covered(dropped, a, b, text, end - 1) }
+  if end > 0 { same_cover(a, a_text, b, b_text, end - 1, dropped) }
 }
 
 spec fn covers_nothing_new(slot: Slot, slots: [Slot], text: Int) -> Bool {

@@ -9,9 +9,6 @@ proof fn list_has_same_cover(ranges: [Range], slots: [Slot], text: Int, end: Int
   if end > 0 { list_has_same_cover(ranges, slots, text, end - 1) }
 }
 
-// The largest `Size`.
-const max_size = 1 << 56
-
 // No byte is counted twice, which is why a report's numbers can't overflow.
 spec fn bytes_counted(report: Report) -> Int {
   report.bytes_recovered + report.bytes_copied + report.bytes_below_threshold
