@@ -45,7 +45,7 @@ pub type Limit = Int where it >= 0
 // and not a position, so that a collection can close the gaps in the tables.
 type Serial = Int where it >= 1
 
-// A handle for a whole text, or for a stretch of one. Only the heap that made it accepts it.
+// A handle for a whole text, or for part of one. Only the heap that made it accepts it.
 pub type Excerpt { heap_id: Int, serial: Serial }
 
 Excerpt is Equal

@@ -4,7 +4,7 @@
 part of excerpts
 
 // What marking found in one text. Its ranges are gathered only if it might be trimmed, and then
-// they're the `excerpt_count` items of `Marks.ranges` that come before `ranges_end`.
+// its group is the `excerpt_count` items of `Marks.ranges` that come before `ranges_end`.
 type Tally { excerpt_count: Size = 0, longest: Size = 0, ranges_end: Size? = none }
 
 // The tallies are in the order of the texts' positions.
@@ -98,7 +98,7 @@ fn gather_ranges(
       end += 1
     }
 
-    // No text outgrows its stretch, so the write can't have landed in another's.
+    // No text outgrows its group, so the write can't have landed in another's.
     prove every text, tally in tallies { is_gathered(tally, empty[text], ranges, seen, text) } by {
       front_has_fewer(slots, position, text)
       if empty[text].ranges_end is some(from) and old_tallies[text].ranges_end is some(to) {

@@ -24,7 +24,7 @@ fn sweep_texts(
 
   var report = Report {}
 
-  // Each trim reorders only its own stretch of the ranges, so those from here on are as gathered.
+  // Each trim reorders only its own group of the ranges, so those from here on are as gathered.
   spec var sorted_to = 0
   for position, tally in tallies {
     invariant texts.items.size == plan.texts.size and slots.items.size == plan.live.size
@@ -59,7 +59,7 @@ fn sweep_texts(
     if tally.ranges_end is some(end) {
       start = end - tally.excerpt_count
       proof unfold lists(gathered, start, end, plan.live, position)
-      proof stretch_is_list(ranges[start..end], gathered, start, end, plan.live, position)
+      proof group_is_list(ranges[start..end], gathered, start, end, plan.live, position)
       proof ranges_name_their_text(plan, ranges[start..end], position)
       trim_if_worthwhile(edit stored, edit ranges[start..end], edit slots, min_saving, plan)
       spec sorted_to = end

@@ -94,7 +94,7 @@ spec fn Plan.is_marked(self, tallies: [Tally], ranges: [Range]) -> Bool {
     }
 }
 
-// Before any range is gathered, each text has a stretch of its own that starts at its `ranges_end`.
+// Before any range is gathered, each text has a group of its own that starts at its `ranges_end`.
 spec fn have_room(tallies: [Tally], total: Int) -> Bool {
   (every tally in tallies {
     if tally.ranges_end is some(start) { start + tally.excerpt_count <= total }
@@ -108,7 +108,7 @@ spec fn have_room(tallies: [Tally], total: Int) -> Bool {
     }
 }
 
-// The text's stretch, which was `empty`, now lists those of its excerpts that have been `seen`.
+// The text's group, which was `empty`, now lists those of its excerpts that have been `seen`.
 spec fn is_gathered(tally: Tally, empty: Tally, ranges: [Range], seen: [Slot], text: Int) -> Bool {
   start = empty.ranges_end else return tally == empty
   tally.excerpt_count == empty.excerpt_count

@@ -92,8 +92,8 @@ proof fn unused_text_is_uncovered(plan: Plan, text: Int) {
   }
 }
 
-proof fn stretch_is_list(
-  stretch: [Range],
+proof fn group_is_list(
+  group: [Range],
   ranges: [Range],
   from: Int,
   to: Int,
@@ -102,8 +102,8 @@ proof fn stretch_is_list(
 ) {
   require lists(ranges, from, to, slots, text),
     0 <= from <= to <= ranges.size,
-    identical(stretch, ranges[from..to])
-  claim lists(stretch, 0, stretch.size, slots, text)
+    identical(group, ranges[from..to])
+  claim lists(group, 0, group.size, slots, text)
 }
 
 // A trimmed text has no byte that its excerpts don't cover.
