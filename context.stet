@@ -13,7 +13,7 @@ fn with_context(texts: [Stored], slot: Slot, before: Margin, after: Margin) -> S
 
   if slot.is_empty() { return slot }
 
-  stored = texts[slot.text]
+  stored = texts[slot.text_index]
   Stretch { start: first, end: last, .. } = stored.stretch_at(slot.start)
   var start = slot.start - min(before, slot.start - first)
   var end = slot.end + min(after, last - slot.end)

@@ -57,8 +57,8 @@ pub data Origin { source: Excerpt, start: Size, end: Size }
 type Slot {
   serial: Serial,
 
-  // Where its bytes are now. An empty excerpt needs no bytes, so its `text` is never used.
-  text: Size,
+  // Where its bytes are now. An empty excerpt needs no bytes, so `text_index` is never used.
+  text_index: Size,
   start: Size,
   end: Size,
 
@@ -211,7 +211,7 @@ pub fn StringHeap.add(edit self, take text: Text) -> Excerpt {
 
   // A freed text's position is reused, but only empty excerpts can still name it.
   prove every slot in @slots.items { not points_into(slot, position) }
-  whole = Slot { serial, text: position, start: 0, end, source: serial, origin_start: 0 }
+  whole = Slot { serial, text_index: position, start: 0, end, source: serial, origin_start: 0 }
   proof new_slot_keeps_covers(@texts.items, @slots.items, whole)
   proof slot_counts_fully(@slots.items + [whole], @slots.items.size, end)
   new_excerpt(@id, edit @slots, edit @next_serial, whole)
@@ -260,7 +260,7 @@ pub fn StringHeap.cut(edit self, source: Excerpt, start: Int, end: Int) -> Excer
   if not 0 <= start <= end <= words.size { fail :out_of_range }
   if not (words.is_boundary(start) and words.is_boundary(end)) { fail :splits_character }
 
-  if start < end { @texts.at(slot.text).cover.add_inner_excerpt() }
+  if start < end { @texts.at(slot.text_index).cover.add_inner_excerpt() }
   narrower = slot.spanning(start, end)
   prove every text in 0..@texts.items.size { covers_nothing_new(narrower, @slots.items, text) }
   proof new_slot_keeps_covers(@texts.items, @slots.items, Slot { ..narrower, serial: @next_serial })
@@ -314,7 +314,7 @@ pub fn StringHeap.widen(edit self, excerpt: Excerpt, before: Int, after: Int) ->
 
   wider = with_context(@texts.items, slot, before, after)
   proof slot_reads_its_original(wider, @texts.items)
-  if not slot.is_empty() { @texts.at(slot.text).cover.add_excerpt() }
+  if not slot.is_empty() { @texts.at(slot.text_index).cover.add_excerpt() }
   proof new_slot_keeps_covers(@texts.items, @slots.items, Slot { ..wider, serial: @next_serial })
   new_excerpt(@id, edit @slots, edit @next_serial, wider)
 }
@@ -365,7 +365,7 @@ fn StringHeap.slot_of(self, excerpt: Excerpt) -> Slot? {
 }
 
 fn StringHeap.words_in(self, slot: Slot) -> Str {
-  if slot.is_empty() { "" } else { @texts.at(slot.text).text[slot.start..slot.end] }
+  if slot.is_empty() { "" } else { @texts.at(slot.text_index).text[slot.start..slot.end] }
 }
 
 // Stores a copy of `slot` under a new serial number.

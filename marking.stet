@@ -34,7 +34,7 @@ fn mark_texts(
     proof slot_is_within_cover(plan, done)
     if slot.is_empty() { continue }
 
-    edit tally = tallies[slot.text]
+    edit tally = tallies[slot.text_index]
     tally.excerpt_count += 1
     tally.longest = max(tally.longest, slot.size())
   }
@@ -92,8 +92,8 @@ fn gather_ranges(
 
     spec (old_seen, old_ranges, old_tallies) = (slots[..position], ranges, tallies)
     spec seen = slots[..position + 1]
-    proof front_has_fewer(slots, position, slot.text)
-    if not slot.is_empty() and edit tallies[slot.text].ranges_end is some(end) {
+    proof front_has_fewer(slots, position, slot.text_index)
+    if not slot.is_empty() and edit tallies[slot.text_index].ranges_end is some(end) {
       ranges[end] = Range { start: slot.start, end: slot.end, slot: position }
       end += 1
     }

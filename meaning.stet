@@ -26,7 +26,11 @@ spec fn slot_with(slots: [Slot], serial: Int) -> Slot? {
 // The bytes that a slot names, or none if its text doesn't have them.
 spec fn words_at(texts: [Stored], slot: Slot) -> Str? {
   if slot.start == slot.end { return "" }
-  if slot.text < texts.size { texts[slot.text].text.slice(slot.start, slot.end) } else { none }
+  if slot.text_index < texts.size {
+    texts[slot.text_index].text.slice(slot.start, slot.end)
+  } else {
+    none
+  }
 }
 
 // Where a text's bytes came from. For each byte that it still has, `dropped` counts those of the
@@ -97,7 +101,7 @@ spec fn is_in_place(slot: Slot, dropped: [Int]) -> Bool {
 
 spec fn is_readable(slot: Slot, texts: [Stored]) -> Bool {
   words_at(texts, slot) is not none
-    and (slot.start == slot.end or is_in_place(slot, texts[slot.text].lineage.dropped))
+    and (slot.start == slot.end or is_in_place(slot, texts[slot.text_index].lineage.dropped))
 }
 
 spec fn are_readable(slots: [Slot], texts: [Stored]) -> Bool {
@@ -140,9 +144,9 @@ spec fn origin_end(slot: Slot) -> Int { slot.origin_start + slot.end - slot.star
 
 // A slot with its context. It's worked out in the original, and knows nothing of the seams.
 spec fn widened(texts: [Stored], slot: Slot, before: Int, after: Int) -> Slot {
-  if slot.start >= slot.end or slot.text >= texts.size { return slot }
+  if slot.start >= slot.end or slot.text_index >= texts.size { return slot }
 
-  lineage = texts[slot.text].lineage
+  lineage = texts[slot.text_index].lineage
   dropped = slot.origin_start - slot.start
   start = lineage.context_start(dropped, slot.origin_start, slot.origin_start - before)
   end = lineage.context_end(dropped, origin_end(slot), origin_end(slot) + after)
@@ -177,7 +181,7 @@ spec fn have_rising_sources(texts: [Stored]) -> Bool {
 }
 
 spec fn lineage_of(texts: [Stored], slot: Slot) -> Lineage {
-  if slot.text < texts.size { texts[slot.text].lineage } else { untrimmed(0, []) }
+  if slot.text_index < texts.size { texts[slot.text_index].lineage } else { untrimmed(0, []) }
 }
 
 spec fn StringHeap.text_added(self, source: Excerpt) -> [u8]? {
@@ -269,14 +273,16 @@ spec fn is_same_origin(a: Slot, b: Slot) -> Bool {
   a.source == b.source and a.origin_start == b.origin_start and origin_end(a) == origin_end(b)
 }
 
-spec fn points_into(slot: Slot, text: Int) -> Bool { slot.text == text and slot.start != slot.end }
+spec fn points_into(slot: Slot, text: Int) -> Bool {
+  slot.text_index == text and slot.start != slot.end
+}
 
 spec fn excerpts_in(slots: [Slot], text: Int) -> Int {
   slots.count(slot => points_into(slot, text))
 }
 
 spec fn is_covered(slots: [Slot], text: Int, at: Int) -> Bool {
-  any slot in slots { slot.text == text and slot.start <= at < slot.end }
+  any slot in slots { slot.text_index == text and slot.start <= at < slot.end }
 }
 
 // How many of a text's bytes before `at` are in at least one excerpt.
@@ -321,7 +327,7 @@ spec fn StringHeap.length_of(self, excerpt: Excerpt) -> Int { @get(excerpt)?.siz
 spec fn is_same_byte(a: Slot?, i: Int, b: Slot?, j: Int) -> Bool {
   a is some(first)
     and b is some(second)
-    and first.text == second.text
+    and first.text_index == second.text_index
     and first.start + i == second.start + j
     and first.start + i < min(first.end, second.end)
 }
@@ -378,11 +384,11 @@ spec fn stretches_gained(dropped: [Int], slots: [Slot], text: Int) -> Int {
 
 // A trim moves each excerpt down by the uncovered bytes before it, and nothing else moves one.
 spec fn Plan.moved(self, slot: Slot) -> Slot {
-  if slot.start == slot.end or not @trims(slot.text) { return slot }
+  if slot.start == slot.end or not @trims(slot.text_index) { return slot }
   Slot {
     ..slot,
-    start: covered_in(@live, slot.text, slot.start),
-    end: covered_in(@live, slot.text, slot.end),
+    start: covered_in(@live, slot.text_index, slot.start),
+    end: covered_in(@live, slot.text_index, slot.end),
   }
 }
 

@@ -4,7 +4,7 @@
 part of excerpts
 
 // Where a match starts, in a stored text and in its original.
-data Place { text: Size, start: Size, origin_start: Size }
+data Place { text_index: Size, start: Size, origin_start: Size }
 
 // Returns a new excerpt for each place where `phrase` occurs in the text that's still held, whether
 // or not an excerpt covers it. They're in the order that the texts were added, and then from first
@@ -130,7 +130,7 @@ fn find_places(texts: [Stored], phrase: Str, limit: Limit) -> List<Place> {
         start = at + offset
         proof utf8_match(stored.text, phrase, start)
         proof skip_to(places, texts, phrase, text, at, stretch.end, offsets, from, start)
-        places.push(Place { text, start, origin_start: start + stretch.dropped })
+        places.push(Place { text_index: text, start, origin_start: start + stretch.dropped })
         spec from = start + 1
       }
 
@@ -151,12 +151,20 @@ fn StringHeap.add_match(edit self, place: Place, size: Size) -> Excerpt {
   claim result == Excerpt { heap_id: @id, serial: old @next_serial }
   claim is_slot_at(@slots.items[@slots.items.size - 1], result.serial, place, @texts.items, size)
 
-  Place { text, start, origin_start } = place
+  Place { text_index: text, start, origin_start } = place
   edit stored = @texts.at(text)
   stored.cover.add_excerpt()
 
   source = stored.source
-  slot = Slot { serial: @next_serial, text, start, end: start + size, source, origin_start }
+  slot = Slot {
+    serial: @next_serial,
+    text_index: text,
+    start,
+    end: start + size,
+    source,
+    origin_start,
+  }
+
   proof new_slot_keeps_covers(@texts.items, @slots.items, slot)
   new_excerpt(@id, edit @slots, edit @next_serial, slot)
 }

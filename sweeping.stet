@@ -33,7 +33,7 @@ fn sweep_texts(
     }
 
     invariant every i, slot in plan.live {
-      slots.items[i] == if slot.text < position { plan.moved(slot) } else { slot }
+      slots.items[i] == if slot.text_index < position { plan.moved(slot) } else { slot }
     }
 
     invariant sorted_to >= 0 and every k in sorted_to..ranges.size { ranges[k] == gathered[k] }
@@ -109,6 +109,6 @@ fn remove_freed_texts(edit texts: CompactList<Stored>, edit slots: CompactList<S
   proof marking_is_filtering(was, kept, stored => has_bytes(stored))
   for position in 0..slots.items.size {
     edit slot = slots.at(position)
-    if not slot.is_empty() { slot.text = new_positions[slot.text] }
+    if not slot.is_empty() { slot.text_index = new_positions[slot.text_index] }
   }
 }

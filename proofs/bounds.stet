@@ -21,7 +21,7 @@ proof fn last_slot_adds_only_its_bytes(slots: [Slot], text: Int, end: Int) {
 
   spec fewer = slots[..slots.size - 1]
   spec slot = slots[slots.size - 1]
-  spec own = if slot.text == text { max(min(slot.end, end) - slot.start, 0) } else { 0 }
+  spec own = if slot.text_index == text { max(min(slot.end, end) - slot.start, 0) } else { 0 }
   claim covered_in(slots, text, end) <= covered_in(fewer, text, end) + own
 
   if end > 0 { last_slot_adds_only_its_bytes(slots, text, end - 1) }
@@ -32,7 +32,7 @@ proof fn last_slot_adds_to_one_text(plan: Plan, end: Int) {
 
   spec fewer = Plan { ..plan, live: plan.live[..plan.live.size - 1] }
   spec slot = plan.live[plan.live.size - 1]
-  spec own = if slot.text < end { slot.end - slot.start } else { 0 }
+  spec own = if slot.text_index < end { slot.end - slot.start } else { 0 }
   claim plan.bytes_covered(end) <= fewer.bytes_covered(end) + own
 
   if end > 0 {

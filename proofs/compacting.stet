@@ -13,7 +13,11 @@ spec fn kept_before(texts: [Stored], end: Int) -> Int {
 }
 
 spec fn renumbered(slot: Slot, texts: [Stored]) -> Slot {
-  if slot.start == slot.end { slot } else { Slot { ..slot, text: kept_before(texts, slot.text) } }
+  if slot.start == slot.end {
+    slot
+  } else {
+    Slot { ..slot, text_index: kept_before(texts, slot.text_index) }
+  }
 }
 
 spec fn are_renumbered(slots: [Slot], was: [Slot], texts: [Stored]) -> Bool {

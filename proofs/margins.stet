@@ -27,7 +27,7 @@ spec fn is_span_of(span: Span, slot: Slot, context: Slot) -> Bool {
   fits_in(span, context)
     and slot.serial == context.serial
     and slot.source == context.source
-    and slot.text == context.text
+    and slot.text_index == context.text_index
     and slot.start == context.start + span.start
     and slot.end == context.start + span.end
     and slot.origin_start == context.origin_start + span.start
@@ -79,8 +79,8 @@ proof fn plan_ignores_caches(
 
 // Each slot lies at the same place within its context, and they're in the same text.
 spec fn lie_alike(slot: Slot, context: Slot, was: Slot, old_context: Slot) -> Bool {
-  slot.text == context.text
-    and was.text == old_context.text
+  slot.text_index == context.text_index
+    and was.text_index == old_context.text_index
     and context.start <= slot.start <= slot.end <= context.end
     and slot.start - context.start == was.start - old_context.start
     and slot.end - context.start == was.end - old_context.start

@@ -46,7 +46,7 @@ proof fn roots_keep_rules(slots: [Slot], roots: [Excerpt], texts: [Stored]) {
 
 spec fn is_range_of(range: Range, slots: [Slot], text: Int) -> Bool {
   range.slot < slots.size
-    and slots[range.slot].text == text
+    and slots[range.slot].text_index == text
     and slots[range.slot].start == range.start
     and slots[range.slot].end == range.end
     and range.start < range.end
@@ -129,8 +129,8 @@ proof fn slot_counts_fully(slots: [Slot], position: Int, at: Int) {
   require 0 <= position < slots.size, slots[position].start <= at <= slots[position].end
 
   spec slot = slots[position]
-  claim covered_in(slots, slot.text, at)
-    == covered_in(slots, slot.text, slot.start) + at - slot.start
+  claim covered_in(slots, slot.text_index, at)
+    == covered_in(slots, slot.text_index, slot.start) + at - slot.start
 
   if at > slot.start { slot_counts_fully(slots, position, at - 1) }
 }
@@ -139,7 +139,7 @@ proof fn slot_is_within_cover(plan: Plan, position: Int) {
   require are_readable(plan.live, plan.texts), 0 <= position < plan.live.size
 
   spec slot = plan.live[position]
-  claim 0 <= slot.end - slot.start <= plan.covered(slot.text)
+  claim 0 <= slot.end - slot.start <= plan.covered(slot.text_index)
 
   if slot.start != slot.end { slot_counts_fully(plan.live, position, slot.end) }
 }
@@ -179,7 +179,7 @@ proof fn list_grows(
 ) {
   require 0 <= position < slots.size, 0 <= to < ranges.size
 
-  spec text = slots[position].text
+  spec text = slots[position].text_index
 
   require lists(ranges, from, to, slots[..position], text)
   require range.slot == position, is_range_of(range, slots, text)
@@ -188,7 +188,7 @@ proof fn list_grows(
 }
 
 spec fn excerpts_before(slots: [Slot], text: Int) -> Int {
-  slots.count(slot => slot.text < text and slot.start != slot.end)
+  slots.count(slot => slot.text_index < text and slot.start != slot.end)
 }
 
 proof fn excerpts_add_up(slots: [Slot], text: Int) {

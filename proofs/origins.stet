@@ -8,7 +8,7 @@ proof fn slot_reads_its_original(slot: Slot, texts: [Stored]) {
   spec original = lineage_of(texts, slot).original
   claim if slot.start != slot.end {
     origin_end(slot) <= original.size
-      and texts[slot.text].text.bytes[slot.start..slot.end]
+      and texts[slot.text_index].text.bytes[slot.start..slot.end]
         == original[slot.origin_start..origin_end(slot)]
   }
 }
@@ -65,17 +65,17 @@ proof fn stretch_does_not_grow(plan: Plan, position: Int) {
   require slot.start != slot.end
 
   spec was = lineage_of(plan.texts, slot)
-  spec after = plan.lineage_after(slot.text)
+  spec after = plan.lineage_after(slot.text_index)
   spec dropped = slot.origin_start - plan.moved(slot).start
   claim gains_nothing(after, dropped, was, slot.origin_start - slot.start)
 
-  if not plan.trims(slot.text) { return }
+  if not plan.trims(slot.text_index) { return }
   prove every place, count in after.dropped {
     if count == dropped { was.holds(slot.origin_start - slot.start, place + count) }
   } by {
-    at = byte_moved_to(plan.live, slot.text, was.dropped.size, place)
-    byte_keeps_its_offset(was.dropped, plan.live, slot.text, was.dropped.size, at)
-    cover_grows_slowly(plan.live, slot.text, min(at, slot.start), max(at, slot.start))
+    at = byte_moved_to(plan.live, slot.text_index, was.dropped.size, place)
+    byte_keeps_its_offset(was.dropped, plan.live, slot.text_index, was.dropped.size, at)
+    cover_grows_slowly(plan.live, slot.text_index, min(at, slot.start), max(at, slot.start))
   }
 }
 
@@ -102,7 +102,7 @@ proof fn margin_keeps_context(
   require is_readable(slot, texts), is_readable(context, texts), is_readable(was, old_texts)
   require is_kept(slot, texts, was, old_texts),
     is_same_origin(context, widened(old_texts, was, margin, margin))
-  require context.text == slot.text,
+  require context.text_index == slot.text_index,
     context.origin_start - context.start == slot.origin_start - slot.start
   claim keeps_context(slot, texts, was, old_texts, margin)
 

@@ -46,12 +46,12 @@ proof fn slot_stays_in_place(plan: Plan, position: Int) {
 
   require slot.start != slot.end
 
-  claim is_in_place(plan.moved(slot), plan.lineage_after(slot.text).dropped)
+  claim is_in_place(plan.moved(slot), plan.lineage_after(slot.text_index).dropped)
 
-  dropped = plan.texts[slot.text].lineage.dropped
+  dropped = plan.texts[slot.text_index].lineage.dropped
   slot_counts_fully(plan.live, position, slot.end - 1)
-  byte_keeps_its_offset(dropped, plan.live, slot.text, dropped.size, slot.start)
-  byte_keeps_its_offset(dropped, plan.live, slot.text, dropped.size, slot.end - 1)
+  byte_keeps_its_offset(dropped, plan.live, slot.text_index, dropped.size, slot.start)
+  byte_keeps_its_offset(dropped, plan.live, slot.text_index, dropped.size, slot.end - 1)
 }
 
 proof fn counts_stay_in_order(dropped: [Int], slots: [Slot], text: Int, first: Int, second: Int) {
@@ -77,7 +77,8 @@ proof fn kept_byte_is_explained(plan: Plan, text: Int, kept: Str, place: Int) {
   at = byte_moved_to(plan.live, text, plan.size(text), place)
   prove stored.lineage.explains_byte(stored.text, at)
   byte_keeps_its_offset(stored.lineage.dropped, plan.live, text, plan.size(text), at)
-  if plan.live.find_where(slot => slot.text == text and slot.start <= at < slot.end) is some(i) {
+  if plan.live.find_where(slot => slot.text_index == text and slot.start <= at < slot.end)
+      is some(i) {
     slot_counts_fully(plan.live, i, at)
     slot_counts_fully(plan.live, i, plan.live[i].end)
   }

@@ -5,7 +5,7 @@ part of excerpts
 
 // So many bytes from this place on are whole characters, in one stretch that stood where it says.
 spec fn is_held_at(place: Place, texts: [Stored], size: Int) -> Bool {
-  stored = texts.get(place.text) else return false
+  stored = texts.get(place.text_index) else return false
   place.start + size <= stored.text.size
     and stored.text.is_boundary(place.start)
     and stored.text.is_boundary(place.start + size)
@@ -14,16 +14,17 @@ spec fn is_held_at(place: Place, texts: [Stored], size: Int) -> Bool {
 }
 
 spec fn is_match(place: Place, texts: [Stored], phrase: [u8]) -> Bool {
-  is_held_at(place, texts, phrase.size) and appears_at(texts[place.text].text, phrase, place.start)
+  is_held_at(place, texts, phrase.size)
+    and appears_at(texts[place.text_index].text, phrase, place.start)
 }
 
 spec fn is_slot_at(slot: Slot, serial: Int, place: Place, texts: [Stored], size: Int) -> Bool {
   slot.serial == serial
-    and slot.text == place.text
+    and slot.text_index == place.text_index
     and slot.start == place.start
     and slot.end == place.start + size
     and slot.origin_start == place.origin_start
-    and texts.get(place.text)?.source == slot.source
+    and texts.get(place.text_index)?.source == slot.source
 }
 
 // The heap has the same texts and slots as it had, and perhaps more slots after them.
@@ -101,7 +102,7 @@ spec fn is_before(text: Int, start: Int, other_text: Int, other_start: Int) -> B
 }
 
 spec fn has_place(places: [Place], text: Int, start: Int) -> Bool {
-  any place in places { place.text == text and place.start == start }
+  any place in places { place.text_index == text and place.start == start }
 }
 
 // They're all the matches that start before byte `end` of this text, in order.
@@ -114,11 +115,11 @@ spec fn are_places_before(
 ) -> Bool {
   opaque
   (every place in places {
-    is_match(place, texts, phrase) and is_before(place.text, place.start, text, end)
+    is_match(place, texts, phrase) and is_before(place.text_index, place.start, text, end)
   })
     and (every later, place in places {
       every earlier in 0..later {
-        is_before(places[earlier].text, places[earlier].start, place.text, place.start)
+        is_before(places[earlier].text_index, places[earlier].start, place.text_index, place.start)
       }
     })
     and every position, stored in texts {
@@ -138,7 +139,7 @@ spec fn are_first_places(places: [Place], texts: [Stored], phrase: [u8], limit: 
 
   places.size == limit
     and places.last() is some(last)
-    and are_places_before(places, texts, phrase, last.text, last.start + 1)
+    and are_places_before(places, texts, phrase, last.text_index, last.start + 1)
 }
 
 // `offsets` are the occurrences in the stretch from `at` to `end`, at least as far as `to`, and
@@ -210,7 +211,7 @@ proof fn stored_phrase_is_held(heap: StringHeap, phrase: [u8], text: Int, start:
 }
 
 spec fn stood_before(place: Place, texts: [Stored], source: Excerpt, start: Int) -> Bool {
-  texts.get(place.text) is some(stored)
+  texts.get(place.text_index) is some(stored)
     and is_before(stored.source, place.origin_start, source.serial, start)
 }
 
@@ -228,7 +229,7 @@ proof fn held_phrase_has_a_place(
   require heap.holds_phrase(phrase, source, start), are_first_places(places, texts, phrase, limit)
 
   claim (any place in places {
-    place.origin_start == start and texts.get(place.text)?.source == source.serial
+    place.origin_start == start and texts.get(place.text_index)?.source == source.serial
   })
     or (places.size == limit
       and every place in places { stood_before(place, texts, source, start) })
@@ -243,7 +244,7 @@ proof fn held_phrase_has_a_place(
   prove stored.has_phrase_at(phrase, at)
   if has_place(places, text, at) { return }
   prove every place in places {
-    is_match(place, texts, phrase) and is_before(place.text, place.start, text, at)
+    is_match(place, texts, phrase) and is_before(place.text_index, place.start, text, at)
   }
 }
 
@@ -269,7 +270,7 @@ proof fn matches_are_just_the_places(
   if was.holds_phrase(phrase, source, start) {
     held_phrase_has_a_place(was, places, phrase, limit, source, start)
     listed = places.find_where(
-      place => place.origin_start == start and texts.get(place.text)?.source == source.serial
+      place => place.origin_start == start and texts.get(place.text_index)?.source == source.serial
     )
     if listed is some(i) {
       match_is_found(heap, was, matches, places, phrase, i)
@@ -278,7 +279,7 @@ proof fn matches_are_just_the_places(
     }
   } else if matches.find_where(found => stands_at(heap.origin(found), source, start)) is some(i) {
     match_is_found(heap, was, matches, places, phrase, i)
-    stored_phrase_is_held(was, phrase, places[i].text, places[i].start)
+    stored_phrase_is_held(was, phrase, places[i].text_index, places[i].start)
   }
 }
 
@@ -307,7 +308,7 @@ proof fn matches_are_in_order(
     }
   } by {
     match_is_found(heap, was, matches, places, phrase, later)
-    prove never_falls(texts[places[later].text].lineage.dropped)
+    prove never_falls(texts[places[later].text_index].lineage.dropped)
   }
 }
 

@@ -146,7 +146,7 @@ proof fn same_cover(a: [Slot], a_text: Int, b: [Slot], b_text: Int, end: Int, dr
 
 spec fn covers_nothing_new(slot: Slot, slots: [Slot], text: Int) -> Bool {
   not points_into(slot, text) or any outer in slots {
-    outer.text == text and outer.start <= slot.start and slot.end <= outer.end
+    outer.text_index == text and outer.start <= slot.start and slot.end <= outer.end
   }
 }
 

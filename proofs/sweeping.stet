@@ -33,7 +33,7 @@ spec fn Plan.is_swept_to(self, text: Int, stored: Stored) -> Bool {
 // The text that these ranges are in.
 spec fn Plan.text_of(self, ranges: [Range]) -> Size {
   first = ranges.first() else return 0
-  @live.get(first.slot)?.text else 0
+  @live.get(first.slot)?.text_index else 0
 }
 
 proof fn ranges_name_their_text(plan: Plan, ranges: [Range], text: Int) {
@@ -117,7 +117,7 @@ proof fn trim_leaves_no_gap(plan: Plan, slots: [Slot], text: Int, end: Int) {
 
   if end <= 0 { return }
   trim_leaves_no_gap(plan, slots, text, end - 1)
-  found = plan.live.find_where(each => each.text == text and each.start < end <= each.end)
+  found = plan.live.find_where(each => each.text_index == text and each.start < end <= each.end)
   if found is some(i) { slot_counts_fully(plan.live, i, end) }
 }
 
@@ -201,10 +201,13 @@ proof fn byte_keeps_its_order(slots: [Slot], position: Int, at: Int, later: Int)
   require 0 <= position < slots.size, slots[position].start <= min(at, slots[position].end)
 
   spec slot = slots[position]
-  spec start = covered_in(slots, slot.text, slot.start)
-  claim covered_in(slots, slot.text, slot.end) == start + slot.end - slot.start
-  claim if at < slot.end { covered_in(slots, slot.text, at) == start + at - slot.start }
+  spec start = covered_in(slots, slot.text_index, slot.start)
+  claim covered_in(slots, slot.text_index, slot.end) == start + slot.end - slot.start
+  claim if at < slot.end {
+    covered_in(slots, slot.text_index, at) == start + at - slot.start
+  }
+
   claim if at < min(slot.end, later) {
-    covered_in(slots, slot.text, at) < covered_in(slots, slot.text, later)
+    covered_in(slots, slot.text_index, at) < covered_in(slots, slot.text_index, later)
   }
 }

@@ -14,7 +14,7 @@ spec fn is_context_of(context: Slot, slot: Slot, before: Int, after: Int) -> Boo
 
   context.serial == slot.serial
     and context.source == slot.source
-    and context.text == slot.text
+    and context.text_index == slot.text_index
     and context.origin_start - context.start == slot.origin_start - slot.start
     and slot.start - before
       <= context.start
