@@ -262,7 +262,10 @@ pub fn StringHeap.cut(edit self, source: Excerpt, start: Int, end: Int) -> Excer
 
   if start < end { @texts.at(slot.text_index).cover.add_inner_excerpt() }
   narrower = slot.spanning(start, end)
-  prove every text in 0..@texts.items.size { covers_nothing_new(narrower, @slots.items, text) }
+  prove every text_index in 0..@texts.items.size {
+    covers_nothing_new(narrower, @slots.items, text_index)
+  }
+
   proof new_slot_keeps_covers(@texts.items, @slots.items, Slot { ..narrower, serial: @next_serial })
   new_excerpt(@id, edit @slots, edit @next_serial, narrower)
 }

@@ -25,9 +25,9 @@ fn mark_texts(
 
   var tallies = List.filled(texts.size, Tally {})
   for done, slot in slots {
-    invariant every text, tally in tallies {
-      tally.excerpt_count == excerpts_in(slots[..done], text)
-        and tally.longest <= plan.covered(text)
+    invariant every text_index, tally in tallies {
+      tally.excerpt_count == excerpts_in(slots[..done], text_index)
+        and tally.longest <= plan.covered(text_index)
         and tally.ranges_end is none
     }
 
@@ -54,8 +54,8 @@ fn gather_ranges(
   proved require identical(plan.texts, texts), identical(plan.live, slots)
   proved require plan.min_saving == min_saving, are_readable(slots, texts)
   proved require are_upper_counts(texts, slots), tallies.size == texts.size
-  proved require every text, tally in tallies {
-    plan.is_counted(text, tally) and tally.ranges_end is none
+  proved require every text_index, tally in tallies {
+    plan.is_counted(text_index, tally) and tally.ranges_end is none
   }
 
   claim never panics
@@ -64,12 +64,12 @@ fn gather_ranges(
   var total = 0
   for position, edit tally in tallies {
     invariant have_room(tallies, total) and total <= excerpts_before(slots, position)
-    invariant every text, each in tallies { plan.is_counted(text, each) }
-    invariant every text, each in tallies {
+    invariant every text_index, each in tallies { plan.is_counted(text_index, each) }
+    invariant every text_index, each in tallies {
       if each.ranges_end is none {
-        text >= position or each.excerpt_count == 0 or plan.can_skip(text, each)
+        text_index >= position or each.excerpt_count == 0 or plan.can_skip(text_index, each)
       } else {
-        text < position and each.excerpt_count > 0
+        text_index < position and each.excerpt_count > 0
       }
     }
 
@@ -86,8 +86,8 @@ fn gather_ranges(
   var ranges = List.filled(total, Range { start: 0, end: 0, slot: 0 })
   spec empty = tallies
   for position, slot in slots {
-    invariant every text, tally in tallies {
-      is_gathered(tally, empty[text], ranges, slots[..position], text)
+    invariant every text_index, tally in tallies {
+      is_gathered(tally, empty[text_index], ranges, slots[..position], text_index)
     }
 
     spec (old_seen, old_ranges, old_tallies) = (slots[..position], ranges, tallies)
@@ -99,13 +99,16 @@ fn gather_ranges(
     }
 
     // No text outgrows its group, so the write can't have landed in another's.
-    prove every text, tally in tallies { is_gathered(tally, empty[text], ranges, seen, text) } by {
-      front_has_fewer(slots, position, text)
-      if empty[text].ranges_end is some(from) and old_tallies[text].ranges_end is some(to) {
-        if points_into(slot, text) {
+    prove every text_index, tally in tallies {
+      is_gathered(tally, empty[text_index], ranges, seen, text_index)
+    } by {
+      front_has_fewer(slots, position, text_index)
+      if empty[text_index].ranges_end is some(from)
+          and old_tallies[text_index].ranges_end is some(to) {
+        if points_into(slot, text_index) {
           list_grows(old_ranges, from, to, slots, position, ranges[to])
         } else {
-          list_is_untouched(old_ranges, ranges, from, to, slots, position, text)
+          list_is_untouched(old_ranges, ranges, from, to, slots, position, text_index)
         }
       }
     }

@@ -273,47 +273,49 @@ spec fn is_same_origin(a: Slot, b: Slot) -> Bool {
   a.source == b.source and a.origin_start == b.origin_start and origin_end(a) == origin_end(b)
 }
 
-spec fn points_into(slot: Slot, text: Int) -> Bool {
-  slot.text_index == text and slot.start != slot.end
+spec fn points_into(slot: Slot, text_index: Int) -> Bool {
+  slot.text_index == text_index and slot.start != slot.end
 }
 
-spec fn excerpts_in(slots: [Slot], text: Int) -> Int {
-  slots.count(slot => points_into(slot, text))
+spec fn excerpts_in(slots: [Slot], text_index: Int) -> Int {
+  slots.count(slot => points_into(slot, text_index))
 }
 
-spec fn is_covered(slots: [Slot], text: Int, at: Int) -> Bool {
-  any slot in slots { slot.text_index == text and slot.start <= at < slot.end }
+spec fn is_covered(slots: [Slot], text_index: Int, at: Int) -> Bool {
+  any slot in slots {
+    slot.text_index == text_index and slot.start <= at < slot.end
+  }
 }
 
 // How many of a text's bytes before `at` are in at least one excerpt.
-spec fn covered_in(slots: [Slot], text: Int, at: Int) -> Int {
+spec fn covered_in(slots: [Slot], text_index: Int, at: Int) -> Int {
   claim 0 <= result <= max(at, 0)
 
   if at <= 0 {
     0
   } else {
-    covered_in(slots, text, at - 1) + Int(is_covered(slots, text, at - 1))
+    covered_in(slots, text_index, at - 1) + Int(is_covered(slots, text_index, at - 1))
   }
 }
 
 // What each text remembers about its cover is right.
 spec fn are_accounted_for(texts: [Stored], slots: [Slot]) -> Bool {
-  every text, stored in texts { is_cover_of(stored.cover, stored, text, slots) }
+  every text_index, stored in texts { is_cover_of(stored.cover, stored, text_index, slots) }
 }
 
-spec fn is_cover_of(cover: Cover, stored: Stored, text: Int, slots: [Slot]) -> Bool {
-  covered = covered_in(slots, text, stored.text.size)
-  cover.excerpt_count == excerpts_in(slots, text) and match cover.extent() {
+spec fn is_cover_of(cover: Cover, stored: Stored, text_index: Int, slots: [Slot]) -> Bool {
+  covered = covered_in(slots, text_index, stored.text.size)
+  cover.excerpt_count == excerpts_in(slots, text_index) and match cover.extent() {
     :uncounted => true
     :counted(bytes) => bytes == covered
-    :too_scattered(bytes) => bytes == covered and trims_at_a_loss(stored, text, slots)
+    :too_scattered(bytes) => bytes == covered and trims_at_a_loss(stored, text_index, slots)
   }
 }
 
 // Trimming the text to these slots would save less than 16 bytes for each stretch that it adds.
-spec fn trims_at_a_loss(stored: Stored, text: Int, slots: [Slot]) -> Bool {
-  stored.text.size - covered_in(slots, text, stored.text.size)
-    < 16 * stretches_gained(stored.lineage.dropped, slots, text)
+spec fn trims_at_a_loss(stored: Stored, text_index: Int, slots: [Slot]) -> Bool {
+  stored.text.size - covered_in(slots, text_index, stored.text.size)
+    < 16 * stretches_gained(stored.lineage.dropped, slots, text_index)
 }
 
 // The heap has gone past this handle of its own, and doesn't have its excerpt.
@@ -343,7 +345,7 @@ spec fn share_alike(after: StringHeap, before: StringHeap, a: Excerpt, b: Excerp
 }
 
 // What a collection has to do. `texts` are as they were before it, and `live` is the roots' slots,
-// each widened by the margin. Its methods take the position that a text had before it.
+// each widened by the margin. Its methods take the index that a text had before it.
 spec data Plan { texts: List<Stored>, live: List<Slot>, min_saving: Threshold }
 
 spec fn StringHeap.plan(self, roots: [Excerpt], min_saving: Threshold, margin: Margin) -> Plan {
@@ -363,23 +365,27 @@ spec fn rooted(slots: [Slot], roots: [Excerpt]) -> [Slot] {
   slots.filter(slot => is_root(slot, roots))
 }
 
-spec fn Plan.size(self, text: Int) -> Int {
-  if 0 <= text < @texts.size { @texts[text].text.size } else { 0 }
+spec fn Plan.size(self, text_index: Int) -> Int {
+  if 0 <= text_index < @texts.size { @texts[text_index].text.size } else { 0 }
 }
 
-spec fn Plan.covered(self, text: Int) -> Int { covered_in(@live, text, @size(text)) }
+spec fn Plan.covered(self, text_index: Int) -> Int {
+  covered_in(@live, text_index, @size(text_index))
+}
 
-spec fn Plan.frees(self, text: Int) -> Bool { 0 <= text < @texts.size and @covered(text) == 0 }
+spec fn Plan.frees(self, text_index: Int) -> Bool {
+  0 <= text_index < @texts.size and @covered(text_index) == 0
+}
 
-spec fn Plan.trims(self, text: Int) -> Bool {
-  @covered(text) > 0
-    and @min_saving.is_reached(@size(text), @covered(text))
-    and not trims_at_a_loss(@texts[text], text, @live)
+spec fn Plan.trims(self, text_index: Int) -> Bool {
+  @covered(text_index) > 0
+    and @min_saving.is_reached(@size(text_index), @covered(text_index))
+    and not trims_at_a_loss(@texts[text_index], text_index, @live)
 }
 
 // How many stretches a text would have if it were trimmed to these slots, less how many it has now.
-spec fn stretches_gained(dropped: [Int], slots: [Slot], text: Int) -> Int {
-  stretches_in(dropped_after(dropped, slots, text, dropped.size)) - stretches_in(dropped)
+spec fn stretches_gained(dropped: [Int], slots: [Slot], text_index: Int) -> Int {
+  stretches_in(dropped_after(dropped, slots, text_index, dropped.size)) - stretches_in(dropped)
 }
 
 // A trim moves each excerpt down by the uncovered bytes before it, and nothing else moves one.
@@ -394,48 +400,50 @@ spec fn Plan.moved(self, slot: Slot) -> Slot {
 
 // A text that isn't freed is either left as it was, or cut down to the bytes that its excerpts
 // read.
-spec fn Plan.is_kept_as(self, text: Int, kept: Str) -> Bool {
-  if not @trims(text) { return 0 <= text < @texts.size and kept == @texts[text].text }
+spec fn Plan.is_kept_as(self, text_index: Int, kept: Str) -> Bool {
+  if not @trims(text_index) {
+    return 0 <= text_index < @texts.size and kept == @texts[text_index].text
+  }
 
-  kept.size == @covered(text) and every slot in @live {
-    if points_into(slot, text) {
+  kept.size == @covered(text_index) and every slot in @live {
+    if points_into(slot, text_index) {
       kept.slice(@moved(slot).start, @moved(slot).end) == words_at(@texts, slot)
     }
   }
 }
 
-spec fn Plan.lineage_after(self, text: Int) -> Lineage {
-  was = @texts.get(text)?.lineage else return untrimmed(0, [])
-  if not @trims(text) { return was }
-  Lineage { ..was, dropped: dropped_after(was.dropped, @live, text, @size(text)) }
+spec fn Plan.lineage_after(self, text_index: Int) -> Lineage {
+  was = @texts.get(text_index)?.lineage else return untrimmed(0, [])
+  if not @trims(text_index) { return was }
+  Lineage { ..was, dropped: dropped_after(was.dropped, @live, text_index, @size(text_index)) }
 }
 
 // The new counts of the covered bytes before `end`, once a trim has dropped the others too.
-spec fn dropped_after(dropped: [Int], slots: [Slot], text: Int, end: Int) -> [Int] {
-  claim result.size == covered_in(slots, text, end)
+spec fn dropped_after(dropped: [Int], slots: [Slot], text_index: Int, end: Int) -> [Int] {
+  claim result.size == covered_in(slots, text_index, end)
 
   if end <= 0 { return [] }
   at = end - 1
-  earlier = dropped_after(dropped, slots, text, at)
-  if not is_covered(slots, text, at) { return earlier }
+  earlier = dropped_after(dropped, slots, text_index, at)
+  if not is_covered(slots, text_index, at) { return earlier }
   earlier + [(dropped.get(at) else 0) + at - earlier.size]
 }
 
-spec fn Plan.size_after(self, text: Int) -> Int {
-  if @frees(text) or @trims(text) { @covered(text) } else { @size(text) }
+spec fn Plan.size_after(self, text_index: Int) -> Int {
+  if @frees(text_index) or @trims(text_index) { @covered(text_index) } else { @size(text_index) }
 }
 
 // How many of the texts before `end` aren't freed.
 spec fn Plan.texts_kept(self, end: Int) -> Int {
-  range_list(0, end).count(text => not @frees(text))
+  range_list(0, end).count(text_index => not @frees(text_index))
 }
 
 // `texts` has just those that aren't freed, in order, and each has the right size.
 spec fn Plan.has_sizes(self, texts: [Stored]) -> Bool {
-  texts.size == @texts_kept(@texts.size) and every text in 0..@texts.size {
-    @frees(text)
-      or (@texts_kept(text) < texts.size
-        and texts[@texts_kept(text)].text.size == @size_after(text))
+  texts.size == @texts_kept(@texts.size) and every text_index in 0..@texts.size {
+    @frees(text_index)
+      or (@texts_kept(text_index) < texts.size
+        and texts[@texts_kept(text_index)].text.size == @size_after(text_index))
   }
 }
 
@@ -448,18 +456,22 @@ spec fn Plan.is_reported(self, report: Report, end: Int) -> Bool {
     and report.bytes_below_threshold == @bytes_left_uncovered(end)
 }
 
-spec fn Plan.texts_freed(self, end: Int) -> Int { range_list(0, end).count(text => @frees(text)) }
+spec fn Plan.texts_freed(self, end: Int) -> Int {
+  range_list(0, end).count(text_index => @frees(text_index))
+}
 
-spec fn Plan.texts_trimmed(self, end: Int) -> Int { range_list(0, end).count(text => @trims(text)) }
+spec fn Plan.texts_trimmed(self, end: Int) -> Int {
+  range_list(0, end).count(text_index => @trims(text_index))
+}
 
 spec fn Plan.bytes_recovered(self, end: Int) -> Int {
-  range_list(0, end).sum(text => @size(text) - @size_after(text))
+  range_list(0, end).sum(text_index => @size(text_index) - @size_after(text_index))
 }
 
 spec fn Plan.bytes_copied(self, end: Int) -> Int {
-  range_list(0, end).sum(text => if @trims(text) { @covered(text) } else { 0 })
+  range_list(0, end).sum(text_index => if @trims(text_index) { @covered(text_index) } else { 0 })
 }
 
 spec fn Plan.bytes_left_uncovered(self, end: Int) -> Int {
-  range_list(0, end).sum(text => @size_after(text) - @covered(text))
+  range_list(0, end).sum(text_index => @size_after(text_index) - @covered(text_index))
 }

@@ -49,25 +49,25 @@ fn Stored.stretch_at(self, at: Size) -> Stretch {
 // Counts the seams that a text would have if it were trimmed to these ranges, which are sorted.
 // There's one at each gap, and one where two ranges only touch because of an earlier trim.
 fn count_seams(ranges: [Range], slots: [Slot], plan: ProofOnly<Plan>) -> Size {
-  spec text = plan.text_of(ranges)
+  spec text_index = plan.text_of(ranges)
 
-  proved require ranges.size > 0, text < plan.texts.size
+  proved require ranges.size > 0, text_index < plan.texts.size
 
-  spec counts = plan.texts[text].lineage.dropped
+  spec counts = plan.texts[text_index].lineage.dropped
 
-  proved require are_sorted_ranges(ranges, counts, plan.live, text)
+  proved require are_sorted_ranges(ranges, counts, plan.live, text_index)
   proved require every range in ranges { is_range_in_place(range, slots, counts) }
   claim never panics
-  claim result + 1 == stretches_in(dropped_after(counts, plan.live, text, counts.size))
+  claim result + 1 == stretches_in(dropped_after(counts, plan.live, text_index, counts.size))
 
   var count = 0, reach = ranges[0].end, dropped = slots[ranges[0].slot].dropped_before()
-  proof first_range_opens_a_stretch(ranges, counts, plan.live, text)
+  proof first_range_opens_a_stretch(ranges, counts, plan.live, text_index)
   for done, range in ranges[1..] {
     invariant is_reach(ranges, done + 1, reach), 0 < reach <= counts.size
     invariant dropped == counts[reach - 1]
-    invariant count + 1 == stretches_covered(counts, plan.live, text, reach)
+    invariant count + 1 == stretches_covered(counts, plan.live, text_index, reach)
 
-    proof next_range_may_open_one(ranges, counts, plan.live, text, done + 1, reach)
+    proof next_range_may_open_one(ranges, counts, plan.live, text_index, done + 1, reach)
     if range.start >= reach {
       slot = slots[range.slot]
       if range.start > reach or slot.dropped_before() != dropped { count += 1 }
@@ -77,7 +77,7 @@ fn count_seams(ranges: [Range], slots: [Slot], plan: ProofOnly<Plan>) -> Size {
     reach = max(reach, range.end)
   }
 
-  proof last_range_ends_the_count(ranges, counts, plan.live, text, reach)
+  proof last_range_ends_the_count(ranges, counts, plan.live, text_index, reach)
   count
 }
 

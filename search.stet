@@ -112,12 +112,13 @@ fn find_places(texts: [Stored], phrase: Str, limit: Limit) -> List<Place> {
   claim are_first_places(result, texts, phrase, limit)
 
   var places = List<Place>()
-  for text, stored in texts {
-    invariant places.size < limit, are_places_before(places, texts, phrase, text, 0)
+  for text_index, stored in texts {
+    invariant places.size < limit, are_places_before(places, texts, phrase, text_index, 0)
 
     var at = 0
     while at < stored.text.size {
-      invariant 0 <= at <= stored.text.size, are_places_before(places, texts, phrase, text, at)
+      invariant 0 <= at <= stored.text.size,
+        are_places_before(places, texts, phrase, text_index, at)
       decreases stored.text.size - at
 
       stretch = stored.stretch_at(at)
@@ -125,18 +126,18 @@ fn find_places(texts: [Stored], phrase: Str, limit: Limit) -> List<Place> {
       spec var from = at
       for done, offset in offsets {
         invariant from == if done == 0 { at } else { at + offsets[done - 1] + 1 }
-        invariant are_places_before(places, texts, phrase, text, from)
+        invariant are_places_before(places, texts, phrase, text_index, from)
 
         start = at + offset
         proof utf8_match(stored.text, phrase, start)
-        proof skip_to(places, texts, phrase, text, at, stretch.end, offsets, from, start)
-        places.push(Place { text_index: text, start, origin_start: start + stretch.dropped })
+        proof skip_to(places, texts, phrase, text_index, at, stretch.end, offsets, from, start)
+        places.push(Place { text_index, start, origin_start: start + stretch.dropped })
         spec from = start + 1
       }
 
       if places.size == limit { return places }
 
-      proof skip_to(places, texts, phrase, text, at, stretch.end, offsets, from, stretch.end)
+      proof skip_to(places, texts, phrase, text_index, at, stretch.end, offsets, from, stretch.end)
       at = stretch.end
     }
   }
@@ -151,20 +152,12 @@ fn StringHeap.add_match(edit self, place: Place, size: Size) -> Excerpt {
   claim result == Excerpt { heap_id: @id, serial: old @next_serial }
   claim is_slot_at(@slots.items[@slots.items.size - 1], result.serial, place, @texts.items, size)
 
-  Place { text_index: text, start, origin_start } = place
-  edit stored = @texts.at(text)
+  Place { text_index, start, origin_start } = place
+  edit stored = @texts.at(text_index)
   stored.cover.add_excerpt()
 
   source = stored.source
-  slot = Slot {
-    serial: @next_serial,
-    text_index: text,
-    start,
-    end: start + size,
-    source,
-    origin_start,
-  }
-
+  slot = Slot { serial: @next_serial, text_index, start, end: start + size, source, origin_start }
   proof new_slot_keeps_covers(@texts.items, @slots.items, slot)
   new_excerpt(@id, edit @slots, edit @next_serial, slot)
 }

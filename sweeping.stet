@@ -28,8 +28,12 @@ fn sweep_texts(
   spec var sorted_to = 0
   for position, tally in tallies {
     invariant texts.items.size == plan.texts.size and slots.items.size == plan.live.size
-    invariant every text, each in texts.items {
-      if text < position { plan.is_swept_to(text, each) } else { identical(each, plan.texts[text]) }
+    invariant every text_index, each in texts.items {
+      if text_index < position {
+        plan.is_swept_to(text_index, each)
+      } else {
+        identical(each, plan.texts[text_index])
+      }
     }
 
     invariant every i, slot in plan.live {
@@ -37,8 +41,10 @@ fn sweep_texts(
     }
 
     invariant sorted_to >= 0 and every k in sorted_to..ranges.size { ranges[k] == gathered[k] }
-    invariant every text, each in tallies {
-      if text >= position and each.ranges_end is some(end) { sorted_to <= end - each.excerpt_count }
+    invariant every text_index, each in tallies {
+      if text_index >= position and each.ranges_end is some(end) {
+        sorted_to <= end - each.excerpt_count
+      }
     }
 
     invariant plan.is_reported(report, position)
@@ -96,8 +102,10 @@ fn remove_freed_texts(edit texts: CompactList<Stored>, edit slots: CompactList<S
   new_positions.reserve(texts.items.size)
   for position, stored in texts.items {
     invariant kept_count == kept_before(was, position) and new_positions.size == position
-    invariant every text, each in new_positions { each == kept_before(was, text) }
-    invariant every text, each in was { kept.has(text) == (text < position and has_bytes(each)) }
+    invariant every text_index, each in new_positions { each == kept_before(was, text_index) }
+    invariant every text_index, each in was {
+      kept.has(text_index) == (text_index < position and has_bytes(each))
+    }
 
     new_positions.push(kept_count)
     if stored.text.is_empty() { continue }
