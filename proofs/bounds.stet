@@ -3,7 +3,9 @@
 
 part of excerpts
 
-spec fn Plan.bytes_covered(self, end: Int) -> Int { range_list(0, end).sum(text => @covered(text)) }
+spec fn Plan.bytes_covered(self, end: Int) -> Int {
+  range_list(0, end).sum(text_index => @covered(text_index))
+}
 
 proof fn plan_adds_up(plan: Plan, end: Int) {
   require 0 <= end <= plan.texts.size
@@ -16,15 +18,15 @@ proof fn plan_adds_up(plan: Plan, end: Int) {
 
 spec fn total_length(slots: [Slot]) -> Int { slots.sum(slot => slot.end - slot.start) }
 
-proof fn last_slot_adds_only_its_bytes(slots: [Slot], text: Int, end: Int) {
+proof fn last_slot_adds_only_its_bytes(slots: [Slot], text_index: Int, end: Int) {
   require slots.size > 0
 
   spec fewer = slots[..slots.size - 1]
   spec slot = slots[slots.size - 1]
-  spec own = if slot.text_index == text { max(min(slot.end, end) - slot.start, 0) } else { 0 }
-  claim covered_in(slots, text, end) <= covered_in(fewer, text, end) + own
+  spec own = if slot.text_index == text_index { max(min(slot.end, end) - slot.start, 0) } else { 0 }
+  claim covered_in(slots, text_index, end) <= covered_in(fewer, text_index, end) + own
 
-  if end > 0 { last_slot_adds_only_its_bytes(slots, text, end - 1) }
+  if end > 0 { last_slot_adds_only_its_bytes(slots, text_index, end - 1) }
 }
 
 proof fn last_slot_adds_to_one_text(plan: Plan, end: Int) {
@@ -50,7 +52,7 @@ proof fn slots_bound_the_cover(plan: Plan) {
     slots_bound_the_cover(Plan { ..plan, live: plan.live[..plan.live.size - 1] })
     last_slot_adds_to_one_text(plan, plan.texts.size)
   } else {
-    prove every text in 0..plan.texts.size { plan.covered(text) == 0 }
+    prove every text_index in 0..plan.texts.size { plan.covered(text_index) == 0 }
   }
 }
 
@@ -105,12 +107,17 @@ proof fn slots_bound_the_gaps(plan: Plan, end: Int) {
   }
 
   if end <= 0 { return }
-  text = end - 1
-  slots_bound_the_gaps(plan, text)
-  excerpts_add_up(plan.live, text)
-  trim_leaves_covered_stretches(plan.texts[text].lineage.dropped, plan.live, text, plan.size(text))
-  excerpts_bound_the_stretches(plan, text, plan.size(text))
-  starts_add_up(plan.live, text, plan.size(text))
+  text_index = end - 1
+  slots_bound_the_gaps(plan, text_index)
+  excerpts_add_up(plan.live, text_index)
+  trim_leaves_covered_stretches(
+    plan.texts[text_index].lineage.dropped,
+    plan.live,
+    text_index,
+    plan.size(text_index),
+  )
+  excerpts_bound_the_stretches(plan, text_index, plan.size(text_index))
+  starts_add_up(plan.live, text_index, plan.size(text_index))
 }
 
 proof fn margins_bound_the_contexts(contexts: [Slot], slots: [Slot], margin: Margin, count: Int) {

@@ -32,10 +32,10 @@ proof fn texts_move_down(texts: [Stored], end: Int) {
   spec kept = kept_texts(texts[..end])
   claim kept.size == kept_before(texts, end), total_size(kept) == total_size(texts[..end])
   claim total_footprint(kept) <= total_footprint(texts[..end])
-  claim every text in 0..end {
-    if has_bytes(texts[text]) {
-      kept_before(texts, text) < kept.size
-        and identical(kept[kept_before(texts, text)], texts[text])
+  claim every text_index in 0..end {
+    if has_bytes(texts[text_index]) {
+      kept_before(texts, text_index) < kept.size
+        and identical(kept[kept_before(texts, text_index)], texts[text_index])
     }
   }
 
@@ -48,16 +48,19 @@ proof fn moved_texts_are_accounted_for(texts: [Stored], was: [Slot], slots: [Slo
   claim are_accounted_for(kept_texts(texts[..end]), slots)
 
   if end <= 0 { return }
-  text = end - 1
-  moved_texts_are_accounted_for(texts, was, slots, text)
-  texts_move_down(texts, text)
-  stored = texts[text]
+  text_index = end - 1
+  moved_texts_are_accounted_for(texts, was, slots, text_index)
+  texts_move_down(texts, text_index)
+  stored = texts[text_index]
   if not has_bytes(stored) { return }
 
-  new_index = kept_before(texts, text)
-  prove every i, slot in slots { points_into(slot, new_index) == points_into(was[i], text) }
-  same_excerpts(slots, new_index, was, text)
-  same_cover(slots, new_index, was, text, stored.text.size, stored.lineage.dropped)
+  new_index = kept_before(texts, text_index)
+  prove every i, slot in slots {
+    points_into(slot, new_index) == points_into(was[i], text_index)
+  }
+
+  same_excerpts(slots, new_index, was, text_index)
+  same_cover(slots, new_index, was, text_index, stored.text.size, stored.lineage.dropped)
 }
 
 proof fn renumbering_keeps_rules(texts: [Stored], was: [Slot], slots: [Slot]) {
@@ -74,15 +77,17 @@ proof fn renumbering_keeps_rules(texts: [Stored], was: [Slot], slots: [Slot]) {
 
 proof fn kept_as_planned(plan: Plan, texts: [Stored], end: Int) {
   require texts.size == plan.texts.size, 0 <= end <= texts.size
-  require every text, stored in texts { stored.text.size == plan.size_after(text) }
-  claim every text in 0..=end { kept_before(texts, text) == plan.texts_kept(text) }
+  require every text_index, stored in texts { stored.text.size == plan.size_after(text_index) }
+  claim every text_index in 0..=end {
+    kept_before(texts, text_index) == plan.texts_kept(text_index)
+  }
 
   if end > 0 { kept_as_planned(plan, texts, end - 1) }
 }
 
 proof fn sizes_are_as_planned(plan: Plan, texts: [Stored]) {
   require texts.size == plan.texts.size
-  require every text, stored in texts { stored.text.size == plan.size_after(text) }
+  require every text_index, stored in texts { stored.text.size == plan.size_after(text_index) }
   claim plan.has_sizes(kept_texts(texts))
 
   kept_as_planned(plan, texts, texts.size)

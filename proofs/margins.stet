@@ -4,10 +4,10 @@ part of excerpts
 
 // The texts differ at most in their cached covers.
 spec fn have_same_bytes(texts: [Stored], was: [Stored]) -> Bool {
-  texts.size == was.size and every text, stored in texts {
-    stored.text == was[text].text
-      and stored.cover.excerpt_count == was[text].cover.excerpt_count
-      and identical(stored.lineage, was[text].lineage)
+  texts.size == was.size and every text_index, stored in texts {
+    stored.text == was[text_index].text
+      and stored.cover.excerpt_count == was[text_index].cover.excerpt_count
+      and identical(stored.lineage, was[text_index].lineage)
   }
 }
 
@@ -74,7 +74,9 @@ proof fn plan_ignores_caches(
   same_bytes_same_size(texts, was)
   same_bytes_same_size(other.texts, plan.texts)
   same_counts(plan, other, plan.texts.size)
-  prove every text in 0..plan.texts.size { plan.texts_kept(text) == other.texts_kept(text) }
+  prove every text_index in 0..plan.texts.size {
+    plan.texts_kept(text_index) == other.texts_kept(text_index)
+  }
 }
 
 // Each slot lies at the same place within its context, and they're in the same text.

@@ -4,13 +4,13 @@ part of excerpts
 
 // The counts that are cached beside a text may be too high once slots have been freed. They're
 // still right unless the text has lost an excerpt.
-spec fn is_upper_count(stored: Stored, text: Int, live: [Slot]) -> Bool {
-  excerpts_in(live, text) < stored.cover.excerpt_count
-    or is_cover_of(stored.cover, stored, text, live)
+spec fn is_upper_count(stored: Stored, text_index: Int, live: [Slot]) -> Bool {
+  excerpts_in(live, text_index) < stored.cover.excerpt_count
+    or is_cover_of(stored.cover, stored, text_index, live)
 }
 
 spec fn are_upper_counts(texts: [Stored], live: [Slot]) -> Bool {
-  every text, stored in texts { is_upper_count(stored, text, live) }
+  every text_index, stored in texts { is_upper_count(stored, text_index, live) }
 }
 
 proof fn roots_stay_in_order(slots: [Slot], roots: [Excerpt]) {
@@ -36,53 +36,54 @@ proof fn roots_keep_rules(slots: [Slot], roots: [Excerpt], texts: [Stored]) {
   spec live = rooted(slots, roots)
   claim are_readable(live, texts), are_upper_counts(texts, live)
 
-  prove every text, stored in texts { is_upper_count(stored, text, live) } by {
-    roots_keep_cover(slots, roots, text)
-    if excerpts_in(live, text) == excerpts_in(slots, text) {
-      same_cover(live, text, slots, text, stored.text.size, stored.lineage.dropped)
+  prove every text_index, stored in texts { is_upper_count(stored, text_index, live) } by {
+    roots_keep_cover(slots, roots, text_index)
+    if excerpts_in(live, text_index) == excerpts_in(slots, text_index) {
+      same_cover(live, text_index, slots, text_index, stored.text.size, stored.lineage.dropped)
     }
   }
 }
 
-spec fn is_range_of(range: Range, slots: [Slot], text: Int) -> Bool {
+spec fn is_range_of(range: Range, slots: [Slot], text_index: Int) -> Bool {
   range.slot < slots.size
-    and slots[range.slot].text_index == text
+    and slots[range.slot].text_index == text_index
     and slots[range.slot].start == range.start
     and slots[range.slot].end == range.end
     and range.start < range.end
 }
 
 // `ranges[from..to]` has the range of each of the text's excerpts, and no other.
-spec fn lists(ranges: [Range], from: Int, to: Int, slots: [Slot], text: Int) -> Bool {
+spec fn lists(ranges: [Range], from: Int, to: Int, slots: [Slot], text_index: Int) -> Bool {
   opaque
   0 <= from <= to <= ranges.size
-    and (every k in from..to { is_range_of(ranges[k], slots, text) })
+    and (every k in from..to { is_range_of(ranges[k], slots, text_index) })
     and every i, slot in slots {
-      if points_into(slot, text) {
+      if points_into(slot, text_index) {
         any k in from..to { ranges[k].slot == i }
       }
     }
 }
 
-spec fn Plan.is_counted(self, text: Int, tally: Tally) -> Bool {
-  tally.excerpt_count == excerpts_in(@live, text) and tally.longest <= @covered(text)
+spec fn Plan.is_counted(self, text_index: Int, tally: Tally) -> Bool {
+  tally.excerpt_count == excerpts_in(@live, text_index) and tally.longest <= @covered(text_index)
 }
 
 // The text needs no trim, and either one excerpt covers it all or its cached cover is still right.
-spec fn Plan.can_skip(self, text: Int, tally: Tally) -> Bool {
-  0 <= text < @texts.size
-    and (tally.longest == @size(text) or @is_measured_by(text, @texts[text].cover))
-    and not @trims(text)
+spec fn Plan.can_skip(self, text_index: Int, tally: Tally) -> Bool {
+  0 <= text_index < @texts.size
+    and (tally.longest == @size(text_index)
+      or @is_measured_by(text_index, @texts[text_index].cover))
+    and not @trims(text_index)
 }
 
 spec fn Plan.is_marked(self, tallies: [Tally], ranges: [Range]) -> Bool {
   tallies.size == @texts.size
-    and (every text, tally in tallies { @is_counted(text, tally) })
-    and (every text, tally in tallies {
+    and (every text_index, tally in tallies { @is_counted(text_index, tally) })
+    and (every text_index, tally in tallies {
       if tally.ranges_end is some(end) {
-        lists(ranges, end - tally.excerpt_count, end, @live, text)
+        lists(ranges, end - tally.excerpt_count, end, @live, text_index)
       } else {
-        tally.excerpt_count == 0 or @can_skip(text, tally)
+        tally.excerpt_count == 0 or @can_skip(text_index, tally)
       }
     })
     and every later, tally in tallies {
@@ -109,20 +110,26 @@ spec fn have_room(tallies: [Tally], total: Int) -> Bool {
 }
 
 // The text's group, which was `empty`, now lists those of its excerpts that have been `seen`.
-spec fn is_gathered(tally: Tally, empty: Tally, ranges: [Range], seen: [Slot], text: Int) -> Bool {
+spec fn is_gathered(
+  tally: Tally,
+  empty: Tally,
+  ranges: [Range],
+  seen: [Slot],
+  text_index: Int,
+) -> Bool {
   start = empty.ranges_end else return tally == empty
   tally.excerpt_count == empty.excerpt_count
     and tally.longest == empty.longest
     and tally.ranges_end is some(end)
-    and end == start + excerpts_in(seen, text)
-    and lists(ranges, start, end, seen, text)
+    and end == start + excerpts_in(seen, text_index)
+    and lists(ranges, start, end, seen, text_index)
 }
 
-proof fn front_has_fewer(slots: [Slot], position: Int, text: Int) {
+proof fn front_has_fewer(slots: [Slot], position: Int, text_index: Int) {
   require 0 <= position < slots.size
-  claim excerpts_in(slots[..position + 1], text)
-    == excerpts_in(slots[..position], text) + Int(points_into(slots[position], text))
-  claim excerpts_in(slots[..position + 1], text) <= excerpts_in(slots, text)
+  claim excerpts_in(slots[..position + 1], text_index)
+    == excerpts_in(slots[..position], text_index) + Int(points_into(slots[position], text_index))
+  claim excerpts_in(slots[..position + 1], text_index) <= excerpts_in(slots, text_index)
 }
 
 proof fn slot_counts_fully(slots: [Slot], position: Int, at: Int) {
@@ -145,10 +152,11 @@ proof fn slot_is_within_cover(plan: Plan, position: Int) {
 }
 
 // `might_be_trimmed` never skips a text that should be trimmed, or whose cover has changed.
-proof fn skipping_is_safe(plan: Plan, text: Int, tally: Tally) {
-  require 0 <= text < plan.texts.size, are_upper_counts(plan.texts, plan.live)
-  require plan.is_counted(text, tally)
-  claim plan.texts[text].might_be_trimmed(tally, plan.min_saving) or plan.can_skip(text, tally)
+proof fn skipping_is_safe(plan: Plan, text_index: Int, tally: Tally) {
+  require 0 <= text_index < plan.texts.size, are_upper_counts(plan.texts, plan.live)
+  require plan.is_counted(text_index, tally)
+  claim plan.texts[text_index].might_be_trimmed(tally, plan.min_saving)
+    or plan.can_skip(text_index, tally)
 }
 
 proof fn list_is_untouched(
@@ -158,15 +166,15 @@ proof fn list_is_untouched(
   to: Int,
   slots: [Slot],
   position: Int,
-  text: Int,
+  text_index: Int,
 ) {
-  require 0 <= position < slots.size, not points_into(slots[position], text)
-  require lists(ranges, from, to, slots[..position], text), new_ranges.size == ranges.size
+  require 0 <= position < slots.size, not points_into(slots[position], text_index)
+  require lists(ranges, from, to, slots[..position], text_index), new_ranges.size == ranges.size
   require every k, range in new_ranges {
     if from <= k < to { range == ranges[k] }
   }
 
-  claim lists(new_ranges, from, to, slots[..position + 1], text)
+  claim lists(new_ranges, from, to, slots[..position + 1], text_index)
 }
 
 proof fn list_grows(
@@ -179,18 +187,19 @@ proof fn list_grows(
 ) {
   require 0 <= position < slots.size, 0 <= to < ranges.size
 
-  spec text = slots[position].text_index
+  spec text_index = slots[position].text_index
 
-  require lists(ranges, from, to, slots[..position], text)
-  require range.slot == position, is_range_of(range, slots, text)
+  require lists(ranges, from, to, slots[..position], text_index)
+  require range.slot == position, is_range_of(range, slots, text_index)
 
-  claim lists(ranges.with_item_at(to, range), from, to + 1, slots[..position + 1], text)
+  claim lists(ranges.with_item_at(to, range), from, to + 1, slots[..position + 1], text_index)
 }
 
-spec fn excerpts_before(slots: [Slot], text: Int) -> Int {
-  slots.count(slot => slot.text_index < text and slot.start != slot.end)
+spec fn excerpts_before(slots: [Slot], text_index: Int) -> Int {
+  slots.count(slot => slot.text_index < text_index and slot.start != slot.end)
 }
 
-proof fn excerpts_add_up(slots: [Slot], text: Int) {
-  claim excerpts_before(slots, text + 1) == excerpts_before(slots, text) + excerpts_in(slots, text)
+proof fn excerpts_add_up(slots: [Slot], text_index: Int) {
+  claim excerpts_before(slots, text_index + 1)
+    == excerpts_before(slots, text_index) + excerpts_in(slots, text_index)
 }

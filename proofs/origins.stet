@@ -155,8 +155,8 @@ spec fn keep_sources(texts: [Stored], was: [Stored]) -> Bool {
 
 proof fn kept_texts_keep_sources(swept: [Stored], was: [Stored], end: Int) {
   require swept.size == was.size, 0 <= end <= swept.size
-  require every text, stored in swept {
-    not has_bytes(stored) or is_same_original(stored, was[text])
+  require every text_index, stored in swept {
+    not has_bytes(stored) or is_same_original(stored, was[text_index])
   }
 
   claim keep_sources(kept_texts(swept[..end]), was[..end])

@@ -3,40 +3,42 @@
 part of excerpts
 
 // The covered byte before `end` that a trim moves to `place`.
-spec fn byte_moved_to(slots: [Slot], text: Int, end: Int, place: Int) -> Int {
-  claim if 0 <= place < covered_in(slots, text, end) {
+spec fn byte_moved_to(slots: [Slot], text_index: Int, end: Int, place: Int) -> Int {
+  claim if 0 <= place < covered_in(slots, text_index, end) {
     0 <= result < end
-      and is_covered(slots, text, result)
-      and covered_in(slots, text, result) == place
+      and is_covered(slots, text_index, result)
+      and covered_in(slots, text_index, result) == place
   }
 
   if end <= 0 { return 0 }
-  if covered_in(slots, text, end - 1) <= place {
+  if covered_in(slots, text_index, end - 1) <= place {
     end - 1
   } else {
-    byte_moved_to(slots, text, end - 1, place)
+    byte_moved_to(slots, text_index, end - 1, place)
   }
 }
 
-proof fn cover_grows_slowly(slots: [Slot], text: Int, from: Int, to: Int) {
+proof fn cover_grows_slowly(slots: [Slot], text_index: Int, from: Int, to: Int) {
   require 0 <= from <= to
   decreases to - from
-  claim 0 <= covered_in(slots, text, to) - covered_in(slots, text, from) <= to - from
-  claim if from < to and is_covered(slots, text, from) {
-    covered_in(slots, text, from) < covered_in(slots, text, to)
+  claim 0 <= covered_in(slots, text_index, to) - covered_in(slots, text_index, from) <= to - from
+  claim if from < to and is_covered(slots, text_index, from) {
+    covered_in(slots, text_index, from) < covered_in(slots, text_index, to)
   }
 
-  if from < to { cover_grows_slowly(slots, text, from, to - 1) }
+  if from < to { cover_grows_slowly(slots, text_index, from, to - 1) }
 }
 
-proof fn byte_keeps_its_offset(dropped: [Int], slots: [Slot], text: Int, end: Int, at: Int) {
-  require 0 <= at < end <= dropped.size, is_covered(slots, text, at)
+proof fn byte_keeps_its_offset(dropped: [Int], slots: [Slot], text_index: Int, end: Int, at: Int) {
+  require 0 <= at < end <= dropped.size, is_covered(slots, text_index, at)
 
-  spec place = covered_in(slots, text, at)
-  claim place < covered_in(slots, text, end)
-  claim place + dropped_after(dropped, slots, text, end)[place] == at + dropped[at]
+  spec place = covered_in(slots, text_index, at)
+  claim place < covered_in(slots, text_index, end)
+  claim place + dropped_after(dropped, slots, text_index, end)[place] == at + dropped[at]
 
-  if at < end - 1 { byte_keeps_its_offset(dropped, slots, text, end - 1, at) }
+  if at < end - 1 {
+    byte_keeps_its_offset(dropped, slots, text_index, end - 1, at)
+  }
 }
 
 proof fn slot_stays_in_place(plan: Plan, position: Int) {
@@ -54,51 +56,61 @@ proof fn slot_stays_in_place(plan: Plan, position: Int) {
   byte_keeps_its_offset(dropped, plan.live, slot.text_index, dropped.size, slot.end - 1)
 }
 
-proof fn counts_stay_in_order(dropped: [Int], slots: [Slot], text: Int, first: Int, second: Int) {
-  require never_falls(dropped), 0 <= first < second < covered_in(slots, text, dropped.size)
+proof fn counts_stay_in_order(
+  dropped: [Int],
+  slots: [Slot],
+  text_index: Int,
+  first: Int,
+  second: Int,
+) {
+  require never_falls(dropped), 0 <= first < second < covered_in(slots, text_index, dropped.size)
 
-  spec after = dropped_after(dropped, slots, text, dropped.size)
+  spec after = dropped_after(dropped, slots, text_index, dropped.size)
   claim after[first] <= after[second]
 
-  a = byte_moved_to(slots, text, dropped.size, first)
-  b = byte_moved_to(slots, text, dropped.size, second)
-  byte_keeps_its_offset(dropped, slots, text, dropped.size, a)
-  byte_keeps_its_offset(dropped, slots, text, dropped.size, b)
-  cover_grows_slowly(slots, text, min(a, b), max(a, b))
+  a = byte_moved_to(slots, text_index, dropped.size, first)
+  b = byte_moved_to(slots, text_index, dropped.size, second)
+  byte_keeps_its_offset(dropped, slots, text_index, dropped.size, a)
+  byte_keeps_its_offset(dropped, slots, text_index, dropped.size, b)
+  cover_grows_slowly(slots, text_index, min(a, b), max(a, b))
 }
 
 // A kept byte is inside an excerpt, which reads the same and ends between two characters.
-proof fn kept_byte_is_explained(plan: Plan, text: Int, kept: Str, place: Int) {
-  require are_readable(plan.live, plan.texts), plan.trims(text), plan.is_kept_as(text, kept)
+proof fn kept_byte_is_explained(plan: Plan, text_index: Int, kept: Str, place: Int) {
+  require are_readable(plan.live, plan.texts),
+    plan.trims(text_index),
+    plan.is_kept_as(text_index, kept)
   require 0 <= place < kept.size
-  claim plan.lineage_after(text).explains_byte(kept, place)
+  claim plan.lineage_after(text_index).explains_byte(kept, place)
 
-  stored = plan.texts[text]
-  at = byte_moved_to(plan.live, text, plan.size(text), place)
+  stored = plan.texts[text_index]
+  at = byte_moved_to(plan.live, text_index, plan.size(text_index), place)
   prove stored.lineage.explains_byte(stored.text, at)
-  byte_keeps_its_offset(stored.lineage.dropped, plan.live, text, plan.size(text), at)
-  if plan.live.find_where(slot => slot.text_index == text and slot.start <= at < slot.end)
+  byte_keeps_its_offset(stored.lineage.dropped, plan.live, text_index, plan.size(text_index), at)
+  if plan.live.find_where(slot => slot.text_index == text_index and slot.start <= at < slot.end)
       is some(i) {
     slot_counts_fully(plan.live, i, at)
     slot_counts_fully(plan.live, i, plan.live[i].end)
   }
 }
 
-proof fn trim_keeps_lineage(plan: Plan, text: Int, kept: Str) {
-  require are_readable(plan.live, plan.texts), plan.trims(text), plan.is_kept_as(text, kept)
+proof fn trim_keeps_lineage(plan: Plan, text_index: Int, kept: Str) {
+  require are_readable(plan.live, plan.texts),
+    plan.trims(text_index),
+    plan.is_kept_as(text_index, kept)
 
-  spec after = plan.lineage_after(text)
+  spec after = plan.lineage_after(text_index)
   claim after.explains(kept), never_falls(after.dropped), after.dropped.size == kept.size
 
-  stored = plan.texts[text]
+  stored = plan.texts[text_index]
   prove every place in 0..kept.size { after.explains_byte(kept, place) } by {
-    kept_byte_is_explained(plan, text, kept, place)
+    kept_byte_is_explained(plan, text_index, kept, place)
   }
 
   prove every later, count in after.dropped {
     every earlier in 0..later { after.dropped[earlier] <= count }
   } by {
-    counts_stay_in_order(stored.lineage.dropped, plan.live, text, earlier, later)
+    counts_stay_in_order(stored.lineage.dropped, plan.live, text_index, earlier, later)
   }
 }
 
@@ -120,15 +132,20 @@ proof fn first_range_starts_the_text(ranges: [Range], size: Int) {
   claim ranges.size > 0 and ranges[0].start == 0
 }
 
-proof fn trim_leaves_ranges_in_order(plan: Plan, text: Int, sorted: [Range], ranges: [Range]) {
-  require lists(sorted, 0, sorted.size, plan.live, text), is_sorted_by_start(sorted)
-  require plan.has_packed(text, ranges, sorted)
-  claim are_tiling(ranges, plan.covered(text))
+proof fn trim_leaves_ranges_in_order(
+  plan: Plan,
+  text_index: Int,
+  sorted: [Range],
+  ranges: [Range],
+) {
+  require lists(sorted, 0, sorted.size, plan.live, text_index), is_sorted_by_start(sorted)
+  require plan.has_packed(text_index, ranges, sorted)
+  claim are_tiling(ranges, plan.covered(text_index))
 
-  prove every place in 0..plan.covered(text) { covers(ranges, place) } by {
-    at = byte_moved_to(plan.live, text, plan.size(text), place)
+  prove every place in 0..plan.covered(text_index) { covers(ranges, place) } by {
+    at = byte_moved_to(plan.live, text_index, plan.size(text_index), place)
     if sorted.find_where(range => range.start <= at < range.end) is some(k) {
-      cover_grows_slowly(plan.live, text, at, sorted[k].end)
+      cover_grows_slowly(plan.live, text_index, at, sorted[k].end)
     }
   }
 }

@@ -36,9 +36,9 @@ spec fn is_extension_of(heap: StringHeap, was: StringHeap) -> Bool {
     and heap.slots.items.size >= was.slots.items.size
     and (every i, slot in was.slots.items { heap.slots.items[i] == slot })
     and heap.texts.items.size == was.texts.items.size
-    and every text, stored in heap.texts.items {
-      stored.text == was.texts.items[text].text
-        and identical(stored.lineage, was.texts.items[text].lineage)
+    and every text_index, stored in heap.texts.items {
+      stored.text == was.texts.items[text_index].text
+        and identical(stored.lineage, was.texts.items[text_index].lineage)
     }
 }
 
@@ -97,12 +97,12 @@ spec fn Stored.has_phrase_at(self, phrase: [u8], start: Int) -> Bool {
     and @lineage.dropped.get(start) == @lineage.dropped.get(start + phrase.size - 1)
 }
 
-spec fn is_before(text: Int, start: Int, other_text: Int, other_start: Int) -> Bool {
-  text < other_text or (text == other_text and start < other_start)
+spec fn is_before(text_index: Int, start: Int, other_index: Int, other_start: Int) -> Bool {
+  text_index < other_index or (text_index == other_index and start < other_start)
 }
 
-spec fn has_place(places: [Place], text: Int, start: Int) -> Bool {
-  any place in places { place.text_index == text and place.start == start }
+spec fn has_place(places: [Place], text_index: Int, start: Int) -> Bool {
+  any place in places { place.text_index == text_index and place.start == start }
 }
 
 // They're all the matches that start before byte `end` of this text, in order.
@@ -110,12 +110,12 @@ spec fn are_places_before(
   places: [Place],
   texts: [Stored],
   phrase: [u8],
-  text: Int,
+  text_index: Int,
   end: Int,
 ) -> Bool {
   opaque
   (every place in places {
-    is_match(place, texts, phrase) and is_before(place.text_index, place.start, text, end)
+    is_match(place, texts, phrase) and is_before(place.text_index, place.start, text_index, end)
   })
     and (every later, place in places {
       every earlier in 0..later {
@@ -124,7 +124,7 @@ spec fn are_places_before(
     })
     and every position, stored in texts {
       every start in 0..stored.text.size {
-        if is_before(position, start, text, end) and stored.has_phrase_at(phrase, start) {
+        if is_before(position, start, text_index, end) and stored.has_phrase_at(phrase, start) {
           has_place(places, position, start)
         }
       }
@@ -148,21 +148,21 @@ proof fn skip_to(
   places: [Place],
   texts: [Stored],
   phrase: [u8],
-  text: Int,
+  text_index: Int,
   at: Int,
   end: Int,
   offsets: [Size],
   from: Int,
   to: Int,
 ) {
-  require 0 <= text < texts.size,
+  require 0 <= text_index < texts.size,
     phrase.size > 0,
-    0 <= at <= from <= to <= end <= texts[text].text.size
+    0 <= at <= from <= to <= end <= texts[text_index].text.size
 
-  spec stored = texts[text]
+  spec stored = texts[text_index]
   spec rest = stored.text.bytes[at..end]
 
-  require are_places_before(places, texts, phrase, text, from)
+  require are_places_before(places, texts, phrase, text_index, from)
   require every i, count in stored.lineage.dropped {
     i < at or (count == stored.lineage.dropped[at]) == (i < end)
   }
@@ -170,7 +170,7 @@ proof fn skip_to(
   require every i in 0..to - at { not appears_at(rest, phrase, i) or offsets.has(i) }
   require every offset in offsets { not from <= at + offset < to }
 
-  claim are_places_before(places, texts, phrase, text, to)
+  claim are_places_before(places, texts, phrase, text_index, to)
 
   prove every start in from..to { not stored.has_phrase_at(phrase, start) } by {
     prove not appears_at(rest, phrase, start - at)
@@ -195,10 +195,10 @@ proof fn held_bytes_are_together(stored: Stored, at: Int, size: Int) {
 }
 
 // A stored phrase stood in the original, and each of its bytes is held.
-proof fn stored_phrase_is_held(heap: StringHeap, phrase: [u8], text: Int, start: Int) {
-  require 0 <= text < heap.texts.items.size, phrase.size > 0
+proof fn stored_phrase_is_held(heap: StringHeap, phrase: [u8], text_index: Int, start: Int) {
+  require 0 <= text_index < heap.texts.items.size, phrase.size > 0
 
-  spec stored = heap.texts.items[text]
+  spec stored = heap.texts.items[text_index]
 
   require stored.has_phrase_at(phrase, start)
 
@@ -234,17 +234,17 @@ proof fn held_phrase_has_a_place(
     or (places.size == limit
       and every place in places { stood_before(place, texts, source, start) })
 
-  text = texts.find_where(stored => stored.source == source.serial) else never
-  stored = texts[text]
+  text_index = texts.find_where(stored => stored.source == source.serial) else never
+  stored = texts[text_index]
   prove stored.lineage.has_byte(start)
   dropped = stored.lineage.dropped
   at = range_list(0, dropped.size).find_where(i => i + dropped[i] == start) else never
   held_bytes_are_together(stored, at, phrase.size)
   prove every i in at..at + phrase.size { stored.lineage.explains_byte(stored.text, i) }
   prove stored.has_phrase_at(phrase, at)
-  if has_place(places, text, at) { return }
+  if has_place(places, text_index, at) { return }
   prove every place in places {
-    is_match(place, texts, phrase) and is_before(place.text_index, place.start, text, at)
+    is_match(place, texts, phrase) and is_before(place.text_index, place.start, text_index, at)
   }
 }
 

@@ -3,85 +3,92 @@
 part of excerpts
 
 // The byte is covered, and doesn't carry on a stretch from the one before it.
-spec fn opens_stretch(dropped: [Int], slots: [Slot], text: Int, at: Int) -> Bool {
-  is_covered(slots, text, at)
-    and not (is_covered(slots, text, at - 1) and dropped.get(at - 1) == dropped.get(at))
+spec fn opens_stretch(dropped: [Int], slots: [Slot], text_index: Int, at: Int) -> Bool {
+  is_covered(slots, text_index, at)
+    and not (is_covered(slots, text_index, at - 1) and dropped.get(at - 1) == dropped.get(at))
 }
 
 // How many stretches the covered bytes before `end` are in.
-spec fn stretches_covered(dropped: [Int], slots: [Slot], text: Int, end: Int) -> Int {
+spec fn stretches_covered(dropped: [Int], slots: [Slot], text_index: Int, end: Int) -> Int {
   claim 0 <= result <= max(end, 0)
 
   if end <= 0 { return 0 }
-  stretches_covered(dropped, slots, text, end - 1)
-    + Int(opens_stretch(dropped, slots, text, end - 1))
+  stretches_covered(dropped, slots, text_index, end - 1)
+    + Int(opens_stretch(dropped, slots, text_index, end - 1))
 }
 
 // A gap raises the next byte's count, so it always ends a stretch.
-proof fn trim_leaves_covered_stretches(dropped: [Int], slots: [Slot], text: Int, end: Int) {
+proof fn trim_leaves_covered_stretches(dropped: [Int], slots: [Slot], text_index: Int, end: Int) {
   require never_falls(dropped), 0 <= end <= dropped.size
 
-  spec after = dropped_after(dropped, slots, text, end)
-  claim stretches_in(after) == stretches_covered(dropped, slots, text, end)
+  spec after = dropped_after(dropped, slots, text_index, end)
+  claim stretches_in(after) == stretches_covered(dropped, slots, text_index, end)
   claim if after.last() is some(last) {
     last <= dropped[end - 1] + end - after.size
-      and (last == dropped[end - 1] + end - after.size) == is_covered(slots, text, end - 1)
+      and (last == dropped[end - 1] + end - after.size) == is_covered(slots, text_index, end - 1)
   }
 
   if end <= 0 { return }
-  trim_leaves_covered_stretches(dropped, slots, text, end - 1)
+  trim_leaves_covered_stretches(dropped, slots, text_index, end - 1)
 }
 
-proof fn none_opens_between(dropped: [Int], slots: [Slot], text: Int, from: Int, to: Int) {
-  require 0 <= from <= to, every at in from..to { not opens_stretch(dropped, slots, text, at) }
+proof fn none_opens_between(dropped: [Int], slots: [Slot], text_index: Int, from: Int, to: Int) {
+  require 0 <= from <= to,
+    every at in from..to { not opens_stretch(dropped, slots, text_index, at) }
   decreases to - from
-  claim stretches_covered(dropped, slots, text, to) == stretches_covered(dropped, slots, text, from)
+  claim stretches_covered(dropped, slots, text_index, to)
+    == stretches_covered(dropped, slots, text_index, from)
 
-  if from < to { none_opens_between(dropped, slots, text, from, to - 1) }
+  if from < to { none_opens_between(dropped, slots, text_index, from, to - 1) }
 }
 
 // They're the ranges of a text's excerpts, in order, and each is in one stretch.
-spec fn are_sorted_ranges(ranges: [Range], dropped: [Int], slots: [Slot], text: Int) -> Bool {
-  lists(ranges, 0, ranges.size, slots, text)
+spec fn are_sorted_ranges(ranges: [Range], dropped: [Int], slots: [Slot], text_index: Int) -> Bool {
+  lists(ranges, 0, ranges.size, slots, text_index)
     and is_sorted_by_start(ranges)
     and never_falls(dropped)
     and every range in ranges { is_range_in_place(range, slots, dropped) }
 }
 
-proof fn first_range_opens_a_stretch(ranges: [Range], dropped: [Int], slots: [Slot], text: Int) {
-  require are_sorted_ranges(ranges, dropped, slots, text), ranges.size > 0
+proof fn first_range_opens_a_stretch(
+  ranges: [Range],
+  dropped: [Int],
+  slots: [Slot],
+  text_index: Int,
+) {
+  require are_sorted_ranges(ranges, dropped, slots, text_index), ranges.size > 0
 
   spec first = ranges[0]
-  claim stretches_covered(dropped, slots, text, first.end) == 1
+  claim stretches_covered(dropped, slots, text_index, first.end) == 1
 
-  none_opens_between(dropped, slots, text, 0, first.start)
-  none_opens_between(dropped, slots, text, first.start + 1, first.end)
+  none_opens_between(dropped, slots, text_index, 0, first.start)
+  none_opens_between(dropped, slots, text_index, first.start + 1, first.end)
 }
 
 proof fn next_range_may_open_one(
   ranges: [Range],
   dropped: [Int],
   slots: [Slot],
-  text: Int,
+  text_index: Int,
   done: Int,
   reach: Int,
 ) {
-  require are_sorted_ranges(ranges, dropped, slots, text),
+  require are_sorted_ranges(ranges, dropped, slots, text_index),
     is_reach(ranges, done, reach),
     0 < done < ranges.size
 
   spec next = ranges[done]
   claim 0 < reach <= dropped.size, dropped[max(reach, next.end) - 1] == dropped[next.start]
   claim if next.start < reach { dropped[next.start] == dropped[reach - 1] }
-  claim stretches_covered(dropped, slots, text, max(reach, next.end))
-    == stretches_covered(dropped, slots, text, reach)
+  claim stretches_covered(dropped, slots, text_index, max(reach, next.end))
+    == stretches_covered(dropped, slots, text_index, reach)
       + Int(next.start > reach or dropped[next.start] != dropped[reach - 1])
 
   // A range that starts sooner overlaps an earlier one, and so is in its stretch.
   if next.start >= reach {
-    prove every at in reach..next.start { not is_covered(slots, text, at) }
-    none_opens_between(dropped, slots, text, reach, next.start)
-    none_opens_between(dropped, slots, text, next.start + 1, next.end)
+    prove every at in reach..next.start { not is_covered(slots, text_index, at) }
+    none_opens_between(dropped, slots, text_index, reach, next.start)
+    none_opens_between(dropped, slots, text_index, next.start + 1, next.end)
   }
 }
 
@@ -89,50 +96,51 @@ proof fn last_range_ends_the_count(
   ranges: [Range],
   dropped: [Int],
   slots: [Slot],
-  text: Int,
+  text_index: Int,
   reach: Int,
 ) {
-  require are_sorted_ranges(ranges, dropped, slots, text), is_reach(ranges, ranges.size, reach)
-  claim stretches_in(dropped_after(dropped, slots, text, dropped.size))
-    == stretches_covered(dropped, slots, text, reach)
+  require are_sorted_ranges(ranges, dropped, slots, text_index),
+    is_reach(ranges, ranges.size, reach)
+  claim stretches_in(dropped_after(dropped, slots, text_index, dropped.size))
+    == stretches_covered(dropped, slots, text_index, reach)
 
-  none_opens_between(dropped, slots, text, reach, dropped.size)
-  trim_leaves_covered_stretches(dropped, slots, text, dropped.size)
+  none_opens_between(dropped, slots, text_index, reach, dropped.size)
+  trim_leaves_covered_stretches(dropped, slots, text_index, dropped.size)
 }
 
 proof fn untrimmed_is_one_stretch(source: Int, text: [u8]) {
   claim stretches_in(untrimmed(source, text).dropped) == Int(text.size > 0)
 }
 
-proof fn excerpts_bound_the_stretches(plan: Plan, text: Int, end: Int) {
+proof fn excerpts_bound_the_stretches(plan: Plan, text_index: Int, end: Int) {
   require are_readable(plan.live, plan.texts),
-    0 <= text < plan.texts.size,
-    0 <= end <= plan.size(text)
+    0 <= text_index < plan.texts.size,
+    0 <= end <= plan.size(text_index)
 
-  spec dropped = plan.texts[text].lineage.dropped
-  claim stretches_covered(dropped, plan.live, text, end)
-    <= excerpts_starting_before(plan.live, text, end)
+  spec dropped = plan.texts[text_index].lineage.dropped
+  claim stretches_covered(dropped, plan.live, text_index, end)
+    <= excerpts_starting_before(plan.live, text_index, end)
 
   if end <= 0 { return }
-  excerpts_bound_the_stretches(plan, text, end - 1)
+  excerpts_bound_the_stretches(plan, text_index, end - 1)
 
   // An excerpt lies in one stretch, so a stretch can only open where one starts.
-  if opens_stretch(dropped, plan.live, text, end - 1) {
-    prove any slot in plan.live { points_into(slot, text) and slot.start == end - 1 }
+  if opens_stretch(dropped, plan.live, text_index, end - 1) {
+    prove any slot in plan.live { points_into(slot, text_index) and slot.start == end - 1 }
   }
 }
 
-spec fn excerpts_starting_before(slots: [Slot], text: Int, end: Int) -> Int {
-  slots.count(slot => points_into(slot, text) and slot.start < end)
+spec fn excerpts_starting_before(slots: [Slot], text_index: Int, end: Int) -> Int {
+  slots.count(slot => points_into(slot, text_index) and slot.start < end)
 }
 
-proof fn starts_add_up(slots: [Slot], text: Int, at: Int) {
-  claim excerpts_starting_before(slots, text, at + 1)
-    >= excerpts_starting_before(slots, text, at)
-      + Int(any slot in slots { points_into(slot, text) and slot.start == at })
-  claim excerpts_starting_before(slots, text, at) <= excerpts_in(slots, text)
+proof fn starts_add_up(slots: [Slot], text_index: Int, at: Int) {
+  claim excerpts_starting_before(slots, text_index, at + 1)
+    >= excerpts_starting_before(slots, text_index, at)
+      + Int(any slot in slots { points_into(slot, text_index) and slot.start == at })
+  claim excerpts_starting_before(slots, text_index, at) <= excerpts_in(slots, text_index)
 
-  if slots.size > 0 { starts_add_up(slots[..slots.size - 1], text, at) }
+  if slots.size > 0 { starts_add_up(slots[..slots.size - 1], text_index, at) }
 }
 
 // A trim depends only on which bytes are covered, and not on how excerpts divide them.
@@ -144,31 +152,35 @@ proof fn same_cover(a: [Slot], a_text: Int, b: [Slot], b_text: Int, end: Int, dr
   if end > 0 { same_cover(a, a_text, b, b_text, end - 1, dropped) }
 }
 
-spec fn covers_nothing_new(slot: Slot, slots: [Slot], text: Int) -> Bool {
-  not points_into(slot, text) or any outer in slots {
-    outer.text_index == text and outer.start <= slot.start and slot.end <= outer.end
+spec fn covers_nothing_new(slot: Slot, slots: [Slot], text_index: Int) -> Bool {
+  not points_into(slot, text_index) or any outer in slots {
+    outer.text_index == text_index and outer.start <= slot.start and slot.end <= outer.end
   }
 }
 
 // What's cached beside a text stays right when a new slot covers no new bytes of it.
 proof fn new_slot_keeps_covers(texts: [Stored], slots: [Slot], slot: Slot) {
-  claim every text, stored in texts {
-    if covers_nothing_new(slot, slots, text) { cover_alike(stored, text, slots + [slot], slots) }
+  claim every text_index, stored in texts {
+    if covers_nothing_new(slot, slots, text_index) {
+      cover_alike(stored, text_index, slots + [slot], slots)
+    }
   }
 }
 
-spec fn cover_alike(stored: Stored, text: Int, a: [Slot], b: [Slot]) -> Bool {
-  covered_in(a, text, stored.text.size) == covered_in(b, text, stored.text.size)
-    and stretches_gained(stored.lineage.dropped, a, text)
-      == stretches_gained(stored.lineage.dropped, b, text)
+spec fn cover_alike(stored: Stored, text_index: Int, a: [Slot], b: [Slot]) -> Bool {
+  covered_in(a, text_index, stored.text.size) == covered_in(b, text_index, stored.text.size)
+    and stretches_gained(stored.lineage.dropped, a, text_index)
+      == stretches_gained(stored.lineage.dropped, b, text_index)
 }
 
-proof fn roots_keep_cover(slots: [Slot], roots: [Excerpt], text: Int) {
+proof fn roots_keep_cover(slots: [Slot], roots: [Excerpt], text_index: Int) {
   spec live = rooted(slots, roots)
-  claim excerpts_in(live, text) <= excerpts_in(slots, text)
-  claim if excerpts_in(live, text) == excerpts_in(slots, text) {
-    every at: Int { is_covered(live, text, at) == is_covered(slots, text, at) }
+  claim excerpts_in(live, text_index) <= excerpts_in(slots, text_index)
+  claim if excerpts_in(live, text_index) == excerpts_in(slots, text_index) {
+    every at: Int {
+      is_covered(live, text_index, at) == is_covered(slots, text_index, at)
+    }
   }
 
-  if slots.size > 0 { roots_keep_cover(slots[..slots.size - 1], roots, text) }
+  if slots.size > 0 { roots_keep_cover(slots[..slots.size - 1], roots, text_index) }
 }
