@@ -2,6 +2,7 @@
 // same after the collection.
 import excerpts { Excerpt, StringHeap, Threshold }
 import random
+import ./support/harness { check, timed }
 
 // Each text gets excerpts at random places, and is then dropped.
 data Case { name: Text, texts: Int, text_size: Int, excerpts_each: Int, excerpt_size: Int }
@@ -47,14 +48,6 @@ fn transcript(pattern: Str, size: Int) -> Text {
   text
 }
 
-fn timed(name: Str, work: fn() fails excerpts.Problem) {
-  start = Clock.monotonic()
-  work()
-  Console.print(
-    "  {name.pad_end(14)}{((Clock.monotonic() - start).float_seconds() * 1000.0).to_fixed(2).pad_start(9)} ms"
-  )
-}
-
 fn run(case: Case) {
   var rng = random.new(1), heap = StringHeap.new()
   pattern = Text.from_chars(List.filled_by(pattern_size, _ => Char(u8('a' + rng.below(26)))))
@@ -74,16 +67,17 @@ fn run(case: Case) {
 
   size_before = heap.size
   everything = quotes + sources
-  timed("all live", () => { _ = heap.collect(everything, Threshold {}) })
-  timed("trim", () => { _ = heap.collect(quotes, Threshold {}) })
-  timed("collect again", () => { _ = heap.collect(quotes, Threshold {}) })
+  _ = timed("all live", () => heap.collect(everything, Threshold {}))
+  _ = timed("trim", () => heap.collect(quotes, Threshold {}))
+  _ = timed("collect again", () => heap.collect(quotes, Threshold {}))
   Console.print("  {size_before.with_commas()} bytes became {heap.size.with_commas()}")
 
   twice = pattern.repeat(2)
   for i, start in starts {
-    if heap.get(quotes[i]) != twice[start % pattern_size..][..case.excerpt_size] {
-      panic("an excerpt changed")
-    }
+    check(
+      heap.get(quotes[i]) == twice[start % pattern_size..][..case.excerpt_size],
+      "every excerpt to read the same",
+    )
   }
 }
 

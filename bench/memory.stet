@@ -2,7 +2,7 @@
 // count, and would fall even if a trimmed text kept its old allocation. So this measures the
 // resident memory, while the heap and its quotations are still in use.
 import excerpts { Excerpt, StringHeap, Threshold }
-import ./resident { wait_for_resident }
+import ./support/harness { check, wait_for_resident }
 
 const total_size = 200_000_000
 
@@ -28,7 +28,7 @@ fn run(text_size: Int) {
   _ = heap.collect(quotes, Threshold {})
   wait_for_resident("only quotations", resident => resident < overhead)
 
-  if not quotes.all(quote => heap.get(quote) == "I did it.") { panic("an excerpt changed") }
+  check(quotes.all(quote => heap.get(quote) == "I did it."), "every excerpt to read the same")
 }
 
 // Each remark has a place in both of the heap's tables, and either table alone is well over
@@ -45,7 +45,7 @@ fn run_gradual_release() {
   }
 
   wait_for_resident("only the first", resident => resident < overhead)
-  if heap.get(remarks[0]) != "No comment." { panic("an excerpt changed") }
+  check(heap.get(remarks[0]) == "No comment.", "every excerpt to read the same")
 }
 
 fn main() {

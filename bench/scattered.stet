@@ -2,6 +2,7 @@
 // The survivors in main.stet were all made one after another, which is the directory's best case.
 import excerpts { Excerpt, StringHeap, Threshold }
 import random
+import ./support/harness { check, timed }
 
 const word_count = 2_000_000
 
@@ -9,15 +10,12 @@ data Word { excerpt: Excerpt, number: Size }
 
 fn run(edit heap: StringHeap, words: [Word]) {
   roots = words.map(word => word.excerpt)
-  start = Clock.monotonic()
-  _ = heap.collect(roots, Threshold {})
-  collected = Clock.monotonic()
-  if not roots.all(root => heap.get(root)?.size == 7) { panic("an excerpt was lost") }
-  Console.print("  collect again {(collected - start).ms()} ms")
-  Console.print("  get them all {(Clock.monotonic() - collected).ms()} ms")
+  _ = timed("collect again", () => heap.collect(roots, Threshold {}))
+  are_found = timed("get them all", () => roots.all(root => heap.get(root)?.size == 7))
+  check(are_found, "every excerpt to be found")
 
   for word in words {
-    if heap.get(word.excerpt) != word.number.zero_pad(7) { panic("an excerpt changed") }
+    check(heap.get(word.excerpt) == word.number.zero_pad(7), "every excerpt to read the same")
   }
 }
 
@@ -31,7 +29,7 @@ fn main() {
   }
 
   _ = heap.collect(words.map(word => word.excerpt), Threshold {})
-  if heap.size != 7 * words.size { panic("the text wasn't trimmed to its words") }
+  check(heap.size == 7 * words.size, "the text to be trimmed to its words")
 
   Console.print("a random half of two million words, in order")
   run(edit heap, words)

@@ -1,19 +1,13 @@
 // Checks that the heap's tables follow what it still holds, whichever excerpts survive. Each case
 // makes millions of excerpts, keeps a few, and measures the resident memory while they're in use.
 import excerpts { Excerpt, Report, StringHeap, Threshold }
-import ./resident { wait_for_resident }
+import ./support/harness { check, timed, wait_for_resident }
 
 const word_count = 5_000_000
 const remark_count = 2_000_000
 
 // Enough for the program itself and a few thousand excerpts.
 const limit = 10_000_000
-
-fn check(is_true: Bool, what: Str) {
-  if is_true { return }
-  Log.line("expected {what}")
-  panic("a check failed")
-}
 
 // Cuts each four-letter word of a transcript in order, and returns those that `is_wanted` picks.
 fn cut_words(edit heap: StringHeap, source: Excerpt, is_wanted: fn(Int) -> Bool) -> List<Excerpt> {
@@ -45,9 +39,7 @@ fn keep_last_word() {
   wait_for_resident("the last word", resident => resident < limit)
   check(heap.size == 4 and heap.get(last) == "word", "the last word to stay")
 
-  start = Clock.monotonic()
-  _ = heap.collect([last], Threshold {})
-  Console.print("  collecting again took {Clock.monotonic() - start}")
+  _ = timed("collect again", () => heap.collect([last], Threshold {}))
 
   // New excerpts now fill every place that the old ones had.
   _ = cut_words(edit heap, heap.add("else ".repeat(word_count)), _ => false)
