@@ -1,5 +1,6 @@
 // Times finding excerpts when their serial numbers have gaps, and they're asked for in any order.
-// The survivors in main.stet were all made one after another, which is the directory's best case.
+// The survivors in collector.stet were all made one after another, which is the directory's best
+// case.
 import excerpts { Excerpt, StringHeap, Threshold }
 import random
 import ./support/harness { check, timed }

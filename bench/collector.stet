@@ -1,11 +1,17 @@
-// Times the heap at a newsroom's sizes and beyond. Each case also checks that its excerpts read the
-// same after the collection.
+// Times collections at a newsroom's sizes and beyond, and checks what they leave.
 import excerpts { Excerpt, StringHeap, Threshold }
 import random
 import ./support/harness { check, timed }
 
-// Each text gets excerpts at random places, and is then dropped.
-data Case { name: Text, texts: Int, text_size: Int, excerpts_each: Int, excerpt_size: Int }
+// Each text gets excerpts at random places, and is then dropped. `bytes_left` is what they cover.
+data Case {
+  name: Text,
+  texts: Int,
+  text_size: Int,
+  excerpts_each: Int,
+  excerpt_size: Int,
+  bytes_left: Int,
+}
 
 const cases: List<Case> = [
   Case {
@@ -14,6 +20,7 @@ const cases: List<Case> = [
     text_size: 10_000_000,
     excerpts_each: 100,
     excerpt_size: 200,
+    bytes_left: 1_998_346,
   },
   Case {
     name: "a million quotations",
@@ -21,6 +28,7 @@ const cases: List<Case> = [
     text_size: 1_000_000_000,
     excerpts_each: 1_000_000,
     excerpt_size: 100,
+    bytes_left: 95_194_842,
   },
   Case {
     name: "heavy overlap",
@@ -28,6 +36,7 @@ const cases: List<Case> = [
     text_size: 10_000_000,
     excerpts_each: 1_000_000,
     excerpt_size: 1000,
+    bytes_left: 9_999_992,
   },
   Case {
     name: "a million small texts",
@@ -35,6 +44,7 @@ const cases: List<Case> = [
     text_size: 200,
     excerpts_each: 1,
     excerpt_size: 50,
+    bytes_left: 50_000_000,
   },
 ]
 
@@ -71,6 +81,8 @@ fn run(case: Case) {
   _ = timed("trim", () => heap.collect(quotes, Threshold {}))
   _ = timed("collect again", () => heap.collect(quotes, Threshold {}))
   Console.print("  {size_before.with_commas()} bytes became {heap.size.with_commas()}")
+  check(size_before == case.texts * case.text_size, "every text to be held at first")
+  check(heap.size == case.bytes_left, "just the covered bytes to be left")
 
   twice = pattern.repeat(2)
   for i, start in starts {
