@@ -1,6 +1,5 @@
 import sim
-
-const any_saving = Threshold {}
+import ./tests/fixtures { any_saving }
 
 test "an excerpt shares its text's bytes, and counts from the start of its source" {
   var heap = StringHeap.new()

@@ -1,15 +1,8 @@
 // Where a quotation stood, and what was said around it.
-import excerpts { Excerpt, Origin, Report, StringHeap, Threshold }
+import excerpts { Origin, Report, StringHeap, Threshold }
+import ./fixtures { any_saving, file_interview, interview, words_around }
 
-const interview = "Well, as I was saying, I never signed it. Is that thing on?"
-const any_saving = Threshold {}
 const largest = Int.max_value()
-
-// Returns the transcript, and "I never signed it."
-fn file_interview(edit heap: StringHeap) -> (Excerpt, Excerpt) {
-  transcript = heap.add(interview)
-  (transcript, heap.cut(transcript, 23, 41))
-}
 
 test "an origin is in the text as it was added, through any cuts and trims" {
   var heap = StringHeap.new()
@@ -49,11 +42,6 @@ test "another heap's excerpt has no origin" {
   denial = a.add("I deny it")
   _ = b.add("I did it")
   expect b.origin(denial) is none
-}
-
-fn words_around(edit heap: StringHeap, excerpt: Excerpt, before: Int, after: Int) -> Text {
-  wider = heap.widen(excerpt, before, after)
-  heap.get(wider) else panic("a new excerpt is live")
 }
 
 test "widening makes an ordinary excerpt of a quotation and its context" {

@@ -2,6 +2,7 @@
 import excerpts { Excerpt, StringHeap, Threshold }
 import random
 import sim
+import ./fixtures { any_saving }
 
 const transcript_size = 1_000_000
 
@@ -54,7 +55,7 @@ test "a trim copies overlapping excerpts once, and a refused one copies nothing"
   expect bytes_allocated_to_collect(edit heap, quotes, Threshold { percent: 71 }) < bookkeeping
   allocated = bytes_allocated_to_collect(edit heap, quotes, Threshold { percent: 70 })
   expect 300_000 <= allocated < 300_000 + bookkeeping
-  expect bytes_allocated_to_collect(edit heap, quotes, Threshold {}) < bookkeeping
+  expect bytes_allocated_to_collect(edit heap, quotes, any_saving) < bookkeeping
 }
 
 // Sorting its ranges again would take a list of them.
@@ -62,8 +63,8 @@ test "a text whose gaps are too small to trim isn't sorted again for the same ro
   var heap = StringHeap.new()
   _ = heap.add("the ".repeat(5000))
   words = heap.search("the")
-  expect heap.collect(words, Threshold {}).bytes_below_threshold == 5000
-  expect bytes_allocated_to_collect(edit heap, words, Threshold {}) < bookkeeping
+  expect heap.collect(words, any_saving).bytes_below_threshold == 5000
+  expect bytes_allocated_to_collect(edit heap, words, any_saving) < bookkeeping
 }
 
 // The box for a text's seams takes 24 bytes, and a Text's memory is rounded up to a multiple of 16.
@@ -83,7 +84,7 @@ test "no trim leaves a text with more memory than it had, whatever its gaps" (se
     marking = bytes_allocated_to_collect(edit heap, roots, never_reached)
     _ = heap.cut(roots[0], 0, 1)
     size = heap.size
-    trimming = bytes_allocated_to_collect(edit heap, roots, Threshold {}) - marking
+    trimming = bytes_allocated_to_collect(edit heap, roots, any_saving) - marking
     if heap.size == size {
       expect trimming == 0
     } else {
@@ -122,8 +123,8 @@ test "a collection costs nothing for what's long gone, whichever excerpts surviv
 
     rng.shuffle(edit roots)
     roots.truncate(roots.size >> rng.below(8))
-    _ = heap.collect(roots, Threshold {})
-    expect bytes_allocated_to_collect(edit heap, roots, Threshold {}) <= 64 * (roots.size + 1)
+    _ = heap.collect(roots, any_saving)
+    expect bytes_allocated_to_collect(edit heap, roots, any_saving) <= 64 * (roots.size + 1)
   }
 }
 

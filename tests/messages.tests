@@ -1,5 +1,6 @@
 // What a user is shown when a call is refused.
-import excerpts { StringHeap, Threshold }
+import excerpts { StringHeap }
+import ./fixtures { any_saving, interview }
 
 fn message_of(call: fn() fails excerpts.Problem) -> Text? {
   call() catch problem { return "{problem}" }
@@ -8,7 +9,7 @@ fn message_of(call: fn() fails excerpts.Problem) -> Text? {
 
 test "a negative amount and a bad range are shown as the same problem" {
   var heap = StringHeap.new()
-  source = heap.add("Well, as I was saying, I never signed it. Is that thing on?")
+  source = heap.add(interview)
   expect heap.widen(source, -1, 0) fails :out_of_range
   expect heap.cut(source, 0, 60) fails :out_of_range
 
@@ -20,7 +21,7 @@ test "a negative amount and a bad range are shown as the same problem" {
 test "every refusal names a mistake that the call really made" {
   var heap = StringHeap.new(), other = StringHeap.new()
   (live, gone) = (heap.add("né"), heap.add("né"))
-  _ = heap.collect([live], Threshold {})
+  _ = heap.collect([live], any_saving)
   excerpt = each(live, gone, other.add("né"))
   (a, b) = (each(-1..5), each(-1..5))
 
@@ -37,7 +38,7 @@ test "every refusal names a mistake that the call really made" {
       if a < 0 or b < 0 { mistakes.push("amount is negative") }
       message_of(() => { _ = heap.widen(excerpt, a, b) })
     }
-    else => message_of(() => { _ = heap.collect([excerpt], Threshold {}) })
+    else => message_of(() => { _ = heap.collect([excerpt], any_saving) })
   }
 
   expect (message is none) == mistakes.is_empty()

@@ -1,8 +1,6 @@
 // Which transcript a phrase came from.
 import excerpts { Excerpt, Origin, Report, StringHeap, Threshold }
-
-const interview = "Well, as I was saying, I never signed it. Is that thing on?"
-const any_saving = Threshold {}
+import ./fixtures { any_saving, interview, words_around }
 
 // Searches, and checks that each match reads the phrase and that the heap's size stays the same.
 fn origins_of(edit heap: StringHeap, phrase: Str, limit: Size? = none) -> List<Origin> {
@@ -141,8 +139,8 @@ test "a match's margin keeps the matches that its limit left out" {
   expect heap.collect(first, any_saving, margin: 6).bytes_recovered == 45 and heap.size == 14
   expect origins_of(edit heap, "as") == [at(source, 6, 8), at(source, 12, 14)]
 
-  wider = heap.widen(heap.search("as")[1], 100, 100)
-  expect heap.get(wider) == "Well, as I was"
+  later = heap.search("as")[1]
+  expect words_around(edit heap, later, 100, 100) == "Well, as I was"
 }
 
 test "a search finds nothing in a freed text, though its twin is held below the threshold" {

@@ -1,8 +1,6 @@
 // A trim has to save 16 bytes for each stretch that it adds.
-import excerpts { Report, StringHeap, Threshold }
-
-const interview = "Well, as I was saying, I never signed it. Is that thing on?"
-const any_saving = Threshold {}
+import excerpts { Report, StringHeap }
+import ./fixtures { any_saving, interview, words_around }
 
 // Keeps the interview's first 21 bytes, and those from `start` on.
 fn recovered_and_left(start: Size, margin: Size) -> (Int, Int, Int) {
@@ -92,6 +90,6 @@ test "a stretch that goes pays for one that's added" {
 
   (i, rest) = (heap.cut(quote, 0, 1), heap.cut(quote, 2, 18))
   expect heap.collect([i, rest, well], any_saving).bytes_recovered == 6 and heap.size == 21
-  (around_i, around_rest) = (heap.widen(i, 100, 100), heap.widen(rest, 100, 100))
-  expect heap.get(around_i) == "I" and heap.get(around_rest) == "never signed it."
+  expect words_around(edit heap, i, 100, 100) == "I"
+  expect words_around(edit heap, rest, 100, 100) == "never signed it."
 }

@@ -1,5 +1,6 @@
 // An excerpt belongs to the heap that made it.
-import excerpts { StringHeap, Threshold }
+import excerpts { StringHeap }
+import ./fixtures { any_saving }
 
 test "an excerpt reads nothing in another heap, wherever the heaps are moved" {
   var a = StringHeap.new(), b = StringHeap.new()
@@ -22,7 +23,7 @@ test "another heap's excerpt can't be cut, whatever else is wrong with the cut" 
   expect b.cut(denial, 0, end) fails :wrong_heap
   expect unused.cut(denial, 0, end) fails :wrong_heap
 
-  _ = a.collect([], Threshold {})
+  _ = a.collect([], any_saving)
   expect b.cut(denial, 0, end) fails :wrong_heap
   expect a.cut(denial, 0, end) fails :collected
 }
@@ -33,7 +34,7 @@ test "even an empty excerpt belongs to its heap" {
   _ = b.cut(b.add("I did it"), 1, 1)
   expect a.get(pause) == "" and b.get(pause) is none
   expect b.cut(pause, 0, 0) fails :wrong_heap
-  expect b.collect([pause], Threshold {}) fails :wrong_heap
+  expect b.collect([pause], any_saving) fails :wrong_heap
 }
 
 test "another heap's root stops a collection, and is named before a collected one" {
@@ -41,22 +42,22 @@ test "another heap's root stops a collection, and is named before a collected on
   denial = a.add("I deny it")
   confession = b.add("I did it")
   gone = b.add("Off the record")
-  _ = b.collect([confession], Threshold {})
+  _ = b.collect([confession], any_saving)
   remark = b.add("No comment.")
   expect b.size == 19
 
   for roots in [[confession, denial], [gone, denial], [denial, gone]] {
-    expect b.collect(roots, Threshold {}) fails :wrong_heap
+    expect b.collect(roots, any_saving) fails :wrong_heap
   }
 
-  expect b.collect([confession, gone], Threshold {}) fails :collected
+  expect b.collect([confession, gone], any_saving) fails :collected
   expect b.size == 19 and b.get(remark) == "No comment."
 }
 
 // This only compiles while the calls use no port.
 fn file_quotation(edit heap: StringHeap) -> Bool uses nothing {
   quote = heap.cut(heap.add("I deny it"), 2, 6)
-  _ = heap.collect([quote], Threshold {})
+  _ = heap.collect([quote], any_saving)
   _ = heap.origin(heap.widen(quote, 1, 1))
   _ = heap.search("en")
   heap.has(quote) and heap.get(quote) == "deny"
