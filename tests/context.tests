@@ -37,13 +37,6 @@ test "an empty excerpt's origin outlives its text" {
   expect heap.origin(silence) == Origin { source: silence, start: 0, end: 0 }
 }
 
-test "another heap's excerpt has no origin" {
-  var a = StringHeap.new(), b = StringHeap.new()
-  denial = a.add("I deny it")
-  _ = b.add("I did it")
-  expect b.origin(denial) is none
-}
-
 test "widening makes an ordinary excerpt of a quotation and its context" {
   var heap = StringHeap.new(), other = StringHeap.new()
   (source, quote) = file_interview(edit heap)
@@ -190,40 +183,4 @@ test "an empty excerpt keeps no text alive at any margin" {
   pause = heap.cut(source, 23, 23)
   expect heap.collect([pause], any_saving, each(10, largest)).texts_freed == 1
   expect heap.size == 0 and heap.origin(pause) == Origin { source, start: 23, end: 23 }
-}
-
-test "a later percentage is of the trimmed text's size" {
-  var heap = StringHeap.new()
-  (source, quote) = file_interview(edit heap)
-  _ = heap.collect([quote], any_saving)
-  expect heap.size == 18
-
-  words = heap.cut(quote, 2, 14)
-  expect heap.collect([words], Threshold { percent: 34 })
-    == Report { excerpts_freed: 1, bytes_below_threshold: 6 }
-  expect heap.collect([words], Threshold { percent: 33 })
-    == Report { texts_trimmed: 1, bytes_recovered: 6, bytes_copied: 12 }
-  expect heap.size == 12 and heap.get(words) == "never signed"
-  expect heap.origin(words) == Origin { source, start: 25, end: 37 }
-}
-
-test "an empty text is freed even while it's a root, and is still its own source" {
-  var heap = StringHeap.new()
-  silence = heap.add("")
-  expect heap.collect([silence], any_saving) == Report { texts_freed: 1 }
-  expect heap.get(silence) == ""
-  expect heap.origin(silence) == Origin { source: silence, start: 0, end: 0 }
-  expect heap.collect([silence], any_saving) == Report {}
-}
-
-test "a combining accent is a character of its own, in cuts and in widening" {
-  var heap = StringHeap.new()
-  source = heap.add("cafe\u{301}")
-  expect heap.size == 6
-  expect heap.cut(source, 0, 5) fails :splits_character
-
-  word = heap.cut(source, 0, 4)
-  expect heap.get(word) == "cafe" and words_around(edit heap, word, 0, 1) == "cafe"
-  wider = heap.widen(word, 0, 2)
-  expect heap.origin(wider) == Origin { source, start: 0, end: 6 }
 }

@@ -1,10 +1,19 @@
 // What a user is shown when a call is refused.
-import excerpts { StringHeap }
+import excerpts { Problem, StringHeap }
 import ./fixtures { any_saving, interview }
 
-fn message_of(call: fn() fails excerpts.Problem) -> Text? {
+fn message_of(call: fn() fails Problem) -> Text? {
   call() catch problem { return "{problem}" }
   none
+}
+
+test "each problem says what went wrong" {
+  expect Problem.all.map(problem => "{problem}") == [
+    "the excerpt belongs to another heap",
+    "the excerpt has been collected",
+    "the range isn't within the excerpt, or an amount is negative",
+    "the range starts or ends in the middle of a character",
+  ]
 }
 
 test "a negative amount and a bad range are shown as the same problem" {

@@ -15,6 +15,13 @@ test "an excerpt reads nothing in another heap, wherever the heaps are moved" {
   expect heaps[1].get(denial) is none and heaps[0].get(confession) is none
 }
 
+test "another heap's excerpt has no origin" {
+  var a = StringHeap.new(), b = StringHeap.new()
+  denial = a.add("I deny it")
+  _ = b.add("I did it")
+  expect b.origin(denial) is none
+}
+
 test "another heap's excerpt can't be cut, whatever else is wrong with the cut" {
   var a = StringHeap.new(), b = StringHeap.new(), unused = StringHeap.new()
   denial = a.add("I deny it")

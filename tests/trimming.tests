@@ -1,6 +1,57 @@
-// A trim has to save 16 bytes for each stretch that it adds.
-import excerpts { Report, StringHeap }
-import ./fixtures { any_saving, interview, words_around }
+// When a text is trimmed: its saving has to reach the threshold, and be 16 bytes for each stretch
+// that the trim adds.
+import excerpts { Origin, Report, StringHeap, Threshold }
+import ./fixtures { any_saving, file_interview, interview, words_around }
+
+test "a saving one byte short of the threshold leaves the text alone" {
+  var heap = StringHeap.new()
+  quote = heap.cut(heap.add("0123456789"), 2, 8)
+  report = heap.collect([quote], each(Threshold { bytes: 5 }, Threshold { percent: 41 }))
+  expect report == Report { excerpts_freed: 1, bytes_below_threshold: 4 } and heap.size == 10
+
+  expect heap.collect([quote], Threshold { bytes: 4, percent: 40 }).bytes_recovered == 4
+  expect heap.size == 6 and heap.get(quote) == "234567"
+}
+
+test "each text has to reach the threshold by itself, but an unused one is always freed" {
+  var heap = StringHeap.new()
+  a = heap.cut(heap.add("aaaa"), 0, 1)
+  b = heap.cut(heap.add("bbbb"), 0, 1)
+  c = heap.cut(heap.add("cccccc"), 0, 1)
+  _ = heap.add("d")
+  report = heap.collect([a, b, c], Threshold { bytes: 5 })
+  expect report.texts_trimmed == 1 and report.texts_freed == 1
+  expect report.bytes_recovered == 6 and report.bytes_below_threshold == 6
+}
+
+test "a later percentage is of the trimmed text's size" {
+  var heap = StringHeap.new()
+  (source, quote) = file_interview(edit heap)
+  _ = heap.collect([quote], any_saving)
+  expect heap.size == 18
+
+  words = heap.cut(quote, 2, 14)
+  expect heap.collect([words], Threshold { percent: 34 })
+    == Report { excerpts_freed: 1, bytes_below_threshold: 6 }
+  expect heap.collect([words], Threshold { percent: 33 })
+    == Report { texts_trimmed: 1, bytes_recovered: 6, bytes_copied: 12 }
+  expect heap.size == 12 and heap.get(words) == "never signed"
+  expect heap.origin(words) == Origin { source, start: 25, end: 37 }
+}
+
+test "a trimmed text can be cut and trimmed again" {
+  var heap = StringHeap.new()
+  transcript = heap.add("¿Sí? No, de ninguna manera. Quizá mañana.")
+  first = heap.cut(transcript, 0, 6)
+  last = heap.cut(transcript, 30, 45)
+  expect heap.collect([first, last], any_saving).texts_trimmed == 1
+
+  // The two pieces are neighbors now, but neither excerpt can reach into the other.
+  expect heap.cut(first, 0, 7) fails :out_of_range
+  word = heap.cut(last, 7, 14)
+  _ = heap.collect([word], any_saving)
+  expect heap.get(word) == "mañana" and heap.size == 7
+}
 
 // Keeps the interview's first 21 bytes, and those from `start` on.
 fn recovered_and_left(start: Size, margin: Size) -> (Int, Int, Int) {
