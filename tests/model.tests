@@ -134,16 +134,18 @@ fn Pair.add(edit self, text: Str) {
   @model.originals.push(Original { handle, text, is_held: List.filled(text.size, true) })
 }
 
-// Adds a text with a blank tail, and cuts that into pieces. A collection that drops one saves
-// enough for several new stretches, so the words can still be trimmed apart at gaps as small as a
-// byte.
-fn Pair.add_with_tail(edit self, words: Str) {
+// Adds a text with a blank tail, and returns the whole of it and the pieces that the tail is cut
+// into. A collection that drops one saves enough for several new stretches, so the words can still
+// be trimmed apart at gaps as small as a byte.
+fn Pair.add_with_tail(edit self, words: Str) -> (Quote, List<Quote>) {
   (count, size) = (6, 64)
   @add(words + " ".repeat(count * size))
   whole = @model.quotes[@model.quotes.size - 1]
   for i in 0..count {
     @cut(whole, words.size + i * size, words.size + (i + 1) * size)
   }
+
+  (whole, copy @model.quotes.last_items(count))
 }
 
 fn Pair.cut(edit self, source: Quote, start: Int, end: Int) {
@@ -311,15 +313,17 @@ test "heaps that are given each other's excerpts agree with their models" (seed:
 test "a text in many stretches agrees with the model" (seed: u32) {
   var rng = random.new(seed), pair = Pair { number: 0, heap: StringHeap.new() }
   words = random_text(edit rng, 80)
-  pair.add_with_tail(words)
-  whole = pair.model.quotes[0]
+  (whole, tail) = pair.add_with_tail(words)
   for _ in 0..25 {
     start = rng.below(words.size)
     pair.cut(whole, start, min(start + rng.below(9), words.size))
   }
 
-  cuts = copy pair.model.quotes[4..]
-  pair.collect(cuts, Threshold {}, rng.below(3))
+  // The whole text has to go, or there'd be nothing to trim. Half of the tail goes too, to pay for
+  // this trim's seams, and the other half is left to pay for later ones.
+  dropped = [whole] + tail[..tail.size / 2]
+  roots = pair.model.quotes.filter(quote => not dropped.has(quote))
+  pair.collect(roots, Threshold {}, rng.below(3))
   for _ in 0..40 {
     pair.take_random_step(edit rng, [])
     pair.expect_agreement([])
@@ -330,7 +334,9 @@ test "a text in many stretches agrees with the model" (seed: u32) {
 test "searches of texts that repeat themselves agree with the model" (seed: u32) {
   var rng = random.new(seed), pair = Pair { number: 0, heap: StringHeap.new() }
   for _ in 0..3 {
-    pair.add_with_tail(List.filled_by(20, _ => if rng.chance(0.7) { "no" } else { "é" }).join(""))
+    _ = pair.add_with_tail(
+      List.filled_by(20, _ => if rng.chance(0.7) { "no" } else { "é" }).join("")
+    )
   }
 
   for _ in 0..10 {
