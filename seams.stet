@@ -63,6 +63,7 @@ fn count_seams(ranges: [Range], slots: [Slot], plan: ProofOnly<Plan>) -> Size {
   var count = 0, reach = ranges[0].end, dropped = slots[ranges[0].slot].dropped_before()
   proof first_range_opens_a_stretch(ranges, counts, plan.live, text_index)
   for done, range in ranges[1..] {
+    // `reach` is the furthest end so far, and `dropped` is the count of the last byte before it.
     invariant is_reach(ranges, done + 1, reach), 0 < reach <= counts.size
     invariant dropped == counts[reach - 1]
     invariant count + 1 == stretches_covered(counts, plan.live, text_index, reach)

@@ -125,6 +125,7 @@ fn find_places(texts: [Stored], phrase: Str, limit: Limit) -> List<Place> {
       offsets = occurrences(stored.text.bytes[at..stretch.end], phrase, limit - places.size)
       spec var from = at
       for done, offset in offsets {
+        // Every match before `from` is listed, and that's just past the start of the last one.
         invariant from == if done == 0 { at } else { at + offsets[done - 1] + 1 }
         invariant are_places_before(places, texts, phrase, text_index, from)
 

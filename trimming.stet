@@ -129,7 +129,6 @@ fn move_slots(
   claim never panics
   claim plan.has_moved_in(text_index, slots.items, was)
 
-  proof unfold lists(unpacked, 0, unpacked.size, plan.live, text_index)
   for done, range in ranges {
     invariant every k in 0..done {
       slots.items[unpacked[k].slot] == plan.moved(plan.live[unpacked[k].slot])
@@ -139,7 +138,6 @@ fn move_slots(
       each == was[i] or (points_into(plan.live[i], text_index) and each == plan.moved(plan.live[i]))
     }
 
-    prove is_range_of(unpacked[done], plan.live, text_index)
     edit slot = slots.at(range.slot)
     slot.start = range.start
     slot.end = range.end

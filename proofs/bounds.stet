@@ -117,7 +117,6 @@ proof fn slots_bound_the_gaps(plan: Plan, end: Int) {
     plan.size(text_index),
   )
   excerpts_bound_the_stretches(plan, text_index, plan.size(text_index))
-  starts_add_up(plan.live, text_index, plan.size(text_index))
 }
 
 proof fn margins_bound_the_contexts(contexts: [Slot], slots: [Slot], margin: Margin, count: Int) {

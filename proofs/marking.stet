@@ -37,7 +37,6 @@ proof fn roots_keep_rules(slots: [Slot], roots: [Excerpt], texts: [Stored]) {
   claim are_readable(live, texts), are_upper_counts(texts, live)
 
   prove every text_index, stored in texts { is_upper_count(stored, text_index, live) } by {
-    roots_keep_cover(slots, roots, text_index)
     if excerpts_in(live, text_index) == excerpts_in(slots, text_index) {
       same_cover(live, text_index, slots, text_index, stored.text.size, stored.lineage.dropped)
     }

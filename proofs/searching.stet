@@ -240,12 +240,8 @@ proof fn held_phrase_has_a_place(
   dropped = stored.lineage.dropped
   at = range_list(0, dropped.size).find_where(i => i + dropped[i] == start) else never
   held_bytes_are_together(stored, at, phrase.size)
-  prove every i in at..at + phrase.size { stored.lineage.explains_byte(stored.text, i) }
   prove stored.has_phrase_at(phrase, at)
   if has_place(places, text_index, at) { return }
-  prove every place in places {
-    is_match(place, texts, phrase) and is_before(place.text_index, place.start, text_index, at)
-  }
 }
 
 proof fn matches_are_just_the_places(

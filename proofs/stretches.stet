@@ -104,7 +104,6 @@ proof fn last_range_ends_the_count(
   claim stretches_in(dropped_after(dropped, slots, text_index, dropped.size))
     == stretches_covered(dropped, slots, text_index, reach)
 
-  none_opens_between(dropped, slots, text_index, reach, dropped.size)
   trim_leaves_covered_stretches(dropped, slots, text_index, dropped.size)
 }
 
@@ -132,15 +131,6 @@ proof fn excerpts_bound_the_stretches(plan: Plan, text_index: Int, end: Int) {
 
 spec fn excerpts_starting_before(slots: [Slot], text_index: Int, end: Int) -> Int {
   slots.count(slot => points_into(slot, text_index) and slot.start < end)
-}
-
-proof fn starts_add_up(slots: [Slot], text_index: Int, at: Int) {
-  claim excerpts_starting_before(slots, text_index, at + 1)
-    >= excerpts_starting_before(slots, text_index, at)
-      + Int(any slot in slots { points_into(slot, text_index) and slot.start == at })
-  claim excerpts_starting_before(slots, text_index, at) <= excerpts_in(slots, text_index)
-
-  if slots.size > 0 { starts_add_up(slots[..slots.size - 1], text_index, at) }
 }
 
 // A trim depends only on which bytes are covered, and not on how excerpts divide them.
@@ -171,16 +161,4 @@ spec fn cover_alike(stored: Stored, text_index: Int, a: [Slot], b: [Slot]) -> Bo
   covered_in(a, text_index, stored.text.size) == covered_in(b, text_index, stored.text.size)
     and stretches_gained(stored.lineage.dropped, a, text_index)
       == stretches_gained(stored.lineage.dropped, b, text_index)
-}
-
-proof fn roots_keep_cover(slots: [Slot], roots: [Excerpt], text_index: Int) {
-  spec live = rooted(slots, roots)
-  claim excerpts_in(live, text_index) <= excerpts_in(slots, text_index)
-  claim if excerpts_in(live, text_index) == excerpts_in(slots, text_index) {
-    every at: Int {
-      is_covered(live, text_index, at) == is_covered(slots, text_index, at)
-    }
-  }
-
-  if slots.size > 0 { roots_keep_cover(slots[..slots.size - 1], roots, text_index) }
 }
