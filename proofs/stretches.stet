@@ -134,12 +134,12 @@ spec fn excerpts_starting_before(slots: [Slot], text_index: Int, end: Int) -> In
 }
 
 // A trim depends only on which bytes are covered, and not on how excerpts divide them.
-proof fn same_cover(a: [Slot], a_text: Int, b: [Slot], b_text: Int, end: Int, dropped: [Int]) {
-  require every at in 0..end { is_covered(a, a_text, at) == is_covered(b, b_text, at) }
-  claim covered_in(a, a_text, end) == covered_in(b, b_text, end)
-  claim identical(dropped_after(dropped, a, a_text, end), dropped_after(dropped, b, b_text, end))
+proof fn same_cover(a: [Slot], a_index: Int, b: [Slot], b_index: Int, end: Int, dropped: [Int]) {
+  require every at in 0..end { is_covered(a, a_index, at) == is_covered(b, b_index, at) }
+  claim covered_in(a, a_index, end) == covered_in(b, b_index, end)
+  claim identical(dropped_after(dropped, a, a_index, end), dropped_after(dropped, b, b_index, end))
 
-  if end > 0 { same_cover(a, a_text, b, b_text, end - 1, dropped) }
+  if end > 0 { same_cover(a, a_index, b, b_index, end - 1, dropped) }
 }
 
 spec fn covers_nothing_new(slot: Slot, slots: [Slot], text_index: Int) -> Bool {

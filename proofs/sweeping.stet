@@ -155,10 +155,10 @@ proof fn text_stays_accounted_for(plan: Plan, texts: [Stored], slots: [Slot], te
   }
 }
 
-proof fn same_excerpts(a: [Slot], a_text: Int, b: [Slot], b_text: Int) {
+proof fn same_excerpts(a: [Slot], a_index: Int, b: [Slot], b_index: Int) {
   require a.size == b.size
-  require every i, slot in a { points_into(slot, a_text) == points_into(b[i], b_text) }
-  claim excerpts_in(a, a_text) == excerpts_in(b, b_text)
+  require every i, slot in a { points_into(slot, a_index) == points_into(b[i], b_index) }
+  claim excerpts_in(a, a_index) == excerpts_in(b, b_index)
 }
 
 proof fn slot_reads_the_same(plan: Plan, texts: [Stored], position: Int) {
